@@ -1,0 +1,27 @@
+// The routes for groundwater areas and their allowances.
+import error
+import json { Json }
+import server/http { Request, Response, SignedIn }
+import server/verbs { Verbs }
+import ./state { Allowance, Area, database }
+import ./units { AllowanceGrams, Id, Name }
+
+pub fn add_routes(edit router: http.Router<Text>) { router.write("PUT /areas/:id", save) }
+
+data AreaForm is Json { name: Name, allowance_g: AllowanceGrams }
+
+// The allowance applies from this winter on. Earlier winters keep the ones that they had.
+fn save(caller: SignedIn<Text>, request: Request, id: Str, form: AreaForm) -> Response {
+  error.check(Id.of(id) is not none, "An id has 1 to 64 ASCII letters, digits, - or _.", "bad_id")
+  database.write(request, caller, (state, tx) => {
+    winter = units.winter_at(tx.now)
+    var allowances = List<Allowance>()
+    if state.areas.get(id) is some(area) {
+      allowances = area.allowances.filter(allowance => allowance.winter != winter)
+    }
+
+    allowances.push(Allowance { winter, grams: form.allowance_g })
+    state.areas.put(id, Area { name: form.name, allowances })
+    http.json_of(200, form)
+  })
+}

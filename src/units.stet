@@ -1,0 +1,22 @@
+// The names and measures that requests may hold. Each range is tested as a request is read, and is
+// far wider than a municipality needs.
+import time
+
+// What an engineer calls an area, a section or a route. It appears in paths.
+pub type Id = Text
+  where 1 <= it.size <= 64 and it.bytes.all(c => c.is_letter() or c.is_digit() or c is '-' | '_'),
+    "must be 1 to 64 ASCII letters, digits, hyphens or underscores"
+
+pub type Name = Text
+  where not it.is_blank() and it.char_count() <= 200, "must be 1 to 200 characters"
+
+pub type AllowanceGrams = Int where 0 <= it <= 1_000_000_000_000
+
+// A winter runs from 1 July to 30 June, and is named by the year in which it begins.
+pub type Winter = Int
+
+pub fn winter_at(now: Moment) -> Winter {
+  // Only the change from June to July matters, and Finland is then three hours ahead of UTC.
+  today = time.date(now + 3h)
+  if today.month >= 7 { today.year } else { today.year - 1 }
+}
