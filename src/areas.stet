@@ -3,6 +3,7 @@ import error
 import json { Json }
 import server/http { Request, Response, SignedIn }
 import server/verbs { Verbs }
+import ./access { Engineer }
 import ./state { Allowance, Area, database }
 import ./units { AllowanceGrams, Id, Name }
 
@@ -11,9 +12,9 @@ pub fn add_routes(edit router: http.Router<Text>) { router.write("PUT /areas/:id
 data AreaForm is Json { name: Name, allowance_g: AllowanceGrams }
 
 // The allowance applies from this winter on. Earlier winters keep the ones that they had.
-fn save(caller: SignedIn<Text>, request: Request, id: Str, form: AreaForm) -> Response {
+fn save(engineer: Engineer, request: Request, id: Str, form: AreaForm) -> Response {
   error.check(Id.of(id) is not none, "An id has 1 to 64 ASCII letters, digits, - or _.", "bad_id")
-  database.write(request, caller, (state, tx) => {
+  database.write(request, engineer.caller, (state, tx) => {
     winter = units.winter_at(tx.now)
     var allowances = List<Allowance>()
     if state.areas.get(id) is some(area) {

@@ -8,6 +8,7 @@ import server/config
 import server/http
 import server/members
 import server/saved_state
+import ./access { Role }
 import ./accounts
 import ./areas
 import ./state { database }
@@ -29,6 +30,7 @@ fn main() {
   port = settings.port("PORT") else 8080
 
   http_config = http.Config {
+    staff_role: Role.admin.level,
     max_body: 65_536,
     logged_params: ["id"],  // The log shows each write's :id, so it mustn't be a secret.
   }
@@ -36,7 +38,7 @@ fn main() {
   // Check the settings first, since opening the data may upgrade it, and that can't be undone.
   http_config.validate(host)
   with saved_state.Store = database.open() {
-    members.add_admin_from_env("ADMIN_NAME", "ADMIN_PASSWORD", database)
+    members.add_admin_from_env("ADMIN_NAME", "ADMIN_PASSWORD", database, Role.admin.level)
     cores.each(config.core_count(port), _ => {
       http.serve(
         host,

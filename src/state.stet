@@ -1,6 +1,7 @@
 // The stored data, and the rules that every change to it has to follow.
 import server/saved_state { Tx }
 import server/store
+import ./access { Role }
 import ./units { AllowanceGrams, Name, Winter }
 
 // An allowance applies from its winter until the winter of a later one.
@@ -18,6 +19,12 @@ pub State is saved_state.Stored {
   fn rules(before: State, after: State, edit tx: Tx) {
     // A new table won't compile until it's listed here.
     State { areas } = after
+
+    is_map_unchanged = areas.all_changes(before.areas, (_, _, _) => false)
+    tx.guard_rule(
+      "only an engineer changes the map and the allowances",
+      tx.role == Role.engineer.level or is_map_unchanged,
+    )
 
     areas_stay = areas.all_changes(before.areas, (_, _, area) => area is not none)
     tx.guard_rule("an area is never removed", areas_stay)

@@ -1,0 +1,36 @@
+// Who may do what. Everyone who is signed in may read the map, the runs and the totals, and each
+// kind of write belongs to one role.
+import error
+import json { Json }
+import server/http { SignedIn }
+import server/verbs
+
+// `level` is the number that's stored with a member, so it must never change. The admin's is the
+// highest, which lets them manage the other accounts. It doesn't give them the others' duties.
+pub table Role | level: Int {
+  truck        | 0
+  engineer     | 1
+  supervisor   | 2
+  admin        | 3
+}
+
+pub Role is Json
+
+pub fn role_at(level: Int) -> Role {
+  Role.all.first_where(role => role.level == level) else panic("every member was given a Role")
+}
+
+fn permit(caller: SignedIn<Text>, role: Role) {
+  if caller.role != role.level { fail error.forbidden("Only the {role} role may do this.") }
+}
+
+pub check Engineer { pub readonly caller: SignedIn<Text> }
+
+pub Engineer is verbs.Caller<Text> {
+  checks = ["engineer"]
+
+  fn admit(take by: SignedIn<Text>, _given: (), edit _tx: verbs.NoDatabase) -> Engineer {
+    permit(by, :engineer)
+    Engineer { caller: by }
+  }
+}
