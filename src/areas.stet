@@ -1,9 +1,9 @@
 // The routes for groundwater areas and their allowances.
-import error
 import json { Json }
 import server/http { Request, Response, SignedIn }
 import server/verbs { Verbs }
 import ./access { Engineer }
+import ./api
 import ./state { Allowance, Area, database }
 import ./units { AllowanceGrams, Id, Name }
 
@@ -13,7 +13,7 @@ data AreaForm is Json { name: Name, allowance_g: AllowanceGrams }
 
 // The allowance applies from this winter on. Earlier winters keep the ones that they had.
 fn save(engineer: Engineer, request: Request, id: Str, form: AreaForm) -> Response {
-  error.check(Id.of(id) is not none, "An id has 1 to 64 ASCII letters, digits, - or _.", "bad_id")
+  api.check_id(id)
   database.write(request, engineer.caller, (state, tx) => {
     winter = units.winter_at(tx.now)
     var allowances = List<Allowance>()

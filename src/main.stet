@@ -11,11 +11,13 @@ import server/saved_state
 import ./access { Role }
 import ./accounts
 import ./areas
+import ./road_map
 import ./state { database }
 
 fn add_routes(edit router: http.Router<Text>) {
   accounts.add_routes(edit router)
   areas.add_routes(edit router)
+  road_map.add_routes(edit router)
   router.health("/healthz", () => true)
 }
 
@@ -31,7 +33,7 @@ fn main() {
 
   http_config = http.Config {
     staff_role: Role.admin.level,
-    max_body: 65_536,
+    max_body: 1 << 20,
     logged_params: ["id"],  // The log shows each write's :id, so it mustn't be a secret.
   }
 

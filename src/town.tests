@@ -36,3 +36,29 @@ pub fn Town.set_allowance(self, area: Str, grams: Int) {
   form = json.object().put("name", "Area {area}").put("allowance_g", grams).finish()
   expect @engineer.put("/areas/{area}", form).status() == 200
 }
+
+// Maps a section that's 5 m wide and gets 20 g/m², so a meter of it takes 100 g. Each stretch is a
+// length and an area, which is "" for none.
+pub fn Town.map_section(self, id: Str, class: Str, stretches: [(Int, Str)]) {
+  parts = stretches.map(((length, area)) => {
+    part = json.object().put("length_m", length)
+    if area == "" { part.finish() } else { part.put("area", area).finish() }
+  })
+
+  form = `{"name":"Road","width_m":5,"rate_g_m2":20,`
+    + "\"class\":\"{class}\",\"stretches\":[{parts.join(",")}]}"
+  expect @engineer.put("/sections/{id}", form).status() == 200
+}
+
+// A section whose id follows a minus sign is driven in reverse.
+pub fn Town.map_route(self, id: Str, sections: [Str]) {
+  legs = sections.map(section => {
+    json.object()
+      .put("section", section.trim_prefix("-"))
+      .put("is_reversed", section.starts_with("-"))
+      .finish()
+  })
+
+  expect @engineer.put("/routes/{id}", `{"name":"Route","legs":[` + legs.join(",") + "]}").status()
+    == 200
+}
