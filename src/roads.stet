@@ -23,6 +23,8 @@ pub data Section is Json {
   stretches: List<Stretch> where 1 <= it.size <= 20,
 }
 
+pub fn Section.crosses(self, area: Str) -> Bool { @stretches.any(stretch => stretch.area == area) }
+
 // One drive along a section. It's reversed if it starts at the section's last stretch.
 pub data Leg is Json { section: Text, is_reversed: Bool = false }
 

@@ -1,0 +1,208 @@
+// Decides, for each section of a run, whether to salt, to reduce the rate or to use sand.
+//
+// Hills and main roads share all that an area has left, and minor roads share what those won't
+// need. Each group's salt is spread evenly over the expected storms, so a section's rate doesn't
+// depend on where it comes in a route, or on which truck leaves first.
+part rationing_proofs
+
+import json { Json }
+import ./roads { Section }
+import ./units { Rate, Tenths }
+
+pub type Grams = Int where it >= 0
+
+// An area's position, in grams. The needs are for all of the expected storms at the normal rates,
+// and include the run that's being planned. `kept_back` is what minor roads may not touch.
+pub data Budget { remaining: Int, priority_need: Grams, minor_need: Grams, kept_back: Grams }
+  where kept_back >= priority_need
+
+// `limited_by` is the area whose shortage lowered the rate. A rate of 0 means sand.
+pub data Instruction { section: Section, rate: Rate, limited_by: Text? = none }
+
+pub type Action = salt | reduce | sand
+pub Action is Json
+
+pub fn Instruction.action(self) -> Action {
+  if @rate == 0 { :sand } else if @rate < @section.rate_g_m2 { :reduce } else { :salt }
+}
+
+// `budgets` has every area that the sections cross.
+pub fn plan(sections: [Section], budgets: Map<Text, Budget>) -> List<Instruction> {
+  require budgets.all((area, budget) => {
+    normal_milligrams(sections, area, true) <= budget.priority_need * 1000
+      and normal_milligrams(sections, area, false) <= budget.minor_need * 1000
+  })
+
+  claim result.size == sections.size
+  claim every i, order in result {
+    order.section == sections[i] and order.rate <= order.section.rate_g_m2
+  }
+
+  // No area is given more than it has left.
+  claim every area, budget in budgets { ordered(result, area) <= max(budget.remaining, 0) * 1000 }
+
+  // If minor roads get any salt, there's still enough for the later runs on hills and main roads.
+  claim every area, budget in budgets {
+    if ordered_for(result, area, false) > 0 {
+      budget.remaining * 1000 - ordered(result, area)
+        >= budget.priority_need * 1000 - normal_salt(sections, area, true)
+    }
+  }
+
+  // A hill or a main road loses salt only to an area that's short, where all minor roads get sand.
+  claim every cut in result {
+    if cut.section.class.has_priority() and cut.rate < cut.section.rate_g_m2 {
+      cut.limited_by is some(area)
+        and cut.section.crosses(area)
+        and budgets.get(area) is some(budget)
+        and budget.remaining < budget.priority_need
+        and every other in result {
+          if other.section.class is :minor and other.section.crosses(area) { other.rate == 0 }
+        }
+    }
+  }
+
+  // Nor does a minor road lose salt without a shortage.
+  claim every cut in result {
+    if cut.section.class is :minor and cut.rate < cut.section.rate_g_m2 {
+      cut.limited_by is some(area)
+        and cut.section.crosses(area)
+        and budgets.get(area) is some(budget)
+        and budget.remaining - budget.kept_back < budget.minor_need
+    }
+  }
+
+  orders = sections.map(section => instruct(section, budgets))
+  prove every area, budget in budgets {
+    ordered_for(orders, area, true)
+        <= min(normal_salt(sections, area, true), budget.share(true).available * 1000)
+      and ordered_for(orders, area, false) <= budget.share(false).available * 1000
+      and ordered(orders, area)
+        == ordered_for(orders, area, true) + ordered_for(orders, area, false)
+  } by {
+    shares_add_up(sections, orders, area, true, budget.share(true))
+    shares_add_up(sections, orders, area, false, budget.share(false))
+    share_is_available(
+      ordered_for(orders, area, true),
+      normal_salt(sections, area, true),
+      budget.share(true),
+    )
+    share_is_available(
+      ordered_for(orders, area, false),
+      normal_salt(sections, area, false),
+      budget.share(false),
+    )
+    groups_add_up(orders, area)
+  }
+
+  orders
+}
+
+// A section gets the lowest rate that any of its areas can afford.
+fn instruct(section: Section, budgets: Map<Text, Budget>) -> Instruction {
+  claim result.section == section and result.rate <= section.rate_g_m2
+  claim every area, budget in budgets {
+    if section.crosses(area) {
+      is_within_share(
+        result.rate.units,
+        section.rate_g_m2.units,
+        budget.share(section.class.has_priority()),
+      )
+    }
+  }
+
+  claim if result.rate < section.rate_g_m2 {
+    result.limited_by is some(area)
+      and section.crosses(area)
+      and budgets.get(area) is some(budget)
+      and budget.share(section.class.has_priority()).is_short()
+  }
+
+  has_priority = section.class.has_priority()
+  var rate: Rate = section.rate_g_m2, limited_by: Text? = none
+  for index, stretch in section.stretches {
+    invariant rate <= section.rate_g_m2
+    invariant every i in 0..index {
+      if section.stretches[i].area is some(area) and budgets.get(area) is some(budget) {
+        is_within_share(rate.units, section.rate_g_m2.units, budget.share(has_priority))
+      }
+    }
+
+    invariant if rate < section.rate_g_m2 {
+      limited_by is some(area)
+        and section.crosses(area)
+        and budgets.get(area) is some(budget)
+        and budget.share(has_priority).is_short()
+    }
+
+    area = stretch.area else continue
+    budget = budgets.get(area) else panic("every area that's crossed has a budget")
+    affordable = budget.share(has_priority).scale(section.rate_g_m2)
+    if affordable < rate {
+      rate = affordable
+      limited_by = area
+    }
+  }
+
+  // Too little salt won't clear a road, but would still reach the groundwater.
+  is_useful = rate * (if has_priority { 4 } else { 2 }) >= section.rate_g_m2
+  Instruction { section, rate: if is_useful { rate } else { 0 }, limited_by }
+}
+
+// What one group of roads may use in an area, and what it would use at its normal rates.
+data Share { available: Grams, needed: Grams }
+
+fn Budget.share(self, has_priority: Bool) -> Share {
+  if has_priority {
+    return Share { available: max(@remaining, 0), needed: @priority_need }
+  }
+
+  Share { available: max(@remaining, @kept_back) - @kept_back, needed: @minor_need }
+}
+
+fn Share.is_short(self) -> Bool { @available < @needed }
+
+fn Share.scale(self, normal: Rate) -> Rate {
+  claim result <= normal and is_within_share(result.units, normal.units, self)
+  claim if not @is_short() { result == normal }
+
+  if not @is_short() { return normal }
+  Tenths.units(normal.units * @available / @needed)
+}
+
+// A meter times a centimeter and a tenth of a gram per square meter is one milligram.
+fn milligrams_above(area: Str, section: Section, rate: Rate) -> Int {
+  claim result == salt_on(section, area, rate)
+
+  meters = section.stretches.sum(stretch => if stretch.area == area { stretch.length_m } else { 0 })
+  meters * section.width_m.units * rate.units
+}
+
+fn normal_milligrams(sections: [Section], area: Str, has_priority: Bool) -> Int {
+  claim result == normal_salt(sections, area, has_priority)
+
+  var total = 0
+  for index, section in sections {
+    invariant total == normal_salt(sections[..index], area, has_priority)
+
+    if section.class.has_priority() == has_priority {
+      total += milligrams_above(area, section, section.rate_g_m2)
+    }
+  }
+
+  total
+}
+
+// Returns the salt that these instructions put on an area, rounded up to a gram.
+pub fn grams_ordered(orders: [Instruction], area: Str) -> Int {
+  claim 0 <= result * 1000 - ordered(orders, area) < 1000
+
+  var milligrams = 0
+  for index, order in orders {
+    invariant milligrams == ordered(orders[..index], area)
+
+    milligrams += milligrams_above(area, order.section, order.rate)
+  }
+
+  milligrams.ceil_div(1000)
+}

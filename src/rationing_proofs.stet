@@ -1,0 +1,108 @@
+// The terms that rationing.stet's claims use, in milligrams, and the lemmas that prove them.
+part of rationing
+
+spec fn meters_above(section: Section, area: Str) -> Int {
+  claim result >= 0 and (result > 0) == section.crosses(area)
+
+  section.stretches.sum(stretch => if stretch.area == area { stretch.length_m } else { 0 })
+}
+
+spec fn salt_on(section: Section, area: Str, rate: Rate) -> Int {
+  claim result >= 0 and (result > 0) == (section.crosses(area) and rate > 0)
+
+  meters_above(section, area) * section.width_m.units * rate.units
+}
+
+spec fn ordered(orders: [Instruction], area: Str) -> Int {
+  orders.sum(order => salt_on(order.section, area, order.rate))
+}
+
+// The next two count just the roads that have priority, or just those that don't.
+spec fn ordered_for(orders: [Instruction], area: Str, has_priority: Bool) -> Int {
+  orders.sum(order => {
+    if order.section.class.has_priority() == has_priority {
+      salt_on(order.section, area, order.rate)
+    } else {
+      0
+    }
+  })
+}
+
+spec fn normal_salt(sections: [Section], area: Str, has_priority: Bool) -> Int {
+  sections.sum(section => {
+    if section.class.has_priority() == has_priority {
+      salt_on(section, area, section.rate_g_m2)
+    } else {
+      0
+    }
+  })
+}
+
+// `given` is no larger a part of `normal` than the group can afford.
+spec fn is_within_share(given: Int, normal: Int, share: Share) -> Bool {
+  0 <= given <= normal and given * share.needed <= normal * share.available
+}
+
+proof fn groups_add_up(orders: [Instruction], area: Str) {
+  claim ordered(orders, area) == ordered_for(orders, area, true) + ordered_for(orders, area, false)
+}
+
+// If each section stays within a share, so does their sum.
+proof fn shares_add_up(
+  sections: [Section],
+  orders: [Instruction],
+  area: Str,
+  has_priority: Bool,
+  share: Share,
+) {
+  require orders.size == sections.size
+  require every i, order in orders {
+    order.section == sections[i]
+      and if order.section.class.has_priority() == has_priority and order.section.crosses(area) {
+        is_within_share(order.rate.units, order.section.rate_g_m2.units, share)
+      }
+  }
+
+  claim is_within_share(
+    ordered_for(orders, area, has_priority),
+    normal_salt(sections, area, has_priority),
+    share,
+  )
+
+  if orders.last() is some(last) {
+    n = orders.size - 1
+    shares_add_up(sections[..n], orders[..n], area, has_priority, share)
+    if last.section.class.has_priority() == has_priority and last.section.crosses(area) {
+      add_to_share(
+        ordered_for(orders[..n], area, has_priority),
+        normal_salt(sections[..n], area, has_priority),
+        meters_above(last.section, area) * last.section.width_m.units,
+        last.rate.units,
+        last.section.rate_g_m2.units,
+        share,
+      )
+    }
+  }
+}
+
+proof fn add_to_share(
+  given: Int,
+  normal: Int,
+  surface: Int,
+  rate: Int,
+  normal_rate: Int,
+  share: Share,
+) {
+  require surface >= 0
+    and is_within_share(given, normal, share)
+    and is_within_share(rate, normal_rate, share)
+
+  claim is_within_share(given + surface * rate, normal + surface * normal_rate, share)
+}
+
+// A group that stays within its share uses no more than is available to it.
+proof fn share_is_available(given: Int, normal: Int, share: Share) {
+  require is_within_share(given, normal, share) and normal <= share.needed * 1000
+
+  claim given <= share.available * 1000
+}
