@@ -3,6 +3,7 @@
 import error
 import json { Json }
 import server/http { SignedIn }
+import server/saved_state { Tx }
 import server/verbs
 
 // `level` is the number that's stored with a member, so it must never change. The admin's is the
@@ -33,4 +34,23 @@ pub Engineer is verbs.Caller<Text> {
     permit(by, :engineer)
     Engineer { caller: by }
   }
+}
+
+pub check Supervisor { pub readonly caller: SignedIn<Text> }
+
+pub Supervisor is verbs.Caller<Text> {
+  checks = ["supervisor"]
+
+  fn admit(take by: SignedIn<Text>, _given: (), edit _tx: verbs.NoDatabase) -> Supervisor {
+    permit(by, :supervisor)
+    Supervisor { caller: by }
+  }
+}
+
+// Who did something, by their account's name, and when.
+pub data Stamp { by: Text, at: Moment }
+
+pub fn stamp(tx: Tx) -> Stamp {
+  member = tx.members.get(tx.user_id) else panic("the change is made for a member")
+  Stamp { by: member.name, at: tx.now }
 }

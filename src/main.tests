@@ -1,4 +1,4 @@
-import server/scenarios { anonymous }
+import server/scenarios { anonymous, day, wait }
 import ./town { Town, add_account, admin_settings, log_in }
 
 with scenarios
@@ -84,5 +84,39 @@ test "sections and routes are listed in pages" {
     expect first.int_at("items.size") == 2
     expect town.truck.get("/sections?from={first.text_at("next")}").text_at("items.0.id") == "c"
     expect town.truck.get("/routes").text_at("items.0.id") == "north"
+  })
+}
+
+// ## What's kept back
+
+test "salt is kept back for each drive along a hill or a main road, in each expected storm" {
+  with_town(town => {
+    town.map_harju(allowance: 500_000, storms: 3)
+    expect town.total("harju", "kept_back_g") == 30_000
+
+    town.map_section("highway", "main", [(50, "harju"), (900, "")])
+    expect town.total("harju", "kept_back_g") == 45_000
+    town.map_route("there-and-back", ["highway", "-highway"])
+    expect town.total("harju", "kept_back_g") == 60_000
+
+    town.expect_storms(0)
+    expect town.truck.get("/forecast").int_at("storms") == 0
+    expect town.total("harju", "kept_back_g") == 20_000
+  })
+}
+
+test "an allowance carries over to the next winter, and changing it leaves past winters alone" {
+  with_town(town => {
+    town.map_harju(allowance: 500_000, storms: 3)
+    wait(day * 130)
+
+    engineer = log_in("engineer")
+    expect engineer.get("/forecast").status() == 404
+    expect engineer.get("/areas").int_at("areas.0.winter") == 2027
+    expect engineer.get("/areas/harju").int_at("allowance_g") == 500_000
+    expect engineer.put("/areas/harju", `{"name":"Harju","allowance_g":7}`).status() == 200
+    expect engineer.get("/areas/harju").int_at("allowance_g") == 7
+    expect engineer.get("/areas/harju?winter=2026").int_at("allowance_g") == 500_000
+    expect engineer.get("/areas/harju?winter=2025").status() == 404
   })
 }

@@ -1,18 +1,29 @@
 // The stored data, and the rules that every change to it has to follow.
 import server/saved_state { Tx }
 import server/store
-import ./access { Role }
+import ./access { Role, Stamp }
 import ./roads { Route, Section }
-import ./units { AllowanceGrams, Name, Winter }
+import ./units { AllowanceGrams, Name, Storms, Winter }
 
 // An allowance applies from its winter until the winter of a later one.
 pub data Allowance { winter: Winter, grams: AllowanceGrams }
 pub data Area { name: Name, allowances: List<Allowance> }
 
+// Returns none for a winter before the area was protected.
+pub fn Area.allowance_in(self, winter: Winter) -> Int? {
+  @allowances
+    .filter(allowance => allowance.winter <= winter)
+    .max_by(allowance => allowance.winter)?.grams
+}
+
+// `storms` counts from when it was set, and includes a storm that was then under way.
+pub data Forecast { id: Text, storms: Storms, set: Stamp }
+
 pub type State {
   pub areas: store.Table<Text, Area> = store.Table(),
   pub sections: store.Table<Text, Section> = store.Table(),
   pub routes: store.Table<Text, Route> = store.Table(),
+  pub forecasts: store.Table<Winter, Forecast> = store.Table(),
 }
 
 pub State is store.Tables
@@ -28,14 +39,18 @@ pub State is saved_state.Stored {
 
   fn rules(before: State, after: State, edit tx: Tx) {
     // A new table won't compile until it's listed here.
-    State { areas: _, sections: _, routes: _ } = after
+    State { areas: _, sections: _, routes: _, forecasts } = after
 
     map_rules(before, after, edit tx)
+
+    is_supervisor = tx.role == Role.supervisor.level
+    may_forecast = forecasts.all_changes(before.forecasts, (_, _, _) => is_supervisor)
+    tx.guard_rule("only a supervisor sets the forecast", may_forecast)
   }
 }
 
 fn map_rules(before: State, after: State, edit tx: Tx) {
-  State { areas, sections, routes } = after
+  State { areas, sections, routes, .. } = after
 
   is_map_unchanged = areas.all_changes(before.areas, (_, _, _) => false)
     and sections.all_changes(before.sections, (_, _, _) => false)

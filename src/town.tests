@@ -62,3 +62,22 @@ pub fn Town.map_route(self, id: Str, sections: [Str]) {
   expect @engineer.put("/routes/{id}", `{"name":"Route","legs":[` + legs.join(",") + "]}").status()
     == 200
 }
+
+pub fn Town.expect_storms(self, storms: Int) {
+  expect @supervisor.put("/forecast", json.object().put("storms", storms).finish()).status() == 200
+}
+
+// Returns one figure from an area's total for this winter.
+pub fn Town.total(self, area: Str, field: Str) -> Int {
+  @supervisor.get("/areas/{area}").int_at(field)
+}
+
+// One storm takes 10 kg on the hill and 20 kg on the lane, which are both above the area "harju".
+// The route "both" has the lane first, and the lane begins 100 m before the area does.
+pub fn Town.map_harju(self, allowance: Int, storms: Int) {
+  @set_allowance("harju", allowance)
+  @map_section("hill", "hill", [(100, "harju")])
+  @map_section("lane", "minor", [(100, ""), (200, "harju")])
+  @map_route("both", ["lane", "hill"])
+  @expect_storms(storms)
+}

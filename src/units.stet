@@ -10,16 +10,17 @@ pub type Id = Text
 pub type Name = Text
   where not it.is_blank() and it.char_count() <= 200, "must be 1 to 200 characters"
 
-pub type Length = Int where 1 <= it <= 100_000  // in meters
+pub type Length = Int where 1 <= it <= 100_000      // in meters
 pub type Distance = Int where 0 <= it <= 2_000_000  // in meters from the start of a route
 
 pub type Tenths = Decimal(1)
 pub type Hundredths = Decimal(2)
 
-pub type Width = Hundredths where 0 < it <= 30  // in meters
-pub type Rate = Tenths where 0 <= it <= 1000    // in grams per square meter
+pub type Width = Hundredths where 0 < it <= 30   // in meters
+pub type Rate = Tenths where 0 <= it <= 1000     // in grams per square meter
 pub type Strength = Tenths where 0 <= it <= 100  // salt as a percentage of the mass
 
+pub type Storms = Int where 0 <= it <= 1000
 pub type AllowanceGrams = Int where 0 <= it <= 1_000_000_000_000
 
 // A winter runs from 1 July to 30 June, and is named by the year in which it begins.

@@ -1,0 +1,35 @@
+// The routes for the number of storms that are still expected this winter.
+import error
+import json { Json }
+import server/http { Request, Response, SignedIn }
+import server/verbs { Verbs }
+import ./access { Supervisor }
+import ./state { database, Forecast }
+import ./units { Storms, Winter }
+
+pub fn add_routes(edit router: http.Router<Text>) {
+  router.read("GET /forecast", show)
+  router.write("PUT /forecast", save)
+}
+
+data ForecastView is Json { winter: Winter, storms: Int, set_by: Text, set_at: Moment }
+
+fn view(winter: Winter, forecast: Forecast) -> ForecastView {
+  ForecastView { winter, storms: forecast.storms, set_by: forecast.set.by, set_at: forecast.set.at }
+}
+
+fn show(_: SignedIn<Text>, request: Request) -> ForecastView {
+  winter = units.winter_at(Clock.now())
+  database.read(request, state => view(winter, error.found(state.forecasts.get(winter))))
+}
+
+data ForecastForm is Json { storms: Storms }
+
+fn save(supervisor: Supervisor, request: Request, form: ForecastForm) -> Response {
+  database.write(request, supervisor.caller, (state, tx) => {
+    winter = units.winter_at(tx.now)
+    forecast = Forecast { id: tx.new_id(), storms: form.storms, set: access.stamp(tx) }
+    state.forecasts.put(winter, forecast)
+    http.json_of(200, view(winter, forecast))
+  })
+}
