@@ -20,7 +20,16 @@ data InWinter is http.Query { winter: Winter? }
 
 // `kept_back_g` is what minor roads may not use. It's null unless the winter is under way and has a
 // forecast.
-data Total { id: Text, name: Text, winter: Winter, allowance_g: Int, kept_back_g: Int? }
+data Total {
+  id: Text,
+  name: Text,
+  winter: Winter,
+  allowance_g: Int,
+  held_g: Int,
+  remaining_g: Int,
+  kept_back_g: Int?,
+}
+
 Total is Json { writes_null = true }
 
 // Returns the totals of the areas that were protected in that winter.
@@ -34,6 +43,8 @@ fn totals(state: State, ids: [Text], winter: Winter, this_winter: Winter) -> Lis
       name: area.name,
       winter,
       allowance_g: try area.allowance_in(winter),
+      held_g: state.held(id, winter),
+      remaining_g: state.remaining(id, winter),
       kept_back_g: needs.map(it => (it.get(id) else Need {}).kept_back()),
     }
   })

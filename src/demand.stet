@@ -1,6 +1,7 @@
 // Works out how much salt each area's roads need for the expected storms.
 //
-// A storm calls for one run of every route.
+// A storm calls for one run of every route. Each run that's planned uses up one of its route's
+// storms, so what's kept back falls as the winter goes on, without a new forecast.
 import ./rationing { Budget, Grams }
 import ./roads { Section }
 import ./state { Forecast, State }
@@ -18,14 +19,17 @@ pub fn Need.budget(self, remaining: Int) -> Budget {
 // How many times a section is driven.
 data Drives { per_storm: Int = 0, to_come: Int = 0 }
 
-// An area whose roads need nothing is left out.
-pub fn by_area(state: State, forecast: Forecast) -> Map<Text, Need> {
+// `planning` is a route that's about to be run, and so counts even if its storms are used up. An
+// area whose roads need nothing is left out.
+pub fn by_area(state: State, forecast: Forecast, planning: Str? = none) -> Map<Text, Need> {
   var driven = Map<Text, Drives>()
   for row in state.routes.all() {
+    runs_made = state.runs.count_by(it => it.storms_met, (forecast.id, row.key()))
+    runs_to_come = max(forecast.storms - runs_made, if planning == row.key() { 1 } else { 0 })
     for leg in row.value().legs {
       edit drives = driven.get_or_insert(leg.section, Drives {})
       drives.per_storm += 1
-      drives.to_come += forecast.storms
+      drives.to_come += runs_to_come
     }
   }
 

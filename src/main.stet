@@ -13,6 +13,7 @@ import ./accounts
 import ./areas
 import ./forecasts
 import ./road_map
+import ./runs
 import ./state { database }
 
 fn add_routes(edit router: http.Router<Text>) {
@@ -20,6 +21,7 @@ fn add_routes(edit router: http.Router<Text>) {
   areas.add_routes(edit router)
   road_map.add_routes(edit router)
   forecasts.add_routes(edit router)
+  runs.add_routes(edit router)
   router.health("/healthz", () => true)
 }
 

@@ -1,5 +1,6 @@
+import tasks
 import server/scenarios { anonymous, day, wait }
-import ./town { Town, add_account, admin_settings, log_in }
+import ./town { Town, add_account, admin_settings, log_in, orders_of, path_of }
 
 with scenarios
 
@@ -118,5 +119,76 @@ test "an allowance carries over to the next winter, and changing it leaves past 
     expect engineer.get("/areas/harju").int_at("allowance_g") == 7
     expect engineer.get("/areas/harju?winter=2026").int_at("allowance_g") == 500_000
     expect engineer.get("/areas/harju?winter=2025").status() == 404
+  })
+}
+
+// ## Planning
+
+test "a run needs a known route and a forecast" {
+  with_town(town => {
+    town.map_section("lane", "minor", [(100, "")])
+    town.map_route("lane", ["lane"])
+    expect town.supervisor.post("/runs", `{"route":"nowhere"}`).text_at("field") == "route"
+    expect town.supervisor.post("/runs", `{"route":"lane"}`).text_at("error") == "no_forecast"
+    town.expect_storms(0)
+    expect orders_of(town.plan("lane")) == "lane salt 20.0"
+  })
+}
+
+test "a run holds its salt until it's canceled" {
+  with_town(town => {
+    town.map_harju(allowance: 90_000, storms: 3)
+    run = town.plan("both")
+    expect orders_of(run) == "lane salt 20.0, hill salt 20.0"
+    expect run.int_at("instructions.1.from_m") == 300 and run.int_at("instructions.1.to_m") == 400
+    expect town.total("harju", "remaining_g") == 60_000
+      and town.total("harju", "kept_back_g") == 20_000
+    expect town.truck.get("/runs?status=open").text_at("items.0.id") == run.text_at("id")
+
+    expect town.supervisor.post("{path_of(run)}/cancel", "").text_at("status") == "canceled"
+    expect town.total("harju", "remaining_g") == 90_000
+      and town.total("harju", "kept_back_g") == 30_000
+    expect town.truck.get("/runs?status=open").int_at("items.size") == 0
+    expect town.truck.get("/runs").int_at("items.size") == 1
+  })
+}
+
+test "a minor road can't take what a hill on another route needs" {
+  with_town(town => {
+    town.map_harju(allowance: 50_000, storms: 3)
+    expect town.engineer.delete("/routes/both").status() == 204
+    for id in ["lane", "hill"] { town.map_route(id, [id]) }
+
+    for lane in ["sand 0.0", "reduce 10.0", "reduce 10.0"] {
+      expect orders_of(town.plan("lane")) == "lane {lane}"
+      expect orders_of(town.plan("hill")) == "hill salt 20.0"
+    }
+
+    expect town.total("harju", "remaining_g") == 0
+    unexpected = town.plan("hill")
+    expect orders_of(unexpected) == "hill sand 0.0"
+    expect unexpected.text_at("instructions.0.limited_by") == "harju"
+  })
+}
+
+test "a shortage is spread evenly over the expected storms" {
+  with_town(town => {
+    town.map_harju(allowance: 20_000, storms: 4)
+    for _ in 0..4 {
+      expect orders_of(town.plan("both")) == "lane sand 0.0, hill reduce 10.0"
+    }
+  })
+}
+
+test "runs that are planned at the same time aren't given the same salt" {
+  with_town(town => {
+    town.map_harju(allowance: 35_000, storms: 1)
+    orders = simulate(only: [], () => tasks.map_index(3, _ => orders_of(town.plan("both"))))
+    expect orders.sorted() == [
+      "lane salt 20.0, hill salt 20.0",
+      "lane sand 0.0, hill reduce 10.0",
+      "lane sand 0.0, hill sand 0.0",
+    ]
+    expect town.total("harju", "remaining_g") == 0
   })
 }

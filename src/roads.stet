@@ -25,6 +25,11 @@ pub data Section is Json {
 
 pub fn Section.crosses(self, area: Str) -> Bool { @stretches.any(stretch => stretch.area == area) }
 
+// Returns each area once, in the order that they're reached.
+pub fn areas_crossed(sections: [Section]) -> List<Text> {
+  Set.of(sections.flat_map(section => section.stretches.filter_map(stretch => stretch.area))).keys()
+}
+
 // One drive along a section. It's reversed if it starts at the section's last stretch.
 pub data Leg is Json { section: Text, is_reversed: Bool = false }
 

@@ -3,6 +3,7 @@ import server/saved_state { Tx }
 import server/store
 import ./access { Role, Stamp }
 import ./roads { Route, Section }
+import ./run { Run }
 import ./units { AllowanceGrams, Name, Storms, Winter }
 
 // An allowance applies from its winter until the winter of a later one.
@@ -19,11 +20,28 @@ pub fn Area.allowance_in(self, winter: Winter) -> Int? {
 // `storms` counts from when it was set, and includes a storm that was then under way.
 pub data Forecast { id: Text, storms: Storms, set: Stamp }
 
+// An area's totals are sums that the store keeps of these indexes, so they can't drift from the
+// runs.
+pub data RunIndexes {
+  held: store.Index<(Text, Winter)>,      // by area
+  storms_met: store.Index<(Text, Text)>,  // by forecast and route
+  status: store.Index<Text>,
+}
+
+pub RunIndexes is store.Indexes<Text, Run> {
+  fn add_keys(edit self, _id: Text, run: Run) {
+    for area, grams in run.held() { @held.add_amount((area, run.winter), grams) }
+    if run.status is not :canceled { @storms_met.add((run.forecast_id, run.route)) }
+    @status.add(run.status.name)
+  }
+}
+
 pub type State {
   pub areas: store.Table<Text, Area> = store.Table(),
   pub sections: store.Table<Text, Section> = store.Table(),
   pub routes: store.Table<Text, Route> = store.Table(),
   pub forecasts: store.Table<Winter, Forecast> = store.Table(),
+  pub runs: store.Table<Text, Run, store.InMemory, RunIndexes> = store.Table(),
 }
 
 pub State is store.Tables
@@ -34,14 +52,26 @@ pub fn State.is_on_a_route(self, section_id: Str) -> Bool {
   @routes.all().values().any(route => route.legs.any(leg => leg.section == section_id))
 }
 
+pub fn State.held(self, area: Str, winter: Winter) -> Int {
+  @runs.sum_by(it => it.held, (area, winter))
+}
+
+// It's negative once the area is past its allowance.
+pub fn State.remaining(self, area: Str, winter: Winter) -> Int {
+  allowance =
+    @areas.get(area)?.allowance_in(winter) else panic("the area was protected that winter")
+  allowance - @held(area, winter)
+}
+
 pub State is saved_state.Stored {
   keeps_members = true
 
   fn rules(before: State, after: State, edit tx: Tx) {
     // A new table won't compile until it's listed here.
-    State { areas: _, sections: _, routes: _, forecasts } = after
+    State { areas: _, sections: _, routes: _, forecasts, runs: _ } = after
 
     map_rules(before, after, edit tx)
+    run_rules(before, after, edit tx)
 
     is_supervisor = tx.role == Role.supervisor.level
     may_forecast = forecasts.all_changes(before.forecasts, (_, _, _) => is_supervisor)
@@ -88,4 +118,25 @@ fn map_rules(before: State, after: State, edit tx: Tx) {
     areas.size() <= 500 and sections.size() <= 20_000 and routes.size() <= 200,
     message: "The map can have at most 500 areas, 20,000 sections and 200 routes.",
   )
+}
+
+fn run_rules(before: State, after: State, edit tx: Tx) {
+  runs = after.runs
+
+  runs_stay = runs.all_changes(before.runs, (_, old_run, new_run) => {
+    earlier = old_run else return true
+    new_run is some(run) and run.winter == earlier.winter and run.steps == earlier.steps
+  })
+
+  tx.guard_rule("a run is never removed, and keeps its winter and its plan", runs_stay)
+
+  may_plan = runs.all_changes(before.runs, (_, _, _) => tx.role == Role.supervisor.level)
+  tx.guard_rule("only a supervisor plans or cancels a run", may_plan)
+
+  within_allowance = runs.all_changes(before.runs, (_, old_run, new_run) => {
+    (none, some(run)) = (old_run, new_run) else return true
+    run.held().all((area, grams) => grams == 0 or after.remaining(area, run.winter) >= 0)
+  })
+
+  tx.guard_rule("a new run takes no area past its allowance", within_allowance)
 }

@@ -81,3 +81,22 @@ pub fn Town.map_harju(self, allowance: Int, storms: Int) {
   @map_route("both", ["lane", "hill"])
   @expect_storms(storms)
 }
+
+pub fn Town.plan(self, route: Str) -> Reply {
+  run = @supervisor.post("/runs", json.object().put("route", route).finish())
+  expect run.status() == 201
+  run
+}
+
+pub fn path_of(run: Reply) -> Text { "/runs/{run.text_at("id")}" }
+
+// Returns a run's instructions, as in "lane sand 0.0, hill salt 20.0".
+pub fn orders_of(run: Reply) -> Text {
+  List
+    .filled_by(run.int_at("instructions.size"), i => {
+      ["section", "action", "rate_g_m2"]
+        .map(field => run.text_at("instructions.{i}.{field}"))
+        .join(" ")
+    })
+    .join(", ")
+}

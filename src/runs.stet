@@ -1,0 +1,121 @@
+// The routes that plan, show and cancel runs.
+import error
+import json { Json }
+import server/http { Request, Response, SignedIn }
+import server/verbs { Verbs }
+import ./access { Supervisor }
+import ./api { Listed, Paging, PageSize }
+import ./planning
+import ./rationing { Action }
+import ./roads { Class }
+import ./run { Run, Status }
+import ./state { database }
+import ./units { Rate, Width, Winter }
+import ./tracing
+
+pub fn add_routes(edit router: http.Router<Text>) {
+  router.write("POST /runs", plan)
+  router.read("GET /runs", list)
+  router.read("GET /runs/:id", show)
+  router.write("POST /runs/:id/cancel", cancel)
+}
+
+data InstructionView is Json {
+  section: Text,
+  name: Text,
+  class: Class,
+  from_m: Int,
+  to_m: Int,
+  action: Action,
+  width_m: Width,
+  rate_g_m2: Rate,
+  limited_by: Text?,
+}
+
+data AreaShare is Json { area: Text, held_g: Int }
+
+data RunView is Json {
+  id: Text,
+  route: Text,
+  winter: Winter,
+  status: Status,
+  planned_by: Text,
+  planned_at: Moment,
+  instructions: List<InstructionView>,
+  areas: List<AreaShare>,
+}
+
+fn view(id: Str, run: Run) -> RunView {
+  var instructions = List<InstructionView>(), from_m = 0
+  for step in run.steps {
+    order = run.order(step)
+    to_m = from_m + tracing.length(order.section.stretches)
+    instructions.push(InstructionView {
+      section: step.leg.section,
+      name: order.section.name,
+      class: order.section.class,
+      from_m,
+      to_m,
+      action: order.action(),
+      width_m: order.section.width_m,
+      rate_g_m2: order.rate,
+      limited_by: order.limited_by,
+    })
+
+    from_m = to_m
+  }
+
+  RunView {
+    id,
+    route: run.route,
+    winter: run.winter,
+    status: run.status,
+    planned_by: run.planned.by,
+    planned_at: run.planned.at,
+    instructions,
+    areas: run.held().map((area, held_g) => AreaShare { area, held_g }),
+  }
+}
+
+data RunForm is Json { route: Text }
+
+// Planning and saving are one change, so two runs can't be given the same salt.
+fn plan(supervisor: Supervisor, request: Request, form: RunForm) -> Response {
+  database.write(request, supervisor.caller, (state, tx) => {
+    id = tx.new_id()
+    run = planning.plan_run(state, form.route, access.stamp(tx))
+    state.runs.insert(id, run)
+    http.json_of(201, view(id, run))
+  })
+}
+
+data RunFilter is http.Query { status: Status?, from: Text = "", limit: PageSize = 50 }
+data RunSummary is Json { id: Text, route: Text, status: Status, planned_at: Moment }
+
+fn summarize(id: Str, run: Run) -> RunSummary {
+  RunSummary { id, route: run.route, status: run.status, planned_at: run.planned.at }
+}
+
+// The newest comes first.
+fn list(_: SignedIn<Text>, request: Request, wanted: RunFilter) -> Listed<RunSummary> {
+  database.read(request, state => {
+    status = wanted.status else return Listed(
+      state.runs.all().reversed().page(wanted.from, wanted.limit, (id, run) => summarize(id, run))
+    )
+    rows = state.runs.all_with_key(it => it.status, status.name)
+    Listed(rows.reversed().page(wanted.from, wanted.limit, (id, run) => summarize(id, run)))
+  })
+}
+
+fn show(_: SignedIn<Text>, request: Request, id: Str) -> RunView {
+  database.read(request, state => view(id, error.found(state.runs.get(id))))
+}
+
+fn cancel(supervisor: Supervisor, request: Request, id: Str) -> Response {
+  database.write(request, supervisor.caller, (state, _) => {
+    var run = error.found(state.runs.get(id))
+    run.status = :canceled
+    state.runs.put(id, run)
+    http.json_of(200, view(id, run))
+  })
+}
