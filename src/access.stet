@@ -47,6 +47,23 @@ pub Supervisor is verbs.Caller<Text> {
   }
 }
 
+// A truck, or a supervisor who reports for one.
+pub check Reporter { pub readonly caller: SignedIn<Text> }
+
+pub Reporter is verbs.Caller<Text> {
+  checks = ["truck or supervisor"]
+
+  fn admit(take by: SignedIn<Text>, _given: (), edit _tx: verbs.NoDatabase) -> Reporter {
+    if role_at(by.role) is not :truck | :supervisor {
+      fail error.forbidden("Only a truck or a supervisor may do this.")
+    }
+
+    Reporter { caller: by }
+  }
+}
+
+pub fn Reporter.may_correct(self) -> Bool { @caller.role == Role.supervisor.level }
+
 // Who did something, by their account's name, and when.
 pub data Stamp { by: Text, at: Moment }
 

@@ -4,7 +4,7 @@ import json { Json }
 import server/http { Request, Response, SignedIn }
 import server/verbs { Verbs }
 import ./access { Engineer }
-import ./api
+import ./api { Listed, Paging }
 import ./demand { Need }
 import ./state { Allowance, Area, database, State }
 import ./units { AllowanceGrams, Id, Name, Winter }
@@ -12,6 +12,7 @@ import ./units { AllowanceGrams, Id, Name, Winter }
 pub fn add_routes(edit router: http.Router<Text>) {
   router.read("GET /areas", list)
   router.read("GET /areas/:id", show)
+  router.read("GET /areas/:id/runs", list_runs)
   router.write("PUT /areas/:id", save)
 }
 
@@ -25,6 +26,7 @@ data Total {
   name: Text,
   winter: Winter,
   allowance_g: Int,
+  spread_g: Int,
   held_g: Int,
   remaining_g: Int,
   kept_back_g: Int?,
@@ -43,6 +45,7 @@ fn totals(state: State, ids: [Text], winter: Winter, this_winter: Winter) -> Lis
       name: area.name,
       winter,
       allowance_g: try area.allowance_in(winter),
+      spread_g: state.spread(id, winter),
       held_g: state.held(id, winter),
       remaining_g: state.remaining(id, winter),
       kept_back_g: needs.map(it => (it.get(id) else Need {}).kept_back()),
@@ -65,6 +68,30 @@ fn show(_: SignedIn<Text>, request: Request, id: Text, wanted: InWinter) -> Tota
   this_winter = units.winter_at(Clock.now())
   database.read(request, state => {
     error.found(totals(state, [id], wanted.winter else this_winter, this_winter).first())
+  })
+}
+
+data Charge is Json { run: Text, route: Text, planned_at: Moment, spread_g: Int, held_g: Int }
+
+// These add up to the area's total.
+fn list_runs(
+  _: SignedIn<Text>,
+  request: Request,
+  id: Text,
+  wanted: InWinter,
+  paging: Paging,
+) -> Listed<Charge> {
+  winter = wanted.winter else units.winter_at(Clock.now())
+  database.read(request, state => {
+    if not state.areas.has(id) { fail error.not_found() }
+    rows = state.runs.all_with_key(it => it.spread, (id, winter))
+    Listed(rows.page(paging.from, paging.limit, (run_id, run) => Charge {
+      run: run_id,
+      route: run.route,
+      planned_at: run.planned.at,
+      spread_g: run.spread_above(id),
+      held_g: run.held_above(id),
+    }))
   })
 }
 

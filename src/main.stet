@@ -12,6 +12,7 @@ import ./access { Role }
 import ./accounts
 import ./areas
 import ./forecasts
+import ./reports
 import ./road_map
 import ./runs
 import ./state { database }
@@ -22,6 +23,7 @@ fn add_routes(edit router: http.Router<Text>) {
   road_map.add_routes(edit router)
   forecasts.add_routes(edit router)
   runs.add_routes(edit router)
+  reports.add_routes(edit router)
   router.health("/healthz", () => true)
 }
 

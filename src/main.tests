@@ -1,6 +1,6 @@
 import tasks
 import server/scenarios { anonymous, day, wait }
-import ./town { Town, add_account, admin_settings, log_in, orders_of, path_of }
+import ./town { Town, add_account, admin_settings, dry_salt, log_in, orders_of, path_of }
 
 with scenarios
 
@@ -190,5 +190,85 @@ test "runs that are planned at the same time aren't given the same salt" {
       "lane sand 0.0, hill sand 0.0",
     ]
     expect town.total("harju", "remaining_g") == 0
+  })
+}
+
+// ## Reports
+
+test "a report is traced along the route as it was planned, and replaces what was held" {
+  with_town(town => {
+    for area in ["a", "b"] { town.set_allowance(area, 1_000_000) }
+    town.map_section("ridge", "main", [(100, "a"), (200, ""), (300, "b")])
+    town.map_route("back", ["-ridge"])
+    town.expect_storms(2)
+    run = path_of(town.plan("back"))
+    town.map_section("ridge", "main", [(600, "a")])
+
+    brine =
+      `{"passes":[{"from_m":250,"to_m":510,"width_m":3.5,"rate_g_m2":30,"strength_percent":23}]}`
+    reported = town.truck.put("{run}/report", brine)
+    expect reported.int_at("spread_g") == 6279 and reported.int_at("outside_areas_g") == 4830
+    expect town.total("b", "spread_g") == 1208 and town.total("a", "spread_g") == 241
+    expect town.total("a", "held_g") == 0 and town.total("a", "remaining_g") == 999_759
+    expect town.truck.get("/areas/b/runs").int_at("items.0.spread_g") == 1208
+  })
+}
+
+test "a report that can't be traced is refused whole" {
+  with_town(town => {
+    town.map_harju(allowance: 90_000, storms: 3)
+    run = path_of(town.plan("both"))
+    too_far = town.truck.put("{run}/report", dry_salt([(0, 400, 20), (0, 401, 20)]))
+    expect too_far.status() == 400 and too_far.text_at("field") == "passes[1].to_m"
+    for pass in [(5, 5, 20), (9, 5, 20), (-1, 5, 20), (0, 5, -1)] {
+      expect town.truck.put("{run}/report", dry_salt([pass])).status() == 400
+    }
+
+    expect town.total("harju", "spread_g") == 0 and town.total("harju", "held_g") == 30_000
+  })
+}
+
+test "salt is charged even if its run was canceled, or it's over the allowance" {
+  with_town(town => {
+    town.map_harju(allowance: 40_000, storms: 1)
+    run = path_of(town.plan("both"))
+    expect town.supervisor.post("{run}/cancel", "").status() == 200
+    expect town.truck.put("{run}/report", dry_salt([(0, 400, 40)])).status() == 200
+    expect town.supervisor.post("{run}/cancel", "").status() == 409
+    expect town.total("harju", "remaining_g") == -20_000
+    expect orders_of(town.plan("both")) == "lane sand 0.0, hill sand 0.0"
+  })
+}
+
+test "a run is charged once, and only a supervisor can correct it" {
+  with_town(town => {
+    town.map_harju(allowance: 90_000, storms: 3)
+    run = path_of(town.plan("both"))
+    (first, second) = (dry_salt([(0, 400, 200)]), dry_salt([(0, 400, 20)]))
+    statuses = simulate(
+      only: [],
+      () => tasks.map_index(2, _ => town.truck.put("{run}/report", first).status()),
+    )
+    expect statuses == [200, 200] and town.total("harju", "spread_g") == 300_000
+
+    expect town.truck.put("{run}/report", second).status() == 409
+    expect town.supervisor.put("{run}/report", second).status() == 200
+    expect town.total("harju", "spread_g") == 30_000
+
+    reports = town.engineer.get("{run}/reports")
+    expect reports.int_at("items.size") == 2 and reports.text_at("items.1.sent_by") == "truck"
+  })
+}
+
+test "a late report is charged to the winter in which its run was planned" {
+  with_town(town => {
+    town.map_harju(allowance: 90_000, storms: 3)
+    run = path_of(town.plan("both"))
+    wait(day * 130)
+
+    truck = log_in("truck")
+    expect truck.put("{run}/report", dry_salt([(0, 400, 20)])).status() == 200
+    expect truck.get("/areas/harju?winter=2026").int_at("remaining_g") == 60_000
+    expect truck.get("/areas/harju").int_at("remaining_g") == 90_000
   })
 }

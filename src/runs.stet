@@ -20,7 +20,7 @@ pub fn add_routes(edit router: http.Router<Text>) {
   router.write("POST /runs/:id/cancel", cancel)
 }
 
-data InstructionView is Json {
+pub data InstructionView is Json {
   section: Text,
   name: Text,
   class: Class,
@@ -32,9 +32,10 @@ data InstructionView is Json {
   limited_by: Text?,
 }
 
-data AreaShare is Json { area: Text, held_g: Int }
+pub data AreaShare is Json { area: Text, held_g: Int, spread_g: Int }
 
-data RunView is Json {
+// `spread_g` is the sum of the areas' and `outside_areas_g`.
+pub data RunView is Json {
   id: Text,
   route: Text,
   winter: Winter,
@@ -43,9 +44,11 @@ data RunView is Json {
   planned_at: Moment,
   instructions: List<InstructionView>,
   areas: List<AreaShare>,
+  outside_areas_g: Int,
+  spread_g: Int,
 }
 
-fn view(id: Str, run: Run) -> RunView {
+pub fn view(id: Str, run: Run) -> RunView {
   var instructions = List<InstructionView>(), from_m = 0
   for step in run.steps {
     order = run.order(step)
@@ -73,7 +76,10 @@ fn view(id: Str, run: Run) -> RunView {
     planned_by: run.planned.by,
     planned_at: run.planned.at,
     instructions,
-    areas: run.held().map((area, held_g) => AreaShare { area, held_g }),
+    areas: run.held()
+      .map((area, held_g) => AreaShare { area, held_g, spread_g: run.spread_above(area) }),
+    outside_areas_g: run.spread_above(none),
+    spread_g: run.spread.values().sum(),
   }
 }
 
@@ -114,6 +120,10 @@ fn show(_: SignedIn<Text>, request: Request, id: Str) -> RunView {
 fn cancel(supervisor: Supervisor, request: Request, id: Str) -> Response {
   database.write(request, supervisor.caller, (state, _) => {
     var run = error.found(state.runs.get(id))
+    if run.status is :reported {
+      fail error.conflict("This run has been made.", "already_reported")
+    }
+
     run.status = :canceled
     state.runs.put(id, run)
     http.json_of(200, view(id, run))

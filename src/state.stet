@@ -4,6 +4,7 @@ import server/store
 import ./access { Role, Stamp }
 import ./roads { Route, Section }
 import ./run { Run }
+import ./tracing { Pass }
 import ./units { AllowanceGrams, Name, Storms, Winter }
 
 // An allowance applies from its winter until the winter of a later one.
@@ -20,17 +21,24 @@ pub fn Area.allowance_in(self, winter: Winter) -> Int? {
 // `storms` counts from when it was set, and includes a storm that was then under way.
 pub data Forecast { id: Text, storms: Storms, set: Stamp }
 
+pub data Report { passes: List<Pass>, sent: Stamp }
+
 // An area's totals are sums that the store keeps of these indexes, so they can't drift from the
 // runs.
 pub data RunIndexes {
   held: store.Index<(Text, Winter)>,      // by area
+  spread: store.Index<(Text, Winter)>,    // by area
   storms_met: store.Index<(Text, Text)>,  // by forecast and route
   status: store.Index<Text>,
 }
 
 pub RunIndexes is store.Indexes<Text, Run> {
   fn add_keys(edit self, _id: Text, run: Run) {
-    for area, grams in run.held() { @held.add_amount((area, run.winter), grams) }
+    for area, grams in run.held() {
+      @held.add_amount((area, run.winter), grams)
+      @spread.add_amount((area, run.winter), run.spread_above(area))
+    }
+
     if run.status is not :canceled { @storms_met.add((run.forecast_id, run.route)) }
     @status.add(run.status.name)
   }
@@ -42,6 +50,7 @@ pub type State {
   pub routes: store.Table<Text, Route> = store.Table(),
   pub forecasts: store.Table<Winter, Forecast> = store.Table(),
   pub runs: store.Table<Text, Run, store.InMemory, RunIndexes> = store.Table(),
+  pub reports: store.Table<(Text, Int), Report> = store.Table(),  // by run, in the order sent
 }
 
 pub State is store.Tables
@@ -56,11 +65,19 @@ pub fn State.held(self, area: Str, winter: Winter) -> Int {
   @runs.sum_by(it => it.held, (area, winter))
 }
 
+pub fn State.spread(self, area: Str, winter: Winter) -> Int {
+  @runs.sum_by(it => it.spread, (area, winter))
+}
+
 // It's negative once the area is past its allowance.
 pub fn State.remaining(self, area: Str, winter: Winter) -> Int {
   allowance =
     @areas.get(area)?.allowance_in(winter) else panic("the area was protected that winter")
-  allowance - @held(area, winter)
+  allowance - @spread(area, winter) - @held(area, winter)
+}
+
+pub fn State.last_report(self, run_id: Str) -> Report? {
+  @reports.get((run_id, @reports.count_under(run_id) - 1))
 }
 
 pub State is saved_state.Stored {
@@ -68,7 +85,7 @@ pub State is saved_state.Stored {
 
   fn rules(before: State, after: State, edit tx: Tx) {
     // A new table won't compile until it's listed here.
-    State { areas: _, sections: _, routes: _, forecasts, runs: _ } = after
+    State { areas: _, sections: _, routes: _, forecasts, runs: _, reports: _ } = after
 
     map_rules(before, after, edit tx)
     run_rules(before, after, edit tx)
@@ -130,8 +147,25 @@ fn run_rules(before: State, after: State, edit tx: Tx) {
 
   tx.guard_rule("a run is never removed, and keeps its winter and its plan", runs_stay)
 
-  may_plan = runs.all_changes(before.runs, (_, _, _) => tx.role == Role.supervisor.level)
-  tx.guard_rule("only a supervisor plans or cancels a run", may_plan)
+  is_supervisor = tx.role == Role.supervisor.level
+  may_change = runs.all_changes(before.runs, (_, old_run, new_run) => {
+    (some(earlier), some(run)) = (old_run, new_run) else return is_supervisor
+    is_first_report = earlier.status is not :reported
+      and run == Run { ..earlier, status: :reported, spread: run.spread }
+    is_supervisor or (tx.role == Role.truck.level and is_first_report)
+  })
+
+  tx.guard_rule("only a supervisor changes a run, apart from a truck's first report", may_change)
+
+  reports_stay = after.reports.all_old_rows(before.reports, _ => false)
+  tx.guard_rule("a report is never changed or removed", reports_stay)
+
+  is_reported = runs.all_changes(before.runs, (id, old_run, new_run) => {
+    (new_run?.spread else Map()) == (old_run?.spread else Map())
+      or after.reports.count_under(id) > before.reports.count_under(id)
+  })
+
+  tx.guard_rule("only a report changes what a run is charged", is_reported)
 
   within_allowance = runs.all_changes(before.runs, (_, old_run, new_run) => {
     (none, some(run)) = (old_run, new_run) else return true

@@ -100,3 +100,18 @@ pub fn orders_of(run: Reply) -> Text {
     })
     .join(", ")
 }
+
+// Returns a report of dry salt, 5 m wide. Each pass is its start, its end and its rate.
+pub fn dry_salt(passes: [(Int, Int, Int)]) -> Text {
+  parts = passes.map(((from, to, rate)) => {
+    json.object()
+      .put("from_m", from)
+      .put("to_m", to)
+      .put("width_m", 5)
+      .put("rate_g_m2", rate)
+      .put("strength_percent", 100)
+      .finish()
+  })
+
+  `{"passes":[` + parts.join(",") + "]}"
+}

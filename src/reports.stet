@@ -1,0 +1,60 @@
+// The routes through which a run's salt is reported and charged.
+import error
+import json { Json }
+import server/http { Request, Response, SignedIn }
+import server/verbs { Verbs }
+import ./access { Reporter }
+import ./api { Listed, Paging }
+import ./runs
+import ./state { database, Report }
+import ./tracing { Pass }
+
+pub fn add_routes(edit router: http.Router<Text>) {
+  // allow(mass-assignment): a truck sets every field of a pass
+  router.write("PUT /runs/:id/report", save)
+  router.read("GET /runs/:id/reports", list)
+}
+
+data ReportForm is Json { passes: List<Pass> where it.size <= 5000 }
+
+// A report is never refused for the allowance, or because its run was canceled: the salt is already
+// on the road. Sending the same one again changes nothing, so a truck can safely retry.
+fn save(reporter: Reporter, request: Request, id: Str, form: ReportForm) -> Response {
+  database.write(request, reporter.caller, (state, tx) => {
+    var run = error.found(state.runs.get(id))
+    if state.last_report(id) is some(last) {
+      if last.passes == form.passes { return http.json_of(200, runs.view(id, run)) }
+      if not reporter.may_correct() {
+        fail error.conflict(
+          "This run has a report. A supervisor can correct it.",
+          "already_reported",
+        )
+      }
+    }
+
+    road = run.road()
+    length = tracing.length(road)
+    if form.passes.find_where(pass => pass.to_m > length) is some(index) {
+      fail api.bad_field("passes[{index}].to_m", "is past the end of the run, at {length} m")
+    }
+
+    run.spread = tracing.divide(road, form.passes)
+    run.status = :reported
+    state.runs.put(id, run)
+    report = Report { passes: form.passes, sent: access.stamp(tx) }
+    state.reports.insert((id, state.reports.count_under(id)), report)
+    http.json_of(200, runs.view(id, run))
+  })
+}
+
+data ReportView is Json { sent_by: Text, sent_at: Moment, passes: List<Pass> }
+
+// The newest comes first, and is the one that's charged.
+fn list(_: SignedIn<Text>, request: Request, id: Str, paging: Paging) -> Listed<ReportView> {
+  database.read(request, state => {
+    if not state.runs.has(id) { fail error.not_found() }
+    Listed(state.reports.all().under(id).reversed().page(paging.from, paging.limit, (_, report) => {
+      ReportView { sent_by: report.sent.by, sent_at: report.sent.at, passes: report.passes }
+    }))
+  })
+}
