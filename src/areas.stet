@@ -1,11 +1,13 @@
 // The routes for groundwater areas and their allowances.
 import error
+import format
 import json { Json }
 import server/http { Request, Response, SignedIn }
 import server/verbs { Verbs }
 import ./access { Engineer }
 import ./api { Listed, Paging }
 import ./demand { Need }
+import ./overrides { OverrideView }
 import ./state { Allowance, Area, database, State }
 import ./units { AllowanceGrams, Id, Name, Winter }
 
@@ -30,6 +32,7 @@ data Total {
   held_g: Int,
   remaining_g: Int,
   kept_back_g: Int?,
+  override_count: Int,
 }
 
 Total is Json { writes_null = true }
@@ -49,6 +52,7 @@ fn totals(state: State, ids: [Text], winter: Winter, this_winter: Winter) -> Lis
       held_g: state.held(id, winter),
       remaining_g: state.remaining(id, winter),
       kept_back_g: needs.map(it => (it.get(id) else Need {}).kept_back()),
+      override_count: state.overrides.count_by(it => it.area, (id, winter)),
     }
   })
 }
@@ -64,10 +68,20 @@ fn list(_: SignedIn<Text>, request: Request, wanted: InWinter) -> Totals {
   })
 }
 
-fn show(_: SignedIn<Text>, request: Request, id: Text, wanted: InWinter) -> Total {
+data FullTotal is Json { total: format.Flat<Total>, overrides: Listed<OverrideView> }
+
+fn show(
+  _: SignedIn<Text>,
+  request: Request,
+  id: Text,
+  wanted: InWinter,
+  paging: Paging,
+) -> FullTotal {
   this_winter = units.winter_at(Clock.now())
+  winter = wanted.winter else this_winter
   database.read(request, state => {
-    error.found(totals(state, [id], wanted.winter else this_winter, this_winter).first())
+    total = error.found(totals(state, [id], winter, this_winter).first())
+    FullTotal { total: format.Flat(total), overrides: overrides.in_area(state, id, winter, paging) }
   })
 }
 

@@ -12,6 +12,7 @@ import ./access { Role }
 import ./accounts
 import ./areas
 import ./forecasts
+import ./overrides
 import ./reports
 import ./road_map
 import ./runs
@@ -24,6 +25,7 @@ fn add_routes(edit router: http.Router<Text>) {
   forecasts.add_routes(edit router)
   runs.add_routes(edit router)
   reports.add_routes(edit router)
+  overrides.add_routes(edit router)
   router.health("/healthz", () => true)
 }
 

@@ -272,3 +272,75 @@ test "a late report is charged to the winter in which its run was planned" {
     expect truck.get("/areas/harju").int_at("remaining_g") == 90_000
   })
 }
+
+// ## Overrides
+
+test "an override is accepted with nothing left, and appears in the total with its reason" {
+  with_town(town => {
+    town.map_harju(allowance: 0, storms: 3)
+    run = path_of(town.plan("both"))
+    overridden = town.override(run, "lane", "Jäätä koulun edessä")
+    expect orders_of(overridden) == "lane salt 20.0, hill sand 0.0"
+    expect overridden.text_at("instructions.0.override_reason") == "Jäätä koulun edessä"
+    expect town.total("harju", "held_g") == 20_000
+
+    expect town.truck.put("{run}/report", dry_salt([(0, 300, 21)])).status() == 200
+    total = town.engineer.get("/areas/harju")
+    expect total.int_at("spread_g") == 21_000 and total.int_at("remaining_g") == -21_000
+    expect total.text_at("overrides.items.0.reason") == "Jäätä koulun edessä"
+    expect total.text_at("overrides.items.0.given_by") == "supervisor"
+    expect total.int_at("overrides.items.0.areas.0.planned_g") == 0
+    expect total.int_at("overrides.items.0.areas.0.ordered_g") == 20_000
+  })
+}
+
+test "an override needs a supervisor, a reason and a real section" {
+  with_town(town => {
+    town.map_harju(allowance: 0, storms: 3)
+    path = "{path_of(town.plan("both"))}/overrides"
+    expect town.truck.post(path, `{"section":"hill","reason":"Ice"}`).status() == 403
+    expect town.supervisor.post(path, `{"section":"hill","reason":" "}`).status() == 400
+    expect town.supervisor.post(path, `{"section":"moon","reason":"Ice"}`).status() == 400
+    expect town.total("harju", "override_count") == 0
+  })
+}
+
+test "an override is accepted on a canceled or reported run, and none is ever forgotten" {
+  with_town(town => {
+    town.map_harju(allowance: 90_000, storms: 3)
+    run = path_of(town.plan("both"))
+    _ = town.override(run, "lane", "first", rate: 40)
+    expect town.supervisor.post("{run}/cancel", "").status() == 200
+    expect town.total("harju", "held_g") == 0
+
+    _ = town.override(run, "hill", "second", rate: 40)
+    reopened = town.override(run, "hill", "third", rate: 30)
+    expect orders_of(reopened) == "lane sand 0.0, hill salt 30.0"
+      and reopened.text_at("status") == "open"
+    expect town.total("harju", "held_g") == 15_000
+
+    expect town.truck.put("{run}/report", dry_salt([(0, 400, 30)])).status() == 200
+    _ = town.override(run, "lane", "given by radio", rate: 30)
+    expect town.total("harju", "held_g") == 0 and town.total("harju", "spread_g") == 45_000
+
+    total = town.truck.get("/areas/harju")
+    expect List.filled_by(4, i => total.json_at("overrides.items.{i}.is_in_force"))
+      == ["false", "false", "true", "true"]
+    expect town.truck.get("{run}/overrides").int_at("items.size") == 4
+  })
+}
+
+test "an override off the route adds a detour, and appears in each area that it crosses" {
+  with_town(town => {
+    town.map_harju(allowance: 90_000, storms: 3)
+    town.set_allowance("lahde", 0)
+    town.map_section("ramp", "minor", [(10, "harju"), (20, "lahde")])
+    run = path_of(town.plan("both"))
+    expect town.override(run, "ramp", "A bus is stuck").int_at("instructions.2.from_m") == 400
+    expect town.truck.put("{run}/report", dry_salt([(400, 430, 20)])).status() == 200
+    for (area, grams) in [("harju", 1000), ("lahde", 2000)] {
+      expect town.total(area, "spread_g") == grams
+      expect town.truck.get("/areas/{area}").contains("A bus is stuck")
+    }
+  })
+}

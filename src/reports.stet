@@ -39,7 +39,7 @@ fn save(reporter: Reporter, request: Request, id: Str, form: ReportForm) -> Resp
     }
 
     run.spread = tracing.divide(road, form.passes)
-    run.status = :reported
+    run.is_reported = true
     state.runs.put(id, run)
     report = Report { passes: form.passes, sent: access.stamp(tx) }
     state.reports.insert((id, state.reports.count_under(id)), report)

@@ -3,7 +3,7 @@ import json { Json }
 import ./access { Stamp }
 import ./rationing { Instruction }
 import ./roads { Leg, Stretch }
-import ./units { Winter }
+import ./units { Rate, Winter }
 
 pub type Status = open | canceled | reported
 pub Status is Json
@@ -12,14 +12,25 @@ pub Status is Json
 // the map can't move a run's distances or its salt.
 pub data Step { leg: Leg, planned: Instruction }
 
+// The override that's in force on a section.
+pub data Overruling { id: Text, rate: Rate, reason: Text }
+
 pub data Run {
   winter: Winter,
   route: Text,
   forecast_id: Text,
   planned: Stamp,
   steps: List<Step>,
-  status: Status = :open,
+  overrides: Map<Text, Overruling> = Map(),  // by section
+  is_canceled: Bool = false,
+  is_reported: Bool = false,
   spread: Map<Text?, Int> = Map(),  // grams by area, from its last report
+}
+
+// An override opens a canceled run again, though just for its own section.
+pub fn Run.status(self) -> Status {
+  if @is_reported { return :reported }
+  if @is_canceled and @overrides.is_empty() { :canceled } else { :open }
 }
 
 pub fn Run.road(self) -> List<Stretch> { @steps.flat_map(step => step.planned.section.stretches) }
@@ -34,11 +45,20 @@ pub fn Run.areas(self) -> List<Text> {
 
 // Returns what the truck is now to do on this step.
 pub fn Run.order(self, step: Step) -> Instruction {
-  if @status is :canceled {
-    Instruction { section: step.planned.section, rate: 0 }
-  } else {
-    step.planned
+  claim result.section == step.planned.section
+  claim if @overrides.get(step.leg.section) is some(given) { result.rate == given.rate }
+
+  section = step.planned.section
+  if @overrides.get(step.leg.section) is some(given) {
+    return Instruction { section, rate: given.rate }
   }
+
+  if @is_canceled { Instruction { section, rate: 0 } } else { step.planned }
+}
+
+// Returns what was planned for each drive along a section.
+pub fn Run.planned_on(self, section_id: Str) -> List<Instruction> {
+  @steps.filter(step => step.leg.section == section_id).map(step => step.planned)
 }
 
 // Returns the grams that are ordered but not yet reported. No other run can be given those.
@@ -51,5 +71,5 @@ pub fn Run.held(self) -> Map<Text, Int> {
 }
 
 fn Run.open_orders(self) -> List<Instruction> {
-  if @status is :reported { [] } else { @steps.map(step => @order(step)) }
+  if @is_reported { [] } else { @steps.map(step => @order(step)) }
 }

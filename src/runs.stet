@@ -30,6 +30,7 @@ pub data InstructionView is Json {
   width_m: Width,
   rate_g_m2: Rate,
   limited_by: Text?,
+  override_reason: Text?,
 }
 
 pub data AreaShare is Json { area: Text, held_g: Int, spread_g: Int }
@@ -63,6 +64,7 @@ pub fn view(id: Str, run: Run) -> RunView {
       width_m: order.section.width_m,
       rate_g_m2: order.rate,
       limited_by: order.limited_by,
+      override_reason: run.overrides.get(step.leg.section)?.reason,
     })
 
     from_m = to_m
@@ -72,7 +74,7 @@ pub fn view(id: Str, run: Run) -> RunView {
     id,
     route: run.route,
     winter: run.winter,
-    status: run.status,
+    status: run.status(),
     planned_by: run.planned.by,
     planned_at: run.planned.at,
     instructions,
@@ -99,7 +101,7 @@ data RunFilter is http.Query { status: Status?, from: Text = "", limit: PageSize
 data RunSummary is Json { id: Text, route: Text, status: Status, planned_at: Moment }
 
 fn summarize(id: Str, run: Run) -> RunSummary {
-  RunSummary { id, route: run.route, status: run.status, planned_at: run.planned.at }
+  RunSummary { id, route: run.route, status: run.status(), planned_at: run.planned.at }
 }
 
 // The newest comes first.
@@ -120,11 +122,12 @@ fn show(_: SignedIn<Text>, request: Request, id: Str) -> RunView {
 fn cancel(supervisor: Supervisor, request: Request, id: Str) -> Response {
   database.write(request, supervisor.caller, (state, _) => {
     var run = error.found(state.runs.get(id))
-    if run.status is :reported {
+    if run.is_reported {
       fail error.conflict("This run has been made.", "already_reported")
     }
 
-    run.status = :canceled
+    run.is_canceled = true
+    run.overrides.clear()
     state.runs.put(id, run)
     http.json_of(200, view(id, run))
   })

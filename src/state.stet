@@ -1,11 +1,12 @@
 // The stored data, and the rules that every change to it has to follow.
+import json { Json }
 import server/saved_state { Tx }
 import server/store
 import ./access { Role, Stamp }
 import ./roads { Route, Section }
 import ./run { Run }
 import ./tracing { Pass }
-import ./units { AllowanceGrams, Name, Storms, Winter }
+import ./units { AllowanceGrams, Name, Rate, Reason, Storms, Winter }
 
 // An allowance applies from its winter until the winter of a later one.
 pub data Allowance { winter: Winter, grams: AllowanceGrams }
@@ -39,8 +40,28 @@ pub RunIndexes is store.Indexes<Text, Run> {
       @spread.add_amount((area, run.winter), run.spread_above(area))
     }
 
-    if run.status is not :canceled { @storms_met.add((run.forecast_id, run.route)) }
-    @status.add(run.status.name)
+    if not run.is_canceled { @storms_met.add((run.forecast_id, run.route)) }
+    @status.add(run.status().name)
+  }
+}
+
+// What a section was to get above one area by the run's plan, and by the override.
+pub data OverrideSalt is Json { area: Text, planned_g: Int, ordered_g: Int }
+
+pub data Override {
+  winter: Winter,
+  section: Text,
+  rate: Rate,
+  reason: Reason,
+  given: Stamp,
+  areas: List<OverrideSalt>,
+}
+
+pub data OverrideIndexes { area: store.Index<(Text, Winter)> }
+
+pub OverrideIndexes is store.Indexes<(Text, Text), Override> {
+  fn add_keys(edit self, _key: (Text, Text), saved: Override) {
+    for salt in saved.areas { @area.add((salt.area, saved.winter)) }
   }
 }
 
@@ -51,6 +72,10 @@ pub type State {
   pub forecasts: store.Table<Winter, Forecast> = store.Table(),
   pub runs: store.Table<Text, Run, store.InMemory, RunIndexes> = store.Table(),
   pub reports: store.Table<(Text, Int), Report> = store.Table(),  // by run, in the order sent
+
+  // by run and id
+  pub overrides: store.Table<(Text, Text), Override, store.InMemory, OverrideIndexes> =
+    store.Table(),
 }
 
 pub State is store.Tables
@@ -85,10 +110,11 @@ pub State is saved_state.Stored {
 
   fn rules(before: State, after: State, edit tx: Tx) {
     // A new table won't compile until it's listed here.
-    State { areas: _, sections: _, routes: _, forecasts, runs: _, reports: _ } = after
+    State { areas: _, sections: _, routes: _, forecasts, runs: _, reports: _, overrides: _ } = after
 
     map_rules(before, after, edit tx)
     run_rules(before, after, edit tx)
+    override_rules(before, after, edit tx)
 
     is_supervisor = tx.role == Role.supervisor.level
     may_forecast = forecasts.all_changes(before.forecasts, (_, _, _) => is_supervisor)
@@ -142,7 +168,9 @@ fn run_rules(before: State, after: State, edit tx: Tx) {
 
   runs_stay = runs.all_changes(before.runs, (_, old_run, new_run) => {
     earlier = old_run else return true
-    new_run is some(run) and run.winter == earlier.winter and run.steps == earlier.steps
+    new_run is some(run)
+      and run.winter == earlier.winter
+      and run.steps.first_items(earlier.steps.size) == earlier.steps
   })
 
   tx.guard_rule("a run is never removed, and keeps its winter and its plan", runs_stay)
@@ -150,8 +178,8 @@ fn run_rules(before: State, after: State, edit tx: Tx) {
   is_supervisor = tx.role == Role.supervisor.level
   may_change = runs.all_changes(before.runs, (_, old_run, new_run) => {
     (some(earlier), some(run)) = (old_run, new_run) else return is_supervisor
-    is_first_report = earlier.status is not :reported
-      and run == Run { ..earlier, status: :reported, spread: run.spread }
+    is_first_report = not earlier.is_reported
+      and run == Run { ..earlier, is_reported: true, spread: run.spread }
     is_supervisor or (tx.role == Role.truck.level and is_first_report)
   })
 
@@ -173,4 +201,22 @@ fn run_rules(before: State, after: State, edit tx: Tx) {
   })
 
   tx.guard_rule("a new run takes no area past its allowance", within_allowance)
+}
+
+fn override_rules(before: State, after: State, edit tx: Tx) {
+  overrides = after.overrides
+
+  overrides_stay = overrides.all_old_rows(before.overrides, _ => false)
+  tx.guard_rule("an override is never changed or removed", overrides_stay)
+
+  may_override =
+    overrides.all_changes(before.overrides, (_, _, _) => tx.role == Role.supervisor.level)
+  tx.guard_rule("only a supervisor gives an override", may_override)
+
+  is_on_record = after.runs.all_changes(before.runs, (id, _, new_run) => {
+    run = new_run else return true
+    run.overrides.all((_, given) => overrides.has((id, given.id)))
+  })
+
+  tx.guard_rule("an override that's in force is on record", is_on_record)
 }

@@ -115,3 +115,11 @@ pub fn dry_salt(passes: [(Int, Int, Int)]) -> Text {
 
   `{"passes":[` + parts.join(",") + "]}"
 }
+
+pub fn Town.override(self, run_path: Str, section: Str, reason: Str, rate: Int? = none) -> Reply {
+  form = json.object().put("section", section).put("reason", reason)
+  body = if rate is some(grams) { form.put("rate_g_m2", grams).finish() } else { form.finish() }
+  run = @supervisor.post("{run_path}/overrides", body)
+  expect run.status() == 201
+  run
+}

@@ -10,6 +10,9 @@ pub type Id = Text
 pub type Name = Text
   where not it.is_blank() and it.char_count() <= 200, "must be 1 to 200 characters"
 
+pub type Reason = Text
+  where not it.is_blank() and it.char_count() <= 10_000, "must be 1 to 10,000 characters"
+
 pub type Length = Int where 1 <= it <= 100_000      // in meters
 pub type Distance = Int where 0 <= it <= 2_000_000  // in meters from the start of a route
 
