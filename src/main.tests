@@ -1,5 +1,7 @@
 import tasks
-import server/scenarios { anonymous, day, wait }
+import server/access_test { Customer }
+import server/request_search
+import server/scenarios { Reply, anonymous, day, set_disk_fault, wait }
 import ./town { Town, add_account, admin_settings, dry_salt, log_in, orders_of, path_of }
 
 with scenarios
@@ -343,4 +345,86 @@ test "an override off the route adds a detour, and appears in each area that it 
       expect town.truck.get("/areas/{area}").contains("A bus is stuck")
     }
   })
+}
+
+// The simulated disk takes no bytes at all, so the store's reserve can't help here.
+test "an override that the disk can't take is refused, and can be sent again" {
+  with_town(town => {
+    town.map_harju(allowance: 90_000, storms: 3)
+    run = path_of(town.plan("both"))
+    set_disk_fault(:full)
+    expect town.supervisor.post("{run}/overrides", `{"section":"hill","reason":"Ice"}`).status()
+      == 507
+    set_disk_fault(:ok)
+    wait(1m)
+    _ = town.override(run, "hill", "Ice")
+    expect town.total("harju", "override_count") == 1
+  })
+}
+
+// ## The whole server
+
+fn send_write(town: Town, run: Str, i: Int) -> Reply {
+  supervisor = town.supervisor.with_header("idempotency-key", "key-{i}")
+  match i {
+    0 => town.truck.put("{run}/report", dry_salt([(0, 400, 10)]))
+    1 => supervisor.post("{run}/overrides", `{"section":"hill","reason":"Ice"}`)
+    else => supervisor.post("/runs", `{"route":"both"}`)
+  }
+}
+
+test "whatever fails, what was acknowledged is kept, and a retry doesn't count it twice" {
+  set_time_limit(5m)
+  with_town(town => {
+    town.map_harju(allowance: 900_000, storms: 3)
+    run = path_of(town.plan("both"))
+    replies = simulate(() => tasks.map_index(3, i => send_write(town, run, i)))
+    if replies[0].end is :status(200) { expect town.total("harju", "spread_g") == 15_000 }
+    if replies[1].end is :status(201) { expect town.total("harju", "override_count") == 1 }
+    if replies[2].end is :status(201) { expect town.truck.get(path_of(replies[2])).status() == 200 }
+
+    expect tasks.map_index(3, i => send_write(town, run, i).status()) == [200, 201, 201]
+    expect town.total("harju", "spread_g") == 15_000 and town.total("harju", "held_g") == 30_000
+    expect town.total("harju", "override_count") == 1
+  })
+}
+
+// Everyone works for one municipality, so what's kept apart here is the roles.
+fn set_up_staff(name: Str) -> Customer {
+  town = Town("{name}-")
+  town.map_harju(allowance: 50_000, storms: 2)
+  town.map_section("spare", "main", [(10, "harju")])
+  town.map_route("spare", ["hill"])
+  run = path_of(town.plan("both"))
+  _ = town.override(run, "lane", "Ice at {name}")
+  expect town.truck.put("{run}/report", dry_salt([(0, 400, 10)])).status() == 200
+  _ = town.plan("both")
+
+  expect add_account(town.admin, "{name}-spare", "truck").status() == 201
+  passwords = "\{\"old_password\":\"{name}-spare password\",\"new_password\":\"another password\"}"
+  expect log_in("{name}-spare").post("/password", passwords).status() == 200
+
+  Customer {
+    people: [town.admin, town.supervisor, town.engineer, town.truck],
+    refused: [
+      (town.truck, "POST PUT DELETE /* except /login /logout /password /runs/:id/report"),
+      (
+        town.engineer,
+        "POST PUT DELETE /* except /login /logout /password /areas/* /sections/* /routes/*",
+      ),
+      (town.supervisor, "POST PUT DELETE /* except /login /logout /password /forecast /runs/*"),
+      (town.admin, "POST PUT DELETE /* except /login /logout /password /accounts/*"),
+      (town.supervisor, "/accounts/*"),
+    ],
+  }
+}
+
+test "each route refuses strangers and the wrong roles" {
+  set_time_limit(5m)
+  access_test.run(with_server, set_up_staff, [:shared("/*")])
+}
+
+test "no sequence of requests breaks a rule or causes a panic" (seed: request_search.Seed) {
+  set_time_limit(5m)
+  request_search.run(with_server, seed, set_up_staff)
 }
