@@ -23,9 +23,14 @@ fn add_routes(edit router: http.Router<Text>) {
   areas.add_routes(edit router)
   road_map.add_routes(edit router)
   forecasts.add_routes(edit router)
-  runs.add_routes(edit router)
-  reports.add_routes(edit router)
-  overrides.add_routes(edit router)
+
+  // On the largest map, these come close to the usual limit of 250 ms.
+  router.with(http.Options { cpu: 2s }, group => {
+    runs.add_routes(edit group)
+    reports.add_routes(edit group)
+    overrides.add_routes(edit group)
+  })
+
   router.health("/healthz", () => true)
 }
 

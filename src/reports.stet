@@ -5,6 +5,7 @@ import server/http { Request, Response, SignedIn }
 import server/verbs { Verbs }
 import ./access { Reporter }
 import ./api { Listed, Paging }
+import ./run { Run }
 import ./runs
 import ./state { database, Report }
 import ./tracing { Pass }
@@ -20,6 +21,9 @@ data ReportForm is Json { passes: List<Pass> where it.size <= 5000 }
 // A report is never refused for the allowance, or because its run was canceled: the salt is already
 // on the road. Sending the same one again changes nothing, so a truck can safely retry.
 fn save(reporter: Reporter, request: Request, id: Str, form: ReportForm) -> Response {
+  // A long report would hold up other writers, so it's traced first. A run's road can only grow at
+  // its end, so the answer stays right.
+  spread = database.read(request, state => trace_on(error.found(state.runs.get(id)), form.passes))
   database.write(request, reporter.caller, (state, tx) => {
     var run = error.found(state.runs.get(id))
     if state.last_report(id) is some(last) {
@@ -32,19 +36,23 @@ fn save(reporter: Reporter, request: Request, id: Str, form: ReportForm) -> Resp
       }
     }
 
-    road = run.road()
-    length = tracing.length(road)
-    if form.passes.find_where(pass => pass.to_m > length) is some(index) {
-      fail api.bad_field("passes[{index}].to_m", "is past the end of the run, at {length} m")
-    }
-
-    run.spread = tracing.divide(road, form.passes)
+    run.spread = spread
     run.is_reported = true
     state.runs.put(id, run)
     report = Report { passes: form.passes, sent: access.stamp(tx) }
     state.reports.insert((id, state.reports.count_under(id)), report)
     http.json_of(200, runs.view(id, run))
   })
+}
+
+fn trace_on(run: Run, passes: [Pass]) -> Map<Text?, Int> {
+  road = run.road()
+  length = tracing.length(road)
+  if passes.find_where(pass => pass.to_m > length) is some(index) {
+    fail api.bad_field("passes[{index}].to_m", "is past the end of the run, at {length} m")
+  }
+
+  tracing.divide(road, passes)
 }
 
 data ReportView is Json { sent_by: Text, sent_at: Moment, passes: List<Pass> }

@@ -1,0 +1,128 @@
+// Runs the built server on the largest map, route and report that it allows, and checks that the
+// totals outlast a kill. It prints how long the large requests take.
+import exec
+import json
+import settings
+import tasks
+import unix
+import web
+
+const area_count = 500
+const section_count = 20_000
+const route_count = 200
+const legs_per_route = 500
+const stretches_per_section = 20
+const pass_count = 5000
+const route_length = legs_per_route * stretches_per_section * 100
+
+fn start() -> exec.Child {
+  program = settings.program("PROGRAM") else panic("PROGRAM isn't set")
+  options = exec.Start {
+    output: :pipe,
+    overrides: exec.any_environment(),
+    settings: [
+      exec.EnvVar { name: "ADMIN_NAME", value: "admin" },
+      exec.EnvVar { name: "ADMIN_PASSWORD", value: "a long password" },
+    ],
+  }
+
+  :started(server) = exec.start(program, options) else panic("the server didn't start")
+  if Exec.stream(server, :output)?.next() is none { panic("the server didn't start") }
+  server
+}
+
+fn log_in(name: Str) -> web.Client {
+  url = settings.url("URL") else panic("URL isn't set")
+  guest = web.Client { site: web.site(url) }
+  form = json.object().put("name", name).put("password", "a long password").finish()
+  token = send(guest, "POST", "/login", form).at("token").text()
+  web.Client { site: web.site(url), auth: web.bearer_from_secret(copy token, url) }
+}
+
+fn hire(admin: web.Client, role: Str) -> web.Client {
+  form = json.object().put("name", role).put("password", "a long password").put("role", role)
+  _ = send(admin, "POST", "/accounts", form.finish())
+  log_in(role)
+}
+
+fn send(client: web.Client, method: Str, path: Url, body: Str) -> json.Doc {
+  client.request(path, web.Request { method, body: :bytes("application/json", body.bytes) }).json()
+}
+
+fn timed<E>(what: Str, call: fn() -> json.Doc fails E) -> json.Doc {
+  began = Clock.monotonic()
+  reply = call()
+  Console.print("{what}: {Clock.monotonic() - began}")
+  reply
+}
+
+fn array_of(count: Int, item: fn(Int) -> Text) -> Text {
+  "[{List.filled_by(count, i => item(i)).join(",")}]"
+}
+
+// Every route crosses every area.
+fn draw_map(engineer: web.Client) {
+  _ = tasks.map_index(area_count, 16, area => {
+    _ = send(engineer, "PUT", "/areas/area-{area}", `{"name":"Area","allowance_g":40000000}`)
+  })
+
+  _ = tasks.map_index(section_count, 16, section => {
+    stretches = array_of(stretches_per_section, i => {
+      json.object().put("length_m", 100).put("area", "area-{(section + i) % area_count}").finish()
+    })
+
+    class = if section % 3 == 0 { "main" } else { "minor" }
+    form = `{"name":"Road","width_m":3.5,"rate_g_m2":10,`
+      + "\"class\":\"{class}\",\"stretches\":{stretches}}"
+    _ = send(engineer, "PUT", "/sections/section-{section}", form)
+  })
+
+  for route in 0..route_count {
+    legs = array_of(legs_per_route, i => {
+      json.object()
+        .put("section", "section-{(route * legs_per_route + i) % section_count}")
+        .finish()
+    })
+
+    _ = send(engineer, "PUT", "/routes/route-{route}", `{"name":"Route","legs":` + legs + "}")
+  }
+}
+
+// Each pass covers the whole route, with 0.07659 g of salt a meter.
+fn largest_report() -> Text {
+  pass =
+    `{"from_m":0,"width_m":3.33,"rate_g_m2":0.1,"strength_percent":23,"to_m":` + "{route_length}}"
+  `{"passes":` + array_of(pass_count, _ => copy pass) + "}"
+}
+
+fn main() {
+  var server = start()
+  admin = log_in("admin")
+  (engineer, supervisor, truck) =
+    (hire(admin, "engineer"), hire(admin, "supervisor"), hire(admin, "truck"))
+  draw_map(engineer)
+  _ = send(supervisor, "PUT", "/forecast", `{"storms":10}`)
+
+  run = timed("plan", () => send(supervisor, "POST", "/runs", `{"route":"route-0"}`))
+    .at("id")
+    .text()
+  override = `{"section":"section-0","reason":"Black ice"}`
+  _ = timed("override", () => send(supervisor, "POST", "/runs/{run}/overrides", override))
+  _ = timed("run", () => truck.get("/runs/{run}").json())
+  report = largest_report()
+  _ = timed("report", () => send(truck, "PUT", "/runs/{run}/report", report))
+
+  _ = exec.stop(server, :kill, 0s)
+  server = start()
+  totals = timed("totals", () => truck.get("/areas").json())
+  var spread = 0
+  for area in totals.at("areas").items() { spread += area.at("spread_g").int() }
+  if spread != 76_590 * pass_count { panic("the areas' totals don't add up to the report") }
+  if not truck.get("/areas/area-0").text().contains("Black ice") { panic("the override is lost") }
+
+  // On Windows, :term is a kill.
+  stopped = exec.stop(server, :term, 10s)
+  if stopped is not :exited(0) and Process.system() is not :windows {
+    panic("the server didn't stop cleanly")
+  }
+}
