@@ -29,8 +29,8 @@ pub fn Instruction.action(self) -> Action {
 // `budgets` has every area that the sections cross.
 pub fn plan(sections: [Section], budgets: Map<Text, Budget>) -> List<Instruction> {
   require budgets.all((area, budget) => {
-    normal_milligrams(sections, area, true) <= budget.priority_need * 1000
-      and normal_milligrams(sections, area, false) <= budget.minor_need * 1000
+    normal_milligrams(sections, area, true).ceil_div(1000) <= budget.priority_need
+      and normal_milligrams(sections, area, false).ceil_div(1000) <= budget.minor_need
   })
 
   claim result.size == sections.size

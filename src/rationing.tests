@@ -40,6 +40,19 @@ test "a section follows its shortest area, and a shortage doesn't reach beyond i
   expect orders[1].action() == :salt and orders[2].action() == :salt
 }
 
+test "the largest needs don't overflow" {
+  need = Int.max_value()
+  vast = Budget {
+    remaining: 1_000_000_000_000,
+    priority_need: need,
+    minor_need: need,
+    kept_back: need,
+  }
+
+  orders = plan([road(:hill, ["a"]), road(:minor, ["a"])], Map.of_pairs([("a", vast)]))
+  expect orders.all(order => order.action() == :sand)
+}
+
 type Short = Int where 1 <= it <= 50
 data Sample { class: Class, width: Width, rate: Rate where it > 0, in_a: Short, in_b: Short }
 
