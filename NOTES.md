@@ -22,3 +22,41 @@ SPEC.md is a short brief, so these were decided without the owner.
    those need for the expected storms.
 5. A safety override is always accepted, and stays in the area's total with the supervisor's reason.
 6. Only engineers change the map and the allowances, and only supervisors plan and override.
+
+## Other rules
+**Winters and allowances**
+- A winter runs from 1 July to 30 June, Finnish time. A run belongs to the winter in which it was planned.
+- An allowance applies from the current winter on, and unused salt doesn't carry over. Areas can't be
+  removed.
+
+**The forecast**
+- A run can't be planned until its winter has a forecast.
+- Each run uses up one of its route's storms, unless it's canceled. A new forecast starts the count again.
+- A route whose storms are used up can still be run, on what the other routes don't need. If that's
+  too little, its hills share the area's shortage.
+- A hill or a main road that's on no route still has salt kept for one drive in each storm.
+- Minor roads never get the last storm's worth of the hills' and main roads' salt, even at a forecast of 0.
+- Hills and main roads rank equally. A section has one rate along its whole length.
+
+**Runs and reports**
+- A run keeps the map as it was when it was planned, and holds its salt until it's reported or canceled.
+- A report is charged even if it's over the allowance or its run was canceled. A reported run can't
+  be canceled.
+- A report with a pass beyond the run's end is refused whole. Passes may overlap, and then add up.
+- Any truck may send a run's first report, and repeating it changes nothing. Only a supervisor can
+  replace it, and the earlier ones are kept.
+
+**Overrides**
+- An override needs a reason, and covers every drive along its section in that run. It may lower a
+  rate too. It's accepted whatever is left, and fails only if it can't be saved.
+- One for a section that isn't on the run adds that section at the run's end.
+- One on a canceled run opens it again for that section alone. One on a reported run is recorded, and
+  the report still decides the charge.
+- Canceling a run ends its overrides, and a later override replaces an earlier one. All stay listed.
+
+**Accounts and sizes**
+- The admin comes from the settings, and only manages accounts. A login lasts 30 days.
+- The map holds 500 areas, 20,000 sections of 20 stretches, and 200 routes of 500 legs. A section can't
+  be removed while a route uses it. A report has up to 5,000 passes, and a request up to 1 MiB.
+- A width is up to 30 m, in centimeters. A rate is up to 1,000 g/m², and it and a strength have one
+  decimal place. Distances are whole meters, up to 100 km for a stretch and 2,000 km in a report.
