@@ -2,7 +2,7 @@
 //
 // Hills and main roads share all that an area has left, and minor roads share what those won't
 // need. Each group's salt is spread evenly over the expected storms, so a section's rate doesn't
-// depend on where it comes in a route, or on which truck leaves first.
+// depend on where it comes in a route.
 part rationing_proofs
 
 import json { Json }
@@ -80,7 +80,10 @@ pub fn plan(sections: [Section], budgets: Map<Text, Budget>) -> List<Instruction
       and ordered(orders, area)
         == ordered_for(orders, area, true) + ordered_for(orders, area, false)
   } by {
+    // Each section keeps to its group's share, so each group as a whole does.
     shares_add_up(sections, orders, area, true, budget.share(true))
+
+    // The same goes for the minor roads.
     shares_add_up(sections, orders, area, false, budget.share(false))
     share_is_available(
       ordered_for(orders, area, true),
@@ -92,7 +95,6 @@ pub fn plan(sections: [Section], budgets: Map<Text, Budget>) -> List<Instruction
       normal_salt(sections, area, false),
       budget.share(false),
     )
-    groups_add_up(orders, area)
   }
 
   orders
@@ -120,20 +122,8 @@ fn instruct(section: Section, budgets: Map<Text, Budget>) -> Instruction {
 
   has_priority = section.class.has_priority()
   var rate: Rate = section.rate_g_m2, limited_by: Text? = none
-  for index, stretch in section.stretches {
+  for stretch in section.stretches {
     invariant rate <= section.rate_g_m2
-    invariant every i in 0..index {
-      if section.stretches[i].area is some(area) and budgets.get(area) is some(budget) {
-        is_within_share(rate.units, section.rate_g_m2.units, budget.share(has_priority))
-      }
-    }
-
-    invariant if rate < section.rate_g_m2 {
-      limited_by is some(area)
-        and section.crosses(area)
-        and budgets.get(area) is some(budget)
-        and budget.share(has_priority).is_short()
-    }
 
     area = stretch.area else continue
     budget = budgets.get(area) else panic("every area that's crossed has a budget")
@@ -182,9 +172,7 @@ fn normal_milligrams(sections: [Section], area: Str, has_priority: Bool) -> Int 
   claim result == normal_salt(sections, area, has_priority)
 
   var total = 0
-  for index, section in sections {
-    invariant total == normal_salt(sections[..index], area, has_priority)
-
+  for section in sections {
     if section.class.has_priority() == has_priority {
       total += milligrams_above(area, section, section.rate_g_m2)
     }

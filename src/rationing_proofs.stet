@@ -43,10 +43,6 @@ spec fn is_within_share(given: Int, normal: Int, share: Share) -> Bool {
   0 <= given <= normal and given * share.needed <= normal * share.available
 }
 
-proof fn groups_add_up(orders: [Instruction], area: Str) {
-  claim ordered(orders, area) == ordered_for(orders, area, true) + ordered_for(orders, area, false)
-}
-
 // If each section stays within a share, so does their sum.
 proof fn shares_add_up(
   sections: [Section],

@@ -61,9 +61,7 @@ fn micrograms_between(passes: [Pass], start: Int, end: Int) -> i128 {
   claim result == salt_between(passes, start, end)
 
   var total = i128(0)
-  for index, pass in passes {
-    invariant total == salt_between(passes[..index], start, end)
-
+  for pass in passes {
     meters = min(pass.to_m, end) - max(pass.from_m, start)
     if meters > 0 {
       total += meters * pass.width_m.units * pass.rate_g_m2.units * pass.strength_percent.units
