@@ -5,6 +5,9 @@ SPEC.md is a short brief, so these were decided without the owner.
 - **How far does "minor roads first" reach?** Here it's area by area. When an area's shortage cuts a
   hill or a main road, every minor road above that area gets sand. Minor roads elsewhere keep their
   salt, since sanding them would free nothing for the road that was cut.
+- **Should salt be kept for a main road that another area has stopped?** Here it is, since that road
+  is the likeliest to be overridden. If it isn't, its salt is freed storm by storm, so an area that
+  cut a hill early in the winter may have some for minor roads later.
 - **Can instructions be taken back?** Here they stand once they're given, since the truck may be
   out. If the forecast worsens, the supervisor cancels a run and plans it again.
 - **How little salt is still worth spreading?** Here it's half of the normal rate on a minor road,

@@ -82,7 +82,7 @@ fn drive_as_told(edit run: Run) {
   run.is_reported = true
 }
 
-test "in a winter that goes as forecast, no area is overdrawn or salts a minor road and cuts a hill" (
+test "in a winter that goes as forecast, no area is overdrawn, or cuts a hill after salting a minor road" (
   samples: List<Sample>,
   storms: Few,
   percents: [u8; 2],
@@ -95,9 +95,9 @@ test "in a winter that goes as forecast, no area is overdrawn or salts a minor r
   var trips = List.filled(storms, state.routes.all().keys()).flat_map(routes => routes)
   rng.shuffle(edit trips)
 
-  var salted_minor = Set<Text>(), cut_priority = Set<Text>()
+  var salted_minor = Set<Text>()
   for index, route in trips {
-    var run = plan_run(state, route, stamp)
+    var run = plan_run(state, route, stamp), cut_priority = Set<Text>()
     for step in run.steps {
       order = step.planned
       if order.section.class is :minor {
@@ -109,11 +109,28 @@ test "in a winter that goes as forecast, no area is overdrawn or salts a minor r
       }
     }
 
+    expect not salted_minor.has_any(cut_priority)
+
     // Some trucks are still out when the next run is planned.
     if rng.below(2) == 0 { drive_as_told(edit run) }
     state.runs.insert("{index}", run)
     for area in area_ids { expect state.remaining(area, winter) >= 0 }
   }
+}
 
-  expect not salted_minor.has_any(cut_priority)
+test "salt that was kept for a main road, which another area has stopped, is freed as storms pass" {
+  samples = [
+    Sample { class: :main, width: 0.01, rate: 21.7, places: [(:a, 1), (:b, 1)], routes: [1] },
+    Sample { class: :minor, width: 0.01, rate: 96, places: [(:a, 1), (:outside, 1)], routes: [1] },
+    Sample { class: :hill, width: 0.01, rate: 0.1, places: [(:a, 1), (:outside, 1)], routes: [1] },
+  ]
+
+  var state = town_of(samples, 3, [43, 0])
+  state.forecasts.put(winter, Forecast { id: "f", storms: 3, set: stamp })
+  for index, expected in ["sand sand sand", "sand sand salt", "sand reduce salt"] {
+    var run = plan_run(state, "1", stamp)
+    expect run.steps.map(step => "{step.planned.action()}").join(" ") == expected
+    drive_as_told(edit run)
+    state.runs.insert("{index}", run)
+  }
 }
