@@ -173,6 +173,35 @@ test "a minor road can't take what a hill on another route needs" {
   })
 }
 
+test "a minor road can't take the hills' last storm's worth, once the forecast has run out" {
+  with_town(town => {
+    town.map_harju(allowance: 29_999, storms: 0)
+    expect town.engineer.delete("/routes/both").status() == 204
+    for id in ["lane", "hill"] { town.map_route(id, [id]) }
+
+    expect orders_of(town.plan("lane")) == "lane reduce 19.9"
+    expect orders_of(town.plan("lane")) == "lane sand 0.0"
+    expect orders_of(town.plan("hill")) == "hill salt 20.0"
+  })
+}
+
+test "a new forecast starts the count of storms again, even if it's for the same number" {
+  with_town(town => {
+    town.map_harju(allowance: 100_000, storms: 3)
+    first = path_of(town.plan("both"))
+    _ = town.plan("both")
+    expect town.total("harju", "kept_back_g") == 10_000
+
+    town.expect_storms(3)
+    expect town.total("harju", "kept_back_g") == 30_000
+
+    // A run from before the new forecast has no storm to give back.
+    expect orders_of(town.plan("both")) == "lane sand 0.0, hill salt 20.0"
+    expect town.supervisor.post("{first}/cancel", "").status() == 200
+    expect town.total("harju", "kept_back_g") == 20_000
+  })
+}
+
 test "a shortage is spread evenly over the expected storms" {
   with_town(town => {
     town.map_harju(allowance: 20_000, storms: 4)
@@ -293,6 +322,39 @@ test "an override is accepted with nothing left, and appears in the total with i
     expect total.text_at("overrides.items.0.given_by") == "supervisor"
     expect total.int_at("overrides.items.0.areas.0.planned_g") == 0
     expect total.int_at("overrides.items.0.areas.0.ordered_g") == 20_000
+  })
+}
+
+test "an override shows what was planned for every drive along its section" {
+  with_town(town => {
+    town.map_harju(allowance: 30_000, storms: 1)
+    town.map_route("both", ["hill", "lane", "hill", "-hill", "-hill"])
+    run = town.plan("both")
+    expect run.text_at("instructions.0.rate_g_m2") == "15.0"
+
+    // The second is measured against the plan too, and not against the first.
+    for index, rate in [30, 10] {
+      _ = town.override(path_of(run), "hill", "Ice", rate)
+      total = town.truck.get("/areas/harju")
+      expect total.int_at("overrides.items.{index}.areas.0.planned_g") == 30_000
+      expect total.int_at("overrides.items.{index}.areas.0.ordered_g") == rate * 2000
+      expect total.int_at("held_g") == rate * 2000
+    }
+  })
+}
+
+test "a late override is listed in the winter in which its run was planned" {
+  with_town(town => {
+    town.map_harju(allowance: 0, storms: 3)
+    run = path_of(town.plan("both"))
+    wait(day * 130)
+
+    later = town.logged_in_again()
+    _ = later.override(run, "hill", "Written up in July")
+    total = later.truck.get("/areas/harju?winter=2026")
+    expect total.int_at("held_g") == 10_000 and total.int_at("override_count") == 1
+    expect total.text_at("overrides.items.0.reason") == "Written up in July"
+    expect later.total("harju", "held_g") == 0 and later.total("harju", "override_count") == 0
   })
 }
 

@@ -32,6 +32,16 @@ pub fn Town.new(prefix: Str = "") -> Town {
   }
 }
 
+// A login lasts 30 days, so a scene that waits longer needs new ones.
+pub fn Town.logged_in_again(self) -> Town {
+  Town {
+    admin: log_in(@admin.name),
+    engineer: log_in(@engineer.name),
+    supervisor: log_in(@supervisor.name),
+    truck: log_in(@truck.name),
+  }
+}
+
 pub fn Town.set_allowance(self, area: Str, grams: Int) {
   form = json.object().put("name", "Area {area}").put("allowance_g", grams).finish()
   expect @engineer.put("/areas/{area}", form).status() == 200
