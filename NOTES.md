@@ -31,6 +31,8 @@ SPEC.md is a short brief, so these were decided without the owner.
 - A winter runs from 1 July to 30 June, Finnish time. A run belongs to the winter in which it was planned.
 - An allowance applies from the current winter on, and unused salt doesn't carry over. Areas can't be
   removed.
+- An area has no total for a winter before it was protected, unless a late override takes one of that
+  winter's runs across it. Its allowance there is 0.
 
 **The forecast**
 - A run can't be planned until its winter has a forecast.

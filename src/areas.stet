@@ -37,17 +37,20 @@ data Total {
 
 Total is Json { writes_null = true }
 
-// Returns the totals of the areas that were protected in that winter.
+// Returns the totals of the areas that were protected in that winter, or that one of its runs
+// crosses.
 fn totals(state: State, ids: [Text], winter: Winter, this_winter: Winter) -> List<Total> {
   forecast = if winter == this_winter { state.forecasts.get(winter) } else { none }
   needs = forecast.map(it => demand.by_area(state, it))
   ids.filter_map(id => {
     area = try state.areas.get(id)
+    is_crossed = state.runs.count_by(it => it.spread, (id, winter)) > 0
+    if area.allowance_in(winter) is none and not is_crossed { return none }
     Total {
       id,
       name: area.name,
       winter,
-      allowance_g: try area.allowance_in(winter),
+      allowance_g: state.allowance(id, winter),
       spread_g: state.spread(id, winter),
       held_g: state.held(id, winter),
       remaining_g: state.remaining(id, winter),

@@ -409,6 +409,28 @@ test "an override off the route adds a detour, and appears in each area that it 
   })
 }
 
+test "a late detour above an area that was protected since then still appears in its total" {
+  with_town(town => {
+    town.map_harju(allowance: 90_000, storms: 3)
+    run = path_of(town.plan("both"))
+    wait(day * 130)
+
+    later = town.logged_in_again()
+    later.set_allowance("lahde", 5000)
+    later.map_section("ramp", "minor", [(20, "lahde")])
+    expect later.truck.get("/areas/lahde?winter=2026").status() == 404
+
+    _ = later.override(run, "ramp", "A bus was stuck")
+    expect later.truck.put("{run}/report", dry_salt([(400, 420, 20)])).status() == 200
+    total = later.truck.get("/areas/lahde?winter=2026")
+    expect total.status() == 200
+    expect total.int_at("allowance_g") == 0 and total.int_at("remaining_g") == -2000
+    expect total.text_at("overrides.items.0.reason") == "A bus was stuck"
+    expect later.truck.get("/areas?winter=2026").int_at("areas.1.spread_g") == 2000
+    expect later.total("lahde", "remaining_g") == 5000
+  })
+}
+
 // The simulated disk takes no bytes at all, so the store's reserve can't help here.
 test "an override that the disk can't take is refused, and can be sent again" {
   with_town(town => {

@@ -94,11 +94,15 @@ pub fn State.spread(self, area: Str, winter: Winter) -> Int {
   @runs.sum_by(it => it.spread, (area, winter))
 }
 
+// It's 0 in a winter before the area was protected, which a late override can still reach.
+pub fn State.allowance(self, area_id: Str, winter: Winter) -> Int {
+  area = @areas.get(area_id) else panic("a section's areas exist")
+  area.allowance_in(winter) else 0
+}
+
 // It's negative once the area is past its allowance.
 pub fn State.remaining(self, area: Str, winter: Winter) -> Int {
-  allowance =
-    @areas.get(area)?.allowance_in(winter) else panic("the area was protected that winter")
-  allowance - @spread(area, winter) - @held(area, winter)
+  @allowance(area, winter) - @spread(area, winter) - @held(area, winter)
 }
 
 pub fn State.last_report(self, run_id: Str) -> Report? {
