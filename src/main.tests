@@ -2,6 +2,7 @@ import tasks
 import server/access_test { Customer }
 import server/request_search
 import server/scenarios { Reply, anonymous, day, set_disk_fault, wait }
+import ./play { Play }
 import ./town { Town, add_account, admin_settings, dry_salt, log_in, orders_of, path_of }
 
 with scenarios
@@ -447,6 +448,17 @@ test "an override that the disk can't take is refused, and can be sent again" {
 }
 
 // ## The whole server
+
+test "the server agrees with a plain model, through two winters of every kind of change" (
+  seed: u32,
+) {
+  set_time_limit(5m)
+  with_town(town => {
+    var play = Play(town, seed)
+    for _ in 0..60 { play.take_a_step() }
+    play.compare_everything()
+  })
+}
 
 fn send_write(town: Town, run: Str, i: Int) -> Reply {
   supervisor = town.supervisor.with_header("idempotency-key", "key-{i}")

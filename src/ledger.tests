@@ -1,0 +1,142 @@
+// A slow, plain model of the service, written from SPEC.md, NOTES.md and README.md. It shares no
+// code with the service, and works out every figure afresh from its list of runs.
+//
+// Roads are 5 m wide and come in blocks of 10 m, and rates are in tenths of a gram per square
+// meter. So a block takes 5 g for each tenth, and no amount needs rounding.
+
+pub const normal_rate = 200
+const grams_per_tenth = 5
+
+// Each block names its area, which is "" for none.
+pub data Road { id: Text, is_minor: Bool, blocks: List<Text> }
+
+pub fn Road.salt(self, area: Str, rate: Int) -> Int {
+  @blocks.count(block => block == area) * grams_per_tenth * rate
+}
+
+pub data Drive { road: Road, planned: Int }
+pub data Given { section: Text, rate: Int, reason: Text, is_in_force: Bool = true }
+
+// `forecast` counts the forecasts before its own, and `report` has the rate for each block.
+pub data Trip {
+  winter: Int,
+  route: Text,
+  forecast: Int,
+  drives: List<Drive>,
+  overrides: List<Given> = [],
+  is_canceled: Bool = false,
+  report: List<Int>? = none,
+}
+
+pub fn Trip.rate(self, drive: Drive) -> Int {
+  given = @overrides.first_where(it => it.is_in_force and it.section == drive.road.id)
+  given?.rate else if @is_canceled { 0 } else { drive.planned }
+}
+
+pub fn Trip.blocks(self) -> List<Text> { @drives.flat_map(drive => drive.road.blocks) }
+
+pub fn Trip.held(self, area: Str) -> Int {
+  if @report is none { @drives.sum(drive => drive.road.salt(area, @rate(drive))) } else { 0 }
+}
+
+pub fn Trip.spread(self, area: Str) -> Int {
+  rates = @report else return 0
+  blocks = @blocks()
+  var grams = 0
+  for index, rate in rates {
+    if blocks[index] == area { grams += rate * grams_per_tenth }
+  }
+
+  grams
+}
+
+// A route lists its sections, with a minus sign before one that's driven in reverse.
+pub data Ledger {
+  winter: Int = 2026,
+  allowances: List<(Text, Int, Int)> = [],  // area, winter and grams, in the order set
+  roads: Map<Text, Road> = Map(),
+  routes: Map<Text, List<Text>> = Map(),
+  storms: Int? = none,
+  forecast: Int = 0,
+  trips: List<Trip> = [],
+}
+
+pub fn Ledger.allowance(self, area: Str, winter: Int) -> Int {
+  @allowances.last_where(it => it.0 == area and it.1 <= winter)?.2 else 0
+}
+
+pub fn Ledger.remaining(self, area: Str, winter: Int) -> Int {
+  trips = @trips.filter(trip => trip.winter == winter)
+  @allowance(area, winter) - trips.sum(trip => trip.held(area) + trip.spread(area))
+}
+
+fn Ledger.roads_of(self, route: Str) -> List<Road> {
+  @routes[route].map(leg => {
+    var road = copy @roads[leg.trim_prefix("-")]
+    if leg.starts_with("-") { road.blocks.reverse() }
+    road
+  })
+}
+
+// Returns what the minor roads, or the others, take if each route is run as often as `runs` says.
+fn Ledger.need(self, area: Str, is_minor: Bool, storms: Int, runs: fn(Str) -> Int) -> Int {
+  var drives = List<Road>(), routed = Set<Text>()
+  for route, _ in @routes {
+    routed.extend(@roads_of(route).map(road => road.id))
+    for _ in 0..runs(route) { drives.append(@roads_of(route)) }
+  }
+
+  for id, road in @roads {
+    if not road.is_minor and not routed.has(id) { drives.grow_by(storms, road) }
+  }
+
+  drives.filter(road => road.is_minor == is_minor).sum(road => road.salt(area, normal_rate))
+}
+
+fn Ledger.need_to_come(self, area: Str, is_minor: Bool, planning: Str) -> Int {
+  storms = @storms else 0
+  @need(area, is_minor, storms, route => {
+    made = @trips.count(
+      trip => trip.forecast == @forecast and trip.route == route and not trip.is_canceled
+    )
+    max(storms - made, if route == planning { 1 } else { 0 })
+  })
+}
+
+pub fn Ledger.kept_back(self, area: Str, planning: Str = "") -> Int {
+  max(@need_to_come(area, false, planning), @need(area, false, 1, _ => 1))
+}
+
+fn Ledger.affordable(self, road: Road, route: Str) -> Int {
+  var rate = normal_rate
+  for area in road.blocks.filter(block => block != "") {
+    kept = if road.is_minor { @kept_back(area, route) } else { 0 }
+    available = max(@remaining(area, @winter) - kept, 0)
+    rate = min(rate, normal_rate * available / @need_to_come(area, road.is_minor, route))
+  }
+
+  if rate < normal_rate / (if road.is_minor { 2 } else { 4 }) { 0 } else { rate }
+}
+
+pub fn Ledger.plan(edit self, route: Str) {
+  drives = @roads_of(route).map(road => Drive { road, planned: @affordable(road, route) })
+  @trips.push(Trip { winter: @winter, route, forecast: @forecast, drives })
+}
+
+pub fn Ledger.cancel(edit self, index: Int) {
+  @trips[index].is_canceled = true
+  for edit given in @trips[index].overrides { given.is_in_force = false }
+}
+
+pub fn Ledger.override(edit self, index: Int, take given: Given) {
+  edit trip = @trips[index]
+  if not trip.drives.any(drive => drive.road.id == given.section) {
+    trip.drives.push(Drive { road: @roads[given.section], planned: 0 })
+  }
+
+  for edit earlier in trip.overrides {
+    if earlier.section == given.section { earlier.is_in_force = false }
+  }
+
+  trip.overrides.push(given)
+}

@@ -1,0 +1,209 @@
+// Makes the same random changes to the server and to the model in ledger.tests, and compares them.
+import json
+import random { Rng }
+import server/scenarios { Reply, day, kill, start, wait }
+import ./ledger { Given, Ledger, Road, Trip, normal_rate }
+import ./town { Town, path_of }
+
+const area_ids: List<Text> = ["a", "b"]
+const section_ids: List<Text> = ["s0", "s1", "s2", "s3"]
+const route_ids: List<Text> = ["r0", "r1"]
+
+// `paths` has the server's path for each of the model's trips.
+pub type Play { town: Town, rng: Rng, ledger: Ledger = Ledger {}, paths: List<Text> = [] }
+
+pub fn Play.new(take town: Town, seed: u32) -> Play {
+  var play = Play { town, rng: random.new(seed) }
+  for area in area_ids { play.set_allowance(area) }
+  for section in section_ids { play.map_section(section) }
+  for route in route_ids { play.map_route(route) }
+  play.set_forecast()
+  play.plan()
+  play
+}
+
+pub fn Play.take_a_step(edit self) {
+  trip = @rng.below(@paths.size)
+  match @rng.below(40) {
+    0..=11 => @plan()
+    12..=17 => @override(trip)
+    18..=21 => @cancel(trip)
+    22..=28 => @report(trip)
+    29..=31 => @set_forecast()
+    32..=34 => @set_allowance(@pick(area_ids))
+    35 | 36 => @map_section(@pick(section_ids))
+    37 => @map_route(@pick(route_ids))
+    38 => @wait_for_next_winter()
+    else => {
+      kill()
+      start([])
+    }
+  }
+
+  for area in area_ids { @compare_total(area, @ledger.winter) }
+}
+
+pub fn Play.compare_everything(self) {
+  for index, path in @paths { @compare_run(index, @town.truck.get(path)) }
+  for area in area_ids {
+    for winter in 2026..=@ledger.winter { @compare_total(area, winter) }
+  }
+}
+
+// ## The changes
+
+fn Play.pick(edit self, choices: [Text]) -> Text { choices[@rng.below(choices.size)] }
+
+// It's near what's been used, so that the areas are often short, but seldom empty.
+fn Play.set_allowance(edit self, area: Str) {
+  winter = @ledger.winter
+  grams = @ledger.allowance(area, winter) - @ledger.remaining(area, winter) + @rng.below(30_000)
+  @town.set_allowance(area, grams)
+  @ledger.allowances.push((area, winter, grams))
+}
+
+fn Play.map_section(edit self, id: Str) {
+  class = @pick(["hill", "main", "minor", "minor"])
+  blocks = List.filled_by(1 + @rng.below(3), _ => @pick(["a", "a", "b", ""]))
+  @town.map_section(id, class, blocks.map(area => (10, area[..])))
+  @ledger.roads[id] = Road { id, is_minor: class == "minor", blocks }
+}
+
+fn Play.map_route(edit self, id: Str) {
+  legs = List.filled_by(1 + @rng.below(3), _ => @pick(["", "-"]) + @pick(section_ids))
+  @town.map_route(id, legs.map(leg => leg[..]))
+  @ledger.routes[id] = legs
+}
+
+fn Play.set_forecast(edit self) {
+  storms = @rng.below(4)
+  @town.expect_storms(storms)
+  @ledger.storms = storms
+  @ledger.forecast += 1
+}
+
+fn Play.wait_for_next_winter(edit self) {
+  if @ledger.winter > 2026 { return }
+  wait(day * 130)
+  @town = @town.logged_in_again()
+  @ledger.winter += 1
+  @ledger.storms = none
+}
+
+fn Play.plan(edit self) {
+  route = @pick(route_ids)
+  if @ledger.storms is none {
+    expect @town.supervisor.post("/runs", json.object().put("route", route).finish()).status()
+      == 409
+    return @set_forecast()
+  }
+
+  run = @town.plan(route)
+  @ledger.plan(route)
+  @paths.push(path_of(run))
+  @compare_run(@paths.size - 1, run)
+}
+
+fn Play.cancel(edit self, index: Int) {
+  run = @town.supervisor.post("{@paths[index]}/cancel", "")
+  is_reported = @ledger.trips[index].report is not none
+  expect run.status() == if is_reported { 409 } else { 200 }
+  if is_reported { return }
+  @ledger.cancel(index)
+  @compare_run(index, run)
+}
+
+// Whatever has gone before, it has to be accepted.
+fn Play.override(edit self, index: Int) {
+  (section, reason) = (@pick(section_ids), "Reason {@rng.below(1_000_000)}")
+  grams: Int? = if @rng.below(2) == 0 { none } else { @rng.below(4) * 10 }
+  run = @town.override(@paths[index], section, reason, grams)
+  @ledger.override(index, Given {
+    section,
+    rate: grams.map(it => it * 10) else normal_rate,
+    reason,
+  })
+
+  @compare_run(index, run)
+}
+
+// It's a first report, a repeat or a correction, and the truck may have ignored its instructions.
+fn Play.report(edit self, index: Int) {
+  trip = @ledger.trips[index]
+  var rates = trip.drives.flat_map(drive => List.filled(drive.road.blocks.size, trip.rate(drive)))
+  if @rng.below(2) == 0 {
+    rates = List.filled_by(1 + @rng.below(rates.size), _ => @rng.below(300))
+  }
+
+  is_by_truck = @rng.below(2) == 0
+  sender = if is_by_truck { @town.truck } else { @town.supervisor }
+  run = sender.put("{@paths[index]}/report", report_of(rates))
+  is_refused = is_by_truck and trip.report is some(last) and last != rates
+  expect run.status() == if is_refused { 409 } else { 200 }
+  if is_refused { return }
+  @ledger.trips[index].report = rates
+  @compare_run(index, run)
+}
+
+fn report_of(rates: [Int]) -> Text {
+  passes = List.filled_by(rates.size, i => {
+    `{"width_m":5,"strength_percent":100,`
+      + "\"from_m\":{i * 10},\"to_m\":{i * 10 + 10},\"rate_g_m2\":{in_grams(rates[i])}}"
+  })
+
+  `{"passes":[` + passes.join(",") + "]}"
+}
+
+fn in_grams(tenths: Int) -> Text { "{tenths / 10}.{tenths % 10}" }
+
+// ## The comparisons
+
+fn Play.compare_run(self, index: Int, run: Reply) {
+  trip = @ledger.trips[index]
+  expect run.int_at("instructions.size") == trip.drives.size
+  for i, drive in trip.drives {
+    expect run.text_at("instructions.{i}.section") == drive.road.id
+    expect run.text_at("instructions.{i}.rate_g_m2") == in_grams(trip.rate(drive))
+  }
+
+  expect run.int_at("outside_areas_g") == trip.spread("")
+  expect run.int_at("spread_g") == trip.spread("") + trip.spread("a") + trip.spread("b")
+}
+
+fn Play.compare_total(self, area: Str, winter: Int) {
+  total = @town.engineer.get("/areas/{area}?winter={winter}&limit=200")
+  trips = @ledger.trips.filter(trip => trip.winter == winter)
+  expect total.int_at("allowance_g") == @ledger.allowance(area, winter)
+  expect total.int_at("held_g") == trips.sum(trip => trip.held(area))
+  expect total.int_at("spread_g") == trips.sum(trip => trip.spread(area))
+  expect total.int_at("remaining_g") == @ledger.remaining(area, winter)
+
+  is_forecast = winter == @ledger.winter and @ledger.storms is not none
+  expect total.json_at("kept_back_g")
+    == if is_forecast { "{@ledger.kept_back(area)}" } else { "null" }
+
+  expected = trips.flat_map(trip => overrides_above(area, trip))
+  expect total.int_at("override_count") == expected.size
+  expect listed_overrides(area, total) == expected
+}
+
+// Returns each one's reason, whether it's in force, and its planned and ordered grams.
+fn overrides_above(area: Str, trip: Trip) -> List<Text> {
+  trip.overrides.filter_map(given => {
+    drives = trip.drives.filter(drive => drive.road.id == given.section)
+    if not drives.any(drive => drive.road.blocks.has(area)) { return none }
+    planned = drives.sum(drive => drive.road.salt(area, drive.planned))
+    ordered = drives.sum(drive => drive.road.salt(area, given.rate))
+    "{given.reason} {given.is_in_force} {planned} {ordered}"
+  })
+}
+
+data Salt is json.Json { area: Text, planned_g: Int, ordered_g: Int }
+data Listed is json.Json { reason: Text, is_in_force: Bool, areas: List<Salt> }
+
+fn listed_overrides(area: Str, total: Reply) -> List<Text> {
+  json.decode<List<Listed>>(total.json_at("overrides.items")).map(given => {
+    salt = given.areas.first_where(it => it.area == area) else panic("it's listed in this area")
+    "{given.reason} {given.is_in_force} {salt.planned_g} {salt.ordered_g}"
+  })
+}
