@@ -7,7 +7,9 @@ SPEC.md is a short brief, so these were decided without the owner.
   salt, since sanding them would free nothing for the road that was cut.
 - **Should salt be kept for a main road that another area has stopped?** Here it is, since that road
   is the likeliest to be overridden. If it isn't, its salt is freed storm by storm, so an area that
-  cut a hill early in the winter may have some for minor roads later.
+  cut a hill early in the winter may have some for minor roads later. The same goes for the little
+  that's freed by rounding a cut rate down to 0.1 g/m². While the map, the allowance and the forecast
+  stand and runs go as planned, minor roads get nothing else after a cut.
 - **Can instructions be taken back?** Here they stand once they're given, since the truck may be
   out. If the forecast worsens, the supervisor cancels a run and plans it again.
 - **How little salt is still worth spreading?** Here it's half of the normal rate on a minor road,

@@ -1,5 +1,6 @@
 // Plays whole winters on small, generated maps.
 import random
+import ./rationing { Instruction }
 import ./roads { Class, Leg, Route, Section, Stretch }
 import ./state { Allowance, Area, Forecast }
 import ./tracing { Pass }
@@ -82,7 +83,54 @@ fn drive_as_told(edit run: Run) {
   run.is_reported = true
 }
 
-test "in a winter that goes as forecast, no area is overdrawn, or cuts a hill after salting a minor road" (
+fn milligrams_above(area: Str, section: Section, tenths: Int) -> Int {
+  meters = section.stretches.filter(it => it.area == area).sum(it => it.length_m)
+  meters * section.width_m.units * tenths
+}
+
+// Returns the milligrams that were set aside in this area for a hill or a main road, and that it
+// couldn't use: what another area withheld, and what's lost to rounding. A rate is rounded down to
+// a tenth, and a need is rounded up to a gram for each stretch.
+fn unusable(area: Str, order: Instruction) -> Int {
+  section = order.section
+  tenths = match order.limited_by {
+    none => 0
+    some(cause) => if cause == area { 1 } else { section.rate_g_m2.units - order.rate.units }
+  }
+
+  milligrams_above(area, section, tenths)
+    + section.stretches.filter(it => it.area == area).sum(it => {
+      (-it.length_m * section.width_m.units * section.rate_g_m2.units).floor_mod(1000)
+    })
+}
+
+// What one area's roads have been given so far. `freed` is none until the area cuts a hill or a
+// main road. It's then what those couldn't use, from the last such run on.
+data Shares { minor: Int = 0, freed: Int? = none }
+
+fn Shares.add_run(edit self, area: Str, run: Run) {
+  orders = run.steps.map(step => step.planned)
+  @minor += orders
+    .filter(order => order.section.class is :minor)
+    .sum(order => milligrams_above(area, order.section, order.rate.units))
+
+  priority = orders.filter(order => order.section.class is not :minor)
+  for order in priority {
+    expect (order.rate < order.section.rate_g_m2) == (order.limited_by is not none)
+  }
+
+  if priority.any(order => order.limited_by == area) {
+    expect @minor == 0
+    @freed = 0
+  }
+
+  // An area that has been short has nothing for minor roads but what the others had to leave.
+  freed = @freed else return
+  expect @minor <= freed
+  @freed = freed + priority.sum(order => unusable(area, order))
+}
+
+test "in a winter that goes as forecast, no area is overdrawn, or salts a minor road at a hill's cost" (
   samples: List<Sample>,
   storms: Few,
   percents: [u8; 2],
@@ -95,21 +143,10 @@ test "in a winter that goes as forecast, no area is overdrawn, or cuts a hill af
   var trips = List.filled(storms, state.routes.all().keys()).flat_map(routes => routes)
   rng.shuffle(edit trips)
 
-  var salted_minor = Set<Text>()
+  var shares = List.filled(area_ids.size, Shares {})
   for index, route in trips {
-    var run = plan_run(state, route, stamp), cut_priority = Set<Text>()
-    for step in run.steps {
-      order = step.planned
-      if order.section.class is :minor {
-        if order.rate > 0 {
-          salted_minor.extend(order.section.stretches.filter_map(it => it.area))
-        }
-      } else if order.rate < order.section.rate_g_m2 {
-        cut_priority.add(order.limited_by else panic("a cut has a cause"))
-      }
-    }
-
-    expect not salted_minor.has_any(cut_priority)
+    var run = plan_run(state, route, stamp)
+    for i, area in area_ids { shares[i].add_run(area, run) }
 
     // Some trucks are still out when the next run is planned.
     if rng.below(2) == 0 { drive_as_told(edit run) }
@@ -126,11 +163,34 @@ test "salt that was kept for a main road, which another area has stopped, is fre
   ]
 
   var state = town_of(samples, 3, [43, 0])
-  state.forecasts.put(winter, Forecast { id: "f", storms: 3, set: stamp })
-  for index, expected in ["sand sand sand", "sand sand salt", "sand reduce salt"] {
+  expect play_route(edit state, storms: 3)
+    == ["sand sand sand", "sand sand salt", "sand reduce salt"]
+}
+
+// The hill takes 177,600 g a storm, and the area is one gram short. A tenth off its rate frees 888
+// g.
+test "what rounding takes off a hill's rate can later go to a minor road, and no more than that" {
+  samples = [
+    Sample { class: :hill, width: 30, rate: 20, places: [(:a, 4), (:a, 4)], routes: [1] },
+    Sample { class: :minor, width: 2, rate: 20, places: [(:a, 1), (:outside, 1)], routes: [1] },
+  ]
+
+  var state = town_of(samples, 2, [0, 0])
+  state.areas.put("a", Area { name: "Area", allowances: [Allowance { winter, grams: 355_199 }] })
+  expect play_route(edit state, storms: 2) == ["reduce sand", "salt reduce"]
+  expect state.runs.read("1", run => run.steps[1].planned.rate) == 11.9
+}
+
+// Runs route 1 in each storm, and returns each run's actions.
+fn play_route(edit state: State, storms: Few) -> List<Text> {
+  state.forecasts.put(winter, Forecast { id: "f", storms, set: stamp })
+  var actions = List<Text>()
+  for index in 0..storms {
     var run = plan_run(state, "1", stamp)
-    expect run.steps.map(step => "{step.planned.action()}").join(" ") == expected
+    actions.push(run.steps.map(step => "{step.planned.action()}").join(" "))
     drive_as_told(edit run)
     state.runs.insert("{index}", run)
   }
+
+  actions
 }
