@@ -56,6 +56,8 @@ SPEC.md is a short brief, so these were decided without the owner.
 **Overrides**
 - An override needs a reason, and covers every drive along its section in that run. It may lower a
   rate too. It's accepted whatever is left, and fails only if it can't be saved.
+- When memory is too full for new runs, a small reserve still takes overrides. One with a reason of
+  about 1 KB or more, or on one of the very largest runs, may then get 507.
 - One for a section that isn't on the run adds that section at the run's end.
 - One on a canceled run opens it again for that section alone. One on a reported run is recorded, and
   the report still decides the charge.

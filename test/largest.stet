@@ -2,10 +2,10 @@
 // totals outlast a kill. It prints how long the large requests take.
 import exec
 import json
-import settings
 import tasks
 import unix
 import web
+import ./built_server { array_of, hire, log_in, send, start }
 
 const area_count = 500
 const section_count = 20_000
@@ -15,49 +15,11 @@ const stretches_per_section = 20
 const pass_count = 5000
 const route_length = legs_per_route * stretches_per_section * 100
 
-fn start() -> exec.Child {
-  program = settings.program("PROGRAM") else panic("PROGRAM isn't set")
-  options = exec.Start {
-    output: :pipe,
-    overrides: exec.any_environment(),
-    settings: [
-      exec.EnvVar { name: "ADMIN_NAME", value: "admin" },
-      exec.EnvVar { name: "ADMIN_PASSWORD", value: "a long password" },
-    ],
-  }
-
-  :started(server) = exec.start(program, options) else panic("the server didn't start")
-  if Exec.stream(server, :output)?.next() is none { panic("the server didn't start") }
-  server
-}
-
-fn log_in(name: Str) -> web.Client {
-  url = settings.url("URL") else panic("URL isn't set")
-  guest = web.Client { site: web.site(url) }
-  form = json.object().put("name", name).put("password", "a long password").finish()
-  token = send(guest, "POST", "/login", form).at("token").text()
-  web.Client { site: web.site(url), auth: web.bearer_from_secret(copy token, url) }
-}
-
-fn hire(admin: web.Client, role: Str) -> web.Client {
-  form = json.object().put("name", role).put("password", "a long password").put("role", role)
-  _ = send(admin, "POST", "/accounts", form.finish())
-  log_in(role)
-}
-
-fn send(client: web.Client, method: Str, path: Url, body: Str) -> json.Doc {
-  client.request(path, web.Request { method, body: :bytes("application/json", body.bytes) }).json()
-}
-
 fn timed<E>(what: Str, call: fn() -> json.Doc fails E) -> json.Doc {
   began = Clock.monotonic()
   reply = call()
   Console.print("{what}: {Clock.monotonic() - began}")
   reply
-}
-
-fn array_of(count: Int, item: fn(Int) -> Text) -> Text {
-  "[{List.filled_by(count, i => item(i)).join(",")}]"
 }
 
 // Every route crosses every area.

@@ -1,0 +1,43 @@
+// Starts and calls the built server, for the scripts in this folder.
+import exec
+import json
+import settings
+import web
+
+pub fn start(memory: Setting? = none) -> exec.Child {
+  program = settings.program("PROGRAM") else panic("PROGRAM isn't set")
+  var variables: List<exec.EnvVar> = [
+    exec.EnvVar { name: "ADMIN_NAME", value: "admin" },
+    exec.EnvVar { name: "ADMIN_PASSWORD", value: "a long password" },
+  ]
+  if memory is some(limit) {
+    variables.push(exec.EnvVar { name: "STET_MEMORY", value: limit })
+  }
+
+  options = exec.Start { output: :pipe, overrides: exec.any_environment(), settings: variables }
+  :started(server) = exec.start(program, options) else panic("the server didn't start")
+  if Exec.stream(server, :output)?.next() is none { panic("the server didn't start") }
+  server
+}
+
+pub fn log_in(name: Str) -> web.Client {
+  url = settings.url("URL") else panic("URL isn't set")
+  guest = web.Client { site: web.site(url) }
+  form = json.object().put("name", name).put("password", "a long password").finish()
+  token = send(guest, "POST", "/login", form).at("token").text()
+  web.Client { site: web.site(url), auth: web.bearer_from_secret(copy token, url) }
+}
+
+pub fn hire(admin: web.Client, role: Str) -> web.Client {
+  form = json.object().put("name", role).put("password", "a long password").put("role", role)
+  _ = send(admin, "POST", "/accounts", form.finish())
+  log_in(role)
+}
+
+pub fn send(client: web.Client, method: Str, path: Url, body: Str) -> json.Doc {
+  client.request(path, web.Request { method, body: :bytes("application/json", body.bytes) }).json()
+}
+
+pub fn array_of(count: Int, item: fn(Int) -> Text) -> Text {
+  "[{List.filled_by(count, i => item(i)).join(",")}]"
+}
