@@ -41,6 +41,11 @@ pub fn plan(sections: [Section], budgets: Map<Text, Budget>) -> List<Instruction
   // No area is given more than it has left.
   claim every area, budget in budgets { ordered(result, area) <= max(budget.remaining, 0) * 1000 }
 
+  // Minor roads get none of what's kept back.
+  claim every area, budget in budgets {
+    ordered_for(result, area, false) <= max(budget.remaining - budget.kept_back, 0) * 1000
+  }
+
   // If minor roads get any salt, there's still enough for the later runs on hills and main roads.
   claim every area, budget in budgets {
     if ordered_for(result, area, false) > 0 {
@@ -69,6 +74,19 @@ pub fn plan(sections: [Section], budgets: Map<Text, Budget>) -> List<Instruction
         and cut.section.crosses(area)
         and budgets.get(area) is some(budget)
         and budget.remaining - budget.kept_back < budget.minor_need
+    }
+  }
+
+  // A cut goes no deeper than its area's shortage calls for.
+  claim every cut in result {
+    if cut.rate < cut.section.rate_g_m2 {
+      cut.limited_by is some(area)
+        and budgets.get(area) is some(budget)
+        and if cut.section.class is :minor {
+          is_fair_cut(cut, budget.remaining - budget.kept_back, budget.minor_need)
+        } else {
+          is_fair_cut(cut, budget.remaining, budget.priority_need)
+        }
     }
   }
 
@@ -118,6 +136,11 @@ fn instruct(section: Section, budgets: Map<Text, Budget>) -> Instruction {
       and section.crosses(area)
       and budgets.get(area) is some(budget)
       and budget.share(section.class.has_priority()).is_short()
+      and is_fair_cut(
+        result,
+        budget.share(section.class.has_priority()).available,
+        budget.share(section.class.has_priority()).needed,
+      )
   }
 
   has_priority = section.class.has_priority()
@@ -155,6 +178,7 @@ fn Share.is_short(self) -> Bool { @available < @needed }
 fn Share.scale(self, normal: Rate) -> Rate {
   claim result <= normal and is_within_share(result.units, normal.units, self)
   claim if not @is_short() { result == normal }
+  claim if @is_short() { result.units == normal.units * @available / @needed }
 
   if not @is_short() { return normal }
   Tenths.units(normal.units * @available / @needed)
