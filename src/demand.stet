@@ -2,8 +2,10 @@
 //
 // A storm calls for one run of every route. Each run that's planned uses up one of its route's
 // storms, so what's kept back falls as the winter goes on, without a new forecast.
+part demand_proofs
+
 import ./rationing { Budget, Grams }
-import ./roads { Section }
+import ./roads { Leg, Route, Section, Stretch }
 import ./state { Forecast, State }
 
 // In grams, at the sections' normal rates.
@@ -24,20 +26,27 @@ data Drives { per_storm: Int = 0, to_come: Int = 0 }
 // `planning` is a route that's about to be run, and so counts even if its storms are used up. An
 // area whose roads need nothing is left out.
 pub fn by_area(state: State, forecast: Forecast, planning: Str? = none) -> Map<Text, Need> {
-  var driven = Map<Text, Drives>()
-  for row in state.routes.all() {
-    runs_made = state.runs.count_by(it => it.storms_met, (forecast.id, row.key()))
-    runs_to_come = max(forecast.storms - runs_made, if planning == row.key() { 1 } else { 0 })
-    for leg in row.value().legs {
-      edit drives = driven.get_or_insert(leg.section, Drives {})
-      drives.per_storm += 1
-      drives.to_come += runs_to_come
+  claim every area: Text {
+    every kind: Kind {
+      amount(result, area, kind) == needed(state, forecast, planning, area, kind)
     }
   }
 
+  driven = count_drives(state, forecast, planning)
   var needs = Map<Text, Need>()
+  spec var left = state.sections.contents()
   for row in state.sections.all() {
+    invariant left == _rest.rows_left()
+    invariant every area: Text {
+      every kind: Kind {
+        amount(needs, area, kind) + needed_on(left, state, forecast, planning, area, kind)
+          == needed(state, forecast, planning, area, kind)
+      }
+    }
+
     section = row.value()
+    proof take_section(left, row.key(), section, state, forecast, planning)
+    spec left = left.without(row.key())
     if driven.get(row.key()) is some(drives) {
       add_section(edit needs, section, drives)
     } else if section.class.has_priority() {
@@ -49,8 +58,88 @@ pub fn by_area(state: State, forecast: Forecast, planning: Str? = none) -> Map<T
   needs
 }
 
+// A section that's on no route is left out.
+fn count_drives(state: State, forecast: Forecast, planning: Str?) -> Map<Text, Drives> {
+  claim every id: Text {
+    result.has(id) == (drives_per_storm(state.routes.contents(), id) > 0)
+      and (result.get(id)?.per_storm else 0) == drives_per_storm(state.routes.contents(), id)
+      and (result.get(id)?.to_come else 0)
+        == drives_to_come(state.routes.contents(), state, forecast, planning, id)
+  }
+
+  var driven = Map<Text, Drives>()
+  spec var left = state.routes.contents()
+  for row in state.routes.all() {
+    invariant left == _rest.rows_left()
+    invariant every _, drives in driven { drives.per_storm > 0 }
+    invariant every id: Text {
+      (driven.get(id)?.per_storm else 0) + drives_per_storm(left, id)
+        == drives_per_storm(state.routes.contents(), id)
+    }
+
+    invariant every id: Text {
+      (driven.get(id)?.to_come else 0) + drives_to_come(left, state, forecast, planning, id)
+        == drives_to_come(state.routes.contents(), state, forecast, planning, id)
+    }
+
+    route = row.value()
+    runs_made = state.runs.count_by(it => it.storms_met, (forecast.id, row.key()))
+    runs_to_come = max(forecast.storms - runs_made, if planning == row.key() { 1 } else { 0 })
+    prove runs_to_come == runs_left(state, forecast, planning, row.key())
+    proof take_route(left, row.key(), route, state, forecast, planning)
+    spec left = left.without(row.key())
+    add_route(edit driven, route.legs, runs_to_come)
+  }
+
+  driven
+}
+
+fn add_route(edit driven: Map<Text, Drives>, legs: [Leg], runs_to_come: Int) {
+  claim every id: Text {
+    (driven.get(id)?.per_storm else 0)
+        == ((old driven).get(id)?.per_storm else 0) + legs_on(legs, id)
+      and (driven.get(id)?.to_come else 0)
+        == ((old driven).get(id)?.to_come else 0) + legs_on(legs, id) * runs_to_come
+      and driven.has(id) == ((old driven).has(id) or legs_on(legs, id) > 0)
+  }
+
+  for index, leg in legs {
+    invariant every id: Text {
+      (driven.get(id)?.per_storm else 0)
+          == ((old driven).get(id)?.per_storm else 0) + legs_on(legs[..index], id)
+        and (driven.get(id)?.to_come else 0)
+          == ((old driven).get(id)?.to_come else 0) + legs_on(legs[..index], id) * runs_to_come
+        and driven.has(id) == ((old driven).has(id) or legs_on(legs[..index], id) > 0)
+    }
+
+    edit drives = driven.get_or_insert(leg.section, Drives {})
+    drives.per_storm += 1
+    drives.to_come += runs_to_come
+  }
+}
+
 fn add_section(edit needs: Map<Text, Need>, section: Section, drives: Drives) {
-  for stretch in section.stretches {
+  claim every area: Text {
+    every kind: Kind {
+      amount(needs, area, kind)
+        == amount(old needs, area, kind)
+          + grams_per_drive(section, section.stretches, area) * counted(
+            section, kind, drives.per_storm, drives.to_come,
+          )
+    }
+  }
+
+  for index, stretch in section.stretches {
+    invariant every area: Text {
+      every kind: Kind {
+        amount(needs, area, kind)
+          == amount(old needs, area, kind)
+            + grams_per_drive(section, section.stretches[..index], area) * counted(
+              section, kind, drives.per_storm, drives.to_come,
+            )
+      }
+    }
+
     area = stretch.area else continue
 
     // Rounding up here means that no run can use more than was set aside for it.
