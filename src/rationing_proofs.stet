@@ -1,7 +1,7 @@
 // The terms that rationing.stet's claims use, in milligrams, and the lemmas that prove them.
 part of rationing
 
-spec fn meters_above(section: Section, area: Str) -> Int {
+pub spec fn meters_above(section: Section, area: Str) -> Int {
   claim result >= 0 and (result > 0) == section.crosses(area)
 
   section.stretches.sum(stretch => if stretch.area == area { stretch.length_m } else { 0 })
@@ -13,7 +13,7 @@ spec fn salt_on(section: Section, area: Str, rate: Rate) -> Int {
   meters_above(section, area) * section.width_m.units * rate.units
 }
 
-spec fn ordered(orders: [Instruction], area: Str) -> Int {
+pub spec fn ordered(orders: [Instruction], area: Str) -> Int {
   orders.sum(order => salt_on(order.section, area, order.rate))
 }
 

@@ -27,6 +27,10 @@ pub fn Section.crosses(self, area: Str) -> Bool { @stretches.any(stretch => stre
 
 // Returns each area once, in the order that they're reached.
 pub fn areas_crossed(sections: [Section]) -> List<Text> {
+  claim every area: Text {
+    result.has(area) == sections.any(section => section.crosses(area))
+  }
+
   Set.of(sections.flat_map(section => section.stretches.filter_map(stretch => stretch.area))).keys()
 }
 

@@ -40,6 +40,9 @@ pub fn Run.spread_above(self, area: Text?) -> Int { @spread.get(area) else 0 }
 
 // Returns the areas that it crosses, each once.
 pub fn Run.areas(self) -> List<Text> {
+  claim every area: Text { result.has(area) == @crosses(area) }
+  claim every i, area in result { not result[..i].has(area) }
+
   roads.areas_crossed(@steps.map(step => step.planned.section))
 }
 
@@ -47,6 +50,7 @@ pub fn Run.areas(self) -> List<Text> {
 pub fn Run.order(self, step: Step) -> Instruction {
   claim result.section == step.planned.section
   claim if @overrides.get(step.leg.section) is some(given) { result.rate == given.rate }
+  claim result.rate.units == @rate_on(step)
 
   section = step.planned.section
   if @overrides.get(step.leg.section) is some(given) {
@@ -62,14 +66,47 @@ pub fn Run.planned_on(self, section_id: Str) -> List<Instruction> {
 }
 
 // Returns the grams that are ordered but not yet reported. No other run can be given those.
-pub fn Run.held_above(self, area: Str) -> Int { rationing.grams_ordered(@open_orders(), area) }
+pub fn Run.held_above(self, area: Str) -> Int {
+  claim result == @grams_held(area)
+
+  rationing.grams_ordered(@open_orders(), area)
+}
 
 // The same, for each area that it crosses.
 pub fn Run.held(self) -> Map<Text, Int> {
+  claim every area: Text { result.has(area) == @crosses(area) }
+  claim every area, grams in result { grams == @grams_held(area) }
+
   orders = @open_orders()
   Map.of(@areas(), area => (copy area, rationing.grams_ordered(orders, area)))
 }
 
 fn Run.open_orders(self) -> List<Instruction> {
+  claim every area: Text { rationing.ordered(result, area) == @milligrams_held(area) }
+
   if @is_reported { [] } else { @steps.map(step => @order(step)) }
 }
+
+// ## What the claims mean
+
+pub spec fn Run.crosses(self, area: Str) -> Bool {
+  @steps.any(step => step.planned.section.crosses(area))
+}
+
+// In tenths of a gram per square meter.
+spec fn Run.rate_on(self, step: Step) -> Int {
+  match @overrides.get(step.leg.section) {
+    some(given) => given.rate.units
+    none => if @is_canceled { 0 } else { step.planned.rate.units }
+  }
+}
+
+pub spec fn Run.milligrams_held(self, area: Str) -> Int {
+  if @is_reported { return 0 }
+  @steps.sum(step => {
+    section = step.planned.section
+    rationing.meters_above(section, area) * section.width_m.units * @rate_on(step)
+  })
+}
+
+pub spec fn Run.grams_held(self, area: Str) -> Int { @milligrams_held(area).ceil_div(1000) }

@@ -14,6 +14,15 @@ pub data Area { name: Name, allowances: List<Allowance> }
 
 // Returns none for a winter before the area was protected.
 pub fn Area.allowance_in(self, winter: Winter) -> Int? {
+  claim (result is none) == @allowances.all(allowance => allowance.winter > winter)
+  claim if result is some(grams) {
+    any found in @allowances {
+      found.grams == grams
+        and found.winter <= winter
+        and not @allowances.any(later => found.winter < later.winter <= winter)
+    }
+  }
+
   @allowances
     .filter(allowance => allowance.winter <= winter)
     .max_by(allowance => allowance.winter)?.grams
@@ -24,24 +33,80 @@ pub data Forecast { id: Text, storms: Storms, set: Stamp }
 
 pub data Report { passes: List<Pass>, sent: Stamp }
 
+pub type ByArea = store.Index<(Text, Winter)>
+
 // An area's totals are sums that the store keeps of these indexes, so they can't drift from the
 // runs.
 pub data RunIndexes {
-  held: store.Index<(Text, Winter)>,      // by area
-  spread: store.Index<(Text, Winter)>,    // by area
+  held: ByArea,
+  spread: ByArea,
   storms_met: store.Index<(Text, Text)>,  // by forecast and route
   status: store.Index<Text>,
 }
 
 pub RunIndexes is store.Indexes<Text, Run> {
   fn add_keys(edit self, _id: Text, run: Run) {
-    for area, grams in run.held() {
-      @held.add_amount((area, run.winter), grams)
-      @spread.add_amount((area, run.winter), run.spread_above(area))
+    // Unless it's canceled, it uses up a storm of its own route and forecast, and no other.
+    claim every key: (Text, Text) {
+      is_met = not run.is_canceled and key == (run.forecast_id, run.route)
+      @storms_met.has(key) == ((old self).storms_met.has(key) or is_met)
     }
 
+    claim is_filed(run, @held, old @held) and is_filed(run, @spread, old @spread)
+    claim RunIndexes.add_held.calls.size == 1 and RunIndexes.add_spread.calls.size == 1
+    claim never uses store.Index.add_amount except [RunIndexes.add_held, RunIndexes.add_spread]
+
+    @add_held(run)
+    @add_spread(run)
     if not run.is_canceled { @storms_met.add((run.forecast_id, run.route)) }
     @status.add(run.status().name)
+  }
+}
+
+// The run has been added under its own winter for each area that it crosses, and nowhere else.
+spec fn is_filed(run: Run, index: ByArea, before: ByArea) -> Bool {
+  every key: (Text, Winter) {
+    index.has(key) == (before.has(key) or (run.crosses(key.0) and key.1 == run.winter))
+  }
+}
+
+// A proof can't see the store's sums. So these two claim what's put into them: the right amount,
+// and only one for each area.
+fn RunIndexes.add_held(edit self, run: Run) {
+  claim is_filed(run, @held, old @held) and identical(self, RunIndexes { ..old self, held: @held })
+  claim before ByArea.add_amount(_, key, grams) {
+    grams == run.grams_held(key.0) and not ByArea.add_amount(_, key, _) returned _
+  }
+
+  held = run.held()
+  for area, grams in held {
+    invariant every key: (Text, Winter) {
+      @held.has(key)
+        == ((old self).held.has(key)
+          or (run.crosses(key.0) and not _rest.has(key.0) and key.1 == run.winter))
+    }
+
+    @held.add_amount((area, run.winter), grams)
+  }
+}
+
+fn RunIndexes.add_spread(edit self, run: Run) {
+  claim is_filed(run, @spread, old @spread)
+    and identical(self, RunIndexes { ..old self, spread: @spread })
+  claim before ByArea.add_amount(_, key, grams) {
+    grams == (run.spread.get(key.0) else 0) and not ByArea.add_amount(_, key, _) returned _
+  }
+
+  areas = run.areas()
+  for index, area in areas {
+    invariant every key: (Text, Winter) {
+      @spread.has(key)
+        == ((old self).spread.has(key) or (areas[..index].has(key.0) and key.1 == run.winter))
+    }
+
+    invariant every ByArea.add_amount(_, key, _) returned _ { areas[..index].has(key.0) }
+
+    @spread.add_amount((area, run.winter), run.spread_above(area))
   }
 }
 
@@ -57,10 +122,16 @@ pub data Override {
   areas: List<OverrideSalt>,
 }
 
-pub data OverrideIndexes { area: store.Index<(Text, Winter)> }
+pub data OverrideIndexes { area: ByArea }
 
 pub OverrideIndexes is store.Indexes<(Text, Text), Override> {
   fn add_keys(edit self, _key: (Text, Text), saved: Override) {
+    claim every key: (Text, Winter) {
+      @area.has(key)
+        == ((old self).area.has(key)
+          or (key.1 == saved.winter and saved.areas.any(salt => salt.area == key.0)))
+    }
+
     for salt in saved.areas { @area.add((salt.area, saved.winter)) }
   }
 }
@@ -102,6 +173,11 @@ pub fn State.allowance(self, area_id: Str, winter: Winter) -> Int {
 
 // It's negative once the area is past its allowance.
 pub fn State.remaining(self, area: Str, winter: Winter) -> Int {
+  claim result
+    == (@areas.row(area)?.allowance_in(winter) else 0)
+      - @runs.sum_by(it => it.spread, (area, winter))
+      - @runs.sum_by(it => it.held, (area, winter))
+
   @allowance(area, winter) - @spread(area, winter) - @held(area, winter)
 }
 
