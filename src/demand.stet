@@ -15,7 +15,7 @@ pub data Need { priority: Grams = 0, minor: Grams = 0, priority_per_storm: Grams
 pub fn Need.kept_back(self) -> Grams { max(@priority, @priority_per_storm) }
 
 pub fn Need.budget(self, remaining: Int) -> Budget {
-  claim result.kept_back >= @priority and result.kept_back >= @priority_per_storm
+  claim result.kept_back == max(@priority, @priority_per_storm)
 
   Budget { remaining, priority_need: @priority, minor_need: @minor, kept_back: @kept_back() }
 }

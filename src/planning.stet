@@ -1,25 +1,137 @@
 // Turns a route into a run, given what each area has left.
 import error
 import ./access { Stamp }
-import ./demand { Need }
-import ./rationing { Budget }
-import ./run { Run, Step }
-import ./state { State }
 import ./api
-import ./units
-import ./roads
+import ./demand { needed }
+import ./rationing { Budget, Instruction, is_fair_cut, ordered_for }
+import ./roads { Leg, Section }
+import ./run { Run, Step }
+import ./state { Forecast, State }
+import ./units { Winter }
 
 pub fn plan_run(state: State, route_id: Str, take planned: Stamp) -> Run {
+  spec this_winter = units.winter_at((old planned).at)
+  claim succeeds
+    == (state.routes.row(route_id) is not none and state.forecasts.row(this_winter) is not none)
+
+  // It's a new run of this route, on the map as it is now.
+  claim if succeeds {
+    result.winter == this_winter
+      and result.route == route_id
+      and result.forecast_id == state.forecasts.row(this_winter)?.id
+      and result.overrides.is_empty()
+      and result.spread.is_empty()
+      and not result.is_canceled
+      and not result.is_reported
+  }
+
+  claim if succeeds {
+    state.routes.row(route_id) is some(route)
+      and result.steps.size == route.legs.size
+      and every i, step in result.steps {
+        step.leg == route.legs[i] and is_as_driven(step.planned.section, state, step.leg)
+      }
+  }
+
+  // It holds no more than an area has left, after all the runs that are out or reported.
+  claim if succeeds {
+    every area: Text {
+      if result.crosses(area) {
+        result.grams_held(area) <= max(state.remaining(area, this_winter), 0)
+      }
+    }
+  }
+
+  // Minor roads get none of what's kept back for the hills and main roads.
+  claim if succeeds and state.forecasts.row(this_winter) is some(forecast) {
+    every area: Text {
+      if result.crosses(area) {
+        spare = state.remaining(area, this_winter) - kept_back(state, forecast, route_id, area)
+        ordered_for(result.steps.map(step => step.planned), area, false) <= max(spare, 0) * 1000
+      }
+    }
+  }
+
+  // A hill or a main road is cut only in step with an area's shortage, once its minor roads have
+  // sand.
+  claim if succeeds and state.forecasts.row(this_winter) is some(forecast) {
+    every cut in result.steps.map(step => step.planned) {
+      if cut.section.class is not :minor and cut.rate != cut.section.rate_g_m2 {
+        cut.limited_by is some(area)
+          and cut.section.crosses(area)
+          and state.remaining(area, this_winter)
+            < needed(state, forecast, route_id, area, :priority)
+          and is_fair_cut(
+            cut,
+            state.remaining(area, this_winter),
+            needed(state, forecast, route_id, area, :priority),
+          )
+          and every other in result.steps.map(step => step.planned) {
+            if other.section.class is :minor and other.section.crosses(area) { other.rate == 0 }
+          }
+      }
+    }
+  }
+
+  // A minor road is cut only in step with what an area can't spare.
+  claim if succeeds and state.forecasts.row(this_winter) is some(forecast) {
+    every cut in result.steps.map(step => step.planned) {
+      if cut.section.class is :minor and cut.rate != cut.section.rate_g_m2 {
+        area = cut.limited_by else ""
+        spare = state.remaining(area, this_winter) - kept_back(state, forecast, route_id, area)
+        need = needed(state, forecast, route_id, area, :minor)
+        cut.section.crosses(area) and spare < need and is_fair_cut(cut, spare, need)
+      }
+    }
+  }
+
   route = state.routes.get(route_id) else fail api.bad_field("route", "isn't a known route")
   winter = units.winter_at(planned.at)
   forecast = state.forecasts.get(winter)
     else fail error.conflict("Set this winter's forecast first.", "no_forecast")
 
-  sections = route.legs.map(leg => {
+  sections = sections_along(state, route.legs)
+  budgets = budgets_for(sections, state, winter, forecast, route_id)
+  orders = rationing.plan(sections, budgets)
+  steps = List.filled_by(orders.size, i => Step { leg: route.legs[i], planned: orders[i] })
+  prove identical(steps.map(step => step.planned), orders)
+  run = Run { winter, route: route_id, forecast_id: forecast.id, planned, steps }
+  prove winter == this_winter
+  prove every area: Text {
+    if run.crosses(area) { budgets.has(area) }
+  }
+
+  prove every area: Text { run.milligrams_held(area) == rationing.ordered(orders, area) }
+  run
+}
+
+fn sections_along(state: State, legs: [Leg]) -> List<Section> {
+  claim result.size == legs.size and every i, leg in legs { is_as_driven(result[i], state, leg) }
+
+  legs.map(leg => {
     var section = state.sections.get(leg.section) else panic("a route's sections exist")
     if leg.is_reversed { section.stretches.reverse() }
     section
   })
+}
+
+fn budgets_for(
+  sections: [Section],
+  state: State,
+  winter: Winter,
+  forecast: Forecast,
+  route_id: Str,
+) -> Map<Text, Budget> {
+  claim every area: Text {
+    result.has(area) == sections.any(section => section.crosses(area))
+  }
+
+  claim every area, budget in result {
+    budget.remaining == state.remaining(area, winter)
+      and budget.priority_need == needed(state, forecast, route_id, area, :priority)
+      and budget.minor_need == needed(state, forecast, route_id, area, :minor)
+      and budget.kept_back == kept_back(state, forecast, route_id, area)
+  }
 
   needs = demand.by_area(state, forecast, planning: route_id)
   var budgets = Map<Text, Budget>()
@@ -28,7 +140,25 @@ pub fn plan_run(state: State, route_id: Str, take planned: Stamp) -> Run {
     budgets[area] = need.budget(state.remaining(area, winter))
   }
 
-  orders = rationing.plan(sections, budgets)
-  steps = List.filled_by(orders.size, i => Step { leg: route.legs[i], planned: orders[i] })
-  Run { winter, route: route_id, forecast_id: forecast.id, planned, steps }
+  budgets
+}
+
+// ## What the claims mean
+
+spec fn is_as_driven(section: Section, state: State, leg: Leg) -> Bool {
+  state.sections.row(leg.section) is some(mapped)
+    and section.name == mapped.name
+    and section.class == mapped.class
+    and section.width_m == mapped.width_m
+    and section.rate_g_m2 == mapped.rate_g_m2
+    and section.stretches
+      == if leg.is_reversed { mapped.stretches.reversed() } else { mapped.stretches }
+}
+
+// It's the hills' and main roads' salt for the storms to come, and never less than one storm's.
+spec fn kept_back(state: State, forecast: Forecast, route: Str, area: Str) -> Int {
+  max(
+    needed(state, forecast, route, area, :priority),
+    needed(state, forecast, route, area, :priority_per_storm),
+  )
 }

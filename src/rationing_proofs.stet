@@ -18,7 +18,7 @@ pub spec fn ordered(orders: [Instruction], area: Str) -> Int {
 }
 
 // The next two count just the roads that have priority, or just those that don't.
-spec fn ordered_for(orders: [Instruction], area: Str, has_priority: Bool) -> Int {
+pub spec fn ordered_for(orders: [Instruction], area: Str, has_priority: Bool) -> Int {
   orders.sum(order => {
     if order.section.class.has_priority() == has_priority {
       salt_on(order.section, area, order.rate)
@@ -28,7 +28,7 @@ spec fn ordered_for(orders: [Instruction], area: Str, has_priority: Bool) -> Int
   })
 }
 
-spec fn normal_salt(sections: [Section], area: Str, has_priority: Bool) -> Int {
+pub spec fn normal_salt(sections: [Section], area: Str, has_priority: Bool) -> Int {
   sections.sum(section => {
     if section.class.has_priority() == has_priority {
       salt_on(section, area, section.rate_g_m2)
@@ -45,7 +45,7 @@ spec fn is_within_share(given: Int, normal: Int, share: Share) -> Bool {
 
 // The rate is the normal one in proportion to the salt that there is, rounded down to a tenth. It's
 // sand if that's under half of the normal one on a minor road, or under a quarter on another.
-spec fn is_fair_cut(cut: Instruction, available: Int, needed: Int) -> Bool {
+pub spec fn is_fair_cut(cut: Instruction, available: Int, needed: Int) -> Bool {
   normal = cut.section.rate_g_m2.units
   fair = if needed > 0 { normal * max(available, 0) / needed } else { normal }
   is_too_little = if cut.section.class is :minor { fair * 2 < normal } else { fair * 4 < normal }
