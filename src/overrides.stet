@@ -3,7 +3,7 @@ import error
 import json { Json }
 import server/http { Request, Response, SignedIn }
 import server/verbs { Verbs }
-import ./access { Supervisor }
+import ./access { Stamp, Supervisor }
 import ./api { Listed, Paging }
 import ./rationing { Instruction }
 import ./roads { Leg }
@@ -20,45 +20,88 @@ pub fn add_routes(edit router: http.Router<Text>) {
 // Without a rate, the section gets its normal one.
 data OverrideForm is Json { section: Text, reason: Reason, rate_g_m2: Rate? = none }
 
-// Nothing here may depend on the allowance, the forecast, a quota or the run's status.
 fn create(supervisor: Supervisor, request: Request, id: Str, form: OverrideForm) -> Response {
   database.write(request, supervisor.caller, (state, tx) => {
     tx.allow_when_full()
-    var run = error.found(state.runs.get(id))
-    if run.planned_on(form.section).is_empty() {
-      section =
-        state.sections.get(form.section) else fail api.bad_field("section", "isn't a known section")
-      run.steps.push(Step {
-        leg: Leg { section: form.section },
-        planned: Instruction { section, rate: 0 },
-      })
-    }
-
-    planned = run.planned_on(form.section)
-    rate = form.rate_g_m2 else planned[0].section.rate_g_m2
     override_id = tx.new_id()
-    state.overrides.insert((id, override_id), Override {
-      winter: run.winter,
-      section: form.section,
-      rate,
-      reason: form.reason,
-      given: access.stamp(tx),
-      areas: salt_by_area(planned, rate),
-    })
-
-    run.overrides[form.section] = Overruling { id: override_id, rate, reason: form.reason }
-    state.runs.put(id, run)
+    run = give(edit state, id, override_id, form, access.stamp(tx))
     http.json_of(201, runs.view(id, run))
   })
 }
 
+// Saves the override, and returns its run as it now is.
+fn give(edit state: State, run_id: Text, id: Text, form: OverrideForm, given: Stamp) -> Run {
+  // It doesn't depend on the allowance, the forecast, a quota or the run's status.
+  claim succeeds
+    == ((old state).runs.row(run_id) is some(run)
+      and (run.steps.any(step => step.leg.section == form.section)
+        or (old state).sections.row(form.section) is not none))
+
+  // It's in force, at the rate that was asked for or else the normal one.
+  claim if succeeds {
+    identical(state.runs.row(run_id), some(result))
+      and result.planned_on(form.section).first() is some(drive)
+      and result.overrides.get(form.section)
+        == Overruling { id, rate: form.rate_g_m2 else drive.section.rate_g_m2, reason: form.reason }
+  }
+
+  // It's on record with its reason, for its run's winter and each area that its section crosses.
+  claim if succeeds {
+    state.overrides.row((run_id, id)) is some(saved)
+      and saved.reason == form.reason
+      and saved.given == given
+      and saved.winter == result.winter
+      and is_salt_by_area(saved.areas, result.planned_on(form.section), saved.rate)
+  }
+
+  var run = error.found(state.runs.get(run_id))
+  if run.planned_on(form.section).is_empty() {
+    section =
+      state.sections.get(form.section) else fail api.bad_field("section", "isn't a known section")
+    run.steps.push(Step {
+      leg: Leg { section: form.section },
+      planned: Instruction { section, rate: 0 },
+    })
+  }
+
+  planned = run.planned_on(form.section)
+  rate = form.rate_g_m2 else planned[0].section.rate_g_m2
+  state.overrides.insert((run_id, id), Override {
+    winter: run.winter,
+    section: form.section,
+    rate,
+    reason: form.reason,
+    given,
+    areas: salt_by_area(planned, rate),
+  })
+
+  run.overrides[form.section] = Overruling { id, rate, reason: form.reason }
+  state.runs.put(run_id, run)
+  run
+}
+
 fn salt_by_area(planned: [Instruction], rate: Rate) -> List<OverrideSalt> {
+  claim is_salt_by_area(result, planned, rate)
+
   ordered = planned.map(order => Instruction { section: order.section, rate })
   roads.areas_crossed(planned.map(order => order.section)).map(area => OverrideSalt {
     area,
     planned_g: rationing.grams_ordered(planned, area),
     ordered_g: rationing.grams_ordered(ordered, area),
   })
+}
+
+// It has each area that these drives cross, with their grams as planned and at this rate.
+spec fn is_salt_by_area(salts: [OverrideSalt], planned: [Instruction], rate: Rate) -> Bool {
+  is_complete = every area: Text {
+    salts.any(salt => salt.area == area) == planned.any(order => order.section.crosses(area))
+  }
+
+  is_complete and every salt in salts {
+    salt.planned_g == rationing.ordered(planned, salt.area).ceil_div(1000)
+      and salt.ordered_g
+        == planned.sum(order => rationing.salt_on(order.section, salt.area, rate)).ceil_div(1000)
+  }
 }
 
 // It's no longer in force if a later one replaced it, or if its run was canceled afterward.

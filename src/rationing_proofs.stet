@@ -7,7 +7,7 @@ pub spec fn meters_above(section: Section, area: Str) -> Int {
   section.stretches.sum(stretch => if stretch.area == area { stretch.length_m } else { 0 })
 }
 
-spec fn salt_on(section: Section, area: Str, rate: Rate) -> Int {
+pub spec fn salt_on(section: Section, area: Str, rate: Rate) -> Int {
   claim result >= 0 and (result > 0) == (section.crosses(area) and rate > 0)
 
   meters_above(section, area) * section.width_m.units * rate.units
