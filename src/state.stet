@@ -4,7 +4,7 @@ import server/saved_state { Tx }
 import server/store
 import ./access { Role, Stamp }
 import ./roads { Route, Section }
-import ./run { Run }
+import ./run { Overruling, Run }
 import ./tracing { Pass }
 import ./units { AllowanceGrams, Name, Rate, Reason, Storms, Winter }
 
@@ -190,15 +190,17 @@ pub State is saved_state.Stored {
 
   fn rules(before: State, after: State, edit tx: Tx) {
     // A new table won't compile until it's listed here.
-    State { areas: _, sections: _, routes: _, forecasts, runs: _, reports: _, overrides: _ } = after
+    State { areas, sections: _, routes: _, forecasts: _, runs: _, reports: _, overrides: _ } = after
+
+    // One proved rule has to stay in this function, or the helpers' aren't passed on to the routes.
+    areas_stay = areas.all_changes(before.areas, (_, _, area) => area is not none)
+    kept_areas_stay = tx.keeps_rule("an area is never removed", areas_stay)
+    proved require kept_areas_stay
 
     map_rules(before, after, edit tx)
+    forecast_rules(before, after, edit tx)
     run_rules(before, after, edit tx)
     override_rules(before, after, edit tx)
-
-    is_supervisor = tx.role == Role.supervisor.level
-    may_forecast = forecasts.all_changes(before.forecasts, (_, _, _) => is_supervisor)
-    tx.guard_rule("only a supervisor sets the forecast", may_forecast)
   }
 }
 
@@ -213,9 +215,6 @@ fn map_rules(before: State, after: State, edit tx: Tx) {
     tx.role == Role.engineer.level or is_map_unchanged,
   )
 
-  areas_stay = areas.all_changes(before.areas, (_, _, area) => area is not none)
-  tx.guard_rule("an area is never removed", areas_stay)
-
   areas_exist = sections.all_new_values(
     before.sections,
     section => section.stretches,
@@ -223,7 +222,8 @@ fn map_rules(before: State, after: State, edit tx: Tx) {
       stretches.all(stretch => stretch.area.map(area => areas.has(area)) else true)
     },
   )
-  tx.guard_rule("a section's areas exist", areas_exist)
+  kept_areas_exist = tx.keeps_rule("a section's areas exist", areas_exist)
+  proved require kept_areas_exist
 
   sections_exist = routes.all_new_values(
     before.routes,
@@ -234,13 +234,29 @@ fn map_rules(before: State, after: State, edit tx: Tx) {
       before.sections,
       (id, _, _) => sections.has(id) or not after.is_on_a_route(id),
     )
-  tx.guard_rule("a route's sections exist", sections_exist)
+  kept_sections_exist = tx.keeps_rule("a route's sections exist", sections_exist)
+  proved require kept_sections_exist
 
   tx.guard_rule(
     "the map is within its quota",
     areas.size() <= 500 and sections.size() <= 20_000 and routes.size() <= 200,
     message: "The map can have at most 500 areas, 20,000 sections and 200 routes.",
   )
+}
+
+fn forecast_rules(before: State, after: State, edit tx: Tx) {
+  forecasts = after.forecasts
+
+  is_supervisor = tx.role == Role.supervisor.level
+  may_forecast = forecasts.all_changes(before.forecasts, (_, _, _) => is_supervisor)
+  tx.guard_rule("only a supervisor sets the forecast", may_forecast)
+
+  starts_again = forecasts.all_changes(before.forecasts, (_, _, new_forecast) => {
+    forecast = new_forecast else return true
+    after.runs.all_by(it => it.storms_met).under(forecast.id).limit(1).count() == 0
+  })
+
+  tx.guard_rule("a new forecast starts the count of storms again", starts_again)
 }
 
 fn run_rules(before: State, after: State, edit tx: Tx) {
@@ -253,7 +269,9 @@ fn run_rules(before: State, after: State, edit tx: Tx) {
       and run.steps.first_items(earlier.steps.size) == earlier.steps
   })
 
-  tx.guard_rule("a run is never removed, and keeps its winter and its plan", runs_stay)
+  kept_runs_stay =
+    tx.keeps_rule("a run is never removed, and keeps its winter and its plan", runs_stay)
+  proved require kept_runs_stay
 
   is_supervisor = tx.role == Role.supervisor.level
   may_change = runs.all_changes(before.runs, (_, old_run, new_run) => {
@@ -266,14 +284,16 @@ fn run_rules(before: State, after: State, edit tx: Tx) {
   tx.guard_rule("only a supervisor changes a run, apart from a truck's first report", may_change)
 
   reports_stay = after.reports.all_old_rows(before.reports, _ => false)
-  tx.guard_rule("a report is never changed or removed", reports_stay)
+  kept_reports_stay = tx.keeps_rule("a report is never changed or removed", reports_stay)
+  proved require kept_reports_stay
 
   is_reported = runs.all_changes(before.runs, (id, old_run, new_run) => {
     (new_run?.spread else Map()) == (old_run?.spread else Map())
       or after.reports.count_under(id) > before.reports.count_under(id)
   })
 
-  tx.guard_rule("only a report changes what a run is charged", is_reported)
+  kept_is_reported = tx.keeps_rule("only a report changes what a run is charged", is_reported)
+  proved require kept_is_reported
 
   within_allowance = runs.all_changes(before.runs, (_, old_run, new_run) => {
     (none, some(run)) = (old_run, new_run) else return true
@@ -287,16 +307,37 @@ fn override_rules(before: State, after: State, edit tx: Tx) {
   overrides = after.overrides
 
   overrides_stay = overrides.all_old_rows(before.overrides, _ => false)
-  tx.guard_rule("an override is never changed or removed", overrides_stay)
+  kept_overrides_stay = tx.keeps_rule("an override is never changed or removed", overrides_stay)
+  proved require kept_overrides_stay
 
   may_override =
     overrides.all_changes(before.overrides, (_, _, _) => tx.role == Role.supervisor.level)
   tx.guard_rule("only a supervisor gives an override", may_override)
 
-  is_on_record = after.runs.all_changes(before.runs, (id, _, new_run) => {
-    run = new_run else return true
-    run.overrides.all((_, given) => overrides.has((id, given.id)))
+  is_in_force = overrides.all_changes(before.overrides, (key, _, new_override) => {
+    saved = new_override else return true
+    (run_id, id) = key
+    after.runs.get(run_id) is some(run)
+      and run.winter == saved.winter
+      and run.overrides.get(saved.section)
+        == Overruling { id, rate: saved.rate, reason: saved.reason }
   })
 
-  tx.guard_rule("an override that's in force is on record", is_on_record)
+  kept_is_in_force = tx.keeps_rule(
+    "a new override is in force on its run, and listed in that run's winter",
+    is_in_force,
+  )
+  proved require kept_is_in_force
+
+  // One that was already in force was on record then, and no record is removed.
+  is_on_record = after.runs.all_changes(before.runs, (id, old_run, new_run) => {
+    run = new_run else return true
+    run.overrides.all((section, given) => {
+      (old_run is some(earlier) and earlier.overrides.get(section) == given)
+        or (overrides.has((id, given.id)) and not before.overrides.has((id, given.id)))
+    })
+  })
+
+  kept_is_on_record = tx.keeps_rule("an override that's in force is on record", is_on_record)
+  proved require kept_is_on_record
 }

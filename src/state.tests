@@ -2,7 +2,7 @@
 // rule were weakened or removed.
 import ./rationing { Instruction }
 import ./roads { Leg, Stretch }
-import ./run { Overruling, Step }
+import ./run { Step }
 
 const stamp = Stamp { by: "ann", at: Moment.epoch() }
 
@@ -32,6 +32,15 @@ fn new_override() -> Override {
   Override { winter: 2026, section: "hill", rate: 20, reason: "Ice", given: stamp, areas: [] }
 }
 
+fn give(edit state: State, run_id: Str, saved: Override) {
+  state.overrides.put((run_id, "o"), saved)
+  expect state.runs.update(run_id, run => run.overrides["hill"] = Overruling {
+    id: "o",
+    rate: 20,
+    reason: "Ice",
+  })
+}
+
 fn report(edit state: State, run_id: Str, grams: Int) {
   state.reports.insert((run_id, state.reports.count_under(run_id)), Report {
     passes: [],
@@ -52,7 +61,7 @@ fn is_allowed(role: Role, make_edit: fn(edit State)) -> Bool {
   before.routes.put("north", route("hill"))
   for id in ["open", "done"] { before.runs.put(id, new_run(20)) }
   report(edit before, "done", 0)
-  before.overrides.put(("done", "o"), new_override())
+  give(edit before, "done", new_override())
 
   var after = copy before, tx = saved_state.fake_tx("ann", Moment.epoch(), role.level)
   make_edit(edit after)
@@ -62,13 +71,13 @@ fn is_allowed(role: Role, make_edit: fn(edit State)) -> Bool {
 
 test "each kind of change belongs to its role" {
   role = each(Role.all)
-  forecast = Forecast { id: "f", storms: 1, set: stamp }
+  forecast = Forecast { id: "g", storms: 1, set: stamp }
   expect is_allowed(role, state => state.areas.put("new", area())) == (role is :engineer)
   expect is_allowed(role, state => state.sections.put("new", hill())) == (role is :engineer)
   expect is_allowed(role, state => state.routes.remove("north")) == (role is :engineer)
   expect is_allowed(role, state => state.forecasts.put(2026, forecast)) == (role is :supervisor)
   expect is_allowed(role, state => state.runs.put("new", new_run(0))) == (role is :supervisor)
-  expect is_allowed(role, state => state.overrides.put(("open", "o"), new_override()))
+  expect is_allowed(role, state => give(edit state, "open", new_override()))
     == (role is :supervisor)
   expect is_allowed(role, state => report(edit state, "open", 5)) == (role is :supervisor | :truck)
   expect is_allowed(role, state => report(edit state, "done", 5)) == (role is :supervisor)
@@ -103,5 +112,35 @@ test "nothing leaves the record, or changes a total without entering it" {
       rate: 40,
       reason: "Ice",
     })
+  })
+}
+
+test "a new forecast can't inherit the runs of an old one" {
+  id = each("f", "ff", "")
+  forecast = Forecast { id, storms: 1, set: stamp }
+  expect is_allowed(:supervisor, state => state.forecasts.put(2026, forecast)) == (id != "f")
+}
+
+test "an override's record and its run have to agree" {
+  saved = new_override()
+  expect not is_allowed(:supervisor, state => state.overrides.put(("open", "o"), saved))
+  expect not is_allowed(:supervisor, state => state.overrides.put(("nowhere", "o"), saved))
+  expect not is_allowed(:supervisor, state => give(edit state, "open", Override {
+    ..saved,
+    winter: 2027,
+  }))
+
+  expect not is_allowed(:supervisor, state => give(edit state, "open", Override {
+    ..saved,
+    rate: 30,
+  }))
+
+  expect not is_allowed(:supervisor, state => give(edit state, "open", Override {
+    ..saved,
+    reason: "Snow",
+  }))
+
+  expect not is_allowed(:supervisor, state => {
+    _ = state.runs.update("done", run => run.overrides["hill"].rate = 40)
   })
 }
