@@ -46,6 +46,29 @@ fn save(reporter: Reporter, request: Request, id: Str, form: ReportForm) -> Resp
 }
 
 fn trace_on(run: Run, passes: [Pass]) -> Map<Text?, Int> {
+  spec planned_road = run.steps.flat_map(step => step.planned.section.stretches)
+  claim succeeds == passes.all(pass => pass.to_m <= planned_road.sum(stretch => stretch.length_m))
+
+  // In micrograms: the shares add up to all that was spread, and each is what fell on its area.
+  claim if succeeds {
+    (result.values().sum() * 1_000_000 - tracing.all_salt(passes)).abs() <= 500_000
+  }
+
+  claim if succeeds {
+    every area: Text? {
+      ((result.get(area) else 0) * 1_000_000 - tracing.salt_above(area, planned_road, passes)).abs()
+        < 1_000_000
+    }
+  }
+
+  // The totals count a run only in the areas that it crosses, so a gram anywhere else would be
+  // lost.
+  claim if succeeds {
+    every area: Text {
+      if not run.crosses(area) { (result.get(area) else 0) == 0 }
+    }
+  }
+
   road = run.road()
   length = tracing.length(road)
   if passes.find_where(pass => pass.to_m > length) is some(index) {

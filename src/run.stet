@@ -33,7 +33,13 @@ pub fn Run.status(self) -> Status {
   if @is_canceled and @overrides.is_empty() { :canceled } else { :open }
 }
 
-pub fn Run.road(self) -> List<Stretch> { @steps.flat_map(step => step.planned.section.stretches) }
+pub fn Run.road(self) -> List<Stretch> {
+  claim every area: Text {
+    result.any(stretch => stretch.area == area) == @crosses(area)
+  }
+
+  @steps.flat_map(step => step.planned.section.stretches)
+}
 
 // The area none is the road that's above no area.
 pub fn Run.spread_above(self, area: Text?) -> Int { @spread.get(area) else 0 }

@@ -30,6 +30,11 @@ pub fn divide(road: [Stretch], passes: [Pass]) -> Map<Text?, Int> {
     -1_000_000 < (result.get(area) else 0) * 1_000_000 - salt_above(area, road, passes) < 1_000_000
   }
 
+  // An area that the road doesn't cross pays nothing.
+  claim every area: Text? {
+    if not road.any(stretch => stretch.area == area) { (result.get(area) else 0) == 0 }
+  }
+
   round_to_grams(micrograms_by_area(road, passes))
 }
 
@@ -107,7 +112,7 @@ spec fn salt_per_meter(pass: Pass) -> Int {
   pass.width_m.units * pass.rate_g_m2.units * pass.strength_percent.units
 }
 
-spec fn all_salt(passes: [Pass]) -> Int {
+pub spec fn all_salt(passes: [Pass]) -> Int {
   passes.sum(pass => (pass.to_m - pass.from_m) * salt_per_meter(pass))
 }
 
@@ -115,7 +120,9 @@ spec fn salt_between(passes: [Pass], start: Int, end: Int) -> Int {
   passes.sum(pass => max(min(pass.to_m, end) - max(pass.from_m, start), 0) * salt_per_meter(pass))
 }
 
-spec fn salt_above(area: Text?, road: [Stretch], passes: [Pass]) -> Int {
+pub spec fn salt_above(area: Text?, road: [Stretch], passes: [Pass]) -> Int {
+  claim if not road.any(stretch => stretch.area == area) { result == 0 }
+
   last = road.last() else return 0
   earlier = road[..road.size - 1]
   start = earlier.sum(stretch => stretch.length_m)
