@@ -5,10 +5,12 @@ import server/http { Request, Response, SignedIn }
 import server/verbs { Verbs }
 import ./access { Reporter }
 import ./api { Listed, Paging }
-import ./run { Run }
+import ./roads { Stretch }
+import ./run { Run, Step }
 import ./runs
 import ./state { database, Report }
 import ./tracing { Pass }
+import ./rationing
 
 pub fn add_routes(edit router: http.Router<Text>) {
   // allow(mass-assignment): a truck sets every field of a pass
@@ -46,7 +48,7 @@ fn save(reporter: Reporter, request: Request, id: Str, form: ReportForm) -> Resp
 }
 
 fn trace_on(run: Run, passes: [Pass]) -> Map<Text?, Int> {
-  spec planned_road = run.steps.flat_map(step => step.planned.section.stretches)
+  spec planned_road = road_along(run.steps)
   claim succeeds == passes.all(pass => pass.to_m <= planned_road.sum(stretch => stretch.length_m))
 
   // In micrograms: the shares add up to all that was spread, and each is what fell on its area.
@@ -69,6 +71,23 @@ fn trace_on(run: Run, passes: [Pass]) -> Map<Text?, Int> {
     }
   }
 
+  // A truck that keeps to its instructions is charged no more than was held for it.
+  claim if succeeds and not run.is_reported and keeps_to(run, run.steps, passes) {
+    every area: Text { (result.get(area) else 0) <= run.grams_held(area) }
+  }
+
+  prove if keeps_to(run, run.steps, passes) {
+    every area: Text {
+      tracing.salt_above(area, planned_road, passes) <= run.milligrams_on(run.steps, area) * 1000
+    }
+  } by {
+    prove every area: Text {
+      tracing.salt_above(area, planned_road, passes) <= run.milligrams_on(run.steps, area) * 1000
+    } by {
+      spreads_no_more(run, run.steps, passes, area)
+    }
+  }
+
   road = run.road()
   length = tracing.length(road)
   if passes.find_where(pass => pass.to_m > length) is some(index) {
@@ -88,4 +107,43 @@ fn list(_: SignedIn<Text>, request: Request, id: Str, paging: Paging) -> Listed<
       ReportView { sent_by: report.sent.by, sent_at: report.sent.at, passes: report.passes }
     }))
   })
+}
+
+// ## What the claims mean
+
+spec fn road_along(steps: [Step]) -> [Stretch] {
+  steps.flat_map(step => step.planned.section.stretches)
+}
+
+// There's one pass for each step, which has no more dry salt to the meter than was ordered.
+spec fn keeps_to(run: Run, steps: [Step], passes: [Pass]) -> Bool {
+  (some(step), some(pass)) = (steps.last(), passes.last()) else return steps.size == passes.size
+  earlier = steps[..steps.size - 1]
+  keeps_to(run, earlier, passes[..passes.size - 1])
+    and pass.from_m == road_along(earlier).sum(stretch => stretch.length_m)
+    and pass.to_m == road_along(steps).sum(stretch => stretch.length_m)
+    and tracing.salt_per_meter(pass)
+      <= step.planned.section.width_m.units * run.rate_on(step) * 1000
+}
+
+proof fn spreads_no_more(run: Run, steps: [Step], passes: [Pass], area: Text) {
+  require keeps_to(run, steps, passes)
+
+  claim every pass in passes {
+    pass.to_m <= road_along(steps).sum(stretch => stretch.length_m)
+  }
+
+  claim tracing.salt_above(area, road_along(steps), passes) <= run.milligrams_on(steps, area) * 1000
+
+  if steps.last() is some(step) and passes.last() is some(pass) {
+    (earlier, earlier_passes) = (steps[..steps.size - 1], passes[..passes.size - 1])
+    section = step.planned.section
+    spreads_no_more(run, earlier, earlier_passes, area)
+    prove identical(road_along(steps), road_along(earlier) + section.stretches)
+    prove identical(passes, earlier_passes + [pass])
+    tracing.last_pass_adds(area, road_along(earlier), section.stretches, earlier_passes, pass)
+    meters = rationing.meters_above(section, area)
+    prove meters * tracing.salt_per_meter(pass)
+      <= meters * section.width_m.units * run.rate_on(step) * 1000
+  }
 }

@@ -100,7 +100,7 @@ pub spec fn Run.crosses(self, area: Str) -> Bool {
 }
 
 // In tenths of a gram per square meter.
-spec fn Run.rate_on(self, step: Step) -> Int {
+pub spec fn Run.rate_on(self, step: Step) -> Int {
   match @overrides.get(step.leg.section) {
     some(given) => given.rate.units
     none => if @is_canceled { 0 } else { step.planned.rate.units }
@@ -108,8 +108,11 @@ spec fn Run.rate_on(self, step: Step) -> Int {
 }
 
 pub spec fn Run.milligrams_held(self, area: Str) -> Int {
-  if @is_reported { return 0 }
-  @steps.sum(step => {
+  if @is_reported { 0 } else { @milligrams_on(@steps, area) }
+}
+
+pub spec fn Run.milligrams_on(self, steps: [Step], area: Str) -> Int {
+  steps.sum(step => {
     section = step.planned.section
     rationing.meters_above(section, area) * section.width_m.units * @rate_on(step)
   })

@@ -108,7 +108,7 @@ fn round_to_grams(micrograms: Map<Text?, i128>) -> Map<Text?, Int> {
 
 // ## What the claims mean, in micrograms
 
-spec fn salt_per_meter(pass: Pass) -> Int {
+pub spec fn salt_per_meter(pass: Pass) -> Int {
   pass.width_m.units * pass.rate_g_m2.units * pass.strength_percent.units
 }
 
@@ -135,4 +135,46 @@ proof fn salt_adds_up(passes: [Pass], middle: Int, end: Int) {
 
   claim salt_between(passes, 0, end)
     == salt_between(passes, 0, middle) + salt_between(passes, middle, end)
+}
+
+// A pass that covers just the end of the road adds only what it spreads there.
+pub proof fn last_pass_adds(
+  area: Text?,
+  road: [Stretch],
+  end: [Stretch],
+  passes: [Pass],
+  last: Pass,
+) {
+  spec start = road.sum(stretch => stretch.length_m)
+
+  require every pass in passes { pass.to_m <= start }
+  require last.from_m == start and last.to_m >= start + end.sum(stretch => stretch.length_m)
+
+  claim salt_above(area, road + end, passes + [last])
+    == salt_above(area, road, passes)
+      + end.sum(stretch => if stretch.area == area { stretch.length_m } else { 0 })
+        * salt_per_meter(last)
+
+  if end.last() is some(stretch) {
+    earlier = end[..end.size - 1]
+    last_pass_adds(area, road, earlier, passes, last)
+    from = (road + earlier).sum(each => each.length_m)
+    prove identical((road + end)[..road.size + earlier.size], road + earlier)
+    prove from == start + earlier.sum(each => each.length_m) and from >= start
+    prove salt_between(passes, from, from + stretch.length_m) == 0
+    prove salt_between(passes + [last], from, from + stretch.length_m)
+      == stretch.length_m * salt_per_meter(last)
+  } else {
+    later_pass_adds_nothing(area, road, passes, last)
+  }
+}
+
+proof fn later_pass_adds_nothing(area: Text?, road: [Stretch], passes: [Pass], last: Pass) {
+  require last.from_m >= road.sum(stretch => stretch.length_m)
+
+  claim salt_above(area, road, passes + [last]) == salt_above(area, road, passes)
+
+  if road.size > 0 {
+    later_pass_adds_nothing(area, road[..road.size - 1], passes, last)
+  }
 }
