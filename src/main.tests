@@ -432,6 +432,24 @@ test "a late detour above an area that was protected since then still appears in
   })
 }
 
+test "overrides and a report that arrive together all take effect" {
+  with_town(town => {
+    town.map_harju(allowance: 0, storms: 3)
+    town.map_section("ramp", "minor", [(10, "harju")])
+    run = path_of(town.plan("both"))
+    statuses = simulate(only: [], () => tasks.map_index(3, i => match i {
+      0 => town.supervisor.put("{run}/report", dry_salt([(300, 400, 20)])).status()
+      1 => town.override(run, "ramp", "A bus is stuck").status()
+      else => town.override(run, "hill", "Ice", rate: 30).status()
+    }))
+
+    expect statuses == [200, 201, 201]
+    expect orders_of(town.truck.get(run)) == "lane sand 0.0, hill salt 30.0, ramp salt 20.0"
+    expect town.total("harju", "remaining_g") == -10_000
+      and town.total("harju", "override_count") == 2
+  })
+}
+
 // The simulated disk takes no bytes at all, so the store's reserve can't help here.
 test "an override that the disk can't take is refused, and can be sent again" {
   with_town(town => {

@@ -46,7 +46,10 @@ pub fn Play.take_a_step(edit self) {
 pub fn Play.compare_everything(self) {
   for index, path in @paths { @compare_run(index, @town.truck.get(path)) }
   for area in area_ids {
-    for winter in 2026..=@ledger.winter { @compare_total(area, winter) }
+    for winter in 2026..=@ledger.winter {
+      @compare_total(area, winter)
+      @compare_charges(area, winter)
+    }
   }
 }
 
@@ -161,11 +164,25 @@ fn in_grams(tenths: Int) -> Text { "{tenths / 10}.{tenths % 10}" }
 fn Play.compare_run(self, index: Int, run: Reply) {
   trip = @ledger.trips[index]
   expect run.int_at("instructions.size") == trip.drives.size
+  var from_m = 0
   for i, drive in trip.drives {
+    expect run.int_at("instructions.{i}.from_m") == from_m
+    from_m += drive.road.blocks.size * 10
+    expect run.int_at("instructions.{i}.to_m") == from_m
     expect run.text_at("instructions.{i}.section") == drive.road.id
     expect run.text_at("instructions.{i}.rate_g_m2") == in_grams(trip.rate(drive))
   }
 
+  is_called_off = trip.is_canceled and not trip.overrides.any(given => given.is_in_force)
+  status = if trip.report is not none {
+    "reported"
+  } else if is_called_off {
+    "canceled"
+  } else {
+    "open"
+  }
+
+  expect run.text_at("status") == status
   expect run.int_at("outside_areas_g") == trip.spread("")
   expect run.int_at("spread_g") == trip.spread("") + trip.spread("a") + trip.spread("b")
 }
@@ -185,6 +202,20 @@ fn Play.compare_total(self, area: Str, winter: Int) {
   expected = trips.flat_map(trip => overrides_above(area, trip))
   expect total.int_at("override_count") == expected.size
   expect listed_overrides(area, total) == expected
+}
+
+fn Play.compare_charges(self, area: Str, winter: Int) {
+  listed = @town.engineer.get("/areas/{area}/runs?winter={winter}&limit=200")
+  var count = 0
+  for index, trip in @ledger.trips {
+    if trip.winter != winter or not trip.blocks().has(area) { continue }
+    expect "/runs/{listed.text_at("items.{count}.run")}" == @paths[index]
+    expect listed.int_at("items.{count}.held_g") == trip.held(area)
+    expect listed.int_at("items.{count}.spread_g") == trip.spread(area)
+    count += 1
+  }
+
+  expect listed.int_at("items.size") == count
 }
 
 // Returns each one's reason, whether it's in force, and its planned and ordered grams.
