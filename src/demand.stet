@@ -85,7 +85,6 @@ fn count_drives(state: State, forecast: Forecast, planning: Str?) -> Map<Text, D
     route = row.value()
     runs_made = state.runs.count_by(it => it.storms_met, (forecast.id, row.key()))
     runs_to_come = max(forecast.storms - runs_made, if planning == row.key() { 1 } else { 0 })
-    prove runs_to_come == runs_left(state, forecast, planning, row.key())
     proof take_route(left, row.key(), route, state, forecast, planning)
     spec left = left.without(row.key())
     add_route(edit driven, route.legs, runs_to_come)

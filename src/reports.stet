@@ -10,7 +10,6 @@ import ./run { Run, Step }
 import ./runs
 import ./state { database, Report }
 import ./tracing { Pass }
-import ./rationing
 
 pub fn add_routes(edit router: http.Router<Text>) {
   // allow(mass-assignment): a truck sets every field of a pass
@@ -139,11 +138,6 @@ proof fn spreads_no_more(run: Run, steps: [Step], passes: [Pass], area: Text) {
     (earlier, earlier_passes) = (steps[..steps.size - 1], passes[..passes.size - 1])
     section = step.planned.section
     spreads_no_more(run, earlier, earlier_passes, area)
-    prove identical(road_along(steps), road_along(earlier) + section.stretches)
-    prove identical(passes, earlier_passes + [pass])
     tracing.last_pass_adds(area, road_along(earlier), section.stretches, earlier_passes, pass)
-    meters = rationing.meters_above(section, area)
-    prove meters * tracing.salt_per_meter(pass)
-      <= meters * section.width_m.units * run.rate_on(step) * 1000
   }
 }

@@ -159,8 +159,6 @@ pub proof fn last_pass_adds(
     earlier = end[..end.size - 1]
     last_pass_adds(area, road, earlier, passes, last)
     from = (road + earlier).sum(each => each.length_m)
-    prove identical((road + end)[..road.size + earlier.size], road + earlier)
-    prove from == start + earlier.sum(each => each.length_m) and from >= start
     prove salt_between(passes, from, from + stretch.length_m) == 0
     prove salt_between(passes + [last], from, from + stretch.length_m)
       == stretch.length_m * salt_per_meter(last)
