@@ -45,6 +45,13 @@ fn give(edit state: State, run_id: Text, id: Text, form: OverrideForm, given: St
         == Overruling { id, rate: form.rate_g_m2 else drive.section.rate_g_m2, reason: form.reason }
   }
 
+  // The run's other overrides stay in force.
+  claim if succeeds and (old state).runs.row(run_id) is some(earlier) {
+    every other: Text {
+      other == form.section or result.overrides.get(other) == earlier.overrides.get(other)
+    }
+  }
+
   // It's on record with its reason, for its run's winter and each area that its section crosses.
   claim if succeeds {
     state.overrides.row((run_id, id)) is some(saved)

@@ -68,6 +68,11 @@ pub fn Run.order(self, step: Step) -> Instruction {
 
 // Returns what was planned for each drive along a section.
 pub fn Run.planned_on(self, section_id: Str) -> List<Instruction> {
+  claim result.size == @steps.count(step => step.leg.section == section_id)
+  claim every step in @steps {
+    if step.leg.section == section_id { result.has(step.planned) }
+  }
+
   @steps.filter(step => step.leg.section == section_id).map(step => step.planned)
 }
 
