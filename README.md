@@ -79,19 +79,50 @@ pages: pass its `next` as `?from=`. Send an `Idempotency-Key` header to retry a 
 has an `error` code, a `message`, and the `field` if one is at fault.
 
 ## What's proved, and what isn't
-**Proved,** for every input:
-- A report's shares, including the one outside all areas, add up to the dry salt that was spread, to
-  the nearest gram. Each is less than a gram from the exact amount above its area.
-- Given what each area has left and needs, a run's instructions order no more than is left. If they
-  salt a minor road, the hills and main roads still have enough for their later runs.
-- A section loses salt only if one of its areas is short. If it's a hill or a main road, every minor
-  road of that run above that area gets sand.
-- While an override is in force, its rate is the one that's ordered.
+The proofs cover calls that return, so they don't rule out a crash, and they take the store's word for
+how it keeps rows.
 
-**Checked on every write,** which is refused if it breaks one: a new run takes no area past its
-allowance; runs, reports and overrides are never removed; only a report changes a run's charge; and
-each kind of change comes from its role.
+**Proved of a report,** for every input:
+- Its shares, including the one outside all areas, add up to the dry salt that was spread, to the
+  nearest gram. Each is less than a gram from the exact amount above its area, and an area that the
+  run doesn't cross pays nothing.
+- If a run's first report has one pass for each instruction, with no more salt than that ordered, no
+  area is charged more than was held for it.
 
-**Only tested:** working out what an area has left and needs, and so that the rules hold across runs
-and whole winters; how far a rate is reduced; laying a route out for tracing; that overrides are
-accepted and listed; the replies; accounts; and that crashes, races and retries lose or repeat nothing.
+**Proved of a new run,** for any stored map, forecast and earlier runs:
+- Planning refuses only an unknown route or a winter with no forecast. The run follows the map.
+- It holds no more salt than each area has remaining, and its minor roads get none of what's kept
+  back. The needs and what's kept back are those that NOTES.md describes.
+- A section loses salt only if one of its areas is short, and then in proportion to that shortage, or
+  all of it if the rate would be too low to help. If it's a hill or a main road, every minor road of
+  that run above that area gets sand.
+
+**Proved of an override:**
+- The code that gives one refuses only an unknown run or section. It's then in force at its rate, and
+  the run's overrides on other sections still are.
+- It's recorded with its reason for its run's winter, in each area that its section crosses, with the
+  grams that were planned and ordered.
+
+**Proved of the totals:** what's remaining is the winter's allowance, less the store's sums of what's
+spread and held. Each run gives those sums the right grams, once for each area that it crosses, in
+its own winter. The adding-up is the store's, and is only tested.
+
+**Proved for every route,** and also checked on every write: areas, runs, reports and overrides are
+never removed; a run keeps its winter and its plan; only a report changes a run's charge; an override
+that's put in force is recorded, and a new record agrees with its run; and no change leaves the map
+naming an area or a section that isn't on it.
+
+**Only checked on every write,** which is refused if it breaks one: each kind of change comes from its
+role; a run that's being added takes no area past its allowance; a new forecast starts the count of
+storms again; and the map is within its quota.
+
+**Only tested:**
+- That each route passes on the right values, saves the result and shows it in its reply. A plain model
+  is compared with the server through plans, overrides, cancellations, reports, corrections, new
+  forecasts, changes to the map, restarts and a change of winter.
+- The order of cuts across a whole winter that goes as forecast: an area never cuts a hill after it has
+  salted a minor road, and after a cut its minor roads get only what the hills couldn't use.
+- That the server as a whole accepts an override, even when its memory is too full for a new run.
+  NOTES.md says where that stops. On a disk that takes nothing, it's refused and can be sent again.
+- Which winter a date is in; accounts; the largest map; and that crashes, races and retries lose or
+  repeat nothing.
