@@ -1,5 +1,5 @@
 // Fills the built server's memory until it refuses new runs, and checks that it still accepts
-// overrides. A scene can't, since its memory never runs short.
+// overrides and reports. A scene can't, since what it stores doesn't fill its memory.
 import exec
 import json
 import web
@@ -49,12 +49,15 @@ fn main() {
   run = send(supervisor, "POST", "/runs", `{"route":"short"}`).at("id").text()
 
   for route in ["long", "short"] { fill_with_runs(supervisor, route) }
-  for _ in 0..override_count {
-    _ = send(supervisor, "POST", "/runs/{run}/overrides", `{"section":"hill","reason":"Black ice"}`)
-  }
+  override = json.object().put("section", "hill").put("reason", "Black ice. ".repeat(500)).finish()
+  for _ in 0..override_count { _ = send(supervisor, "POST", "/runs/{run}/overrides", override) }
 
   total = supervisor.get("/areas/harju").json()
   if total.at("override_count").int() != override_count { panic("an override is lost") }
   if total.at("held_g").int() != 10_000 { panic("the override's salt isn't held") }
+
+  pass = `{"from_m":0,"to_m":1,"width_m":5,"rate_g_m2":20,"strength_percent":100}`
+  report = `{"passes":` + array_of(200, _ => copy pass) + "}"
+  _ = send(supervisor, "PUT", "/runs/{run}/report", report)
   _ = exec.stop(server, :term, 10s)
 }
