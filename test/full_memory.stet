@@ -1,39 +1,47 @@
-// Fills the built server's memory until it refuses new runs, and checks that it still accepts
-// overrides and reports. A scene can't, since what it stores doesn't fill its memory.
+// Fills the built server's memory with each kind of write that can, and checks that it still
+// accepts overrides. A scene can't, since what it stores doesn't fill its memory.
 import exec
 import json
 import web
 import ./built_server { array_of, hire, log_in, send, start }
 
 const override_count = 20
+const trucks_out = 200
 
 // The memory that's in use wavers, so one refusal doesn't show that it's full.
 const refusals_when_full = 20
 
-fn draw_map(engineer: web.Client) {
-  _ = send(engineer, "PUT", "/areas/harju", `{"name":"Harju","allowance_g":0}`)
+fn largest_section() -> Text {
   stretches = array_of(20, _ => `{"length_m":1,"area":"harju"}`)
-  section =
-    `{"name":"Road","class":"hill","width_m":5,"rate_g_m2":20,"stretches":` + stretches + "}"
-  _ = send(engineer, "PUT", "/sections/hill", section)
-  for (route, size) in [("long", 500), ("short", 5)] {
-    legs = array_of(size, _ => `{"section":"hill"}`)
-    _ = send(engineer, "PUT", "/routes/{route}", `{"name":"Route","legs":` + legs + "}")
-  }
+  `{"class":"hill","width_m":5,"rate_g_m2":20,`
+    + "\"name\":\"{"🧂".repeat(200)}\",\"stretches\":{stretches}}"
 }
 
-fn has_room_for_run(supervisor: web.Client, route: Str) -> Bool {
-  form = json.object().put("route", route).finish()
-  request = web.Request { method: "POST", body: :bytes("application/json", form.bytes) }
-  :response(response) = supervisor.send("/runs", request) else panic("the server didn't respond")
-  if response.status is not 201 | 507 { panic("a run got an unexpected status") }
-  response.status == 201
+fn route_of(legs: Int) -> Text {
+  `{"name":"Route","legs":` + array_of(legs, _ => `{"section":"hill"}`) + "}"
 }
 
-fn fill_with_runs(supervisor: web.Client, route: Str) {
+// Each pass is 100 g.
+fn report_of(passes: Int) -> Text {
+  pass = `{"from_m":0,"to_m":1,"width_m":5,"rate_g_m2":20,"strength_percent":100}`
+  `{"passes":` + array_of(passes, _ => copy pass) + "}"
+}
+
+fn plan(supervisor: web.Client, route: Str) -> Text {
+  send(supervisor, "POST", "/runs", json.object().put("route", route).finish()).at("id").text()
+}
+
+fn is_saved(client: web.Client, method: Str, path: Url, body: Str) -> Bool {
+  request = web.Request { method, body: :bytes("application/json", body.bytes), status_only: true }
+  :response(response) = client.send(path, request) else panic("the server didn't respond")
+  if response.status is not 200 | 201 | 507 { panic("a write got an unexpected status") }
+  response.status != 507
+}
+
+fn repeat_until_full(write: fn(Int) -> Bool) {
   var refusals = 0
-  for _ in 0..50_000 {
-    refusals = if has_room_for_run(supervisor, route) { 0 } else { refusals + 1 }
+  for index in 0..50_000 {
+    refusals = if write(index) { 0 } else { refusals + 1 }
     if refusals == refusals_when_full { return }
   }
 
@@ -43,21 +51,40 @@ fn fill_with_runs(supervisor: web.Client, route: Str) {
 fn main() {
   server = start(memory: "128M")
   admin = log_in("admin")
-  (engineer, supervisor) = (hire(admin, "engineer"), hire(admin, "supervisor"))
-  draw_map(engineer)
+  (engineer, supervisor, truck) =
+    (hire(admin, "engineer"), hire(admin, "supervisor"), hire(admin, "truck"))
+  _ = send(engineer, "PUT", "/areas/harju", `{"name":"Harju","allowance_g":0}`)
+  _ = send(engineer, "PUT", "/sections/hill", largest_section())
+  _ = send(engineer, "PUT", "/routes/long", route_of(500))
+  _ = send(engineer, "PUT", "/routes/short", route_of(5))
   _ = send(supervisor, "PUT", "/forecast", `{"storms":1}`)
-  run = send(supervisor, "POST", "/runs", `{"route":"short"}`).at("id").text()
+  largest_run = plan(supervisor, "long")
+  runs_out = List.filled_by(trucks_out, _ => plan(supervisor, "short"))
 
-  for route in ["long", "short"] { fill_with_runs(supervisor, route) }
-  override = json.object().put("section", "hill").put("reason", "Black ice. ".repeat(500)).finish()
-  for _ in 0..override_count { _ = send(supervisor, "POST", "/runs/{run}/overrides", override) }
+  // New runs and the map have to leave room for the trucks that are out to report.
+  repeat_until_full(_ => is_saved(supervisor, "POST", "/runs", `{"route":"long"}`))
+  repeat_until_full(_ => is_saved(supervisor, "POST", "/runs", `{"route":"short"}`))
+  repeat_until_full(i => is_saved(engineer, "PUT", "/sections/{i}", largest_section()))
+  repeat_until_full(i => is_saved(engineer, "PUT", "/routes/{i}", route_of(500)))
+  for run in runs_out { _ = send(truck, "PUT", "/runs/{run}/report", report_of(500)) }
+  if truck.get("/areas/harju").json().at("spread_g").int() != trucks_out * 50_000 {
+    panic("a report isn't charged")
+  }
 
-  total = supervisor.get("/areas/harju").json()
+  // Reports in turn have to leave room to log in, and for the largest overrides.
+  repeat_until_full(
+    i => is_saved(supervisor, "PUT", "/runs/{runs_out[0]}/report", report_of(5000 - i % 2))
+  )
+  on_call = log_in("supervisor")
+  override = json.object().put("section", "hill").put("reason", "🧊".repeat(10_000)).finish()
+  for _ in 0..override_count {
+    if not is_saved(on_call, "POST", "/runs/{largest_run}/overrides", override) {
+      panic("an override was refused")
+    }
+  }
+
+  total = truck.get("/areas/harju").json()
   if total.at("override_count").int() != override_count { panic("an override is lost") }
-  if total.at("held_g").int() != 10_000 { panic("the override's salt isn't held") }
-
-  pass = `{"from_m":0,"to_m":1,"width_m":5,"rate_g_m2":20,"strength_percent":100}`
-  report = `{"passes":` + array_of(200, _ => copy pass) + "}"
-  _ = send(supervisor, "PUT", "/runs/{run}/report", report)
+  if total.at("held_g").int() != 1_000_000 { panic("the override's salt isn't held") }
   _ = exec.stop(server, :term, 10s)
 }
