@@ -5,6 +5,7 @@ import server/http { Request, Response, SignedIn }
 import server/verbs { Verbs }
 import ./access { Reporter }
 import ./api { Listed, Paging }
+import ./memory
 import ./roads { Stretch }
 import ./run { Run, Step }
 import ./runs
@@ -25,6 +26,7 @@ fn save(reporter: Reporter, request: Request, id: Str, form: ReportForm) -> Resp
   // A long report would hold up other writers, so it's traced first. A run's road can only grow at
   // its end, so the answer stays right.
   spread = database.read(request, state => trace_on(error.found(state.runs.get(id)), form.passes))
+  room = memory.room_for_reports()
   database.write(request, reporter.caller, (state, tx) => {
     var run = error.found(state.runs.get(id))
     if state.last_report(id) is some(last) {
@@ -37,6 +39,7 @@ fn save(reporter: Reporter, request: Request, id: Str, form: ReportForm) -> Resp
       }
     }
 
+    room.check()
     run.spread = spread
     run.is_reported = true
     state.runs.put(id, run)

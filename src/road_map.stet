@@ -5,6 +5,7 @@ import server/http { Request, Response, SignedIn }
 import server/verbs { Verbs }
 import ./access { Engineer }
 import ./api { Listed, Paging }
+import ./memory
 import ./roads { Route, Section }
 import ./state { database }
 
@@ -38,6 +39,7 @@ fn show_section(_: SignedIn<Text>, request: Request, id: Str) -> Section {
 
 fn save_section(engineer: Engineer, request: Request, id: Str, section: Section) -> Response {
   api.check_id(id)
+  room = memory.room_for_runs_and_map()
   database.write(request, engineer.caller, (state, _) => {
     for index, stretch in section.stretches {
       if stretch.area is some(area) and not state.areas.has(area) {
@@ -45,6 +47,7 @@ fn save_section(engineer: Engineer, request: Request, id: Str, section: Section)
       }
     }
 
+    room.check()
     state.sections.put(id, section)
     http.json_of(200, section)
   })
@@ -72,6 +75,7 @@ fn show_route(_: SignedIn<Text>, request: Request, id: Str) -> Route {
 
 fn save_route(engineer: Engineer, request: Request, id: Str, route: Route) -> Response {
   api.check_id(id)
+  room = memory.room_for_runs_and_map()
   database.write(request, engineer.caller, (state, _) => {
     for index, leg in route.legs {
       if not state.sections.has(leg.section) {
@@ -79,6 +83,7 @@ fn save_route(engineer: Engineer, request: Request, id: Str, route: Route) -> Re
       }
     }
 
+    room.check()
     state.routes.put(id, route)
     http.json_of(200, route)
   })

@@ -5,6 +5,7 @@ import server/http { Request, Response, SignedIn }
 import server/verbs { Verbs }
 import ./access { Supervisor }
 import ./api { Listed, Paging, PageSize }
+import ./memory
 import ./planning
 import ./rationing { Action }
 import ./roads { Class }
@@ -89,7 +90,9 @@ data RunForm is Json { route: Text }
 
 // Planning and saving are one change, so two runs can't be given the same salt.
 fn plan(supervisor: Supervisor, request: Request, form: RunForm) -> Response {
+  room = memory.room_for_runs_and_map()
   database.write(request, supervisor.caller, (state, tx) => {
+    room.check()
     id = tx.new_id()
     run = planning.plan_run(state, form.route, access.stamp(tx))
     state.runs.insert(id, run)

@@ -73,7 +73,7 @@ fn main() {
 
   // Reports in turn have to leave room to log in, and for the largest overrides.
   repeat_until_full(
-    i => is_saved(supervisor, "PUT", "/runs/{runs_out[0]}/report", report_of(5000 - i % 2))
+    i => is_saved(supervisor, "PUT", "/runs/{runs_out[0]}/report", report_of(5000 - i % 100))
   )
   on_call = log_in("supervisor")
   override = json.object().put("section", "hill").put("reason", "🧊".repeat(10_000)).finish()
