@@ -344,6 +344,18 @@ test "an override shows what was planned for every drive along its section" {
   })
 }
 
+test "a long reason isn't repeated in full for every drive, and the total has all of it" {
+  with_town(town => {
+    town.map_harju(allowance: 0, storms: 1)
+    town.map_route("laps", ["hill"; 50])
+    reason = "Jäätä! ".repeat(1000)
+    run = town.override(path_of(town.plan("laps")), "hill", reason)
+    expect run.body.size < 50_000
+    expect run.text_at("instructions.49.override_reason").starts_with("Jäätä! Jäätä!")
+    expect town.truck.get("/areas/harju").text_at("overrides.items.0.reason") == reason
+  })
+}
+
 test "a late override is listed in the winter in which its run was planned" {
   with_town(town => {
     town.map_harju(allowance: 0, storms: 3)
