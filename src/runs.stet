@@ -21,6 +21,10 @@ pub fn add_routes(edit router: http.Router<Text>) {
   router.write("POST /runs/:id/cancel", cancel)
 }
 
+// A run shows a reason for each drive, so it has only the start of a long one.
+const excerpt_bytes = 500
+pub type Excerpt = Text where it.size <= excerpt_bytes
+
 pub data InstructionView is Json {
   section: Text,
   name: Text,
@@ -31,7 +35,7 @@ pub data InstructionView is Json {
   width_m: Width,
   rate_g_m2: Rate,
   limited_by: Text?,
-  override_reason: Text?,
+  override_reason: Excerpt?,
 }
 
 pub data AreaShare is Json { area: Text, held_g: Int, spread_g: Int }
