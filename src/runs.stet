@@ -25,6 +25,14 @@ pub fn add_routes(edit router: http.Router<Text>) {
 const excerpt_bytes = 500
 pub type Excerpt = Text where it.size <= excerpt_bytes
 
+fn excerpt_of(reason: Str) -> Excerpt {
+  if reason.size <= excerpt_bytes { return reason }
+  reason.first_bytes(excerpt_bytes - "…".size) + "…"
+}
+
+expect excerpt_of("ä".repeat(250)) == "ä".repeat(250)
+expect excerpt_of("ä".repeat(251)) == "ä".repeat(248) + "…"
+
 pub data InstructionView is Json {
   section: Text,
   name: Text,
@@ -69,7 +77,7 @@ pub fn view(id: Str, run: Run) -> RunView {
       width_m: order.section.width_m,
       rate_g_m2: order.rate,
       limited_by: order.limited_by,
-      override_reason: run.overrides.get(step.leg.section)?.reason,
+      override_reason: run.overrides.get(step.leg.section).map(given => excerpt_of(given.reason)),
     })
 
     from_m = to_m
