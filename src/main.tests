@@ -1,3 +1,4 @@
+import runtime
 import tasks
 import server/access_test { Customer }
 import server/request_search
@@ -512,6 +513,19 @@ test "whatever fails, what was acknowledged is kept, and a retry doesn't count i
     expect tasks.map_index(3, i => send_write(town, run, i).status()) == [200, 201, 201]
     expect town.total("harju", "spread_g") == 15_000 and town.total("harju", "held_g") == 30_000
     expect town.total("harju", "override_count") == 1
+  })
+}
+
+test "once memory is short, new runs and reports are refused, but not a retry of a saved one" {
+  with_town(town => {
+    town.map_harju(allowance: 900_000, storms: 3)
+    run = path_of(town.plan("both"))
+    replies = List.filled_by(3, i => send_write(town, run, i))
+
+    runtime.simulate_memory_shortage(true)
+    expect town.supervisor.post("/runs", `{"route":"both"}`).status() == 507
+    expect town.truck.put("{path_of(replies[2])}/report", dry_salt([])).status() == 507
+    expect List.filled_by(3, i => send_write(town, run, i).status()) == [200, 201, 201]
   })
 }
 

@@ -1,7 +1,11 @@
 // Nothing that's recorded is ever removed, so the memory can fill. The store refuses all but the
-// smallest writes at 75% of the limit. Large ones stop sooner, to leave the rest for overrides.
+// smallest writes at 75% of the limit. To leave room for overrides, other large writes stop
+// at 70%, less the bytes that are kept here.
 import error
 import server/config
+
+// An override on the largest run works in about 6 MB.
+const bytes_kept_for_overrides = 8 << 20
 
 // It's enough for a run of every route to report a pass for each leg.
 const bytes_kept_for_reports = 12 << 20
@@ -10,11 +14,12 @@ const bytes_kept_for_reports = 12 << 20
 // change, so that a retry of something that was saved isn't refused.
 pub type Room { is_left: Bool }
 
-// This runs out at 70%.
-pub fn room_for_reports() -> Room { Room { is_left: config.has_memory_for_growth() } }
+pub fn room_for_reports() -> Room {
+  Room { is_left: config.has_memory_for_growth(bytes_kept_for_overrides) }
+}
 
 pub fn room_for_runs_and_map() -> Room {
-  Room { is_left: config.has_memory_for_growth(bytes_kept_for_reports) }
+  Room { is_left: config.has_memory_for_growth(bytes_kept_for_overrides + bytes_kept_for_reports) }
 }
 
 pub fn Room.check(self) {
