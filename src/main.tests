@@ -293,6 +293,22 @@ test "a run is charged once, and only a supervisor can correct it" {
   })
 }
 
+test "once a run has a report, nothing that a truck sends for it is stored, not even its key" {
+  (to_m, rate) = (each(1, 400, 401), each(0, 20))
+  with_town(town => {
+    town.map_harju(allowance: 90_000, storms: 3)
+    (done, open) = (path_of(town.plan("both")), path_of(town.plan("both")))
+    expect town.truck.put("{done}/report", dry_salt([(0, 400, 20)])).status() == 200
+
+    truck = town.truck.with_header("idempotency-key", "again")
+    _ = truck.put("{done}/report", dry_salt([(0, to_m, rate)]))
+    expect town.truck.get("{done}/reports").int_at("items.size") == 1
+
+    // If the key had been stored, another request with it would get 409.
+    expect truck.put("{open}/report", dry_salt([])).status() == 200
+  })
+}
+
 test "a late report is charged to the winter in which its run was planned" {
   with_town(town => {
     town.map_harju(allowance: 90_000, storms: 3)
