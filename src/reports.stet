@@ -30,7 +30,12 @@ fn save(reporter: Reporter, request: Request, id: Str, form: ReportForm) -> Resp
   database.write(request, reporter.caller, (state, tx) => {
     var run = error.found(state.runs.get(id))
     if state.last_report(id) is some(last) {
-      if last.passes == form.passes { return http.json_of(200, runs.view(id, run)) }
+      if last.passes == form.passes {
+        // Otherwise the reply is stored under each new idempotency key, until the memory is full.
+        if not reporter.may_correct() { tx.rollback() }
+        return http.json_of(200, runs.view(id, run))
+      }
+
       if not reporter.may_correct() {
         fail error.conflict(
           "This run has a report. A supervisor can correct it.",
