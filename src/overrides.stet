@@ -52,6 +52,23 @@ fn give(edit state: State, run_id: Text, id: Text, form: OverrideForm, given: St
     }
   }
 
+  // It doesn't bring back the rest of a canceled run.
+  claim if succeeds {
+    result.is_canceled == (old state).runs.row(run_id)?.is_canceled
+  }
+
+  // It adds a drive only if the run has none along its section, and that drive follows the map.
+  claim if succeeds and (old state).runs.row(run_id) is some(earlier) {
+    if earlier.steps.any(step => step.leg.section == form.section) {
+      result.steps == earlier.steps
+    } else {
+      result.steps.size == earlier.steps.size + 1
+        and result.steps.last() is some(detour)
+        and detour.planned.section == (old state).sections.row(form.section)
+        and detour.planned.rate == 0
+    }
+  }
+
   // It's on record with its reason, for its run's winter and each area that its section crosses.
   claim if succeeds {
     state.overrides.row((run_id, id)) is some(saved)
