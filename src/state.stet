@@ -288,8 +288,9 @@ fn run_rules(before: State, after: State, edit tx: Tx) {
   proved require kept_reports_stay
 
   is_reported = runs.all_changes(before.runs, (id, old_run, new_run) => {
-    (new_run?.spread else Map()) == (old_run?.spread else Map())
-      or after.reports.count_under(id) > before.reports.count_under(id)
+    is_same = (new_run?.spread else Map()) == (old_run?.spread else Map())
+      and (new_run?.is_reported else false) == (old_run?.is_reported else false)
+    is_same or after.reports.count_under(id) > before.reports.count_under(id)
   })
 
   kept_is_reported = tx.keeps_rule("only a report changes what a run is charged", is_reported)

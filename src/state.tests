@@ -115,6 +115,13 @@ test "nothing leaves the record, or changes a total without entering it" {
   })
 }
 
+test "a run's salt can't be freed, or held again, by just marking it as reported or not" {
+  (id, is_reported) = each(("open", true), ("done", false))
+  expect not is_allowed(each(Role.all), state => {
+    expect state.runs.update(id, run => run.is_reported = is_reported)
+  })
+}
+
 test "a new forecast can't inherit the runs of an old one" {
   id = each("f", "ff", "")
   forecast = Forecast { id, storms: 1, set: stamp }
