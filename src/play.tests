@@ -171,6 +171,7 @@ fn Play.compare_run(self, index: Int, run: Reply) {
     expect run.int_at("instructions.{i}.to_m") == from_m
     expect run.text_at("instructions.{i}.section") == drive.road.id
     expect run.text_at("instructions.{i}.rate_g_m2") == in_grams(trip.rate(drive))
+    expect run.text_at("instructions.{i}.width_m") == "5.00"
   }
 
   is_called_off = trip.is_canceled and not trip.overrides.any(given => given.is_in_force)
@@ -185,7 +186,13 @@ fn Play.compare_run(self, index: Int, run: Reply) {
   expect run.text_at("status") == status
   expect run.int_at("outside_areas_g") == trip.spread("")
   expect run.int_at("spread_g") == trip.spread("") + trip.spread("a") + trip.spread("b")
+
+  crossed = area_ids.filter(area => trip.blocks().has(area))
+  expect json.decode<List<Share>>(run.json_at("areas")).sorted_by(share => share.area)
+    == crossed.map(area => Share { area, held_g: trip.held(area), spread_g: trip.spread(area) })
 }
+
+data Share is json.Json { area: Text, held_g: Int, spread_g: Int }
 
 fn Play.compare_total(self, area: Str, winter: Int) {
   total = @town.engineer.get("/areas/{area}?winter={winter}&limit=200")
