@@ -7,9 +7,20 @@ SPEC.md is a short brief, so these were decided without the owner.
   salt, since sanding them would free nothing for the road that was cut.
 - **Should salt be kept for a main road that another area has stopped?** Here it is, since that road
   is the likeliest to be overridden. If it isn't, its salt is freed storm by storm, so an area that
-  cut a hill early in the winter may have some for minor roads later. The same goes for the little
-  that's freed by rounding a cut rate down to 0.1 g/m². While the map, the allowance and the forecast
+  cut a hill early in the winter may have some for minor roads later, or end it with most of its
+  allowance unused. The alternative is to count only what that road can use. A little is also
+  freed by rounding a cut rate down to 0.1 g/m². While the map, the allowance and the forecast
   stand and runs go as planned, minor roads get nothing else after a cut.
+- **How does the service know that a storm has passed?** Here it counts each route's runs since the
+  forecast. That keeps too much, and can cut a hill needlessly, if a route is added or given a new id,
+  a canceled run is driven anyway, or a hill that's on no route is salted by overrides. It keeps too
+  little if a run is made twice in a storm. A new forecast puts both right. The alternative is for the
+  supervisor to name each run's storm.
+- **Should a run belong to one truck?** Here any truck may report any run, for any amount. One wrong
+  report can free what a run held, or put an area's hills on sand, until a supervisor corrects it.
+- **How long are past winters kept?** Here it's for good, in memory, so `STET_MEMORY` has to grow with
+  them. The alternatives are to remove old runs, or to keep them on disk.
+- **Who can remove an admin?** Here nobody can. New settings add another, and the old one still works.
 - **Can instructions be taken back?** Here they stand once they're given, since the truck may be
   out. If the forecast worsens, the supervisor cancels a run and plans it again.
 - **How little salt is still worth spreading?** Here it's half of the normal rate on a minor road,
@@ -22,7 +33,8 @@ SPEC.md is a short brief, so these were decided without the owner.
 1. A run's salt is divided among areas without gaining or losing a gram, and each area pays only for
    what was spread above it.
 2. An area's total is the sum of its runs. No run is counted twice or forgotten.
-3. Following the instructions never takes an area past its allowance, even with several trucks out.
+3. Following the planned instructions never takes an area past the allowance that they were planned
+   under, even with several trucks out.
 4. Minor roads switch to sand before hills and main roads lose any salt, and never get the salt that
    those need for the expected storms.
 5. A safety override is always accepted, and stays in the area's total with the supervisor's reason.
@@ -56,8 +68,8 @@ SPEC.md is a short brief, so these were decided without the owner.
 **Overrides**
 - An override needs a reason, and covers every drive along its section in that run. It may lower a
   rate too. It's accepted whatever is left, and fails only if it can't be saved.
-- When memory is too full for new runs, a small reserve still takes overrides. One with a reason of
-  about 1 KB or more, or on one of the very largest runs, may then get 507.
+- A reason has up to 10,000 characters. A run's instructions cut it to 500 bytes, and the lists of
+  overrides have all of it. A run and the reasons in force on it have to fit in 64 MiB.
 - One for a section that isn't on the run adds that section at the run's end.
 - One on a canceled run opens it again for that section alone. One on a reported run is recorded, and
   the report still decides the charge.
@@ -65,6 +77,9 @@ SPEC.md is a short brief, so these were decided without the owner.
 
 **Accounts and sizes**
 - The admin comes from the settings, and only manages accounts. A login lasts 30 days.
+- As memory fills, new runs and saves of sections and routes get 507 first, 20 MiB short of 70% of the
+  limit. Reports follow 12 MiB later. Overrides go on until they've used up the rest, which at 128 MB
+  takes about 200 of the very largest.
 - The map holds 500 areas, 20,000 sections of 20 stretches, and 200 routes of 500 legs. A section can't
   be removed while a route uses it. A report has up to 5,000 passes, and a request up to 1 MiB.
 - A width is up to 30 m, in centimeters. A rate is up to 1,000 g/m², and it and a strength have one

@@ -11,7 +11,12 @@ rate or use sand, keeping enough back for hills and main roads.
 
 It listens on 127.0.0.1:8080 and saves its data in data/. `HOST`, `PORT` and `DATA` change those, and
 `HOSTS` lists any public names that it answers to. For a build to ship, `stet release` writes one to
-out/. To try it, run this in another shell, with curl and jq:
+out/.
+
+Every run stays in memory, at about 60 KB for one of 200 legs. `STET_MEMORY` sets the limit, which is
+otherwise the machine's. Give it at least `128M`, and raise it when the log warns that half is used.
+
+To try it, run this in another shell, with curl and jq:
 
 ```sh
 call() { curl -s -X "$2" "127.0.0.1:8080$3" -H "Authorization: Bearer $1" ${4:+--json "$4"}; echo; }
@@ -55,6 +60,9 @@ If it doesn't, they're all reduced in the same proportion. Minor roads share wha
 same way. A section that crosses several areas follows the shortest of them, which its instruction
 names in `limited_by`. NOTES.md has the finer rules.
 
+Storms are counted off by each route's runs. So set the forecast again after adding a route, or after a
+storm in which the routes weren't each run once.
+
 ## Routes
 Anyone who's signed in may read everything but the accounts. Fields that end in `_g` are grams of
 dry salt.
@@ -67,7 +75,7 @@ dry salt.
 | `GET /areas/:id/runs` | | What each run adds to the total |
 | `GET /sections`, `GET PUT DELETE /sections/:id` | engineer | `class` is `hill`, `main` or `minor`, and the rate is the normal one, in dry salt |
 | `GET /routes`, `GET PUT DELETE /routes/:id` | engineer | A leg may have `"is_reversed":true` |
-| `GET PUT /forecast` | supervisor | The storms still to come, including one that's under way |
+| `GET PUT /forecast` | supervisor | The storms still to come when it's set, including one that's under way |
 | `GET POST /runs`, `GET /runs/:id` | supervisor | Instructions. The list takes `?status=open`, `canceled` or `reported` |
 | `POST /runs/:id/cancel` | supervisor | Frees the salt that a run holds |
 | `GET POST /runs/:id/overrides` | supervisor | Takes a `section`, a `reason` and, if it isn't the normal one, a `rate_g_m2` |
@@ -75,8 +83,9 @@ dry salt.
 | `GET /healthz` | | Needs no login |
 
 The reads under /areas take `?winter=2026`, which means July 2026 to June 2027. A long list comes in
-pages: pass its `next` as `?from=`. Send an `Idempotency-Key` header to retry a POST safely. An error
-has an `error` code, a `message`, and the `field` if one is at fault.
+pages: pass its `next` as `?from=`. Send an `Idempotency-Key` header to retry a POST safely. If the
+first reply wasn't kept, the retry gets 409 `already_done`. An error has an `error` code, a `message`,
+and the `field` if one is at fault.
 
 ## What's proved, and what isn't
 The proofs cover calls that return, so they don't rule out a crash, and they take the store's word for
@@ -99,7 +108,8 @@ how it keeps rows.
 
 **Proved of an override:**
 - The code that gives one refuses only an unknown run or section. It's then in force at its rate, and
-  the run's overrides on other sections still are.
+  the run's overrides on other sections still are. A section that it adds to the run follows the map,
+  and the rest of a canceled run stays canceled.
 - It's recorded with its reason for its run's winter, in each area that its section crosses, with the
   grams that were planned and ordered.
 
@@ -108,9 +118,9 @@ spread and held. Each run gives those sums the right grams, once for each area t
 its own winter. The adding-up is the store's, and is only tested.
 
 **Proved for every route,** and also checked on every write: areas, runs, reports and overrides are
-never removed; a run keeps its winter and its plan; only a report changes a run's charge; an override
-that's put in force is recorded, and a new record agrees with its run; and no change leaves the map
-naming an area or a section that isn't on it.
+never removed; a run keeps its winter and its plan; only a report changes a run's charge or marks it as
+reported; an override that's put in force is recorded, and a new record agrees with its run; and no
+change leaves the map naming an area or a section that isn't on it.
 
 **Only checked on every write,** which is refused if it breaks one: each kind of change comes from its
 role; a run that's being added takes no area past its allowance; a new forecast starts the count of
@@ -122,7 +132,8 @@ storms again; and the map is within its quota.
   forecasts, changes to the map, restarts and a change of winter.
 - The order of cuts across a whole winter that goes as forecast: an area never cuts a hill after it has
   salted a minor road, and after a cut its minor roads get only what the hills couldn't use.
-- That the server as a whole accepts an override, even when its memory is too full for a new run.
+- That the server as a whole accepts an override, even when its memory is too full for runs and reports.
   NOTES.md says where that stops. On a disk that takes nothing, it's refused and can be sent again.
+- That trucks can still report once it's too full for new runs, and that repeating a report doesn't fill it.
 - Which winter a date is in; accounts; the largest map; and that crashes, races and retries lose or
   repeat nothing.
