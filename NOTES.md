@@ -2,32 +2,13 @@
 
 ## Open questions
 SPEC.md is a short brief, so these were decided without the owner.
-- **How far does "minor roads first" reach?** Here it's area by area. When an area's shortage cuts a
-  hill or a main road, every minor road above that area gets sand. Minor roads elsewhere keep their
-  salt, since sanding them would free nothing for the road that was cut.
 - **Should salt be kept for a main road that another area has stopped?** Here it is, since that road
   is the likeliest to be overridden. If it isn't, its salt is freed storm by storm, so an area that
   cut a hill early in the winter may have some for minor roads later, or end it with most of its
   allowance unused. The alternative is to count only what that road can use. A little is also
   freed by rounding a cut rate down to 0.1 g/m². While the map, the allowance and the forecast
   stand and runs go as planned, minor roads get nothing else after a cut.
-- **How does the service know that a storm has passed?** Here it counts each route's runs since the
-  forecast. That keeps too much, and can cut a hill needlessly, if a route is added or given a new id,
-  a canceled run is driven anyway, or a hill that's on no route is salted by overrides. It keeps too
-  little if a run is made twice in a storm. A new forecast puts both right. The alternative is for the
-  supervisor to name each run's storm.
-- **Should a run belong to one truck?** Here any truck may report any run, for any amount. One wrong
-  report can free what a run held, or put an area's hills on sand, until a supervisor corrects it.
-- **How long are past winters kept?** Here it's for good, in memory, so `STET_MEMORY` has to grow with
-  them. The alternatives are to remove old runs, or to keep them on disk.
 - **Who can remove an admin?** Here nobody can. New settings add another, and the old one still works.
-- **Can instructions be taken back?** Here they stand once they're given, since the truck may be
-  out. If the forecast worsens, the supervisor cancels a run and plans it again.
-- **How little salt is still worth spreading?** Here it's half of the normal rate on a minor road,
-  and a quarter on a hill or a main road. Below that, the instruction is sand.
-- **Is a brine's rate by mass or by volume?** Here both rate and strength are by mass. A spreader
-  that counts milliliters has to convert them.
-- **Can groundwater areas overlap?** Here they can't: a meter of road is above one area or none.
 
 ## What must always hold
 1. A run's salt is divided among areas without gaining or losing a gram, and each area pays only for
@@ -36,8 +17,10 @@ SPEC.md is a short brief, so these were decided without the owner.
 3. Following the planned instructions never takes an area past the allowance that they were planned
    under, even with several trucks out.
 4. Minor roads switch to sand before hills and main roads lose any salt, and never get the salt that
-   those need for the expected storms.
+   those need for the expected storms. This binds each plan as it's made.
 5. A safety override is always accepted, and stays in the area's total with the supervisor's reason.
+   That means that no allowance, forecast or state of a run refuses it. The limits on memory and disk
+   still apply.
 6. Only engineers change the map and the allowances, and only supervisors plan and override.
 
 ## Other rules
@@ -47,23 +30,36 @@ SPEC.md is a short brief, so these were decided without the owner.
   removed.
 - An area has no total for a winter before it was protected, unless a late override takes one of that
   winter's runs across it. Its allowance there is 0.
+- Areas can't overlap: a meter of road is above one area or none.
+- Past winters are kept for good, in memory, so `STET_MEMORY` has to grow with them.
 
 **The forecast**
 - A run can't be planned until its winter has a forecast.
 - Each run uses up one of its route's storms, unless it's canceled. A new forecast starts the count again.
+- That count keeps too much salt back if a route is added or given a new id, a canceled run is driven
+  anyway, or a hill that's on no route is salted by overrides. It keeps too little if a run is made twice
+  in a storm. The supervisor puts both right with a new forecast.
 - A route whose storms are used up can still be run, on what the other routes don't need. If that's
   too little, its hills share the area's shortage.
 - A hill or a main road that's on no route still has salt kept for one drive in each storm.
 - Minor roads never get the last storm's worth of the hills' and main roads' salt, even at a forecast of 0.
+
+**Rates**
 - Hills and main roads rank equally. A section has one rate along its whole length.
+- "Minor roads first" goes area by area. Where an area cuts a hill or a main road, that run's minor roads
+  above it get sand. Minor roads elsewhere keep their salt.
+- A minor road gets sand below half of its normal rate, and a hill or a main road below a quarter.
 
 **Runs and reports**
 - A run keeps the map as it was when it was planned, and holds its salt until it's reported or canceled.
+- Instructions stand once they're given. If salt runs short later, an earlier run keeps its minor roads'
+  salt, unless the supervisor cancels or overrides it.
+- A brine's rate and strength are both by mass. A spreader that counts milliliters has to convert them.
 - A report is charged even if it's over the allowance or its run was canceled. A reported run can't
   be canceled.
 - A report with a pass beyond the run's end is refused whole. Passes may overlap, and then add up.
-- Any truck may send a run's first report, and repeating it changes nothing. Only a supervisor can
-  replace it, and the earlier ones are kept.
+- Any truck may send any run's first report, for any amount, and repeating it changes nothing. Only a
+  supervisor can replace it, and the earlier ones are kept.
 
 **Overrides**
 - An override needs a reason, and covers every drive along its section in that run. It may lower a

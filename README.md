@@ -87,6 +87,10 @@ pages: pass its `next` as `?from=`. Send an `Idempotency-Key` header to retry a 
 first reply wasn't kept, the retry gets 409 `already_done`. An error has an `error` code, a `message`,
 and the `field` if one is at fault.
 
+A key takes 300 to 500 bytes of memory for a day, even one that's sent to /logout or /password. An account
+may send 100,000 in a day, and then gets 429. So each account can take about 50 MB that way, which can
+stop planning on a small server until the keys expire.
+
 ## What's proved, and what isn't
 The proofs cover calls that return, so they don't rule out a crash, and they take the store's word for
 how it keeps rows.
