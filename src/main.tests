@@ -2,9 +2,11 @@ import runtime
 import tasks
 import server/access_test { Customer }
 import server/request_search
-import server/scenarios { Reply, anonymous, day, set_disk_fault, wait }
+import server/scenarios { Reply, anonymous, day, set_disk_fault, start, wait }
 import ./play { Play }
-import ./town { Town, add_account, admin_settings, dry_salt, log_in, orders_of, path_of }
+import ./town {
+  Town, add_account, admin_settings, dry_salt, log_in, orders_of, path_of, try_log_in,
+}
 
 with scenarios
 
@@ -42,6 +44,39 @@ test "a new password replaces the one that the admin chose" {
     expect anonymous().post("/login", "name=truck&password=truck+password", :form).status() == 401
     expect anonymous().post("/login", "name=truck&password=only+the+driver+knows", :form).status()
       == 200
+  })
+}
+
+fn start_with_admin(name: Str) {
+  start(["ADMIN_NAME={name}", "ADMIN_PASSWORD={name} password"])
+}
+
+// With no arguments at all, `start` would use the last ones again.
+fn start_without_admin() { start(["UNUSED=1"]) }
+
+test "an admin from new settings replaces the old one, and a start that adds nobody changes nothing" {
+  with_town(town => {
+    start_with_admin("admin2")
+    expect town.admin.get("/accounts").status() == 401
+    expect try_log_in("admin").status() == 403
+
+    successor = log_in("admin2")
+    listed = successor.get("/accounts")
+    expect listed.text_at("accounts.0.name") == "admin"
+    expect listed.json_at("accounts.0.is_disabled") == "true"
+    expect town.supervisor.get("/areas").status() == 200
+
+    for restart in 0..4 {
+      match restart {
+        0 => start_with_admin("admin")
+        1 => start_with_admin("supervisor")
+        2 => start(["ADMIN_NAME=admin3", "ADMIN_PASSWORD=x"])
+        else => start_without_admin()
+      }
+
+      expect successor.get("/accounts").body == listed.body
+      expect try_log_in("admin").status() == 403
+    }
   })
 }
 

@@ -4,10 +4,11 @@ import server/scenarios { Reply, TestClient, anonymous, as_user }
 
 pub const admin_settings: List<Text> = ["ADMIN_NAME=admin", "ADMIN_PASSWORD=admin password"]
 
-pub fn log_in(name: Str) -> TestClient {
-  as_user(name)
-    .with_login(anonymous().post("/login", "name={name}&password={name}+password", :form))
+pub fn try_log_in(name: Str) -> Reply {
+  anonymous().post("/login", "name={name}&password={name}+password", :form)
 }
+
+pub fn log_in(name: Str) -> TestClient { as_user(name).with_login(try_log_in(name)) }
 
 pub fn add_account(admin: TestClient, name: Str, role: Str) -> Reply {
   form = json.object().put("name", name).put("password", "{name} password").put("role", role)
