@@ -2,7 +2,7 @@ import runtime
 import tasks
 import server/access_test { Customer }
 import server/request_search
-import server/scenarios { Reply, anonymous, day, set_disk_fault, start, wait }
+import server/scenarios { Reply, TestClient, anonymous, day, set_disk_fault, start, wait }
 import ./play { Play }
 import ./town {
   Town, add_account, admin_settings, dry_salt, log_in, orders_of, path_of, try_log_in,
@@ -77,6 +77,68 @@ test "an admin from new settings replaces the old one, and a start that adds nob
       expect successor.get("/accounts").body == listed.body
       expect try_log_in("admin").status() == 403
     }
+  })
+}
+
+// Returns the names of the admins who aren't disabled, as this one sees them.
+fn working_admins(admin: TestClient) -> List<Text> {
+  listed = admin.get("/accounts")
+  List
+    .filled_by(listed.int_at("accounts.size"), i => "accounts.{i}")
+    .filter(
+      at => listed.text_at("{at}.role") == "admin" and listed.json_at("{at}.is_disabled") == "false"
+    )
+    .map(at => listed.text_at("{at}.name"))
+}
+
+fn expect_shut_out(admin: TestClient) {
+  expect admin.get("/accounts").status() == 401
+  expect add_account(admin, "intruder", "supervisor").status() == 401
+  expect try_log_in(admin.name).status() == 403
+}
+
+type Candidate = admin | ann | bob | supervisor
+type Restart = naming(Candidate) | with_short_password(Candidate) | naming_nobody
+
+test "after any restarts, the only admin who can act is the last one that was added" (
+  restarts: [Restart; 5],
+) {
+  set_time_limit(5m)
+  with_town(town => {
+    var admins: List<TestClient> = [town.admin]
+    for restart in restarts {
+      match restart {
+        :naming(who) => {
+          start_with_admin(who.name)
+          is_new = who is not :supervisor and admins.all(admin => admin.name != who.name)
+          if is_new { admins.push(log_in(who.name)) }
+        }
+        :with_short_password(who) => start(["ADMIN_NAME={who}", "ADMIN_PASSWORD=x"])
+        :naming_nobody => start_without_admin()
+      }
+
+      latest = admins[admins.size - 1]
+      expect working_admins(latest) == [latest.name]
+      for earlier in admins[..admins.size - 1] { expect_shut_out(earlier) }
+      for other in [town.engineer, town.supervisor, town.truck] {
+        expect other.get("/areas").status() == 200
+      }
+    }
+  })
+}
+
+test "whatever fails while an admin is replaced, exactly one of the two can act" {
+  set_time_limit(5m)
+  with_server(() => {
+    first = log_in("admin")
+    simulate(() => start_with_admin("ann"))
+    if try_log_in("ann").status() != 200 {
+      expect working_admins(first) == ["admin"]
+      start_with_admin("ann")
+    }
+
+    expect working_admins(log_in("ann")) == ["ann"]
+    expect_shut_out(first)
   })
 }
 
