@@ -8,7 +8,6 @@ SPEC.md is a short brief, so these were decided without the owner.
   allowance unused. The alternative is to count only what that road can use. A little is also
   freed by rounding a cut rate down to 0.1 g/m². While the map, the allowance and the forecast
   stand and runs go as planned, minor roads get nothing else after a cut.
-- **Who can remove an admin?** Here nobody can. New settings add another, and the old one still works.
 
 ## What must always hold
 1. A run's salt is divided among areas without gaining or losing a gram, and each area pays only for
@@ -22,6 +21,7 @@ SPEC.md is a short brief, so these were decided without the owner.
    That means that no allowance, forecast or state of a run refuses it. The limits on memory and disk
    still apply.
 6. Only engineers change the map and the allowances, and only supervisors plan and override.
+7. Once the settings have added an admin, no earlier admin can do anything.
 
 ## Other rules
 **Winters and allowances**

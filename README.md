@@ -51,6 +51,15 @@ call $truck PUT /runs/$run/report '{"passes":[
 call $engineer GET /areas/harju
 ```
 
+## Replacing an admin
+Restart the server with an `ADMIN_NAME` that no account has had, and an `ADMIN_PASSWORD` for it. That adds
+the new admin, and disables every earlier one before a request is served. Other accounts and their logins
+stay, so look through `GET /accounts` for any that the old admin shouldn't have added.
+
+A start that adds nobody disables and enables nobody. That's one with no name, a name that's been used or a
+password that's refused, so check that the new admin can log in. If an older version left several admins
+working, they stay until you add another.
+
 ## How salt is rationed
 A storm calls for one run of every route. An area's *remaining* salt is its allowance, less what's
 been reported, less what's *held* for runs that haven't reported yet.
@@ -139,5 +148,6 @@ storms again; and the map is within its quota.
 - That the server as a whole accepts an override, even when its memory is too full for runs and reports.
   NOTES.md says where that stops. On a disk that takes nothing, it's refused and can be sent again.
 - That trucks can still report once it's too full for new runs, and that repeating a report doesn't fill it.
+- That only the latest admin can act, after any restarts, and after a crash while one is being added.
 - Which winter a date is in; accounts; the largest map; and that crashes, races and retries lose or
   repeat nothing.

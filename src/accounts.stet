@@ -21,6 +21,25 @@ pub fn add_routes(edit router: http.Router<Text>) {
   })
 }
 
+// If the settings add an admin, the earlier ones are disabled. It's one change, so a crash can't
+// leave both able to act, or neither.
+pub fn replace_admin_from_settings() {
+  members.add_admin_from_env_with(
+    "ADMIN_NAME",
+    "ADMIN_PASSWORD",
+    database,
+    Role.admin.level,
+    (draft, added) => {
+      for member in draft.tx.members.list().items {
+        if member.role == Role.admin.level and member.id != added.id {
+          // Admins rank equally, so it's control of the settings that allows this.
+          members.disable(edit draft.tx, member.id, members.allowed_by_app(), database)
+        }
+      }
+    },
+  )
+}
+
 data AccountView is Json { id: Text, name: Text, role: Role, is_disabled: Bool }
 
 fn view(member: members.Member) -> AccountView {
