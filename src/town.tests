@@ -1,6 +1,7 @@
 // Helpers for the scenes, which run the real server on a simulated network, disk and clock.
 import json
 import server/scenarios { Reply, TestClient, anonymous, as_user }
+import ./units { Rate }
 
 pub const admin_settings: List<Text> = ["ADMIN_NAME=admin", "ADMIN_PASSWORD=admin password"]
 
@@ -110,6 +111,39 @@ pub fn orders_of(run: Reply) -> Text {
         .join(" ")
     })
     .join(", ")
+}
+
+// Returns them with the area that limits each, as in "lane sand 0.0 by harju, hill salt 20.0".
+pub fn limits_of(run: Reply) -> Text {
+  instructions_of(run)
+    .map(
+      it => "{it.section} {it.action} {it.rate_g_m2}"
+        + (it.limited_by.map(area => " by {area}") else "")
+    )
+    .join(", ")
+}
+
+data Told is json.Json {
+  section: Text,
+  from_m: Int,
+  to_m: Int,
+  action: Text,
+  rate_g_m2: Rate,
+  limited_by: Text?,
+}
+
+fn instructions_of(run: Reply) -> List<Told> {
+  json.decode<List<Told>>(run.json_at("instructions"))
+}
+
+pub fn Town.report_as_ordered(self, run: Reply) {
+  passes = instructions_of(run).map(it => {
+    `{"width_m":5,"strength_percent":100,`
+      + "\"from_m\":{it.from_m},\"to_m\":{it.to_m},\"rate_g_m2\":{it.rate_g_m2}}"
+  })
+
+  expect @truck.put("{path_of(run)}/report", `{"passes":[` + passes.join(",") + "]}").status()
+    == 200
 }
 
 // Returns a report of dry salt, 5 m wide. Each pass is its start, its end and its rate.
