@@ -3,6 +3,7 @@
 //
 // Roads are 5 m wide and come in blocks of 10 m, and rates are in tenths of a gram per square
 // meter. So a block takes 5 g for each tenth, and no amount needs rounding.
+import ./plain_settling { PlainRoad }
 
 pub const normal_rate = 200
 const grams_per_tenth = 5
@@ -14,7 +15,7 @@ pub fn Road.salt(self, area: Str, rate: Int) -> Int {
   @blocks.count(block => block == area) * grams_per_tenth * rate
 }
 
-pub data Drive { road: Road, planned: Int }
+pub data Drive { road: Road, planned: Int, limited_by: Text? = none }
 pub data Given { section: Text, rate: Int, reason: Text, is_in_force: Bool = true }
 
 // `forecast` counts the forecasts before its own, and `report` has the rate for each block.
@@ -78,8 +79,8 @@ fn Ledger.roads_of(self, route: Str) -> List<Road> {
   })
 }
 
-// Returns what the minor roads, or the others, take if each route is run as often as `runs` says.
-fn Ledger.need(self, area: Str, is_minor: Bool, storms: Int, runs: fn(Str) -> Int) -> Int {
+// Returns a road for each drive along it, if each route is run as often as `runs` says.
+fn Ledger.drives(self, storms: Int, runs: fn(Str) -> Int) -> List<Road> {
   var drives = List<Road>(), routed = Set<Text>()
   for route, _ in @routes {
     routed.extend(@roads_of(route).map(road => road.id))
@@ -90,12 +91,17 @@ fn Ledger.need(self, area: Str, is_minor: Bool, storms: Int, runs: fn(Str) -> In
     if not road.is_minor and not routed.has(id) { drives.grow_by(storms, road) }
   }
 
+  drives
+}
+
+// Returns what the minor roads, or the others, take on these drives.
+fn need(drives: [Road], area: Str, is_minor: Bool) -> Int {
   drives.filter(road => road.is_minor == is_minor).sum(road => road.salt(area, normal_rate))
 }
 
-fn Ledger.need_to_come(self, area: Str, is_minor: Bool, planning: Str) -> Int {
+fn Ledger.drives_to_come(self, planning: Str) -> List<Road> {
   storms = @storms else 0
-  @need(area, is_minor, storms, route => {
+  @drives(storms, route => {
     made = @trips.count(
       trip => trip.forecast == @forecast and trip.route == route and not trip.is_canceled
     )
@@ -104,22 +110,48 @@ fn Ledger.need_to_come(self, area: Str, is_minor: Bool, planning: Str) -> Int {
 }
 
 pub fn Ledger.kept_back(self, area: Str, planning: Str = "") -> Int {
-  max(@need_to_come(area, false, planning), @need(area, false, 1, _ => 1))
+  max(need(@drives_to_come(planning), area, false), need(@drives(1, _ => 1), area, false))
 }
 
-fn Ledger.affordable(self, road: Road, route: Str) -> Int {
-  var rate = normal_rate
+fn Ledger.minor_drive(self, road: Road, route: Str) -> Drive {
+  var rate = normal_rate, limited_by: Text? = none
   for area in road.blocks.filter(block => block != "") {
-    kept = if road.is_minor { @kept_back(area, route) } else { 0 }
-    available = max(@remaining(area, @winter) - kept, 0)
-    rate = min(rate, normal_rate * available / @need_to_come(area, road.is_minor, route))
+    available = max(@remaining(area, @winter) - @kept_back(area, route), 0)
+    affordable = normal_rate * available / need(@drives_to_come(route), area, is_minor: true)
+    if affordable < rate {
+      rate = affordable
+      limited_by = area
+    }
   }
 
-  if rate < normal_rate / (if road.is_minor { 2 } else { 4 }) { 0 } else { rate }
+  Drive { road, planned: if rate < normal_rate / 2 { 0 } else { rate }, limited_by }
+}
+
+fn Ledger.priority_drive(self, road: Road, route: Str) -> Drive {
+  drives = @drives_to_come(route)
+  roads = @roads.values().filter(it => not it.is_minor).map(it => PlainRoad {
+    id: it.id,
+    width_cm: 500,
+    normal: normal_rate,
+    stretches: it.blocks.map(area => (copy area, 10)),
+    drives: drives.count(drive => drive.id == it.id),
+  })
+
+  remaining = Map.of(@allowances, it => (copy it.0, @remaining(it.0, @winter)))
+  settled = plain_settling.settle(roads, remaining)
+  cut = settled.get(road.id) else return Drive { road, planned: normal_rate }
+  Drive {
+    road,
+    planned: if cut.rate < normal_rate / 4 { 0 } else { cut.rate },
+    limited_by: cut.area,
+  }
 }
 
 pub fn Ledger.plan(edit self, route: Str) {
-  drives = @roads_of(route).map(road => Drive { road, planned: @affordable(road, route) })
+  drives = @roads_of(route).map(road => {
+    if road.is_minor { @minor_drive(road, route) } else { @priority_drive(road, route) }
+  })
+
   @trips.push(Trip { winter: @winter, route, forecast: @forecast, drives })
 }
 

@@ -3,7 +3,7 @@ import json
 import random { Rng }
 import server/scenarios { Reply, day, kill, start, wait }
 import ./ledger { Given, Ledger, Road, Trip, normal_rate }
-import ./town { Town, path_of }
+import ./town { Town, instructions_of, path_of }
 
 const area_ids: List<Text> = ["a", "b"]
 const section_ids: List<Text> = ["s0", "s1", "s2", "s3"]
@@ -105,6 +105,8 @@ fn Play.plan(edit self) {
   @ledger.plan(route)
   @paths.push(path_of(run))
   @compare_run(@paths.size - 1, run)
+  expect instructions_of(run).map(it => it.limited_by)
+    == @ledger.trips[@paths.size - 1].drives.map(it => it.limited_by)
 }
 
 fn Play.cancel(edit self, index: Int) {

@@ -123,7 +123,7 @@ pub fn limits_of(run: Reply) -> Text {
     .join(", ")
 }
 
-data Told is json.Json {
+pub data Told is json.Json {
   section: Text,
   from_m: Int,
   to_m: Int,
@@ -132,7 +132,7 @@ data Told is json.Json {
   limited_by: Text?,
 }
 
-fn instructions_of(run: Reply) -> List<Told> {
+pub fn instructions_of(run: Reply) -> List<Told> {
   json.decode<List<Told>>(run.json_at("instructions"))
 }
 
