@@ -1,13 +1,7 @@
 # Notes
 
 ## Open questions
-SPEC.md is a short brief, so these were decided without the owner.
-- **Should salt be kept for a main road that another area has stopped?** Here it is, since that road
-  is the likeliest to be overridden. If it isn't, its salt is freed storm by storm, so an area that
-  cut a hill early in the winter may have some for minor roads later, or end it with most of its
-  allowance unused. The alternative is to count only what that road can use. A little is also
-  freed by rounding a cut rate down to 0.1 g/m². While the map, the allowance and the forecast
-  stand and runs go as planned, minor roads get nothing else after a cut.
+None.
 
 ## What must always hold
 1. A run's salt is divided among areas without gaining or losing a gram, and each area pays only for
@@ -22,6 +16,8 @@ SPEC.md is a short brief, so these were decided without the owner.
    still apply.
 6. Only engineers change the map and the allowances, and only supervisors plan and override.
 7. Once the settings have added an admin, no earlier admin can do anything.
+8. A hill or a main road isn't cut for salt that another area stops a road from using. It never gets a
+   lower rate than it would if each area cut all of its hills and main roads in the same proportion.
 
 ## Other rules
 **Winters and allowances**
@@ -49,6 +45,10 @@ SPEC.md is a short brief, so these were decided without the owner.
 - "Minor roads first" goes area by area. Where an area cuts a hill or a main road, that run's minor roads
   above it get sand. Minor roads elsewhere keep their salt.
 - A minor road gets sand below half of its normal rate, and a hill or a main road below a quarter.
+- A need is rounded up to a gram for each stretch of each drive.
+- Minor roads get none of the hills' and main roads' salt at their normal rates, even that of a road which
+  another area has stopped, since it may be overridden. That salt is freed storm by storm, as is what
+  rounding takes off a cut rate, so minor roads may get it later in the winter.
 
 **Runs and reports**
 - A run keeps the map as it was when it was planned, and holds its salt until it's reported or canceled.

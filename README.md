@@ -64,10 +64,21 @@ working, they stay until you add another.
 A storm calls for one run of every route. An area's *remaining* salt is its allowance, less what's
 been reported, less what's *held* for runs that haven't reported yet.
 
-Hills and main roads get their normal rate if what remains covers them for all the expected storms.
-If it doesn't, they're all reduced in the same proportion. Minor roads share what's left over in the
-same way. A section that crosses several areas follows the shortest of them, which its instruction
-names in `limited_by`. NOTES.md has the finer rules.
+Each plan settles the rates of all the hills and main roads on the map, for the drives still to come:
+1. An area's *share* is what it has remaining (0 if it's overdrawn), over what its unsettled hills and main
+   roads need at their normal rates. An area where they need nothing is left out.
+2. Take the area with the lowest share, and on a tie, the first id in ASCII order. If its share is 1 or
+   more, every unsettled road gets its normal rate, and that's the end.
+3. Otherwise, each unsettled road that crosses it is settled at that share of its normal rate, rounded
+   down to 0.1 g/m². Its instruction names that area in `limited_by`.
+4. In every area that those roads cross, their drives count as spent at the settled rate. Go back to 1.
+
+A road that's settled below a quarter of its normal rate gets sand. It still counts at its settled rate,
+since it gets that salt in later storms.
+
+Minor roads share what's left once `kept_back_g` is set aside, which is the hills' and main roads' salt at
+their normal rates. They're all reduced in the same proportion, and one that crosses several areas follows
+the shortest of them. NOTES.md has the finer rules.
 
 Storms are counted off by each route's runs. So set the forecast again after adding a route, or after a
 storm in which the routes weren't each run once.

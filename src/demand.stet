@@ -21,7 +21,7 @@ pub fn Need.budget(self, remaining: Int) -> Budget {
 }
 
 // How many times a section is driven.
-data Drives { per_storm: Int = 0, to_come: Int = 0 }
+pub data Drives { per_storm: Int = 0, to_come: Int = 0 }
 
 // `planning` is a route that's about to be run, and so counts even if its storms are used up. An
 // area whose roads need nothing is left out.
@@ -59,7 +59,7 @@ pub fn by_area(state: State, forecast: Forecast, planning: Str? = none) -> Map<T
 }
 
 // A section that's on no route is left out.
-fn count_drives(state: State, forecast: Forecast, planning: Str?) -> Map<Text, Drives> {
+pub fn count_drives(state: State, forecast: Forecast, planning: Str?) -> Map<Text, Drives> {
   claim every id: Text {
     result.has(id) == (drives_per_storm(state.routes.contents(), id) > 0)
       and (result.get(id)?.per_storm else 0) == drives_per_storm(state.routes.contents(), id)
@@ -140,9 +140,7 @@ fn add_section(edit needs: Map<Text, Need>, section: Section, drives: Drives) {
     }
 
     area = stretch.area else continue
-
-    // Rounding up here means that no run can use more than was set aside for it.
-    grams = (stretch.length_m * section.width_m.units * section.rate_g_m2.units).ceil_div(1000)
+    grams = normal_grams(section, stretch)
     edit need = needs.get_or_insert(area, Need {})
     if section.class.has_priority() {
       need.priority += grams * drives.to_come
@@ -151,4 +149,9 @@ fn add_section(edit needs: Map<Text, Need>, section: Section, drives: Drives) {
       need.minor += grams * drives.to_come
     }
   }
+}
+
+// Rounding up here means that no run can use more than was set aside for it.
+pub fn normal_grams(section: Section, stretch: Stretch) -> Int {
+  (stretch.length_m * section.width_m.units * section.rate_g_m2.units).ceil_div(1000)
 }

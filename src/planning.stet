@@ -2,10 +2,11 @@
 import error
 import ./access { Stamp }
 import ./api
-import ./demand { needed }
-import ./rationing { Budget, Instruction, is_fair_cut, ordered_for }
+import ./demand { Need, amount, needed }
+import ./rationing { Budget, Instruction, fair_rate, is_fair_cut, ordered_for }
 import ./roads { Leg, Section }
 import ./run { Run, Step }
+import ./settling
 import ./state { Forecast, State }
 import ./units { Winter }
 
@@ -52,8 +53,8 @@ pub fn plan_run(state: State, route_id: Str, take planned: Stamp) -> Run {
     }
   }
 
-  // A hill or a main road is cut only in step with an area's shortage, once its minor roads have
-  // sand.
+  // A hill or a main road is cut only by an area that's short, once its minor roads have sand. It
+  // gets at least what it would if that area cut all of its hills and main roads alike.
   claim if succeeds and state.forecasts.row(this_winter) is some(forecast) {
     every cut in result.steps.map(step => step.planned) {
       if cut.section.class is not :minor and cut.rate != cut.section.rate_g_m2 {
@@ -61,8 +62,8 @@ pub fn plan_run(state: State, route_id: Str, take planned: Stamp) -> Run {
           and cut.section.crosses(area)
           and state.remaining(area, this_winter)
             < needed(state, forecast, route_id, area, :priority)
-          and is_fair_cut(
-            cut,
+          and cut.rate.units >= fair_rate(
+            cut.section,
             state.remaining(area, this_winter),
             needed(state, forecast, route_id, area, :priority),
           )
@@ -91,8 +92,10 @@ pub fn plan_run(state: State, route_id: Str, take planned: Stamp) -> Run {
     else fail error.conflict("Set this winter's forecast first.", "no_forecast")
 
   sections = sections_along(state, route.legs)
-  budgets = budgets_for(sections, state, winter, forecast, route_id)
-  orders = rationing.plan(sections, budgets)
+  needs = demand.by_area(state, forecast, planning: route_id)
+  budgets = budgets_for(sections, state, winter, needs)
+  shortages = settling.find_shortages(state, winter, forecast, route_id, needs)
+  orders = rationing.plan(sections, budgets, shortages)
   steps = List.filled_by(orders.size, i => Step { leg: route.legs[i], planned: orders[i] })
   prove identical(steps.map(step => step.planned), orders)
   run = Run { winter, route: route_id, forecast_id: forecast.id, planned, steps }
@@ -119,8 +122,7 @@ fn budgets_for(
   sections: [Section],
   state: State,
   winter: Winter,
-  forecast: Forecast,
-  route_id: Str,
+  needs: Map<Text, Need>,
 ) -> Map<Text, Budget> {
   claim every area: Text {
     result.has(area) == sections.any(section => section.crosses(area))
@@ -128,12 +130,11 @@ fn budgets_for(
 
   claim every area, budget in result {
     budget.remaining == state.remaining(area, winter)
-      and budget.priority_need == needed(state, forecast, route_id, area, :priority)
-      and budget.minor_need == needed(state, forecast, route_id, area, :minor)
-      and budget.kept_back == kept_back(state, forecast, route_id, area)
+      and budget.priority_need == amount(needs, area, :priority)
+      and budget.minor_need == amount(needs, area, :minor)
+      and budget.kept_back == max(budget.priority_need, amount(needs, area, :priority_per_storm))
   }
 
-  needs = demand.by_area(state, forecast, planning: route_id)
   var budgets = Map<Text, Budget>()
   for area in roads.areas_crossed(sections) {
     need = needs.get(area) else panic("the needs include this route's")

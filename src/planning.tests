@@ -164,7 +164,7 @@ test "salt that was kept for a main road, which another area has stopped, is fre
 
   var state = town_of(samples, 3, [43, 0])
   expect play_route(edit state, storms: 3)
-    == ["sand sand sand", "sand sand salt", "sand reduce salt"]
+    == ["sand sand salt", "sand sand salt", "sand reduce salt"]
 }
 
 // The hill takes 177,600 g a storm, and the area is one gram short. A tenth off its rate frees 888

@@ -1,8 +1,8 @@
 // Decides, for each section of a run, whether to salt, to reduce the rate or to use sand.
 //
-// Hills and main roads share all that an area has left, and minor roads share what those won't
-// need. Each group's salt is spread evenly over the expected storms, so a section's rate doesn't
-// depend on where it comes in a route.
+// Hills and main roads share all that an area has left, as settling.stet works out, and minor roads
+// share what those wouldn't need at their normal rates. Each group's salt is spread evenly over the
+// expected storms, so a section's rate doesn't depend on where it comes in a route.
 part rationing_proofs
 
 import json { Json }
@@ -26,8 +26,16 @@ pub fn Instruction.action(self) -> Action {
   if @rate == 0 { :sand } else if @rate < @section.rate_g_m2 { :reduce } else { :salt }
 }
 
+// An area that cuts its hills and main roads to this share, unless an earlier shortage has cut
+// them.
+pub data Shortage { area: Text, share: Share }
+
 // `budgets` has every area that the sections cross.
-pub fn plan(sections: [Section], budgets: Map<Text, Budget>) -> List<Instruction> {
+pub fn plan(
+  sections: [Section],
+  budgets: Map<Text, Budget>,
+  shortages: [Shortage],
+) -> List<Instruction> {
   require budgets.all((area, budget) => {
     normal_milligrams(sections, area, true).ceil_div(1000) <= budget.priority_need
       and normal_milligrams(sections, area, false).ceil_div(1000) <= budget.minor_need
@@ -85,49 +93,54 @@ pub fn plan(sections: [Section], budgets: Map<Text, Budget>) -> List<Instruction
         and if cut.section.class is :minor {
           is_fair_cut(cut, budget.remaining - budget.kept_back, budget.minor_need)
         } else {
-          is_fair_cut(cut, budget.remaining, budget.priority_need)
+          cut.rate.units >= fair_rate(cut.section, budget.remaining, budget.priority_need)
         }
     }
   }
 
-  orders = sections.map(section => instruct(section, budgets))
-  prove every area, budget in budgets {
-    ordered_for(orders, area, true)
-        <= min(normal_salt(sections, area, true), budget.share(true).available * 1000)
-      and ordered_for(orders, area, false) <= budget.share(false).available * 1000
-      and ordered(orders, area)
-        == ordered_for(orders, area, true) + ordered_for(orders, area, false)
-  } by {
-    // Each section keeps to its group's share, so each group as a whole does.
-    shares_add_up(sections, orders, area, true, budget.share(true))
+  orders = sections.map(section => {
+    if section.class.has_priority() {
+      instruct_priority(section, shortages)
+    } else {
+      instruct_minor(section, budgets)
+    }
+  })
 
-    // The same goes for the minor roads.
-    shares_add_up(sections, orders, area, false, budget.share(false))
-    share_is_available(
-      ordered_for(orders, area, true),
-      normal_salt(sections, area, true),
-      budget.share(true),
-    )
+  prove every area, budget in budgets {
+    ordered_for(orders, area, false) <= budget.minor_share().available * 1000
+  } by {
+    // Each minor road keeps to their share, so together they do.
+    shares_add_up(sections, orders, area, false, budget.minor_share())
     share_is_available(
       ordered_for(orders, area, false),
       normal_salt(sections, area, false),
-      budget.share(false),
+      budget.minor_share(),
     )
   }
 
   orders
 }
 
-// A section gets the lowest rate that any of its areas can afford.
-fn instruct(section: Section, budgets: Map<Text, Budget>) -> Instruction {
+// Too little salt won't clear a road, but would still reach the groundwater.
+fn useful_rate(section: Section, rate: Rate) -> Rate {
+  is_useful = rate * (if section.class.has_priority() { 4 } else { 2 }) >= section.rate_g_m2
+  if is_useful { rate } else { 0 }
+}
+
+// A hill or a main road follows the first shortage whose area it crosses.
+fn instruct_priority(section: Section, shortages: [Shortage]) -> Instruction {
+  shortage = shortages.first_where(it => section.crosses(it.area))
+    else return Instruction { section, rate: section.rate_g_m2 }
+  rate = useful_rate(section, shortage.share.scale(section.rate_g_m2))
+  Instruction { section, rate, limited_by: shortage.area }
+}
+
+// A minor road gets the lowest rate that any of its areas can afford.
+fn instruct_minor(section: Section, budgets: Map<Text, Budget>) -> Instruction {
   claim result.section == section and result.rate <= section.rate_g_m2
   claim every area, budget in budgets {
     if section.crosses(area) {
-      is_within_share(
-        result.rate.units,
-        section.rate_g_m2.units,
-        budget.share(section.class.has_priority()),
-      )
+      is_within_share(result.rate.units, section.rate_g_m2.units, budget.minor_share())
     }
   }
 
@@ -135,53 +148,50 @@ fn instruct(section: Section, budgets: Map<Text, Budget>) -> Instruction {
     result.limited_by is some(area)
       and section.crosses(area)
       and budgets.get(area) is some(budget)
-      and budget.share(section.class.has_priority()).is_short()
-      and is_fair_cut(
-        result,
-        budget.share(section.class.has_priority()).available,
-        budget.share(section.class.has_priority()).needed,
-      )
+      and budget.minor_share().is_short()
+      and is_fair_cut(result, budget.minor_share().available, budget.minor_share().needed)
   }
 
-  has_priority = section.class.has_priority()
   var rate: Rate = section.rate_g_m2, limited_by: Text? = none
   for stretch in section.stretches {
     invariant rate <= section.rate_g_m2
 
     area = stretch.area else continue
     budget = budgets.get(area) else panic("every area that's crossed has a budget")
-    affordable = budget.share(has_priority).scale(section.rate_g_m2)
+    affordable = budget.minor_share().scale(section.rate_g_m2)
     if affordable < rate {
       rate = affordable
       limited_by = area
     }
   }
 
-  // Too little salt won't clear a road, but would still reach the groundwater.
-  is_useful = rate * (if has_priority { 4 } else { 2 }) >= section.rate_g_m2
-  Instruction { section, rate: if is_useful { rate } else { 0 }, limited_by }
+  Instruction { section, rate: useful_rate(section, rate), limited_by }
 }
 
-// What one group of roads may use in an area, and what it would use at its normal rates.
-data Share { available: Grams, needed: Grams }
+// In milligrams, the largest map's needs don't fit in an Int.
+pub type Amount = i128 where it >= 0
 
-fn Budget.share(self, has_priority: Bool) -> Share {
-  if has_priority {
-    return Share { available: max(@remaining, 0), needed: @priority_need }
-  }
+// What one group of roads may use in an area, and what it would use at its normal rates. Both are
+// in the same unit.
+pub data Share { available: Amount, needed: Amount }
 
+fn Budget.minor_share(self) -> Share {
   Share { available: max(@remaining, @kept_back) - @kept_back, needed: @minor_need }
 }
 
-fn Share.is_short(self) -> Bool { @available < @needed }
+pub fn Share.is_short(self) -> Bool { @available < @needed }
 
-fn Share.scale(self, normal: Rate) -> Rate {
+pub fn Share.is_below(self, other: Share) -> Bool {
+  @available * other.needed < other.available * @needed
+}
+
+pub fn Share.scale(self, normal: Rate) -> Rate {
   claim result <= normal and is_within_share(result.units, normal.units, self)
   claim if not @is_short() { result == normal }
   claim if @is_short() { result.units == normal.units * @available / @needed }
 
   if not @is_short() { return normal }
-  Tenths.units(normal.units * @available / @needed)
+  Tenths.units(Int(normal.units * @available / @needed))
 }
 
 // A meter times a centimeter and a tenth of a gram per square meter is one milligram.

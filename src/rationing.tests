@@ -13,9 +13,21 @@ fn budget(remaining: Int) -> Budget {
   Budget { remaining, priority_need: 40_000, minor_need: 40_000, kept_back: 40_000 }
 }
 
+// Each area that's short has the share that it would have alone. settling.tests has the real
+// shares.
+fn plan_by_area(sections: [Section], budgets: Map<Text, Budget>) -> List<Instruction> {
+  var shortages = budgets.filter_map((area, it) => {
+    share = Share { available: max(it.remaining, 0), needed: it.priority_need }
+    if share.is_short() { Shortage { area, share } } else { none }
+  })
+
+  shortages.sort_with((a, b) => a.share.is_below(b.share))
+  plan(sections, budgets, shortages)
+}
+
 fn rates(remaining: Int) -> Text {
   sections = [road(:minor, ["a"]), road(:hill, ["a"]), road(:main, ["a"])]
-  orders = plan(sections, Map.of_pairs([("a", budget(remaining))]))
+  orders = plan_by_area(sections, Map.of_pairs([("a", budget(remaining))]))
   orders.map(order => "{order.action()} {order.rate}").join(", ")
 }
 
@@ -35,7 +47,7 @@ test "a section follows its shortest area, and a shortage doesn't reach beyond i
   sections = [road(:hill, ["a", "b", "c"]), road(:minor, ["c"]), outside]
   budgets: Map<Text, Budget> =
     Map.of_pairs([("a", budget(30_000)), ("b", budget(20_000)), ("c", budget(80_000))])
-  orders = plan(sections, budgets)
+  orders = plan_by_area(sections, budgets)
   expect orders[0].rate == 10 and orders[0].limited_by == "b"
   expect orders[1].action() == :salt and orders[2].action() == :salt
 }
@@ -49,7 +61,7 @@ test "the largest needs don't overflow" {
     kept_back: need,
   }
 
-  orders = plan([road(:hill, ["a"]), road(:minor, ["a"])], Map.of_pairs([("a", vast)]))
+  orders = plan_by_area([road(:hill, ["a"]), road(:minor, ["a"])], Map.of_pairs([("a", vast)]))
   expect orders.all(order => order.action() == :sand)
 }
 
@@ -82,7 +94,7 @@ test "a truck that follows its instructions is charged no more than was ordered 
     budgets[area] = Budget { remaining, priority_need, minor_need, kept_back: priority_need }
   }
 
-  orders = plan(sections, budgets)
+  orders = plan_by_area(sections, budgets)
   var passes = List<Pass>(), from_m = 0
   for order in orders {
     to_m = from_m + tracing.length(order.section.stretches)

@@ -45,11 +45,15 @@ spec fn is_within_share(given: Int, normal: Int, share: Share) -> Bool {
 
 // The rate is the normal one in proportion to the salt that there is, rounded down to a tenth. It's
 // sand if that's under half of the normal one on a minor road, or under a quarter on another.
-pub spec fn is_fair_cut(cut: Instruction, available: Int, needed: Int) -> Bool {
-  normal = cut.section.rate_g_m2.units
+pub spec fn fair_rate(section: Section, available: Int, needed: Int) -> Int {
+  normal = section.rate_g_m2.units
   fair = if needed > 0 { normal * max(available, 0) / needed } else { normal }
-  is_too_little = if cut.section.class is :minor { fair * 2 < normal } else { fair * 4 < normal }
-  cut.rate.units == if is_too_little { 0 } else { fair }
+  is_too_little = if section.class is :minor { fair * 2 < normal } else { fair * 4 < normal }
+  if is_too_little { 0 } else { fair }
+}
+
+pub spec fn is_fair_cut(cut: Instruction, available: Int, needed: Int) -> Bool {
+  cut.rate.units == fair_rate(cut.section, available, needed)
 }
 
 // If each section stays within a share, so does their sum.
