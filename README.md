@@ -126,9 +126,12 @@ how it keeps rows.
 - Planning refuses only an unknown route or a winter with no forecast. The run follows the map.
 - It holds no more salt than each area has remaining, and its minor roads get none of what's kept
   back. The needs and what's kept back are those that NOTES.md describes.
-- A section loses salt only if one of its areas is short, and then in proportion to that shortage, or
-  all of it if the rate would be too low to help. If it's a hill or a main road, every minor road of
-  that run above that area gets sand.
+- Its hills and main roads get the rates, and the `limited_by`, that the four steps above give.
+- A hill or a main road loses salt only if one of its areas is short. It gets at least what it would if
+  that area cut all of them in the same proportion, and every minor road of that run above that area
+  gets sand.
+- A minor road loses salt only if one of its areas can't spare it, and then in proportion to that
+  shortage, or all of it if the rate would be too low to help.
 
 **Proved of an override:**
 - The code that gives one refuses only an unknown run or section. It's then in force at its rate, and
@@ -154,6 +157,8 @@ storms again; and the map is within its quota.
 - That each route passes on the right values, saves the result and shows it in its reply. A plain model
   is compared with the server through plans, overrides, cancellations, reports, corrections, new
   forecasts, changes to the map, restarts and a change of winter.
+- That the four steps come to an end, and that an area cuts a hill or a main road only if the settled rates
+  would use all of its salt, apart from rounding.
 - The order of cuts across a whole winter that goes as forecast: an area never cuts a hill after it has
   salted a minor road, and after a cut its minor roads get only what the hills couldn't use.
 - That the server as a whole accepts an override, even when its memory is too full for runs and reports.

@@ -34,7 +34,7 @@ spec fn needed_on(
 }
 
 // Each stretch is rounded up to a gram.
-spec fn grams_per_drive(section: Section, stretches: [Stretch], area: Str) -> Int {
+pub spec fn grams_per_drive(section: Section, stretches: [Stretch], area: Str) -> Int {
   stretches.sum(stretch => {
     milligrams = stretch.length_m * section.width_m.units * section.rate_g_m2.units
     if stretch.area == area { (milligrams + 999) / 1000 } else { 0 }
@@ -68,9 +68,11 @@ spec fn counted(section: Section, kind: Kind, per_storm: Int, to_come: Int) -> I
   }
 }
 
-spec fn legs_on(legs: [Leg], section: Str) -> Int { legs.count(leg => leg.section == section) }
+pub spec fn legs_on(legs: [Leg], section: Str) -> Int { legs.count(leg => leg.section == section) }
 
 spec fn drives_per_storm(routes: SpecMap<Text, Route>, section: Str) -> Int {
+  claim result >= 0
+
   routes.entry_list().sum(entry => legs_on(entry.value.legs, section))
 }
 
@@ -81,6 +83,8 @@ spec fn drives_to_come(
   planning: Str?,
   section: Str,
 ) -> Int {
+  claim result >= 0
+
   routes.entry_list().sum(
     entry => legs_on(entry.value.legs, section) * runs_left(state, forecast, planning, entry.key)
   )
@@ -90,6 +94,110 @@ spec fn drives_to_come(
 spec fn runs_left(state: State, forecast: Forecast, planning: Str?, route: Text) -> Int {
   made = state.runs.rows_with(it => it.storms_met, (forecast.id, route)).size()
   if made < forecast.storms { forecast.storms - made } else if planning == route { 1 } else { 0 }
+}
+
+// ## The hills and main roads, one by one
+
+// `drives` is those still to come.
+pub spec data Road { id: Text, section: Section, drives: Int }
+
+// In milligrams.
+pub spec fn Road.need(self, area: Str) -> Int {
+  1000 * (grams_per_drive(@section, @section.stretches, area) * @drives)
+}
+
+pub spec fn total_need(roads: [Road], area: Str) -> Int { roads.sum(road => road.need(area)) }
+
+pub spec fn priority_roads(state: State, forecast: Forecast, planning: Str?) -> [Road] {
+  opaque
+
+  claim every road in result {
+    identical(state.sections.row(road.id), some(road.section))
+      and road.section.class.has_priority()
+      and road.drives == drives_of(road.id, road.section, state, forecast, planning, :priority)
+      and road.drives >= 0
+  }
+
+  claim every id: Text {
+    if state.sections.row(id) is some(section) and section.class.has_priority() {
+      result.any(road => road.id == id)
+    }
+  }
+
+  claim result.all_distinct(road => road.id)
+
+  roads_among(state.sections.contents().entry_list(), state, forecast, planning)
+}
+
+spec fn roads_among(
+  entries: [MapEntry<Text, Section>],
+  state: State,
+  forecast: Forecast,
+  planning: Str?,
+) -> [Road] {
+  entries.filter(entry => entry.value.class.has_priority()).map(entry => Road {
+    id: entry.key,
+    section: entry.value,
+    drives: drives_of(entry.key, entry.value, state, forecast, planning, :priority),
+  })
+}
+
+pub proof fn roads_add_up(state: State, forecast: Forecast, planning: Str?) {
+  claim every area: Text {
+    total_need(priority_roads(state, forecast, planning), area)
+      == 1000 * needed(state, forecast, planning, area, :priority)
+  } by {
+    unfold priority_roads(state, forecast, planning)
+    entries_add_up(state.sections.contents().entry_list(), state, forecast, planning, area)
+  }
+}
+
+proof fn entries_add_up(
+  entries: [MapEntry<Text, Section>],
+  state: State,
+  forecast: Forecast,
+  planning: Str?,
+  area: Str,
+) {
+  claim total_need(roads_among(entries, state, forecast, planning), area)
+    == 1000 * entries.sum(entry => {
+      grams_per_drive(entry.value, entry.value.stretches, area)
+        * drives_of(entry.key, entry.value, state, forecast, planning, :priority)
+    })
+
+  if entries.size > 0 {
+    entries_add_up(entries[..entries.size - 1], state, forecast, planning, area)
+  }
+}
+
+pub proof fn need_covers_normal_rate(road: Road, area: Str) {
+  require road.drives >= 0
+
+  claim road.drives * rationing.salt_on(road.section, area, road.section.rate_g_m2)
+    <= road.need(area)
+
+  grams_cover_stretches(road.section, road.section.stretches, area)
+}
+
+proof fn grams_cover_stretches(section: Section, stretches: [Stretch], area: Str) {
+  claim stretches.sum(stretch => if stretch.area == area { stretch.length_m } else { 0 })
+      * section.width_m.units * section.rate_g_m2.units
+    <= 1000 * grams_per_drive(section, stretches, area)
+
+  if stretches.size > 0 {
+    grams_cover_stretches(section, stretches[..stretches.size - 1], area)
+  }
+}
+
+// The drives to come include those of the run that's being planned.
+pub proof fn planned_run_counts(state: State, forecast: Forecast, id: Text, route: Route) {
+  require identical(state.routes.row(id), some(route))
+
+  claim every road in priority_roads(state, forecast, id) {
+    road.drives >= legs_on(route.legs, road.id)
+  }
+
+  take_route(state.routes.contents(), id, route, state, forecast, id)
 }
 
 // ## Taking one row out of a sum

@@ -1,10 +1,15 @@
 // Turns a route into a run, given what each area has left.
+part planning_proofs
+
 import error
 import ./access { Stamp }
 import ./api
-import ./demand { Need, amount, needed }
-import ./rationing { Budget, Instruction, fair_rate, is_fair_cut, ordered_for }
-import ./roads { Leg, Section }
+import ./demand { Need, Road, amount, legs_on, needed, priority_roads }
+import ./rationing {
+  Budget, Instruction, Shortage, fair_rate, is_as_settled, is_fair_cut, ordered_for, settled_salt,
+  settled_salt_on,
+}
+import ./roads { Leg, Route, Section }
 import ./run { Run, Step }
 import ./settling
 import ./state { Forecast, State }
@@ -53,6 +58,16 @@ pub fn plan_run(state: State, route_id: Str, take planned: Stamp) -> Run {
     }
   }
 
+  // Hills and main roads get the rates that they're settled at, across the whole map.
+  claim if succeeds and state.forecasts.row(this_winter) is some(forecast) {
+    any found: List<Shortage> {
+      settling.follows_rule(found, priority_roads(state, forecast, route_id), state, this_winter)
+        and every order in result.steps.map(step => step.planned) {
+          if order.section.class is not :minor { is_as_settled(order, found) }
+        }
+    }
+  }
+
   // A hill or a main road is cut only by an area that's short, once its minor roads have sand. It
   // gets at least what it would if that area cut all of its hills and main roads alike.
   claim if succeeds and state.forecasts.row(this_winter) is some(forecast) {
@@ -95,6 +110,20 @@ pub fn plan_run(state: State, route_id: Str, take planned: Stamp) -> Run {
   needs = demand.by_area(state, forecast, planning: route_id)
   budgets = budgets_for(sections, state, winter, needs)
   shortages = settling.find_shortages(state, winter, forecast, route_id, needs)
+  proof run_fits(sections, shortages, state, winter, forecast, route_id, route)
+  proof settling.no_share_is_lowered(
+    shortages,
+    priority_roads(state, forecast, route_id),
+    state,
+    winter,
+  )
+  proof demand.roads_add_up(state, forecast, route_id)
+  prove every area, budget in budgets {
+    settling.salt_in(state, winter, area) == max(budget.remaining, 0) * 1000
+      and demand.total_need(priority_roads(state, forecast, route_id), area)
+        == budget.priority_need * 1000
+  }
+
   orders = rationing.plan(sections, budgets, shortages)
   steps = List.filled_by(orders.size, i => Step { leg: route.legs[i], planned: orders[i] })
   prove identical(steps.map(step => step.planned), orders)

@@ -30,6 +30,13 @@ pub fn Instruction.action(self) -> Action {
 // them.
 pub data Shortage { area: Text, share: Share }
 
+// The lower share is settled first, and a tie goes to the first id.
+pub fn Shortage.is_before(self, other: Shortage) -> Bool {
+  ours = @share.available * other.share.needed
+  theirs = other.share.available * @share.needed
+  ours < theirs or (ours == theirs and @area < other.area)
+}
+
 // `budgets` has every area that the sections cross.
 pub fn plan(
   sections: [Section],
@@ -41,9 +48,25 @@ pub fn plan(
       and normal_milligrams(sections, area, false).ceil_div(1000) <= budget.minor_need
   })
 
+  proved require every area, budget in budgets {
+    settled_salt(sections, shortages, area) <= max(budget.remaining, 0) * 1000
+  }
+
+  proved require every shortage in shortages {
+    shortage.share.is_short()
+      and if sections.any(section => section.crosses(shortage.area)) {
+        budgets.get(shortage.area) is some(budget)
+          and is_at_least(shortage.share, budget.remaining, budget.priority_need)
+      }
+  }
+
   claim result.size == sections.size
   claim every i, order in result {
     order.section == sections[i] and order.rate <= order.section.rate_g_m2
+  }
+
+  claim every order in result {
+    if order.section.class.has_priority() { is_as_settled(order, shortages) }
   }
 
   // No area is given more than it has left.
@@ -118,6 +141,32 @@ pub fn plan(
     )
   }
 
+  prove every area: Text {
+    ordered_for(orders, area, true)
+      <= min(normal_salt(sections, area, true), settled_salt(sections, shortages, area))
+  } by {
+    rates_add_up(sections, orders, shortages, area)
+  }
+
+  prove every area: Text {
+    ordered(orders, area) == ordered_for(orders, area, true) + ordered_for(orders, area, false)
+  }
+
+  prove every cut in orders {
+    if cut.section.class.has_priority() and cut.rate < cut.section.rate_g_m2 {
+      cut.limited_by is some(area)
+        and cut.section.crosses(area)
+        and budgets.get(area) is some(budget)
+        and budget.remaining < budget.priority_need
+        and cut.rate.units >= fair_rate(cut.section, budget.remaining, budget.priority_need)
+    }
+  } by {
+    if first_crossed(cut.section, shortages) is some(shortage)
+        and budgets.get(shortage.area) is some(budget) {
+      larger_share_is_no_worse(cut.section, shortage.share, budget.remaining, budget.priority_need)
+    }
+  }
+
   orders
 }
 
@@ -129,6 +178,11 @@ fn useful_rate(section: Section, rate: Rate) -> Rate {
 
 // A hill or a main road follows the first shortage whose area it crosses.
 fn instruct_priority(section: Section, shortages: [Shortage]) -> Instruction {
+  proved require section.class.has_priority() and shortages.all(it => it.share.is_short())
+
+  claim result.section == section and is_as_settled(result, shortages)
+  claim result.rate.units <= settled_rate(section, shortages)
+
   shortage = shortages.first_where(it => section.crosses(it.area))
     else return Instruction { section, rate: section.rate_g_m2 }
   rate = useful_rate(section, shortage.share.scale(section.rate_g_m2))
@@ -180,10 +234,6 @@ fn Budget.minor_share(self) -> Share {
 }
 
 pub fn Share.is_short(self) -> Bool { @available < @needed }
-
-pub fn Share.is_below(self, other: Share) -> Bool {
-  @available * other.needed < other.available * @needed
-}
 
 pub fn Share.scale(self, normal: Rate) -> Rate {
   claim result <= normal and is_within_share(result.units, normal.units, self)

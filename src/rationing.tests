@@ -21,7 +21,7 @@ fn plan_by_area(sections: [Section], budgets: Map<Text, Budget>) -> List<Instruc
     if share.is_short() { Shortage { area, share } } else { none }
   })
 
-  shortages.sort_with((a, b) => a.share.is_below(b.share))
+  shortages.sort_with((a, b) => a.is_before(b))
   plan(sections, budgets, shortages)
 }
 

@@ -39,7 +39,7 @@ pub spec fn normal_salt(sections: [Section], area: Str, has_priority: Bool) -> I
 }
 
 // `given` is no larger a part of `normal` than the group can afford.
-spec fn is_within_share(given: Int, normal: Int, share: Share) -> Bool {
+pub spec fn is_within_share(given: Int, normal: Int, share: Share) -> Bool {
   0 <= given <= normal and given * share.needed <= normal * share.available
 }
 
@@ -54,6 +54,88 @@ pub spec fn fair_rate(section: Section, available: Int, needed: Int) -> Int {
 
 pub spec fn is_fair_cut(cut: Instruction, available: Int, needed: Int) -> Bool {
   cut.rate.units == fair_rate(cut.section, available, needed)
+}
+
+pub spec fn first_crossed(section: Section, shortages: [Shortage]) -> Shortage? {
+  shortages.first_where(shortage => section.crosses(shortage.area))
+}
+
+// A hill's or a main road's rate in tenths, even if that's too low to spread.
+pub spec fn settled_rate(section: Section, shortages: [Shortage]) -> Int {
+  claim 0 <= result <= section.rate_g_m2.units
+
+  normal = section.rate_g_m2.units
+  share = first_crossed(section, shortages)?.share else return normal
+  if share.is_short() { normal * share.available / share.needed } else { normal }
+}
+
+pub spec fn is_as_settled(order: Instruction, shortages: [Shortage]) -> Bool {
+  match first_crossed(order.section, shortages) {
+    none => order.rate == order.section.rate_g_m2 and order.limited_by is none
+    some(shortage) => order.limited_by == shortage.area
+      and is_fair_cut(order, shortage.share.available, shortage.share.needed)
+  }
+}
+
+// What one drive takes at the settled rate.
+pub spec fn settled_salt_on(section: Section, shortages: [Shortage], area: Str) -> Int {
+  claim result >= 0
+
+  meters_above(section, area) * section.width_m.units * settled_rate(section, shortages)
+}
+
+pub spec fn settled_salt(sections: [Section], shortages: [Shortage], area: Str) -> Int {
+  sections.sum(section => if section.class.has_priority() {
+    settled_salt_on(section, shortages, area)
+  } else {
+    0
+  })
+}
+
+pub spec fn is_at_least(share: Share, available: Int, needed: Int) -> Bool {
+  needed > 0 and share.available * needed >= max(available, 0) * share.needed
+}
+
+proof fn larger_share_is_no_worse(section: Section, share: Share, available: Int, needed: Int) {
+  require share.is_short() and is_at_least(share, available, needed)
+
+  claim available < needed
+  claim fair_rate(section, share.available, share.needed) >= fair_rate(section, available, needed)
+
+  normal = section.rate_g_m2.units
+  lower = normal * max(available, 0) / needed
+  prove lower * needed <= normal * max(available, 0)
+  prove lower * share.needed <= normal * share.available
+  prove lower <= normal * share.available / share.needed
+}
+
+proof fn rates_add_up(
+  sections: [Section],
+  orders: [Instruction],
+  shortages: [Shortage],
+  area: Str,
+) {
+  require orders.size == sections.size
+  require every i, order in orders {
+    order.section == sections[i]
+      and if order.section.class.has_priority() {
+        order.rate.units <= settled_rate(order.section, shortages)
+      }
+  }
+
+  claim ordered_for(orders, area, true)
+    <= settled_salt(sections, shortages, area)
+    <= normal_salt(sections, area, true)
+
+  if orders.last() is some(last) {
+    n = orders.size - 1
+    rates_add_up(sections[..n], orders[..n], shortages, area)
+    prove settled_salt_on(last.section, shortages, area)
+      <= salt_on(last.section, area, last.section.rate_g_m2)
+    prove if last.section.class.has_priority() {
+      salt_on(last.section, area, last.rate) <= settled_salt_on(last.section, shortages, area)
+    }
+  }
 }
 
 // If each section stays within a share, so does their sum.

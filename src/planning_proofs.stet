@@ -1,0 +1,103 @@
+// The lemmas that prove that a run's hills and main roads fit in what each area has remaining. All
+// of the drives to come do, and the run's are among those.
+part of planning
+
+proof fn run_fits(
+  sections: [Section],
+  shortages: [Shortage],
+  state: State,
+  winter: Winter,
+  forecast: Forecast,
+  route_id: Text,
+  route: Route,
+) {
+  require identical(state.routes.row(route_id), some(route))
+  require sections.size == route.legs.size
+    and every i, leg in route.legs { is_as_driven(sections[i], state, leg) }
+  require settling.follows_rule(shortages, priority_roads(state, forecast, route_id), state, winter)
+
+  claim every area: Text {
+    settled_salt(sections, shortages, area) <= settling.salt_in(state, winter, area)
+  } by {
+    mapped = priority_roads(state, forecast, route_id)
+    demand.planned_run_counts(state, forecast, route_id, route)
+    legs_add_up(sections, route.legs, mapped, shortages, area)
+    sum_le(
+      mapped,
+      road => legs_on(route.legs, road.id) * settled_salt_on(road.section, shortages, area),
+      road => road.drives * settled_salt_on(road.section, shortages, area),
+    )
+    settling.drives_fit(shortages, mapped, state, winter, area)
+  }
+}
+
+proof fn legs_add_up(
+  sections: [Section],
+  legs: [Leg],
+  mapped: [Road],
+  shortages: [Shortage],
+  area: Str,
+) {
+  require sections.size == legs.size
+  require every i, leg in legs {
+    if sections[i].class.has_priority() { mapped.any(road => road.id == leg.section) }
+  }
+
+  require every i, leg in legs {
+    every road in mapped {
+      if road.id == leg.section { is_either_way(sections[i], road.section) }
+    }
+  }
+
+  claim settled_salt(sections, shortages, area)
+    <= mapped.sum(road => legs_on(legs, road.id) * settled_salt_on(road.section, shortages, area))
+
+  if legs.last() is some(last) {
+    n = legs.size - 1
+    legs_add_up(sections[..n], legs[..n], mapped, shortages, area)
+    prove every road in mapped {
+      legs_on(legs, road.id)
+        == legs_on(legs[..n], road.id) + if road.id == last.section { 1 } else { 0 }
+    }
+
+    added = mapped.sum(road => if road.id == last.section {
+      settled_salt_on(road.section, shortages, area)
+    } else {
+      0
+    })
+
+    prove mapped.sum(
+      road => legs_on(legs, road.id) * settled_salt_on(road.section, shortages, area)
+    )
+      == mapped.sum(
+        road => legs_on(legs[..n], road.id) * settled_salt_on(road.section, shortages, area)
+      ) + added
+    prove added >= 0
+    if mapped.first_where(road => road.id == last.section) is some(found) {
+      direction_is_ignored(sections[n], found.section, shortages, area)
+      prove added >= settled_salt_on(found.section, shortages, area)
+    }
+  }
+}
+
+spec fn is_either_way(driven: Section, mapped: Section) -> Bool {
+  driven.width_m == mapped.width_m
+    and driven.rate_g_m2 == mapped.rate_g_m2
+    and (driven.stretches == mapped.stretches or driven.stretches == mapped.stretches.reversed())
+}
+
+proof fn direction_is_ignored(driven: Section, mapped: Section, shortages: [Shortage], area: Str) {
+  require is_either_way(driven, mapped)
+
+  claim settled_salt_on(driven, shortages, area) == settled_salt_on(mapped, shortages, area)
+
+  prove every other: Text {
+    rationing.meters_above(driven, other) == rationing.meters_above(mapped, other)
+  }
+
+  prove every other: Text { driven.crosses(other) == mapped.crosses(other) }
+  prove identical(
+    rationing.first_crossed(driven, shortages),
+    rationing.first_crossed(mapped, shortages),
+  )
+}

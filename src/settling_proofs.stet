@@ -1,0 +1,378 @@
+// The rule that settling.stet follows, in milligrams, and the lemmas that prove what comes of it.
+part of settling
+
+// Each shortage has the lowest share that the earlier ones leave, and after the last no area is
+// short.
+pub spec fn follows_rule(
+  shortages: [Shortage],
+  roads: [Road],
+  state: State,
+  winter: Winter,
+) -> Bool {
+  is_in_order(shortages, roads, state, winter) and every area: Text {
+    need = unsettled_need(roads, shortages, area)
+    if need > 0 {
+      salt_in(state, winter, area) - spent(roads, shortages, area) >= need
+    }
+  }
+}
+
+spec fn is_in_order(shortages: [Shortage], roads: [Road], state: State, winter: Winter) -> Bool {
+  last = shortages.last() else return true
+  earlier = shortages[..shortages.size - 1]
+  is_in_order(earlier, roads, state, winter) and is_next(last, earlier, roads, state, winter)
+}
+
+spec fn is_next(
+  next: Shortage,
+  earlier: [Shortage],
+  roads: [Road],
+  state: State,
+  winter: Winter,
+) -> Bool {
+  next.share.available == salt_in(state, winter, next.area) - spent(roads, earlier, next.area)
+    and next.share.needed == unsettled_need(roads, earlier, next.area)
+    and next.share.available < next.share.needed
+    and every area: Text {
+      need = unsettled_need(roads, earlier, area)
+      if need > 0 {
+        goes_first(next, area, salt_in(state, winter, area) - spent(roads, earlier, area), need)
+      }
+    }
+}
+
+spec fn goes_first(shortage: Shortage, area: Str, available: Int, need: Int) -> Bool {
+  ours = shortage.share.available * need
+  theirs = available * shortage.share.needed
+  ours < theirs or (ours == theirs and shortage.area <= area)
+}
+
+pub spec fn salt_in(state: State, winter: Winter, area: Str) -> Int {
+  if state.areas.row(area) is none { 0 } else { max(state.remaining(area, winter), 0) * 1000 }
+}
+
+spec fn is_settled(road: Road, shortages: [Shortage]) -> Bool {
+  first_crossed(road.section, shortages) is not none
+}
+
+spec fn spent_by(road: Road, shortages: [Shortage], area: Str) -> Int {
+  road.drives * settled_salt_on(road.section, shortages, area)
+}
+
+spec fn spent(roads: [Road], shortages: [Shortage], area: Str) -> Int {
+  roads.sum(road => if is_settled(road, shortages) { spent_by(road, shortages, area) } else { 0 })
+}
+
+spec fn unsettled_need(roads: [Road], shortages: [Shortage], area: Str) -> Int {
+  roads.sum(road => if is_settled(road, shortages) { 0 } else { road.need(area) })
+}
+
+// ## The code's running totals
+
+// An area that needs nothing may be left out.
+spec fn has_share(shares: Map<Text, Share>, area: Str, available: Int, need: Int) -> Bool {
+  share = shares.get(area) else return need == 0
+  share.available == available and share.needed == need
+}
+
+spec fn is_spent(
+  after: Map<Text, Share>,
+  before: Map<Text, Share>,
+  section: Section,
+  stretches: [Stretch],
+  drives: Int,
+  rate: Rate,
+) -> Bool {
+  every area: Text {
+    meters = stretches.sum(stretch => if stretch.area == area { stretch.length_m } else { 0 })
+    after.has(area) == before.has(area)
+      and has_share(
+        after,
+        area,
+        (before.get(area)?.available else 0)
+          - drives * (meters * section.width_m.units * rate.units),
+        (before.get(area)?.needed else 0)
+          - 1000 * (demand.grams_per_drive(section, stretches, area) * drives),
+      )
+  }
+}
+
+spec fn is_listed(crossing: Map<Text, List<Str>>, area: Str, id: Str) -> Bool {
+  crossing.get(area) is some(ids) and ids.has(id)
+}
+
+spec fn is_priority_above(state: State, id: Str, area: Str) -> Bool {
+  state.sections.row(id) is some(section) and section.class.has_priority() and section.crosses(area)
+}
+
+// These two are `spent` and `unsettled_need` partway through a round.
+spec fn spent_so_far(roads: [Road], settled: Set<Text>, shortages: [Shortage], area: Str) -> Int {
+  roads.sum(road => if settled.has(road.id) { spent_by(road, shortages, area) } else { 0 })
+}
+
+spec fn need_so_far(roads: [Road], settled: Set<Text>, area: Str) -> Int {
+  roads.sum(road => if settled.has(road.id) { 0 } else { road.need(area) })
+}
+
+spec fn are_settled(settled: Set<Text>, roads: [Road], shortages: [Shortage]) -> Bool {
+  every road in roads { settled.has(road.id) == is_settled(road, shortages) }
+}
+
+proof fn order_is_transitive(first: Shortage, second: Shortage, area: Str, share: Share) {
+  require first.share.needed > 0 and second.share.needed > 0 and share.needed > 0
+  require goes_first(first, second.area, second.share.available, second.share.needed)
+  require goes_first(second, area, share.available, share.needed)
+
+  claim goes_first(first, area, share.available, share.needed)
+
+  (a, b) = (first.share, second.share)
+  ratios_in_order(a.available, a.needed, b.available, b.needed, share.available, share.needed)
+}
+
+proof fn one_more_shortage(section: Section, earlier: [Shortage], next: Shortage) {
+  claim identical(
+    first_crossed(section, earlier + [next]),
+    first_crossed(section, earlier) else if section.crosses(next.area) { some(next) } else { none },
+  )
+}
+
+proof fn begin_round(roads: [Road], settled: Set<Text>, earlier: [Shortage], next: Shortage) {
+  require are_settled(settled, roads, earlier)
+
+  claim every area: Text {
+    spent_so_far(roads, settled, earlier + [next], area) == spent(roads, earlier, area)
+      and need_so_far(roads, settled, area) == unsettled_need(roads, earlier, area)
+  }
+
+  claim every road in roads {
+    is_settled(road, earlier + [next])
+      == (is_settled(road, earlier) or road.section.crosses(next.area))
+  }
+
+  prove every road in roads {
+    is_settled(road, earlier + [next])
+        == (is_settled(road, earlier) or road.section.crosses(next.area))
+      and if is_settled(road, earlier) {
+        settled_rate(road.section, earlier + [next]) == settled_rate(road.section, earlier)
+      }
+  } by {
+    one_more_shortage(road.section, earlier, next)
+  }
+}
+
+proof fn settle_one(
+  roads: [Road],
+  before: Set<Text>,
+  after: Set<Text>,
+  shortages: [Shortage],
+  at: Int,
+) {
+  require 0 <= at < roads.size and every i, road in roads { i == at or road.id != roads[at].id }
+  require not before.has(roads[at].id)
+  require every road in roads {
+    after.has(road.id) == (before.has(road.id) or road.id == roads[at].id)
+  }
+
+  claim every area: Text {
+    spent_so_far(roads, after, shortages, area)
+        == spent_so_far(roads, before, shortages, area) + spent_by(roads[at], shortages, area)
+      and need_so_far(roads, after, area) == need_so_far(roads, before, area) - roads[at].need(area)
+  }
+
+  n = roads.size - 1
+  if at < n {
+    settle_one(roads[..n], before, after, shortages, at)
+  } else {
+    prove every road in roads[..n] { after.has(road.id) == before.has(road.id) }
+  }
+}
+
+proof fn end_round(roads: [Road], settled: Set<Text>, shortages: [Shortage]) {
+  require are_settled(settled, roads, shortages)
+
+  claim every area: Text {
+    spent_so_far(roads, settled, shortages, area) == spent(roads, shortages, area)
+      and need_so_far(roads, settled, area) == unsettled_need(roads, shortages, area)
+  }
+}
+
+// ## What comes of the rule
+
+// All of the drives to come fit in what an area has remaining, at their settled rates.
+pub proof fn drives_fit(
+  shortages: [Shortage],
+  roads: [Road],
+  state: State,
+  winter: Winter,
+  area: Text,
+) {
+  require follows_rule(shortages, roads, state, winter) and every road in roads { road.drives >= 0 }
+
+  claim roads.sum(road => road.drives * settled_salt_on(road.section, shortages, area))
+    <= salt_in(state, winter, area)
+
+  share_never_falls(shortages, roads, state, winter, area)
+  prove every road in roads { spent_by(road, shortages, area) <= road.need(area) } by {
+    road_keeps_to_share(road, shortages, area)
+  }
+
+  prove roads.sum(road => road.drives * settled_salt_on(road.section, shortages, area))
+    <= spent(roads, shortages, area) + unsettled_need(roads, shortages, area)
+}
+
+// An area settles its roads at no less than the share that it began with.
+pub proof fn no_share_is_lowered(
+  shortages: [Shortage],
+  roads: [Road],
+  state: State,
+  winter: Winter,
+) {
+  require is_in_order(shortages, roads, state, winter) and every road in roads { road.drives >= 0 }
+
+  claim every shortage in shortages {
+    shortage.share.is_short()
+      and is_at_least(
+        shortage.share,
+        salt_in(state, winter, shortage.area),
+        total_need(roads, shortage.area),
+      )
+  }
+
+  if shortages.last() is some(last) {
+    earlier = shortages[..shortages.size - 1]
+    no_share_is_lowered(earlier, roads, state, winter)
+    share_never_falls(earlier, roads, state, winter, last.area)
+  }
+}
+
+proof fn share_never_falls(
+  shortages: [Shortage],
+  roads: [Road],
+  state: State,
+  winter: Winter,
+  area: Text,
+) {
+  require is_in_order(shortages, roads, state, winter) and every road in roads { road.drives >= 0 }
+
+  claim has_kept_share(
+    salt_in(state, winter, area),
+    total_need(roads, area),
+    spent(roads, shortages, area),
+    unsettled_need(roads, shortages, area),
+  )
+
+  if shortages.last() is some(last) {
+    earlier = shortages[..shortages.size - 1]
+    share_never_falls(earlier, roads, state, winter, area)
+    prove identical(earlier + [last], shortages)
+    round_keeps_to_share(roads, earlier, last, area)
+    keep_share(
+      salt_in(state, winter, area),
+      total_need(roads, area),
+      spent(roads, earlier, area),
+      unsettled_need(roads, earlier, area),
+      spent(roads, shortages, area),
+      unsettled_need(roads, shortages, area),
+      last.share,
+    )
+  } else {
+    prove every road in roads { road.need(area) >= 0 } by {
+      road_keeps_to_share(road, shortages, area)
+    }
+
+    prove spent(roads, shortages, area) == 0
+      and unsettled_need(roads, shortages, area) == total_need(roads, area)
+  }
+}
+
+spec fn has_kept_share(salt: Int, first_need: Int, used: Int, need: Int) -> Bool {
+  used >= 0
+    and need >= 0
+    and used + need <= first_need
+    and (salt - used) * first_need >= salt * need
+}
+
+// Settling roads at a share that's no higher than an area's leaves its other roads at least as
+// much.
+proof fn keep_share(
+  salt: Int,
+  first_need: Int,
+  used: Int,
+  need: Int,
+  new_used: Int,
+  new_need: Int,
+  share: Share,
+) {
+  require share.is_short()
+    and salt >= 0
+    and new_need >= 0
+    and has_kept_share(salt, first_need, used, need)
+  require is_within_share(new_used - used, need - new_need, share)
+  require if need > 0 { share.available * need <= (salt - used) * share.needed }
+
+  claim has_kept_share(salt, first_need, new_used, new_need)
+
+  if need > 0 {
+    prove (new_used - used) * need <= (need - new_need) * (salt - used) by {
+      ratios_in_order(
+        new_used - used,
+        need - new_need,
+        share.available,
+        share.needed,
+        salt - used,
+        need,
+      )
+    }
+
+    ratios_in_order(salt, first_need, salt - used, need, salt - new_used, new_need)
+  }
+}
+
+// If a / b <= c / d <= e / f, then a / b <= e / f, and they're equal only if all three are.
+proof fn ratios_in_order(a: Int, b: Int, c: Int, d: Int, e: Int, f: Int) {
+  require b >= 0 and d > 0 and f >= 0 and a * d <= c * b and c * f <= e * d
+
+  claim a * f <= e * b
+  claim if b > 0 and f > 0 and a * f == e * b { a * d == c * b and c * f == e * d }
+
+  prove a * d * f <= c * b * f <= e * d * b
+}
+
+proof fn round_keeps_to_share(roads: [Road], earlier: [Shortage], next: Shortage, area: Str) {
+  require next.share.is_short() and every road in roads { road.drives >= 0 }
+
+  claim unsettled_need(roads, earlier + [next], area) >= 0
+  claim is_within_share(
+    spent(roads, earlier + [next], area) - spent(roads, earlier, area),
+    unsettled_need(roads, earlier, area) - unsettled_need(roads, earlier + [next], area),
+    next.share,
+  )
+
+  if roads.last() is some(last) {
+    round_keeps_to_share(roads[..roads.size - 1], earlier, next, area)
+    one_more_shortage(last.section, earlier, next)
+    road_keeps_to_share(last, earlier + [next], area)
+  }
+}
+
+proof fn road_keeps_to_share(road: Road, shortages: [Shortage], area: Str) {
+  require road.drives >= 0
+
+  claim 0 <= spent_by(road, shortages, area) <= road.need(area)
+  claim if first_crossed(road.section, shortages) is some(shortage) and shortage.share.is_short() {
+    is_within_share(spent_by(road, shortages, area), road.need(area), shortage.share)
+  }
+
+  section = road.section
+  surface = road.drives * meters_above(section, area) * section.width_m.units
+  rate = settled_rate(section, shortages)
+  demand.need_covers_normal_rate(road, area)
+  prove surface >= 0 and spent_by(road, shortages, area) == surface * rate
+  prove surface * rate <= surface * section.rate_g_m2.units <= road.need(area)
+  if first_crossed(section, shortages)?.share is some(share) and share.is_short() {
+    prove rate * share.needed <= section.rate_g_m2.units * share.available
+    prove surface * rate * share.needed
+      <= surface * section.rate_g_m2.units * share.available
+      <= road.need(area) * share.available
+  }
+}
