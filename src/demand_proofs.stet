@@ -147,7 +147,6 @@ pub proof fn roads_add_up(state: State, forecast: Forecast, planning: Str?) {
     total_need(priority_roads(state, forecast, planning), area)
       == 1000 * needed(state, forecast, planning, area, :priority)
   } by {
-    unfold priority_roads(state, forecast, planning)
     entries_add_up(state.sections.contents().entry_list(), state, forecast, planning, area)
   }
 }

@@ -110,6 +110,8 @@ pub fn plan_run(state: State, route_id: Str, take planned: Stamp) -> Run {
   needs = demand.by_area(state, forecast, planning: route_id)
   budgets = budgets_for(sections, state, winter, needs)
   shortages = settling.find_shortages(state, winter, forecast, route_id, needs)
+
+  // The run's settled rates fit in each area, and no area's share has fallen.
   proof run_fits(sections, shortages, state, winter, forecast, route_id, route)
   proof settling.no_share_is_lowered(
     shortages,

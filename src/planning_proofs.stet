@@ -72,7 +72,6 @@ proof fn legs_add_up(
       == mapped.sum(
         road => legs_on(legs[..n], road.id) * settled_salt_on(road.section, shortages, area)
       ) + added
-    prove added >= 0
     if mapped.first_where(road => road.id == last.section) is some(found) {
       direction_is_ignored(sections[n], found.section, shortages, area)
       prove added >= settled_salt_on(found.section, shortages, area)
@@ -91,11 +90,6 @@ proof fn direction_is_ignored(driven: Section, mapped: Section, shortages: [Shor
 
   claim settled_salt_on(driven, shortages, area) == settled_salt_on(mapped, shortages, area)
 
-  prove every other: Text {
-    rationing.meters_above(driven, other) == rationing.meters_above(mapped, other)
-  }
-
-  prove every other: Text { driven.crosses(other) == mapped.crosses(other) }
   prove identical(
     rationing.first_crossed(driven, shortages),
     rationing.first_crossed(mapped, shortages),

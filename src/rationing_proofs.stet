@@ -105,8 +105,6 @@ proof fn larger_share_is_no_worse(section: Section, share: Share, available: Int
   normal = section.rate_g_m2.units
   lower = normal * max(available, 0) / needed
   prove lower * needed <= normal * max(available, 0)
-  prove lower * share.needed <= normal * share.available
-  prove lower <= normal * share.available / share.needed
 }
 
 proof fn rates_add_up(
@@ -130,8 +128,6 @@ proof fn rates_add_up(
   if orders.last() is some(last) {
     n = orders.size - 1
     rates_add_up(sections[..n], orders[..n], shortages, area)
-    prove settled_salt_on(last.section, shortages, area)
-      <= salt_on(last.section, area, last.section.rate_g_m2)
     prove if last.section.class.has_priority() {
       salt_on(last.section, area, last.rate) <= settled_salt_on(last.section, shortages, area)
     }

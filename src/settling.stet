@@ -139,13 +139,6 @@ fn lowest(shares: Map<Text, Share>) -> Shortage? {
     shortage = Shortage { area, share }
     if found is some(best) {
       if best.is_before(shortage) { continue }
-      prove every seen, its in shares {
-        if its.is_short() and goes_first(best, seen, its.available, its.needed) {
-          goes_first(shortage, seen, its.available, its.needed)
-        }
-      } by {
-        order_is_transitive(shortage, best, seen, its)
-      }
     }
 
     found = shortage
@@ -166,14 +159,7 @@ fn priority_roads_by_area(state: State, ids: [Text]) -> Map<Text, List<Str>> {
   }
 
   var crossing = Map<Text, List<Str>>()
-  for index, id in ids {
-    invariant every area: Text {
-      every other: Text {
-        is_listed(crossing, area, other)
-          == (ids[..index].has(other) and is_priority_above(state, other, area))
-      }
-    }
-
+  for id in ids {
     section = state.sections.get(id) else panic("the ids are the map's")
     if not section.class.has_priority() { continue }
     spec before = crossing

@@ -118,17 +118,6 @@ spec fn are_settled(settled: Set<Text>, roads: [Road], shortages: [Shortage]) ->
   every road in roads { settled.has(road.id) == is_settled(road, shortages) }
 }
 
-proof fn order_is_transitive(first: Shortage, second: Shortage, area: Str, share: Share) {
-  require first.share.needed > 0 and second.share.needed > 0 and share.needed > 0
-  require goes_first(first, second.area, second.share.available, second.share.needed)
-  require goes_first(second, area, share.available, share.needed)
-
-  claim goes_first(first, area, share.available, share.needed)
-
-  (a, b) = (first.share, second.share)
-  ratios_in_order(a.available, a.needed, b.available, b.needed, share.available, share.needed)
-}
-
 proof fn one_more_shortage(section: Section, earlier: [Shortage], next: Shortage) {
   claim identical(
     first_crossed(section, earlier + [next]),
@@ -155,8 +144,6 @@ proof fn begin_round(roads: [Road], settled: Set<Text>, earlier: [Shortage], nex
       and if is_settled(road, earlier) {
         settled_rate(road.section, earlier + [next]) == settled_rate(road.section, earlier)
       }
-  } by {
-    one_more_shortage(road.section, earlier, next)
   }
 }
 
@@ -180,11 +167,7 @@ proof fn settle_one(
   }
 
   n = roads.size - 1
-  if at < n {
-    settle_one(roads[..n], before, after, shortages, at)
-  } else {
-    prove every road in roads[..n] { after.has(road.id) == before.has(road.id) }
-  }
+  if at < n { settle_one(roads[..n], before, after, shortages, at) }
 }
 
 proof fn end_round(roads: [Road], settled: Set<Text>, shortages: [Shortage]) {
@@ -328,16 +311,14 @@ proof fn keep_share(
   }
 }
 
-// If a / b <= c / d <= e / f, then a / b <= e / f, and they're equal only if all three are.
+// If a / b <= c / d <= e / f, then a / b <= e / f.
 proof fn ratios_in_order(a: Int, b: Int, c: Int, d: Int, e: Int, f: Int) {
   require b >= 0 and d > 0 and f >= 0 and a * d <= c * b and c * f <= e * d
 
   claim a * f <= e * b
-  claim if b > 0 and f > 0 and a * f == e * b { a * d == c * b and c * f == e * d }
-
-  prove a * d * f <= c * b * f <= e * d * b
 }
 
+// In any area, the roads that a round settles spend no more than its share of what they needed.
 proof fn round_keeps_to_share(roads: [Road], earlier: [Shortage], next: Shortage, area: Str) {
   require next.share.is_short() and every road in roads { road.drives >= 0 }
 
@@ -367,10 +348,7 @@ proof fn road_keeps_to_share(road: Road, shortages: [Shortage], area: Str) {
   surface = road.drives * meters_above(section, area) * section.width_m.units
   rate = settled_rate(section, shortages)
   demand.need_covers_normal_rate(road, area)
-  prove surface >= 0 and spent_by(road, shortages, area) == surface * rate
-  prove surface * rate <= surface * section.rate_g_m2.units <= road.need(area)
   if first_crossed(section, shortages)?.share is some(share) and share.is_short() {
-    prove rate * share.needed <= section.rate_g_m2.units * share.available
     prove surface * rate * share.needed
       <= surface * section.rate_g_m2.units * share.available
       <= road.need(area) * share.available
