@@ -137,3 +137,28 @@ test "hills and main roads get the model's rates, and no less than if each area 
 fn useful_rate(rate: Int, normal: Int) -> Int {
   if rate * 4 < normal { 0 } else { rate }
 }
+
+test "shares are compared exactly, even with needs of more milligrams than an Int holds" {
+  var state = State {}
+  for (area, grams) in [("a", 1_000_000_000_000), ("b", 999_999_999_999)] {
+    state.areas.put(area, Area {
+      name: "Area",
+      allowances: [Allowance { winter: this_winter, grams }],
+    })
+  }
+
+  stretches = List.filled_by(20, i => Stretch { length_m: 100_000, area: ["a", "b"][i % 2] })
+  state.sections.put("vast", Section {
+    name: "Road",
+    class: :main,
+    width_m: 30,
+    rate_g_m2: 1000,
+    stretches,
+  })
+
+  legs = List.filled(500, Leg { section: "vast" })
+  for id in 0..200 { state.routes.put("{id}", Route { name: "Route", legs }) }
+  state.forecasts.put(this_winter, Forecast { id: "f", storms: 1000, set: stamp })
+  order = priority_steps(state, "0")[0].planned
+  expect order.rate == 0 and order.limited_by == "b"
+}
