@@ -42,6 +42,7 @@ pub fn find_shortages(
   ids = state.sections.all().keys()
   crossing = priority_roads_by_area(state, ids)
 
+  // A round leaves its area needing nothing, so there's at most one for each area.
   while lowest(shares) is some(shortage) {
     invariant is_in_order(shortages, all_roads, state, winter)
     invariant are_settled(settled, all_roads, shortages)
@@ -137,10 +138,7 @@ fn lowest(shares: Map<Text, Share>) -> Shortage? {
 
     if not share.is_short() { continue }
     shortage = Shortage { area, share }
-    if found is some(best) {
-      if best.is_before(shortage) { continue }
-    }
-
+    if found is some(best) and best.is_before(shortage) { continue }
     found = shortage
   }
 
