@@ -8,16 +8,18 @@ None.
    what was spread above it.
 2. An area's total is the sum of its runs. No run is counted twice or forgotten.
 3. Following the planned instructions never takes an area past the allowance that they were planned
-   under, even with several trucks out.
-4. Minor roads switch to sand before hills and main roads lose any salt, and never get the salt that
-   those need for the expected storms. This binds each plan as it's made.
+   under, in any kind of weather, even with several trucks out.
+4. Minor roads switch to sand, or are skipped, before hills and main roads lose any salt. In every kind of
+   weather, they get none of what's kept back for those. This binds each plan as it's made.
 5. A safety override is always accepted, and stays in the area's total with the supervisor's reason.
-   That means that no allowance, forecast or state of a run refuses it. The limits on memory and disk
-   still apply.
+   That means that no allowance, forecast or state of a run refuses it, even on a skipped road. The limits
+   on memory and disk still apply.
 6. Only engineers change the map and the allowances, and only supervisors plan and override.
 7. Once the settings have added an admin, no earlier admin can do anything.
 8. A hill or a main road isn't cut for salt that another area stops a road from using. It never gets a
    lower rate than it would if each area cut all of its hills and main roads in the same proportion.
+9. If an area has enough for its hills and main roads in all the forecast weather, and the winter goes as
+   forecast and ordered, it never cuts them, in whatever order the kinds come.
 
 ## Other rules
 **Winters and allowances**
@@ -31,27 +33,36 @@ None.
 
 **The forecast**
 - A run can't be planned until its winter has a forecast.
-- Each run uses up one of its route's storms, unless it's canceled. A new forecast starts the count again.
+- A forecast has the kind `storm`, and up to 8 others. Each forecast replaces the whole list.
+- Each run uses up one of its own route's and kind's, unless it's canceled. A new forecast starts every
+  count again.
 - That count keeps too much salt back if a route is added or given a new id, a canceled run is driven
   anyway, or a hill that's on no route is salted by overrides. It keeps too little if a run is made twice
   in a storm. The supervisor puts both right with a new forecast.
-- A route whose storms are used up can still be run, on what the other routes don't need. If that's
-  too little, its hills share the area's shortage.
-- A hill or a main road that's on no route still has salt kept for one drive in each storm.
-- Minor roads never get the last storm's worth of the hills' and main roads' salt, even at a forecast of 0.
+- A kind that a route has used up can still be run, on what the other runs don't need. That run counts
+  once, and uses up no other kind. If there's too little, its hills share the area's shortage.
+- A hill or a main road that's on no route still has salt kept for `count` drives of each kind.
+- Minor roads never get the last storm's worth of the hills' and main roads' salt, at their normal rates,
+  even at a forecast of 0.
 
 **Rates**
+- A section's *full rate* for a kind is that kind's percentage of its normal rate, rounded up to 0.1 g/m²,
+  and at most 1,000. A rate below it is `reduce`.
+- In a `priority` run, a minor road with no override in force is `skip`, even once the run is canceled. It
+  keeps its distances, and salt that's reported on it is charged. An override at 0 makes it `sand`.
 - Hills and main roads rank equally. A section has one rate along its whole length.
 - "Minor roads first" goes area by area. Where an area cuts a hill or a main road, that run's minor roads
-  above it get sand. Minor roads elsewhere keep their salt.
-- A minor road gets sand below half of its normal rate, and a hill or a main road below a quarter.
+  above it get sand, unless they're skipped. Minor roads elsewhere keep their salt.
+- A minor road gets sand below half of its full rate, and a hill or a main road below a quarter.
 - A need is rounded up to a gram for each stretch of each drive.
-- Minor roads get none of the hills' and main roads' salt at their normal rates, even that of a road which
-  another area has stopped, since it may be overridden. That salt is freed storm by storm, as is what
+- Minor roads get none of the hills' and main roads' salt at their full rates, even that of a road which
+  another area has stopped, since it may be overridden. That salt is freed run by run, as is what
   rounding takes off a cut rate, so minor roads may get it later in the winter.
 
 **Runs and reports**
-- A run keeps the map as it was when it was planned, and holds its salt until it's reported or canceled.
+- A run keeps the map, and its kind's percentage and roads, as they were when it was planned. It holds its
+  salt until it's reported or canceled.
+- Runs that were saved before there were kinds are storms, and those forecasts have no other kinds.
 - Instructions stand once they're given. If salt runs short later, an earlier run keeps its minor roads'
   salt, unless the supervisor cancels or overrides it.
 - A brine's rate and strength are both by mass. A spreader that counts milliliters has to convert them.
@@ -64,6 +75,7 @@ None.
 **Overrides**
 - An override needs a reason, and covers every drive along its section in that run. It may lower a
   rate too. It's accepted whatever is left, and fails only if it can't be saved.
+- One that gives no rate gets the section's full rate for the run's kind.
 - A reason has up to 10,000 characters. A run's instructions cut it to 500 bytes, and the lists of
   overrides have all of it. A run and the reasons in force on it have to fit in 64 MiB.
 - One for a section that isn't on the run adds that section at the run's end.
