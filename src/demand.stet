@@ -27,8 +27,8 @@ pub data Drives { per_storm: Int = 0, to_come: Int = 0 }
 // area whose roads need nothing is left out.
 pub fn by_area(state: State, forecast: Forecast, planning: Str? = none) -> Map<Text, Need> {
   claim every area: Text {
-    every kind: Kind {
-      amount(result, area, kind) == needed(state, forecast, planning, area, kind)
+    every field: Field {
+      amount(result, area, field) == needed(state, forecast, planning, area, field)
     }
   }
 
@@ -38,9 +38,9 @@ pub fn by_area(state: State, forecast: Forecast, planning: Str? = none) -> Map<T
   for row in state.sections.all() {
     invariant left == _rest.rows_left()
     invariant every area: Text {
-      every kind: Kind {
-        amount(needs, area, kind) + needed_on(left, state, forecast, planning, area, kind)
-          == needed(state, forecast, planning, area, kind)
+      every field: Field {
+        amount(needs, area, field) + needed_on(left, state, forecast, planning, area, field)
+          == needed(state, forecast, planning, area, field)
       }
     }
 
@@ -119,22 +119,22 @@ fn add_route(edit driven: Map<Text, Drives>, legs: [Leg], runs_to_come: Int) {
 
 fn add_section(edit needs: Map<Text, Need>, section: Section, drives: Drives) {
   claim every area: Text {
-    every kind: Kind {
-      amount(needs, area, kind)
-        == amount(old needs, area, kind)
+    every field: Field {
+      amount(needs, area, field)
+        == amount(old needs, area, field)
           + grams_per_drive(section, section.stretches, area) * counted(
-            section, kind, drives.per_storm, drives.to_come,
+            section, field, drives.per_storm, drives.to_come,
           )
     }
   }
 
   for index, stretch in section.stretches {
     invariant every area: Text {
-      every kind: Kind {
-        amount(needs, area, kind)
-          == amount(old needs, area, kind)
+      every field: Field {
+        amount(needs, area, field)
+          == amount(old needs, area, field)
             + grams_per_drive(section, section.stretches[..index], area) * counted(
-              section, kind, drives.per_storm, drives.to_come,
+              section, field, drives.per_storm, drives.to_come,
             )
       }
     }

@@ -3,11 +3,11 @@
 part of demand
 
 // The fields of a Need.
-pub type Kind = priority | minor | priority_per_storm
+pub type Field = priority | minor | priority_per_storm
 
-pub spec fn amount(needs: Map<Text, Need>, area: Str, kind: Kind) -> Int {
+pub spec fn amount(needs: Map<Text, Need>, area: Str, field: Field) -> Int {
   need = needs.get(area) else return 0
-  match kind {
+  match field {
     :priority => need.priority
     :minor => need.minor
     :priority_per_storm => need.priority_per_storm
@@ -15,8 +15,14 @@ pub spec fn amount(needs: Map<Text, Need>, area: Str, kind: Kind) -> Int {
 }
 
 // The grams that an area's roads need: for each section, what one drive takes, times its drives.
-pub spec fn needed(state: State, forecast: Forecast, planning: Str?, area: Str, kind: Kind) -> Int {
-  needed_on(state.sections.contents(), state, forecast, planning, area, kind)
+pub spec fn needed(
+  state: State,
+  forecast: Forecast,
+  planning: Str?,
+  area: Str,
+  field: Field,
+) -> Int {
+  needed_on(state.sections.contents(), state, forecast, planning, area, field)
 }
 
 spec fn needed_on(
@@ -25,11 +31,11 @@ spec fn needed_on(
   forecast: Forecast,
   planning: Str?,
   area: Str,
-  kind: Kind,
+  field: Field,
 ) -> Int {
   sections.entry_list().sum(entry => {
     grams_per_drive(entry.value, entry.value.stretches, area)
-      * drives_of(entry.key, entry.value, state, forecast, planning, kind)
+      * drives_of(entry.key, entry.value, state, forecast, planning, field)
   })
 }
 
@@ -48,20 +54,20 @@ spec fn drives_of(
   state: State,
   forecast: Forecast,
   planning: Str?,
-  kind: Kind,
+  field: Field,
 ) -> Int {
   routes = state.routes.contents()
   if drives_per_storm(routes, id) > 0 {
     to_come = drives_to_come(routes, state, forecast, planning, id)
-    return counted(section, kind, drives_per_storm(routes, id), to_come)
+    return counted(section, field, drives_per_storm(routes, id), to_come)
   }
 
-  if section.class is :minor { 0 } else { counted(section, kind, 1, forecast.storms) }
+  if section.class is :minor { 0 } else { counted(section, field, 1, forecast.storms) }
 }
 
-// The drives along a section that count toward this kind of need.
-spec fn counted(section: Section, kind: Kind, per_storm: Int, to_come: Int) -> Int {
-  match (kind, section.class) {
+// The drives along a section that count toward this field of a need.
+spec fn counted(section: Section, field: Field, per_storm: Int, to_come: Int) -> Int {
+  match (field, section.class) {
     (:priority, :hill | :main) | (:minor, :minor) => to_come
     (:priority_per_storm, :hill | :main) => per_storm
     else => 0
@@ -234,11 +240,11 @@ proof fn take_section(
   require identical(sections.get(id), some(section))
 
   claim every area: Text {
-    every kind: Kind {
-      needed_on(sections, state, forecast, planning, area, kind)
-        == needed_on(sections.without(id), state, forecast, planning, area, kind)
+    every field: Field {
+      needed_on(sections, state, forecast, planning, area, field)
+        == needed_on(sections.without(id), state, forecast, planning, area, field)
           + grams_per_drive(section, section.stretches, area) * drives_of(
-            id, section, state, forecast, planning, kind,
+            id, section, state, forecast, planning, field,
           )
     }
   }
