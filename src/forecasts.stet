@@ -1,21 +1,34 @@
-// The routes for the number of storms that are still expected this winter.
+// The routes for the weather that's still expected this winter.
 import error
 import json { Json }
 import server/http { Request, Response, SignedIn }
 import server/verbs { Verbs }
 import ./access { Supervisor }
 import ./state { database, Forecast }
-import ./units { Storms, Winter }
+import ./units { Count, Winter }
+import ./weather { Kind, OtherKinds }
 
 pub fn add_routes(edit router: http.Router<Text>) {
   router.read("GET /forecast", show)
   router.write("PUT /forecast", save)
 }
 
-data ForecastView is Json { winter: Winter, storms: Int, set_by: Text, set_at: Moment }
+data ForecastView is Json {
+  winter: Winter,
+  storms: Int,
+  kinds: List<Kind>,
+  set_by: Text,
+  set_at: Moment,
+}
 
 fn view(winter: Winter, forecast: Forecast) -> ForecastView {
-  ForecastView { winter, storms: forecast.storms, set_by: forecast.set.by, set_at: forecast.set.at }
+  ForecastView {
+    winter,
+    storms: forecast.storms,
+    kinds: forecast.kinds,
+    set_by: forecast.set.by,
+    set_at: forecast.set.at,
+  }
 }
 
 fn show(_: SignedIn<Text>, request: Request) -> ForecastView {
@@ -23,12 +36,18 @@ fn show(_: SignedIn<Text>, request: Request) -> ForecastView {
   database.read(request, state => view(winter, error.found(state.forecasts.get(winter))))
 }
 
-data ForecastForm is Json { storms: Storms }
+data ForecastForm is Json { storms: Count, kinds: OtherKinds = [] }
 
 fn save(supervisor: Supervisor, request: Request, form: ForecastForm) -> Response {
   database.write(request, supervisor.caller, (state, tx) => {
     winter = units.winter_at(tx.now)
-    forecast = Forecast { id: tx.new_id(), storms: form.storms, set: access.stamp(tx) }
+    forecast = Forecast {
+      id: tx.new_id(),
+      storms: form.storms,
+      kinds: form.kinds,
+      set: access.stamp(tx),
+    }
+
     state.forecasts.put(winter, forecast)
     http.json_of(200, view(winter, forecast))
   })

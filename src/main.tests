@@ -5,7 +5,8 @@ import server/request_search
 import server/scenarios { Reply, TestClient, anonymous, day, set_disk_fault, start, wait }
 import ./play { Play }
 import ./town {
-  Town, add_account, admin_settings, dry_salt, limits_of, log_in, orders_of, path_of, try_log_in,
+  Town, add_account, admin_settings, dry_salt, forecast_of, kind_of, limits_of, log_in, orders_of,
+  path_of, try_log_in,
 }
 
 with scenarios
@@ -413,6 +414,57 @@ test "overriding a stopped main road can use up a hill's salt, and an overdrawn 
     expect town.total("harju", "remaining_g") == 0 and town.total("lahde", "remaining_g") == -10_000
     expect run_north(town)
       == "hill sand 0.0 by harju, main sand 0.0 by harju, lane sand 0.0 by harju"
+  })
+}
+
+// ## Kinds of weather
+
+fn frost() -> Text {
+  kind_of("frost", count: 8, rate_percent: 25, roads: "priority")
+}
+
+fn ice() -> Text { kind_of("ice", count: 1, rate_percent: 150, roads: "all") }
+
+test "a forecast shows its kinds in the order given, and the next one replaces them all" {
+  with_town(town => {
+    kinds = List.filled_by(8, i => kind_of("k{8 - i}", [0, 1000][i % 2], [1, 300][i % 2], "all"))
+    saved = town.supervisor.put("/forecast", forecast_of(2, kinds))
+    expect saved.json_at("kinds") == "[{kinds.join(",")}]"
+    expect town.truck.get("/forecast").body == saved.body
+
+    town.expect_weather(2, [ice(), frost()])
+    expect town.truck.get("/forecast").json_at("kinds") == "[{ice()},{frost()}]"
+    expect town.supervisor.put("/forecast", `{"storms":2}`).json_at("kinds") == "[]"
+    expect town.truck.get("/forecast").json_at("kinds") == "[]"
+  })
+}
+
+test "a bad list of kinds is refused, and changes nothing" {
+  with_town(town => {
+    town.expect_weather(2, [frost(), ice()])
+    before = town.truck.get("/forecast").body
+    bad_lists: List<List<Text>> = [
+      List.filled_by(9, i => kind_of("k{i}", 1, 25, "all")),
+      [frost(), ice(), kind_of("frost", 1, 50, "all")],
+      [kind_of("storm", 1, 100, "all")],
+      [kind_of("jää", 1, 25, "all")],
+      [kind_of("", 1, 25, "all")],
+      [kind_of("frost", -1, 25, "all")],
+      [kind_of("frost", 1001, 25, "all")],
+      [kind_of("frost", 1, 0, "all")],
+      [kind_of("frost", 1, 301, "all")],
+      [frost().replace("25", "12.5")],
+      [kind_of("frost", 1, 25, "minor")],
+      [`{"id":"frost","count":8,"rate_percent":25}`],
+      ["null"],
+    ]
+    for kinds in bad_lists {
+      refusal = town.supervisor.put("/forecast", forecast_of(2, kinds))
+      expect refusal.status() == 400 and refusal.text_at("field").starts_with("kinds")
+    }
+
+    expect town.supervisor.put("/forecast", `{"kinds":[]}`).text_at("field") == "storms"
+    expect town.truck.get("/forecast").body == before
   })
 }
 

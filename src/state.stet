@@ -6,7 +6,8 @@ import ./access { Role, Stamp }
 import ./roads { Route, Section }
 import ./run { Overruling, Run }
 import ./tracing { Pass }
-import ./units { AllowanceGrams, Name, Rate, Reason, Storms, Winter }
+import ./units { AllowanceGrams, Count, Name, Rate, Reason, Winter }
+import ./weather { OtherKinds }
 
 // An allowance applies from its winter until the winter of a later one.
 pub data Allowance { winter: Winter, grams: AllowanceGrams }
@@ -29,7 +30,7 @@ pub fn Area.allowance_in(self, winter: Winter) -> Int? {
 }
 
 // `storms` counts from when it was set, and includes a storm that was then under way.
-pub data Forecast { id: Text, storms: Storms, set: Stamp }
+pub data Forecast { id: Text, storms: Count, kinds: OtherKinds = [], set: Stamp }
 
 pub data Report { passes: List<Pass>, sent: Stamp }
 

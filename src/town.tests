@@ -79,6 +79,23 @@ pub fn Town.expect_storms(self, storms: Int) {
   expect @supervisor.put("/forecast", json.object().put("storms", storms).finish()).status() == 200
 }
 
+pub fn kind_of(id: Str, count: Int, rate_percent: Int, roads: Str) -> Text {
+  json.object()
+    .put("id", id)
+    .put("count", count)
+    .put("rate_percent", rate_percent)
+    .put("roads", roads)
+    .finish()
+}
+
+pub fn forecast_of(storms: Int, kinds: [Text]) -> Text {
+  "\{\"storms\":{storms},\"kinds\":[{kinds.join(",")}]}"
+}
+
+pub fn Town.expect_weather(self, storms: Int, kinds: [Text]) {
+  expect @supervisor.put("/forecast", forecast_of(storms, kinds)).status() == 200
+}
+
 // Returns one figure from an area's total for this winter.
 pub fn Town.total(self, area: Str, field: Str) -> Int {
   @supervisor.get("/areas/{area}").int_at(field)

@@ -23,7 +23,8 @@ pub type Width = Hundredths where 0 < it <= 30   // in meters
 pub type Rate = Tenths where 0 <= it <= 1000     // in grams per square meter
 pub type Strength = Tenths where 0 <= it <= 100  // salt as a percentage of the mass
 
-pub type Storms = Int where 0 <= it <= 1000
+pub type Count = Int where 0 <= it <= 1000       // of storms, or of another kind of weather
+pub type RatePercent = Int where 1 <= it <= 300  // of a section's normal rate
 pub type AllowanceGrams = Int where 0 <= it <= 1_000_000_000_000
 
 // A winter runs from 1 July to 30 June, and is named by the year in which it begins.
