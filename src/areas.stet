@@ -8,6 +8,7 @@ import ./access { Engineer }
 import ./api { Listed, Paging }
 import ./demand { Need }
 import ./overrides { OverrideView }
+import ./rationing { Grams }
 import ./state { Allowance, Area, database, State }
 import ./units { AllowanceGrams, Id, Name, Winter }
 
@@ -31,11 +32,16 @@ data Total {
   spread_g: Int,
   held_g: Int,
   remaining_g: Int,
-  kept_back_g: Int?,
+  kept_back_g: json.RawJson,
   override_count: Int,
 }
 
-Total is Json { writes_null = true }
+Total is Json
+
+// An i128 would otherwise be written in quotes.
+fn number_or_null(grams: Grams?) -> json.RawJson {
+  json.RawJson.read_json(grams?.text() else "null") else panic("a number is JSON")
+}
 
 // Returns the totals of the areas that were protected in that winter, or that one of its runs
 // crosses.
@@ -54,7 +60,7 @@ fn totals(state: State, ids: [Text], winter: Winter, this_winter: Winter) -> Lis
       spread_g: state.spread(id, winter),
       held_g: state.held(id, winter),
       remaining_g: state.remaining(id, winter),
-      kept_back_g: needs.map(it => (it.get(id) else Need {}).kept_back()),
+      kept_back_g: number_or_null(needs.map(it => (it.get(id) else Need {}).kept_back())),
       override_count: state.overrides.count_by(it => it.area, (id, winter)),
     }
   })

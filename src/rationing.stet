@@ -9,7 +9,8 @@ import json { Json }
 import ./roads { Section }
 import ./units { Rate, Tenths }
 
-pub type Grams = Int where it >= 0
+// With the largest map and forecast, an area's needs don't fit in an Int.
+pub type Grams = i128 where it >= 0
 
 // An area's position, in grams. The needs are for all of the expected storms at the normal rates,
 // and include the run that's being planned. `kept_back` is what minor roads may not touch.
@@ -222,7 +223,7 @@ fn instruct_minor(section: Section, budgets: Map<Text, Budget>) -> Instruction {
   Instruction { section, rate: useful_rate(section, rate), limited_by }
 }
 
-// In milligrams, the largest map's needs don't fit in an Int.
+// Grams or milligrams.
 pub type Amount = i128 where it >= 0
 
 // What one group of roads may use in an area, and what it would use at its normal rates. Both are

@@ -107,7 +107,7 @@ fn first_shares(state: State, winter: Winter, needs: Map<Text, Need>) -> Map<Tex
   var shares = Map<Text, Share>()
   for area, need in needs {
     available = i128(max(state.remaining(area, winter), 0)) * 1000
-    shares[area] = Share { available, needed: i128(need.priority) * 1000 }
+    shares[area] = Share { available, needed: need.priority * 1000 }
   }
 
   shares
