@@ -1,14 +1,16 @@
-// Works out how much salt each area's roads need for the expected storms.
+// Works out how much salt each area's roads need for the expected weather.
 //
-// A storm calls for one run of every route. Each run that's planned uses up one of its route's
-// storms, so what's kept back falls as the winter goes on, without a new forecast.
+// Each kind calls for `count` runs of every route. Each run that's planned uses up one of its
+// route's and kind's, so what's kept back falls as the winter goes on, without a new forecast.
 part demand_proofs
 
 import ./rationing { Budget, Grams }
 import ./roads { Leg, Route, Section, Stretch }
-import ./state { Forecast, State }
+import ./state { Forecast, State, kinds_in }
+import ./units { Rate }
+import ./weather { Kind }
 
-// In grams, at the sections' normal rates.
+// In grams, with each drive at its kind's full rate.
 pub data Need { priority: Grams = 0, minor: Grams = 0, priority_per_storm: Grams = 0 }
 
 // However the forecast runs down, minor roads never get the last storm's worth for the others.
@@ -20,18 +22,27 @@ pub fn Need.budget(self, remaining: Int) -> Budget {
   Budget { remaining, priority_need: @priority, minor_need: @minor, kept_back: @kept_back() }
 }
 
-// How many times a section is driven.
-pub data Drives { per_storm: Int = 0, to_come: Int = 0 }
+// How many times a section is driven. `to_come` has a number for each of the forecast's
+// `all_kinds`.
+pub data Drives { per_storm: Int, to_come: List<Int> }
 
-// `planning` is a route that's about to be run, and so counts even if its storms are used up. An
-// area whose roads need nothing is left out.
-pub fn by_area(state: State, forecast: Forecast, planning: Str? = none) -> Map<Text, Need> {
+// A hill's or a main road's salt is kept for it, even if nobody has put it on a route yet.
+pub fn Drives.on_no_route(kinds: [Kind]) -> Drives {
+  Drives { per_storm: 1, to_come: kinds.map(kind => Int(kind.count)) }
+}
+
+// A run that's about to be made, and so counts even if its route has used up its kind.
+pub data NextRun { route: Text, kind: Text }
+
+// An area whose roads need nothing may be left out.
+pub fn by_area(state: State, forecast: Forecast, planning: NextRun? = none) -> Map<Text, Need> {
   claim every area: Text {
     every field: Field {
       amount(result, area, field) == needed(state, forecast, planning, area, field)
     }
   }
 
+  kinds = forecast.all_kinds()
   driven = count_drives(state, forecast, planning)
   var needs = Map<Text, Need>()
   spec var left = state.sections.contents()
@@ -48,10 +59,9 @@ pub fn by_area(state: State, forecast: Forecast, planning: Str? = none) -> Map<T
     proof take_section(left, row.key(), section, state, forecast, planning)
     spec left = left.without(row.key())
     if driven.get(row.key()) is some(drives) {
-      add_section(edit needs, section, drives)
+      add_section(edit needs, section, kinds, drives)
     } else if section.class.has_priority() {
-      // Its salt is kept for it, though nobody has put it on a route yet.
-      add_section(edit needs, section, Drives { per_storm: 1, to_come: forecast.storms })
+      add_section(edit needs, section, kinds, Drives.on_no_route(kinds))
     }
   }
 
@@ -59,72 +69,98 @@ pub fn by_area(state: State, forecast: Forecast, planning: Str? = none) -> Map<T
 }
 
 // A section that's on no route is left out.
-pub fn count_drives(state: State, forecast: Forecast, planning: Str?) -> Map<Text, Drives> {
+pub fn count_drives(state: State, forecast: Forecast, planning: NextRun?) -> Map<Text, Drives> {
   claim every id: Text {
     result.has(id) == (drives_per_storm(state.routes.contents(), id) > 0)
-      and (result.get(id)?.per_storm else 0) == drives_per_storm(state.routes.contents(), id)
-      and (result.get(id)?.to_come else 0)
-        == drives_to_come(state.routes.contents(), state, forecast, planning, id)
   }
 
+  claim every id, drives in result {
+    drives.per_storm == drives_per_storm(state.routes.contents(), id)
+      and identical(drives.to_come, drives_of(id, state, forecast, planning))
+  }
+
+  kinds = forecast.all_kinds()
   var driven = Map<Text, Drives>()
   spec var left = state.routes.contents()
   for row in state.routes.all() {
     invariant left == _rest.rows_left()
-    invariant every _, drives in driven { drives.per_storm > 0 }
+    invariant every _, drives in driven {
+      drives.per_storm > 0 and drives.to_come.size == kinds.size
+    }
+
     invariant every id: Text {
       (driven.get(id)?.per_storm else 0) + drives_per_storm(left, id)
         == drives_per_storm(state.routes.contents(), id)
     }
 
     invariant every id: Text {
-      (driven.get(id)?.to_come else 0) + drives_to_come(left, state, forecast, planning, id)
-        == drives_to_come(state.routes.contents(), state, forecast, planning, id)
+      every k, kind in kinds {
+        drives_counted(driven, id, k) + drives_to_come(left, state, forecast, planning, id, kind)
+          == drives_to_come(state.routes.contents(), state, forecast, planning, id, kind)
+      }
     }
 
     route = row.value()
-    runs_made = state.runs.count_by(it => it.storms_met, (forecast.id, row.key()))
-    runs_to_come = max(forecast.storms - runs_made, if planning == row.key() { 1 } else { 0 })
+    runs = kinds.map(kind => runs_to_come(state, forecast, planning, row.key(), kind))
     proof take_route(left, row.key(), route, state, forecast, planning)
     spec left = left.without(row.key())
-    add_route(edit driven, route.legs, runs_to_come)
+    add_route(edit driven, route.legs, runs)
   }
 
   driven
 }
 
-fn add_route(edit driven: Map<Text, Drives>, legs: [Leg], runs_to_come: Int) {
-  claim every id: Text {
-    (driven.get(id)?.per_storm else 0)
-        == ((old driven).get(id)?.per_storm else 0) + legs_on(legs, id)
-      and (driven.get(id)?.to_come else 0)
-        == ((old driven).get(id)?.to_come else 0) + legs_on(legs, id) * runs_to_come
-      and driven.has(id) == ((old driven).has(id) or legs_on(legs, id) > 0)
-  }
+fn runs_to_come(
+  state: State,
+  forecast: Forecast,
+  planning: NextRun?,
+  route: Text,
+  kind: Kind,
+) -> Int {
+  claim result == runs_left(state, forecast, planning, route, kind)
+
+  made = state.runs.count_by(it => it.weather_met, (forecast.id, route, kind.id))
+  is_next = planning is some(next) and next.route == route and next.kind == kind.id
+  max(kind.count - made, if is_next { 1 } else { 0 })
+}
+
+// `runs` has the route's runs to come of each kind.
+fn add_route(edit driven: Map<Text, Drives>, legs: [Leg], runs: [Int]) {
+  proved require every _, drives in driven { drives.to_come.size == runs.size }
+
+  claim every _, drives in driven { drives.to_come.size == runs.size }
+  claim are_added(driven, old driven, legs, runs)
 
   for index, leg in legs {
-    invariant every id: Text {
-      (driven.get(id)?.per_storm else 0)
-          == ((old driven).get(id)?.per_storm else 0) + legs_on(legs[..index], id)
-        and (driven.get(id)?.to_come else 0)
-          == ((old driven).get(id)?.to_come else 0) + legs_on(legs[..index], id) * runs_to_come
-        and driven.has(id) == ((old driven).has(id) or legs_on(legs[..index], id) > 0)
-    }
+    invariant every _, drives in driven { drives.to_come.size == runs.size }
+    invariant are_added(driven, old driven, legs[..index], runs)
 
-    edit drives = driven.get_or_insert(leg.section, Drives {})
-    drives.per_storm += 1
-    drives.to_come += runs_to_come
+    edit drives = driven.get_or_insert_by(leg.section, () => Drives {
+      per_storm: 0,
+      to_come: List.filled(runs.size, 0),
+    })
+
+    drives.add_leg(runs)
   }
 }
 
-fn add_section(edit needs: Map<Text, Need>, section: Section, drives: Drives) {
+fn Drives.add_leg(edit self, runs: [Int]) {
+  require @to_come.size == runs.size
+
+  claim @per_storm == old @per_storm + 1 and @to_come.size == runs.size
+  claim every k, count in runs { @to_come[k] == (old @to_come)[k] + count }
+
+  @per_storm += 1
+  for k, count in runs { @to_come[k] += count }
+}
+
+fn add_section(edit needs: Map<Text, Need>, section: Section, kinds: [Kind], drives: Drives) {
   claim every area: Text {
     every field: Field {
       amount(needs, area, field)
-        == amount(old needs, area, field)
-          + grams_per_drive(section, section.stretches, area) * counted(
-            section, field, drives.per_storm, drives.to_come,
-          )
+        == amount(old needs, area, field) + counted(
+          section, section.stretches, area, field, kinds, drives.per_storm, drives.to_come,
+        )
     }
   }
 
@@ -132,26 +168,47 @@ fn add_section(edit needs: Map<Text, Need>, section: Section, drives: Drives) {
     invariant every area: Text {
       every field: Field {
         amount(needs, area, field)
-          == amount(old needs, area, field)
-            + grams_per_drive(section, section.stretches[..index], area) * counted(
-              section, field, drives.per_storm, drives.to_come,
-            )
+          == amount(old needs, area, field) + counted(
+            section,
+            section.stretches[..index],
+            area,
+            field,
+            kinds,
+            drives.per_storm,
+            drives.to_come,
+          )
       }
     }
 
     area = stretch.area else continue
-    grams = normal_grams(section, stretch)
+    grams = grams_to_come(section, stretch, kinds, drives.to_come)
     edit need = needs.get_or_insert(area, Need {})
     if section.class.has_priority() {
-      need.priority += grams * drives.to_come
-      need.priority_per_storm += grams * drives.per_storm
+      need.priority += grams
+      need.priority_per_storm += grams_at(section, stretch, section.rate_g_m2) * drives.per_storm
     } else {
-      need.minor += grams * drives.to_come
+      need.minor += grams
     }
   }
 }
 
+// `drives` has a number for each kind.
+pub fn grams_to_come(section: Section, stretch: Stretch, kinds: [Kind], drives: [Int]) -> i128 {
+  claim result == stretch_need(section, stretch, kinds, drives)
+
+  var grams = i128(0)
+  for k, kind in kinds {
+    invariant grams == stretch_need(section, stretch, kinds[..k], drives)
+
+    grams += i128(grams_at(section, stretch, kind.rate_on(section))) * drives[k]
+  }
+
+  grams
+}
+
 // Rounding up here means that no run can use more than was set aside for it.
-pub fn normal_grams(section: Section, stretch: Stretch) -> Int {
-  (stretch.length_m * section.width_m.units * section.rate_g_m2.units).ceil_div(1000)
+fn grams_at(section: Section, stretch: Stretch, rate: Rate) -> Int {
+  claim result == stretch_grams(section, stretch, rate.units)
+
+  (stretch.length_m * section.width_m.units * rate.units).ceil_div(1000)
 }

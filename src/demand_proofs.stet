@@ -14,11 +14,12 @@ pub spec fn amount(needs: Map<Text, Need>, area: Str, field: Field) -> Int {
   }
 }
 
-// The grams that an area's roads need: for each section, what one drive takes, times its drives.
+// The grams that an area's roads need: for each section and kind, what one drive takes, times its
+// drives.
 pub spec fn needed(
   state: State,
   forecast: Forecast,
-  planning: Str?,
+  planning: NextRun?,
   area: Str,
   field: Field,
 ) -> Int {
@@ -29,49 +30,87 @@ spec fn needed_on(
   sections: SpecMap<Text, Section>,
   state: State,
   forecast: Forecast,
-  planning: Str?,
+  planning: NextRun?,
   area: Str,
   field: Field,
 ) -> Int {
-  sections.entry_list().sum(entry => {
-    grams_per_drive(entry.value, entry.value.stretches, area)
-      * drives_of(entry.key, entry.value, state, forecast, planning, field)
-  })
+  sections.entry_list()
+    .sum(entry => needed_by(entry.key, entry.value, state, forecast, planning, area, field))
 }
 
-// Each stretch is rounded up to a gram.
-pub spec fn grams_per_drive(section: Section, stretches: [Stretch], area: Str) -> Int {
-  stretches.sum(stretch => {
-    milligrams = stretch.length_m * section.width_m.units * section.rate_g_m2.units
-    if stretch.area == area { (milligrams + 999) / 1000 } else { 0 }
-  })
-}
-
-// A hill or a main road that's on no route counts as driven once in each storm.
-spec fn drives_of(
+// A hill or a main road that's on no route counts as driven once in each storm, and a minor road as
+// never driven.
+spec fn needed_by(
   id: Str,
   section: Section,
   state: State,
   forecast: Forecast,
-  planning: Str?,
+  planning: NextRun?,
+  area: Str,
   field: Field,
 ) -> Int {
-  routes = state.routes.contents()
-  if drives_per_storm(routes, id) > 0 {
-    to_come = drives_to_come(routes, state, forecast, planning, id)
-    return counted(section, field, drives_per_storm(routes, id), to_come)
-  }
-
-  if section.class is :minor { 0 } else { counted(section, field, 1, forecast.storms) }
+  per_storm = drives_per_storm(state.routes.contents(), id)
+  if per_storm == 0 and section.class is :minor { return 0 }
+  to_come = drives_of(id, state, forecast, planning)
+  counted(section, section.stretches, area, field, kinds_in(forecast), max(per_storm, 1), to_come)
 }
 
-// The drives along a section that count toward this field of a need.
-spec fn counted(section: Section, field: Field, per_storm: Int, to_come: Int) -> Int {
+// The grams on these stretches that count toward this field of a need.
+spec fn counted(
+  section: Section,
+  stretches: [Stretch],
+  area: Str,
+  field: Field,
+  kinds: [Kind],
+  per_storm: Int,
+  to_come: [Int],
+) -> Int {
   match (field, section.class) {
-    (:priority, :hill | :main) | (:minor, :minor) => to_come
-    (:priority_per_storm, :hill | :main) => per_storm
+    (:priority, :hill | :main) | (:minor, :minor) =>
+      need_above(section, stretches, area, kinds, to_come)
+    (:priority_per_storm, :hill | :main) => normal_grams(section, stretches, area) * per_storm
     else => 0
   }
+}
+
+spec fn normal_grams(section: Section, stretches: [Stretch], area: Str) -> Int {
+  stretches.sum(stretch => {
+    if stretch.area == area { stretch_grams(section, stretch, section.rate_g_m2.units) } else { 0 }
+  })
+}
+
+pub spec fn need_above(
+  section: Section,
+  stretches: [Stretch],
+  area: Str,
+  kinds: [Kind],
+  drives: [Int],
+) -> Int {
+  stretches.sum(stretch => {
+    if stretch.area == area { stretch_need(section, stretch, kinds, drives) } else { 0 }
+  })
+}
+
+// `drives` has a number for each kind.
+pub spec fn stretch_need(section: Section, stretch: Stretch, kinds: [Kind], drives: [Int]) -> Int {
+  last = kinds.last() else return 0
+  n = kinds.size - 1
+  stretch_need(section, stretch, kinds[..n], drives)
+    + stretch_grams(section, stretch, last.tenths_on(section)) * (drives.get(n) else 0)
+}
+
+// Each drive along a stretch is rounded up to a gram.
+pub spec fn stretch_grams(section: Section, stretch: Stretch, tenths: Int) -> Int {
+  (stretch.length_m * section.width_m.units * tenths + 999) / 1000
+}
+
+// A section's drives to come, by kind. One that's on no route has each kind's whole count.
+pub spec fn drives_of(id: Str, state: State, forecast: Forecast, planning: NextRun?) -> [Int] {
+  claim result.size == kinds_in(forecast).size and are_counts(result)
+
+  routes = state.routes.contents()
+  if drives_per_storm(routes, id) == 0 { return kinds_in(forecast).map(kind => Int(kind.count)) }
+  kinds_in(forecast).map(kind => drives_to_come(routes, state, forecast, planning, id, kind))
 }
 
 pub spec fn legs_on(legs: [Leg], section: Str) -> Int { legs.count(leg => leg.section == section) }
@@ -86,42 +125,79 @@ spec fn drives_to_come(
   routes: SpecMap<Text, Route>,
   state: State,
   forecast: Forecast,
-  planning: Str?,
+  planning: NextRun?,
   section: Str,
+  kind: Kind,
 ) -> Int {
   claim result >= 0
 
   routes.entry_list().sum(
-    entry => legs_on(entry.value.legs, section) * runs_left(state, forecast, planning, entry.key)
+    entry => legs_on(entry.value.legs, section)
+      * runs_left(state, forecast, planning, entry.key, kind)
   )
 }
 
-// A route is run once in each storm, and the one that's being planned is run at least once more.
-spec fn runs_left(state: State, forecast: Forecast, planning: Str?, route: Text) -> Int {
-  made = state.runs.rows_with(it => it.storms_met, (forecast.id, route)).size()
-  if made < forecast.storms { forecast.storms - made } else if planning == route { 1 } else { 0 }
+// A route is run `count` times in each kind, and the run that's being planned always counts.
+spec fn runs_left(
+  state: State,
+  forecast: Forecast,
+  planning: NextRun?,
+  route: Text,
+  kind: Kind,
+) -> Int {
+  made = state.runs.rows_with(it => it.weather_met, (forecast.id, route, kind.id)).size()
+  is_next = planning?.route == route and planning?.kind == kind.id
+  if made < kind.count { kind.count - made } else if is_next { 1 } else { 0 }
+}
+
+// ## The code's running totals
+
+spec fn drives_counted(driven: Map<Text, Drives>, id: Str, k: Int) -> Int {
+  drives = driven.get(id) else return 0
+  drives.to_come.get(k) else 0
+}
+
+spec fn are_added(
+  after: Map<Text, Drives>,
+  before: Map<Text, Drives>,
+  legs: [Leg],
+  runs: [Int],
+) -> Bool {
+  every id: Text {
+    after.has(id) == (before.has(id) or legs_on(legs, id) > 0)
+      and (after.get(id)?.per_storm else 0)
+        == (before.get(id)?.per_storm else 0) + legs_on(legs, id)
+      and every k, count in runs {
+        drives_counted(after, id, k) == drives_counted(before, id, k) + legs_on(legs, id) * count
+      }
+  }
 }
 
 // ## The hills and main roads, one by one
 
-// `drives` is those still to come.
-pub spec data Road { id: Text, section: Section, drives: Int }
+// `drives` is those still to come of each kind.
+pub spec data Road { id: Text, section: Section, kinds: List<Kind>, drives: List<Int> }
+
+pub spec fn are_counts(drives: [Int]) -> Bool {
+  every count in drives { count >= 0 }
+}
 
 // In milligrams.
 pub spec fn Road.need(self, area: Str) -> Int {
-  1000 * (grams_per_drive(@section, @section.stretches, area) * @drives)
+  1000 * need_above(@section, @section.stretches, area, @kinds, @drives)
 }
 
 pub spec fn total_need(roads: [Road], area: Str) -> Int { roads.sum(road => road.need(area)) }
 
-pub spec fn priority_roads(state: State, forecast: Forecast, planning: Str?) -> [Road] {
+pub spec fn priority_roads(state: State, forecast: Forecast, planning: NextRun?) -> [Road] {
   opaque
 
   claim every road in result {
     identical(state.sections.row(road.id), some(road.section))
       and road.section.class.has_priority()
-      and road.drives == drives_of(road.id, road.section, state, forecast, planning, :priority)
-      and road.drives >= 0
+      and identical(road.kinds, kinds_in(forecast))
+      and identical(road.drives, drives_of(road.id, state, forecast, planning))
+      and are_counts(road.drives)
   }
 
   claim every id: Text {
@@ -139,16 +215,17 @@ spec fn roads_among(
   entries: [MapEntry<Text, Section>],
   state: State,
   forecast: Forecast,
-  planning: Str?,
+  planning: NextRun?,
 ) -> [Road] {
   entries.filter(entry => entry.value.class.has_priority()).map(entry => Road {
     id: entry.key,
     section: entry.value,
-    drives: drives_of(entry.key, entry.value, state, forecast, planning, :priority),
+    kinds: kinds_in(forecast),
+    drives: drives_of(entry.key, state, forecast, planning),
   })
 }
 
-pub proof fn roads_add_up(state: State, forecast: Forecast, planning: Str?) {
+pub proof fn roads_add_up(state: State, forecast: Forecast, planning: NextRun?) {
   claim every area: Text {
     total_need(priority_roads(state, forecast, planning), area)
       == 1000 * needed(state, forecast, planning, area, :priority)
@@ -161,13 +238,12 @@ proof fn entries_add_up(
   entries: [MapEntry<Text, Section>],
   state: State,
   forecast: Forecast,
-  planning: Str?,
+  planning: NextRun?,
   area: Str,
 ) {
   claim total_need(roads_among(entries, state, forecast, planning), area)
     == 1000 * entries.sum(entry => {
-      grams_per_drive(entry.value, entry.value.stretches, area)
-        * drives_of(entry.key, entry.value, state, forecast, planning, :priority)
+      needed_by(entry.key, entry.value, state, forecast, planning, area, :priority)
     })
 
   if entries.size > 0 {
@@ -175,34 +251,22 @@ proof fn entries_add_up(
   }
 }
 
-pub proof fn need_covers_normal_rate(road: Road, area: Str) {
-  require road.drives >= 0
+// The drives to come include those of the run that's being planned, which is of kind `k`.
+pub proof fn planned_run_counts(
+  state: State,
+  forecast: Forecast,
+  next: NextRun,
+  route: Route,
+  k: Int,
+) {
+  require identical(state.routes.row(next.route), some(route))
+  require kinds_in(forecast).get(k)?.id == next.kind
 
-  claim road.drives * rationing.salt_on(road.section, area, road.section.rate_g_m2)
-    <= road.need(area)
-
-  grams_cover_stretches(road.section, road.section.stretches, area)
-}
-
-proof fn grams_cover_stretches(section: Section, stretches: [Stretch], area: Str) {
-  claim stretches.sum(stretch => if stretch.area == area { stretch.length_m } else { 0 })
-      * section.width_m.units * section.rate_g_m2.units
-    <= 1000 * grams_per_drive(section, stretches, area)
-
-  if stretches.size > 0 {
-    grams_cover_stretches(section, stretches[..stretches.size - 1], area)
-  }
-}
-
-// The drives to come include those of the run that's being planned.
-pub proof fn planned_run_counts(state: State, forecast: Forecast, id: Text, route: Route) {
-  require identical(state.routes.row(id), some(route))
-
-  claim every road in priority_roads(state, forecast, id) {
-    road.drives >= legs_on(route.legs, road.id)
+  claim every road in priority_roads(state, forecast, next) {
+    (road.drives.get(k) else 0) >= legs_on(route.legs, road.id)
   }
 
-  take_route(state.routes.contents(), id, route, state, forecast, id)
+  take_route(state.routes.contents(), next.route, route, state, forecast, next)
 }
 
 // ## Taking one row out of a sum
@@ -213,7 +277,7 @@ proof fn take_route(
   route: Route,
   state: State,
   forecast: Forecast,
-  planning: Str?,
+  planning: NextRun?,
 ) {
   require identical(routes.get(id), some(route))
 
@@ -223,9 +287,11 @@ proof fn take_route(
   }
 
   claim every section: Text {
-    drives_to_come(routes, state, forecast, planning, section)
-      == drives_to_come(routes.without(id), state, forecast, planning, section)
-        + legs_on(route.legs, section) * runs_left(state, forecast, planning, id)
+    every kind: Kind {
+      drives_to_come(routes, state, forecast, planning, section, kind)
+        == drives_to_come(routes.without(id), state, forecast, planning, section, kind)
+          + legs_on(route.legs, section) * runs_left(state, forecast, planning, id, kind)
+    }
   }
 }
 
@@ -235,7 +301,7 @@ proof fn take_section(
   section: Section,
   state: State,
   forecast: Forecast,
-  planning: Str?,
+  planning: NextRun?,
 ) {
   require identical(sections.get(id), some(section))
 
@@ -243,9 +309,7 @@ proof fn take_section(
     every field: Field {
       needed_on(sections, state, forecast, planning, area, field)
         == needed_on(sections.without(id), state, forecast, planning, area, field)
-          + grams_per_drive(section, section.stretches, area) * drives_of(
-            id, section, state, forecast, planning, field,
-          )
+          + needed_by(id, section, state, forecast, planning, area, field)
     }
   }
 }

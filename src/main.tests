@@ -425,6 +425,15 @@ fn frost() -> Text {
 
 fn ice() -> Text { kind_of("ice", count: 1, rate_percent: 150, roads: "all") }
 
+// In all this weather, the hill needs 55 kg and the lane needs 70 kg.
+fn map_mixed_winter(town: Town, harju: Int) {
+  town.set_allowance("harju", harju)
+  town.map_section("lane", "minor", [(200, "harju")])
+  town.map_section("hill", "hill", [(100, "harju")])
+  town.map_route("north", ["lane", "hill"])
+  town.expect_weather(storms: 2, kinds: [frost(), ice()])
+}
+
 test "a forecast shows its kinds in the order given, and the next one replaces them all" {
   with_town(town => {
     kinds = List.filled_by(8, i => kind_of("k{8 - i}", [0, 1000][i % 2], [1, 300][i % 2], "all"))
@@ -465,6 +474,28 @@ test "a bad list of kinds is refused, and changes nothing" {
 
     expect town.supervisor.put("/forecast", `{"kinds":[]}`).text_at("field") == "storms"
     expect town.truck.get("/forecast").body == before
+  })
+}
+
+test "salt is kept back for every kind, even on no route, and never less than a storm's" {
+  with_town(town => {
+    map_mixed_winter(town, harju: 125_000)
+    expect town.total("harju", "kept_back_g") == 55_000
+    town.map_section("slope", "hill", [(10, "harju")])
+    expect town.total("harju", "kept_back_g") == 60_500
+    town.expect_weather(storms: 0, kinds: [kind_of("frost", 1, 25, "priority")])
+    expect town.total("harju", "kept_back_g") == 11_000
+  })
+}
+
+test "a road is settled at one share for all kinds, and counts at that share in its other areas" {
+  with_town(town => {
+    map_mixed_winter(town, harju: 187_000)
+    town.set_allowance("lahde", 16_650)
+    town.map_section("main", "main", [(900, "harju"), (100, "lahde")])
+    town.map_route("north", ["lane", "hill", "main"])
+    expect limits_of(town.plan("north"))
+      == "lane sand 0.0 by harju, hill reduce 14.0 by harju, main reduce 6.0 by lahde"
   })
 }
 

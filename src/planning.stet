@@ -4,7 +4,7 @@ part planning_proofs
 import error
 import ./access { Stamp }
 import ./api
-import ./demand { Need, Road, amount, legs_on, needed, priority_roads }
+import ./demand { Need, NextRun, Road, amount, legs_on, needed, priority_roads }
 import ./rationing {
   Budget, Instruction, Shortage, fair_rate, is_as_settled, is_fair_cut, ordered_for, settled_salt,
   settled_salt_on,
@@ -12,18 +12,18 @@ import ./rationing {
 import ./roads { Leg, Route, Section }
 import ./run { Run, Step }
 import ./settling
-import ./state { Forecast, State }
+import ./state { Forecast, State, kinds_in }
 import ./units { Winter }
 
-pub fn plan_run(state: State, route_id: Str, take planned: Stamp) -> Run {
+pub fn plan_run(state: State, next: NextRun, take planned: Stamp) -> Run {
   spec this_winter = units.winter_at((old planned).at)
   claim succeeds
-    == (state.routes.row(route_id) is not none and state.forecasts.row(this_winter) is not none)
+    == (state.routes.row(next.route) is not none and state.forecasts.row(this_winter) is not none)
 
   // It's a new run of this route, on the map as it is now.
   claim if succeeds {
     result.winter == this_winter
-      and result.route == route_id
+      and result.route == next.route
       and result.forecast_id == state.forecasts.row(this_winter)?.id
       and result.overrides.is_empty()
       and result.spread.is_empty()
@@ -32,7 +32,7 @@ pub fn plan_run(state: State, route_id: Str, take planned: Stamp) -> Run {
   }
 
   claim if succeeds {
-    state.routes.row(route_id) is some(route)
+    state.routes.row(next.route) is some(route)
       and result.steps.size == route.legs.size
       and every i, step in result.steps {
         step.leg == route.legs[i] and is_as_driven(step.planned.section, state, step.leg)
@@ -52,7 +52,7 @@ pub fn plan_run(state: State, route_id: Str, take planned: Stamp) -> Run {
   claim if succeeds and state.forecasts.row(this_winter) is some(forecast) {
     every area: Text {
       if result.crosses(area) {
-        spare = state.remaining(area, this_winter) - kept_back(state, forecast, route_id, area)
+        spare = state.remaining(area, this_winter) - kept_back(state, forecast, next, area)
         ordered_for(result.steps.map(step => step.planned), area, false) <= max(spare, 0) * 1000
       }
     }
@@ -61,7 +61,7 @@ pub fn plan_run(state: State, route_id: Str, take planned: Stamp) -> Run {
   // Hills and main roads get the rates that they're settled at, across the whole map.
   claim if succeeds and state.forecasts.row(this_winter) is some(forecast) {
     any found: List<Shortage> {
-      settling.follows_rule(found, priority_roads(state, forecast, route_id), state, this_winter)
+      settling.follows_rule(found, priority_roads(state, forecast, next), state, this_winter)
         and every order in result.steps.map(step => step.planned) {
           if order.section.class is not :minor { is_as_settled(order, found) }
         }
@@ -75,12 +75,11 @@ pub fn plan_run(state: State, route_id: Str, take planned: Stamp) -> Run {
       if cut.section.class is not :minor and cut.rate != cut.section.rate_g_m2 {
         cut.limited_by is some(area)
           and cut.section.crosses(area)
-          and state.remaining(area, this_winter)
-            < needed(state, forecast, route_id, area, :priority)
+          and state.remaining(area, this_winter) < needed(state, forecast, next, area, :priority)
           and cut.rate.units >= fair_rate(
             cut.section,
             state.remaining(area, this_winter),
-            needed(state, forecast, route_id, area, :priority),
+            needed(state, forecast, next, area, :priority),
           )
           and every other in result.steps.map(step => step.planned) {
             if other.section.class is :minor and other.section.crosses(area) { other.rate == 0 }
@@ -94,42 +93,42 @@ pub fn plan_run(state: State, route_id: Str, take planned: Stamp) -> Run {
     every cut in result.steps.map(step => step.planned) {
       if cut.section.class is :minor and cut.rate != cut.section.rate_g_m2 {
         area = cut.limited_by else ""
-        spare = state.remaining(area, this_winter) - kept_back(state, forecast, route_id, area)
-        need = needed(state, forecast, route_id, area, :minor)
+        spare = state.remaining(area, this_winter) - kept_back(state, forecast, next, area)
+        need = needed(state, forecast, next, area, :minor)
         cut.section.crosses(area) and spare < need and is_fair_cut(cut, spare, need)
       }
     }
   }
 
-  route = state.routes.get(route_id) else fail api.bad_field("route", "isn't a known route")
+  route = state.routes.get(next.route) else fail api.bad_field("route", "isn't a known route")
   winter = units.winter_at(planned.at)
   forecast = state.forecasts.get(winter)
     else fail error.conflict("Set this winter's forecast first.", "no_forecast")
 
   sections = sections_along(state, route.legs)
-  needs = demand.by_area(state, forecast, planning: route_id)
+  needs = demand.by_area(state, forecast, planning: next)
   budgets = budgets_for(sections, state, winter, needs)
-  shortages = settling.find_shortages(state, winter, forecast, route_id, needs)
+  shortages = settling.find_shortages(state, winter, forecast, next, needs)
 
   // The run's settled rates fit in each area, and no area's share has fallen.
-  proof run_fits(sections, shortages, state, winter, forecast, route_id, route)
+  proof run_fits(sections, shortages, state, winter, forecast, next, route)
   proof settling.no_share_is_lowered(
     shortages,
-    priority_roads(state, forecast, route_id),
+    priority_roads(state, forecast, next),
     state,
     winter,
   )
-  proof demand.roads_add_up(state, forecast, route_id)
+  proof demand.roads_add_up(state, forecast, next)
   prove every area, budget in budgets {
     settling.salt_in(state, winter, area) == max(budget.remaining, 0) * 1000
-      and demand.total_need(priority_roads(state, forecast, route_id), area)
+      and demand.total_need(priority_roads(state, forecast, next), area)
         == budget.priority_need * 1000
   }
 
   orders = rationing.plan(sections, budgets, shortages)
   steps = List.filled_by(orders.size, i => Step { leg: route.legs[i], planned: orders[i] })
   prove identical(steps.map(step => step.planned), orders)
-  run = Run { winter, route: route_id, forecast_id: forecast.id, planned, steps }
+  run = Run { winter, route: next.route, forecast_id: forecast.id, planned, steps }
   prove winter == this_winter
   prove every area: Text {
     if run.crosses(area) { budgets.has(area) }
@@ -188,9 +187,9 @@ spec fn is_as_driven(section: Section, state: State, leg: Leg) -> Bool {
 }
 
 // It's the hills' and main roads' salt for the storms to come, and never less than one storm's.
-spec fn kept_back(state: State, forecast: Forecast, route: Str, area: Str) -> Int {
+spec fn kept_back(state: State, forecast: Forecast, next: NextRun, area: Str) -> Int {
   max(
-    needed(state, forecast, route, area, :priority),
-    needed(state, forecast, route, area, :priority_per_storm),
+    needed(state, forecast, next, area, :priority),
+    needed(state, forecast, next, area, :priority_per_storm),
   )
 }

@@ -145,7 +145,7 @@ test "in a winter that goes as forecast, no area is overdrawn, or salts a minor 
 
   var shares = List.filled(area_ids.size, Shares {})
   for index, route in trips {
-    var run = plan_run(state, route, stamp)
+    var run = plan_run(state, NextRun { route, kind: "storm" }, stamp)
     for i, area in area_ids { shares[i].add_run(area, run) }
 
     // Some trucks are still out when the next run is planned.
@@ -186,7 +186,7 @@ fn play_route(edit state: State, storms: Few) -> List<Text> {
   state.forecasts.put(winter, Forecast { id: "f", storms, set: stamp })
   var actions = List<Text>()
   for index in 0..storms {
-    var run = plan_run(state, "1", stamp)
+    var run = plan_run(state, NextRun { route: "1", kind: "storm" }, stamp)
     actions.push(run.steps.map(step => "{step.planned.action()}").join(" "))
     drive_as_told(edit run)
     state.runs.insert("{index}", run)

@@ -8,24 +8,24 @@ proof fn run_fits(
   state: State,
   winter: Winter,
   forecast: Forecast,
-  route_id: Text,
+  next: NextRun,
   route: Route,
 ) {
-  require identical(state.routes.row(route_id), some(route))
+  require identical(state.routes.row(next.route), some(route))
   require sections.size == route.legs.size
     and every i, leg in route.legs { is_as_driven(sections[i], state, leg) }
-  require settling.follows_rule(shortages, priority_roads(state, forecast, route_id), state, winter)
+  require settling.follows_rule(shortages, priority_roads(state, forecast, next), state, winter)
 
   claim every area: Text {
     settled_salt(sections, shortages, area) <= settling.salt_in(state, winter, area)
   } by {
-    mapped = priority_roads(state, forecast, route_id)
-    demand.planned_run_counts(state, forecast, route_id, route)
+    mapped = priority_roads(state, forecast, next)
+    demand.planned_run_counts(state, forecast, next, route, 0)
     legs_add_up(sections, route.legs, mapped, shortages, area)
     sum_le(
       mapped,
       road => legs_on(route.legs, road.id) * settled_salt_on(road.section, shortages, area),
-      road => road.drives * settled_salt_on(road.section, shortages, area),
+      road => settling.spent_by(road, shortages, area),
     )
     settling.drives_fit(shortages, mapped, state, winter, area)
   }

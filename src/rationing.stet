@@ -1,8 +1,8 @@
 // Decides, for each section of a run, whether to salt, to reduce the rate or to use sand.
 //
 // Hills and main roads share all that an area has left, as settling.stet works out, and minor roads
-// share what those wouldn't need at their normal rates. Each group's salt is spread evenly over the
-// expected storms, so a section's rate doesn't depend on where it comes in a route.
+// share what those wouldn't need at their full rates. Each group's salt is spread evenly over the
+// expected weather, so a section's rate doesn't depend on where it comes in a route.
 part rationing_proofs
 
 import json { Json }
@@ -12,7 +12,7 @@ import ./units { Rate, Tenths }
 // With the largest map and forecast, an area's needs don't fit in an Int.
 pub type Grams = i128 where it >= 0
 
-// An area's position, in grams. The needs are for all of the expected storms at the normal rates,
+// An area's position, in grams. The needs are for all of the expected weather at its full rates,
 // and include the run that's being planned. `kept_back` is what minor roads may not touch.
 pub data Budget { remaining: Int, priority_need: Grams, minor_need: Grams, kept_back: Grams }
   where kept_back >= priority_need
@@ -226,7 +226,7 @@ fn instruct_minor(section: Section, budgets: Map<Text, Budget>) -> Instruction {
 // Grams or milligrams.
 pub type Amount = i128 where it >= 0
 
-// What one group of roads may use in an area, and what it would use at its normal rates. Both are
+// What one group of roads may use in an area, and what it would use at its full rates. Both are
 // in the same unit.
 pub data Share { available: Amount, needed: Amount }
 

@@ -64,9 +64,18 @@ pub spec fn first_crossed(section: Section, shortages: [Shortage]) -> Shortage? 
 pub spec fn settled_rate(section: Section, shortages: [Shortage]) -> Int {
   claim 0 <= result <= section.rate_g_m2.units
 
-  normal = section.rate_g_m2.units
-  share = first_crossed(section, shortages)?.share else return normal
-  if share.is_short() { normal * share.available / share.needed } else { normal }
+  scaled(section.rate_g_m2.units, settled_share(section, shortages))
+}
+
+// It's the same for every kind of weather.
+pub spec fn settled_share(section: Section, shortages: [Shortage]) -> Share {
+  first_crossed(section, shortages)?.share else Share { available: 1, needed: 1 }
+}
+
+pub spec fn scaled(tenths: Int, share: Share) -> Int {
+  claim if tenths >= 0 { is_within_share(result, tenths, share) }
+
+  if share.is_short() { tenths * share.available / share.needed } else { tenths }
 }
 
 pub spec fn is_as_settled(order: Instruction, shortages: [Shortage]) -> Bool {

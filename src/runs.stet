@@ -5,6 +5,7 @@ import server/http { Request, Response, SignedIn }
 import server/verbs { Verbs }
 import ./access { Supervisor }
 import ./api { Listed, Paging, PageSize }
+import ./demand { NextRun }
 import ./memory
 import ./planning
 import ./rationing { Action }
@@ -13,6 +14,7 @@ import ./run { Run, Status }
 import ./state { database }
 import ./units { Rate, Width, Winter }
 import ./tracing
+import ./weather { storm_id }
 
 pub fn add_routes(edit router: http.Router<Text>) {
   router.write("POST /runs", plan)
@@ -106,7 +108,8 @@ fn plan(supervisor: Supervisor, request: Request, form: RunForm) -> Response {
   database.write(request, supervisor.caller, (state, tx) => {
     room.check()
     id = tx.new_id()
-    run = planning.plan_run(state, form.route, access.stamp(tx))
+    next = NextRun { route: form.route, kind: storm_id }
+    run = planning.plan_run(state, next, access.stamp(tx))
     state.runs.insert(id, run)
     http.json_of(201, view(id, run))
   })

@@ -1,36 +1,37 @@
 // Finds the areas whose shortages cut the hills and main roads, across the whole map.
 //
-// The area with the lowest share settles the rate of every such road that crosses it. What those
-// roads then can't use in their other areas is left for the roads that are still unsettled.
+// The area with the lowest share settles every such road that crosses it, at that share in every
+// kind of weather. What those roads then can't use in their other areas is left for the roads that
+// are still unsettled.
 part settling_proofs
 
-import ./demand { Need, Road, amount, needed, priority_roads, total_need }
+import ./demand { Need, NextRun, Road, amount, are_counts, needed, priority_roads, total_need }
 import ./rationing {
-  Share, Shortage, first_crossed, is_at_least, is_within_share, meters_above, settled_rate,
-  settled_salt_on,
+  Share, Shortage, first_crossed, is_at_least, is_within_share, meters_above, scaled, settled_share,
 }
 import ./roads { Section, Stretch }
 import ./state { Forecast, State }
-import ./units { Rate, Winter }
+import ./units { Winter }
+import ./weather { Kind }
 
-// Returns them in the order that they're settled. `route` is the one that's being planned.
+// Returns them in the order that they're settled.
 pub fn find_shortages(
   state: State,
   winter: Winter,
   forecast: Forecast,
-  route: Str,
+  planning: NextRun,
   needs: Map<Text, Need>,
 ) -> List<Shortage> {
   proved require every area: Text {
-    amount(needs, area, :priority) == needed(state, forecast, route, area, :priority)
+    amount(needs, area, :priority) == needed(state, forecast, planning, area, :priority)
   }
 
-  spec all_roads = priority_roads(state, forecast, route)
+  spec all_roads = priority_roads(state, forecast, planning)
   claim follows_rule(result, all_roads, state, winter)
 
   var shares = first_shares(state, winter, needs)
   var shortages = List<Shortage>(), settled = Set<Text>()
-  proof demand.roads_add_up(state, forecast, route)
+  proof demand.roads_add_up(state, forecast, planning)
   prove every area: Text {
     spent(all_roads, shortages, area) == 0
       and unsettled_need(all_roads, shortages, area) == total_need(all_roads, area)
@@ -38,7 +39,9 @@ pub fn find_shortages(
 
   // With enough salt everywhere, the map needn't be read again.
   if lowest(shares) is none { return shortages }
-  driven = demand.count_drives(state, forecast, route)
+  kinds = forecast.all_kinds()
+  unrouted = demand.Drives.on_no_route(kinds)
+  driven = demand.count_drives(state, forecast, planning)
   ids = state.sections.all().keys()
   crossing = priority_roads_by_area(state, ids)
 
@@ -76,19 +79,18 @@ pub fn find_shortages(
       spec before = settled
       if not settled.add(id) { continue }
       section = state.sections.get(id) else panic("the ids are the map's")
-      drives = driven.get(id)?.to_come else forecast.storms
-      rate = shortage.share.scale(section.rate_g_m2)
+      drives = (driven.get(id) else unrouted).to_come
       spec at = all_roads.find_where(road => road.id == id) else 0
       prove at < all_roads.size
         and all_roads[at].id == id
         and identical(all_roads[at].section, section)
-      prove all_roads[at].drives == drives
-      prove rate.units == settled_rate(section, so_far) by {
+      prove identical(all_roads[at].kinds, kinds) and identical(all_roads[at].drives, drives)
+      prove shortage.share == settled_share(section, so_far) by {
         one_more_shortage(section, shortages, shortage)
       }
 
       proof settle_one(all_roads, before, settled, so_far, at)
-      spend(edit shares, section, drives, rate)
+      spend(edit shares, section, kinds, drives, shortage.share)
     }
 
     proof end_round(all_roads, settled, so_far)
@@ -178,16 +180,38 @@ fn priority_roads_by_area(state: State, ids: [Text]) -> Map<Text, List<Str>> {
   crossing
 }
 
-// Counts a road's drives as spent at this rate, in every area that it crosses.
-fn spend(edit shares: Map<Text, Share>, section: Section, drives: Int, rate: Rate) {
-  claim is_spent(shares, old shares, section, section.stretches, drives, rate)
+// Counts a road's drives as spent at this share of each kind's full rate, in every area that it
+// crosses.
+fn spend(
+  edit shares: Map<Text, Share>,
+  section: Section,
+  kinds: [Kind],
+  drives: [Int],
+  given: Share,
+) {
+  claim is_spent(shares, old shares, section, section.stretches, kinds, drives, given)
+
+  var tenths = 0
+  for k, kind in kinds {
+    invariant tenths == tenths_spent(section, kinds[..k], drives, given)
+
+    tenths += given.scale(kind.rate_on(section)).units * drives[k]
+  }
 
   for index, stretch in section.stretches {
-    invariant is_spent(shares, old shares, section, section.stretches[..index], drives, rate)
+    invariant is_spent(
+      shares,
+      old shares,
+      section,
+      section.stretches[..index],
+      kinds,
+      drives,
+      given,
+    )
 
     area = stretch.area else continue
     edit share = shares.get(area) else panic("the needs include every hill's and main road's")
-    share.available -= i128(stretch.length_m * section.width_m.units * rate.units) * drives
-    share.needed -= i128(demand.normal_grams(section, stretch) * 1000) * drives
+    share.available -= i128(stretch.length_m * section.width_m.units) * tenths
+    share.needed -= demand.grams_to_come(section, stretch, kinds, drives) * 1000
   }
 }

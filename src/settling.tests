@@ -80,7 +80,8 @@ fn plain_roads(state: State, planned_route: Str) -> List<PlainRoad> {
 }
 
 fn priority_steps(state: State, route: Str) -> List<Step> {
-  plan_run(state, route, stamp).steps.filter(step => step.planned.section.class is not :minor)
+  plan_run(state, NextRun { route, kind: "storm" }, stamp).steps
+    .filter(step => step.planned.section.class is not :minor)
 }
 
 test "an area cuts a hill or a main road only if its salt is all going to be used" (seed: u32) {
@@ -123,7 +124,7 @@ test "hills and main roads get the model's rates, and no less than if each area 
       expect step.planned.rate.units >= useful_rate(min(alone.min() else normal, normal), normal)
     }
 
-    state.runs.insert("{index}", plan_run(state, route, stamp))
+    state.runs.insert("{index}", plan_run(state, NextRun { route, kind: "storm" }, stamp))
     for area in area_ids {
       expect state.remaining(area, this_winter) >= min(remaining[area], 0)
     }

@@ -55,8 +55,18 @@ spec fn is_settled(road: Road, shortages: [Shortage]) -> Bool {
   first_crossed(road.section, shortages) is not none
 }
 
-spec fn spent_by(road: Road, shortages: [Shortage], area: Str) -> Int {
-  road.drives * settled_salt_on(road.section, shortages, area)
+pub spec fn spent_by(road: Road, shortages: [Shortage], area: Str) -> Int {
+  section = road.section
+  meters_above(section, area) * section.width_m.units
+    * tenths_spent(section, road.kinds, road.drives, settled_share(section, shortages))
+}
+
+// The sum of the drives' rates, each at this share of its kind's full rate, rounded down.
+spec fn tenths_spent(section: Section, kinds: [Kind], drives: [Int], share: Share) -> Int {
+  last = kinds.last() else return 0
+  n = kinds.size - 1
+  tenths_spent(section, kinds[..n], drives, share)
+    + scaled(last.tenths_on(section), share) * (drives.get(n) else 0)
 }
 
 spec fn spent(roads: [Road], shortages: [Shortage], area: Str) -> Int {
@@ -80,8 +90,9 @@ spec fn is_spent(
   before: Map<Text, Share>,
   section: Section,
   stretches: [Stretch],
-  drives: Int,
-  rate: Rate,
+  kinds: [Kind],
+  drives: [Int],
+  given: Share,
 ) -> Bool {
   every area: Text {
     meters = stretches.sum(stretch => if stretch.area == area { stretch.length_m } else { 0 })
@@ -90,9 +101,9 @@ spec fn is_spent(
         after,
         area,
         (before.get(area)?.available else 0)
-          - drives * (meters * section.width_m.units * rate.units),
+          - meters * section.width_m.units * tenths_spent(section, kinds, drives, given),
         (before.get(area)?.needed else 0)
-          - 1000 * (demand.grams_per_drive(section, stretches, area) * drives),
+          - 1000 * demand.need_above(section, stretches, area, kinds, drives),
       )
   }
 }
@@ -142,7 +153,7 @@ proof fn begin_round(roads: [Road], settled: Set<Text>, earlier: [Shortage], nex
     is_settled(road, earlier + [next])
         == (is_settled(road, earlier) or road.section.crosses(next.area))
       and if is_settled(road, earlier) {
-        settled_rate(road.section, earlier + [next]) == settled_rate(road.section, earlier)
+        settled_share(road.section, earlier + [next]) == settled_share(road.section, earlier)
       }
   }
 }
@@ -189,17 +200,17 @@ pub proof fn drives_fit(
   winter: Winter,
   area: Text,
 ) {
-  require follows_rule(shortages, roads, state, winter) and every road in roads { road.drives >= 0 }
+  require follows_rule(shortages, roads, state, winter)
+    and every road in roads { are_counts(road.drives) }
 
-  claim roads.sum(road => road.drives * settled_salt_on(road.section, shortages, area))
-    <= salt_in(state, winter, area)
+  claim roads.sum(road => spent_by(road, shortages, area)) <= salt_in(state, winter, area)
 
   share_never_falls(shortages, roads, state, winter, area)
   prove every road in roads { spent_by(road, shortages, area) <= road.need(area) } by {
     road_keeps_to_share(road, shortages, area)
   }
 
-  prove roads.sum(road => road.drives * settled_salt_on(road.section, shortages, area))
+  prove roads.sum(road => spent_by(road, shortages, area))
     <= spent(roads, shortages, area) + unsettled_need(roads, shortages, area)
 }
 
@@ -210,7 +221,8 @@ pub proof fn no_share_is_lowered(
   state: State,
   winter: Winter,
 ) {
-  require is_in_order(shortages, roads, state, winter) and every road in roads { road.drives >= 0 }
+  require is_in_order(shortages, roads, state, winter)
+    and every road in roads { are_counts(road.drives) }
 
   claim every shortage in shortages {
     shortage.share.is_short()
@@ -235,7 +247,8 @@ proof fn share_never_falls(
   winter: Winter,
   area: Text,
 ) {
-  require is_in_order(shortages, roads, state, winter) and every road in roads { road.drives >= 0 }
+  require is_in_order(shortages, roads, state, winter)
+    and every road in roads { are_counts(road.drives) }
 
   claim has_kept_share(
     salt_in(state, winter, area),
@@ -320,7 +333,7 @@ proof fn ratios_in_order(a: Int, b: Int, c: Int, d: Int, e: Int, f: Int) {
 
 // In any area, the roads that a round settles spend no more than its share of what they needed.
 proof fn round_keeps_to_share(roads: [Road], earlier: [Shortage], next: Shortage, area: Str) {
-  require next.share.is_short() and every road in roads { road.drives >= 0 }
+  require next.share.is_short() and every road in roads { are_counts(road.drives) }
 
   claim unsettled_need(roads, earlier + [next], area) >= 0
   claim is_within_share(
@@ -337,20 +350,10 @@ proof fn round_keeps_to_share(roads: [Road], earlier: [Shortage], next: Shortage
 }
 
 proof fn road_keeps_to_share(road: Road, shortages: [Shortage], area: Str) {
-  require road.drives >= 0
+  require are_counts(road.drives)
 
   claim 0 <= spent_by(road, shortages, area) <= road.need(area)
   claim if first_crossed(road.section, shortages) is some(shortage) and shortage.share.is_short() {
     is_within_share(spent_by(road, shortages, area), road.need(area), shortage.share)
-  }
-
-  section = road.section
-  surface = road.drives * meters_above(section, area) * section.width_m.units
-  rate = settled_rate(section, shortages)
-  demand.need_covers_normal_rate(road, area)
-  if first_crossed(section, shortages)?.share is some(share) and share.is_short() {
-    prove surface * rate * share.needed
-      <= surface * section.rate_g_m2.units * share.available
-      <= road.need(area) * share.available
   }
 }

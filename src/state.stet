@@ -7,7 +7,7 @@ import ./roads { Route, Section }
 import ./run { Overruling, Run }
 import ./tracing { Pass }
 import ./units { AllowanceGrams, Count, Name, Rate, Reason, Winter }
-import ./weather { OtherKinds }
+import ./weather { Kind, OtherKinds, storm_id }
 
 // An allowance applies from its winter until the winter of a later one.
 pub data Allowance { winter: Winter, grams: AllowanceGrams }
@@ -29,8 +29,21 @@ pub fn Area.allowance_in(self, winter: Winter) -> Int? {
     .max_by(allowance => allowance.winter)?.grams
 }
 
-// `storms` counts from when it was set, and includes a storm that was then under way.
+// Its counts are from when it was set, and include any weather that was then under way.
 pub data Forecast { id: Text, storms: Count, kinds: OtherKinds = [], set: Stamp }
+
+// The storms come first.
+pub fn Forecast.all_kinds(self) -> List<Kind> {
+  claim identical(result, kinds_in(self))
+
+  var kinds: List<Kind> = [Kind { id: storm_id, count: @storms, rate_percent: 100, roads: :all }]
+  kinds.extend(@kinds)
+  kinds
+}
+
+pub spec fn kinds_in(forecast: Forecast) -> [Kind] {
+  [Kind { id: "storm", count: forecast.storms, rate_percent: 100, roads: :all }] + forecast.kinds
+}
 
 pub data Report { passes: List<Pass>, sent: Stamp }
 
@@ -41,16 +54,16 @@ pub type ByArea = store.Index<(Text, Winter)>
 pub data RunIndexes {
   held: ByArea,
   spread: ByArea,
-  storms_met: store.Index<(Text, Text)>,  // by forecast and route
+  weather_met: store.Index<(Text, Text, Text)>,  // by forecast, route and kind
   status: store.Index<Text>,
 }
 
 pub RunIndexes is store.Indexes<Text, Run> {
   fn add_keys(edit self, _id: Text, run: Run) {
-    // Unless it's canceled, it uses up a storm of its own route and forecast, and no other.
-    claim every key: (Text, Text) {
-      is_met = not run.is_canceled and key == (run.forecast_id, run.route)
-      @storms_met.has(key) == ((old self).storms_met.has(key) or is_met)
+    // Unless it's canceled, it uses up one of its own forecast, route and kind, and no other.
+    claim every key: (Text, Text, Text) {
+      is_met = not run.is_canceled and key == (run.forecast_id, run.route, storm_id)
+      @weather_met.has(key) == ((old self).weather_met.has(key) or is_met)
     }
 
     claim is_filed(run, @held, old @held) and is_filed(run, @spread, old @spread)
@@ -59,7 +72,7 @@ pub RunIndexes is store.Indexes<Text, Run> {
 
     @add_held(run)
     @add_spread(run)
-    if not run.is_canceled { @storms_met.add((run.forecast_id, run.route)) }
+    if not run.is_canceled { @weather_met.add((run.forecast_id, run.route, storm_id)) }
     @status.add(run.status().name)
   }
 }
@@ -254,10 +267,10 @@ fn forecast_rules(before: State, after: State, edit tx: Tx) {
 
   starts_again = forecasts.all_changes(before.forecasts, (_, _, new_forecast) => {
     forecast = new_forecast else return true
-    after.runs.all_by(it => it.storms_met).under(forecast.id).limit(1).count() == 0
+    after.runs.all_by(it => it.weather_met).under(forecast.id).limit(1).count() == 0
   })
 
-  tx.guard_rule("a new forecast starts the count of storms again", starts_again)
+  tx.guard_rule("a new forecast starts every count again", starts_again)
 }
 
 fn run_rules(before: State, after: State, edit tx: Tx) {

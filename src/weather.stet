@@ -1,9 +1,16 @@
 // The kinds of weather, and the salt that each calls for.
 import json { Json }
-import ./units { Count, Id, RatePercent }
+import ./roads { Section }
+import ./units { Count, Id, Rate, RatePercent, Tenths }
 
 // `priority` is the hills and main roads alone.
 pub type Roads = all | priority
+
+pub fn Roads.skips(self, section: Section) -> Bool {
+  claim result == (self is :priority and section.class is :minor)
+
+  self is :priority and not section.class.has_priority()
+}
 
 // One kind of weather in a forecast. `count` is how many were to come when it was set.
 pub data Kind is Json { id: Id, count: Count, rate_percent: RatePercent, roads: Roads }
@@ -17,4 +24,39 @@ pub type OtherKinds = List<Kind>
 
 fn have_own_ids(kinds: [Kind]) -> Bool {
   kinds.all(kind => kind.id != storm_id and kinds.count(other => other.id == kind.id) == 1)
+}
+
+pub fn full_rate(section: Section, percent: RatePercent) -> Rate {
+  claim result.units == full_tenths(section, percent)
+
+  // However light the weather, a road isn't rounded down to sand.
+  claim result > 0
+  claim if percent == 100 { result == section.rate_g_m2 }
+
+  min(Tenths.units((section.rate_g_m2.units * percent).ceil_div(100)), 1000)
+}
+
+// Returns what a drive in this weather takes if no area is short.
+pub fn Kind.rate_on(self, section: Section) -> Rate {
+  claim result.units == @tenths_on(section)
+
+  if @roads.skips(section) { 0 } else { full_rate(section, @rate_percent) }
+}
+
+// ## What the claims mean, in tenths of a gram per square meter
+
+pub spec fn full_tenths(section: Section, percent: RatePercent) -> Int {
+  claim 0 < result <= 10_000
+
+  min((section.rate_g_m2.units * percent + 99) / 100, 10_000)
+}
+
+pub spec fn Kind.tenths_on(self, section: Section) -> Int {
+  claim 0 <= result <= 10_000
+
+  if @roads is :priority and section.class is :minor {
+    0
+  } else {
+    full_tenths(section, @rate_percent)
+  }
 }
