@@ -94,7 +94,14 @@ fn show(
   })
 }
 
-data Charge is Json { run: Text, route: Text, planned_at: Moment, spread_g: Int, held_g: Int }
+data Charge is Json {
+  run: Text,
+  route: Text,
+  kind: Text,
+  planned_at: Moment,
+  spread_g: Int,
+  held_g: Int,
+}
 
 // These add up to the area's total.
 fn list_runs(
@@ -111,6 +118,7 @@ fn list_runs(
     Listed(rows.page(paging.from, paging.limit, (run_id, run) => Charge {
       run: run_id,
       route: run.route,
+      kind: run.weather.kind,
       planned_at: run.planned.at,
       spread_g: run.spread_above(id),
       held_g: run.held_above(id),

@@ -5,8 +5,8 @@ import server/request_search
 import server/scenarios { Reply, TestClient, anonymous, day, set_disk_fault, start, wait }
 import ./play { Play }
 import ./town {
-  Town, add_account, admin_settings, dry_salt, forecast_of, kind_of, limits_of, log_in, orders_of,
-  path_of, try_log_in,
+  Town, add_account, admin_settings, dry_salt, forecast_of, instructions_of, kind_of, limits_of,
+  log_in, orders_of, path_of, try_log_in,
 }
 
 with scenarios
@@ -450,7 +450,8 @@ test "a forecast shows its kinds in the order given, and the next one replaces t
 
 test "a bad list of kinds is refused, and changes nothing" {
   with_town(town => {
-    town.expect_weather(2, [frost(), ice()])
+    map_mixed_winter(town, harju: 125_000)
+    _ = town.plan("north", "frost")
     before = town.truck.get("/forecast").body
     bad_lists: List<List<Text>> = [
       List.filled_by(9, i => kind_of("k{i}", 1, 25, "all")),
@@ -474,6 +475,7 @@ test "a bad list of kinds is refused, and changes nothing" {
 
     expect town.supervisor.put("/forecast", `{"kinds":[]}`).text_at("field") == "storms"
     expect town.truck.get("/forecast").body == before
+    expect town.total("harju", "kept_back_g") == 52_500
   })
 }
 
@@ -494,8 +496,152 @@ test "a road is settled at one share for all kinds, and counts at that share in 
     town.set_allowance("lahde", 16_650)
     town.map_section("main", "main", [(900, "harju"), (100, "lahde")])
     town.map_route("north", ["lane", "hill", "main"])
-    expect limits_of(town.plan("north"))
-      == "lane sand 0.0 by harju, hill reduce 14.0 by harju, main reduce 6.0 by lahde"
+    for (kind, orders) in [
+      ("storm", "lane sand 0.0 by harju, hill reduce 14.0 by harju, main reduce 6.0 by lahde"),
+      ("frost", "lane skip 0.0, hill reduce 3.5 by harju, main reduce 1.5 by lahde"),
+      ("ice", "lane sand 0.0 by harju, hill reduce 21.0 by harju, main reduce 9.0 by lahde"),
+    ] {
+      run = town.plan("north", kind)
+      expect limits_of(run) == orders
+      expect town.supervisor.post("{path_of(run)}/cancel", "").status() == 200
+    }
+  })
+}
+
+test "an allowance that just covers the forecast gives every kind its full rate, in either order" {
+  var kinds = List.filled(8, "frost") + ["storm", "storm", "ice"]
+  if each(false, true) { kinds.reverse() }
+  with_town(town => {
+    map_mixed_winter(town, harju: 125_000)
+    for kind in kinds {
+      run = town.plan("north", kind)
+      expect instructions_of(run).map(it => (it.from_m, it.to_m)) == [(0, 200), (200, 300)]
+      expect limits_of(run) == match kind {
+        "frost" => "lane skip 0.0, hill salt 5.0"
+        "storm" => "lane salt 20.0, hill salt 20.0"
+        else => "lane salt 30.0, hill salt 30.0"
+      }
+    }
+
+    expect town.total("harju", "kept_back_g") == 10_000 and town.total("harju", "remaining_g") == 0
+  })
+}
+
+test "a minor road's shortage is spread over the kinds in which it's salted" {
+  with_town(town => {
+    map_mixed_winter(town, harju: 92_000)
+    expect orders_of(town.plan("north", "ice")) == "lane reduce 15.8, hill salt 30.0"
+    expect orders_of(town.plan("north", "frost")) == "lane skip 0.0, hill salt 5.0"
+    expect orders_of(town.plan("north", "storm")) == "lane reduce 10.6, hill salt 20.0"
+    expect town.total("harju", "remaining_g") == 38_100
+    expect town.total("harju", "kept_back_g") == 27_500
+  })
+}
+
+test "a hill's shortage is spread over every kind, and no area limits a skipped road" {
+  with_town(town => {
+    map_mixed_winter(town, harju: 30_000)
+    expect limits_of(town.plan("north", "frost")) == "lane skip 0.0, hill reduce 2.7 by harju"
+    expect limits_of(town.plan("north", "ice"))
+      == "lane sand 0.0 by harju, hill reduce 16.3 by harju"
+  })
+}
+
+test "a road gets sand below a half or a quarter of its full rate, and not of its normal one" {
+  (harju, hill) = each((85_000, "salt 30.0"), (10_000, "sand 0.0 by harju"))
+  with_town(town => {
+    map_mixed_winter(town, harju)
+    expect limits_of(town.plan("north", "ice")) == "lane sand 0.0 by harju, hill {hill}"
+  })
+}
+
+test "a kind that's used up can be run again, and uses up no other" {
+  with_town(town => {
+    map_mixed_winter(town, harju: 55_000)
+    paths = ["salt 30.0", "reduce 21.8"].map(hill => {
+      run = town.plan("north", "ice")
+      expect orders_of(run) == "lane sand 0.0, hill {hill}"
+      expect town.total("harju", "kept_back_g") == 40_000
+      path_of(run)
+    })
+
+    for index, kept_back in [40_000, 55_000] {
+      expect town.supervisor.post("{paths[index]}/cancel", "").status() == 200
+      expect town.total("harju", "kept_back_g") == kept_back
+    }
+
+    town.expect_weather(storms: 0, kinds: [kind_of("frost", 1, 25, "priority")])
+    expect town.total("harju", "kept_back_g") == 10_000
+  })
+}
+
+test "a full rate is rounded up to a tenth, and is at most 1,000" {
+  with_town(town => {
+    map_mixed_winter(town, harju: 0)
+    town.map_section("a", "main", [(100, "")], rate: 0.1)
+    town.map_section("b", "main", [(100, "")], rate: 12.5)
+    town.map_section("c", "main", [(100, "")], rate: 800)
+    town.map_route("south", ["a", "b", "c"])
+    expect orders_of(town.plan("south", "frost")) == "a salt 0.1, b salt 3.2, c salt 200.0"
+    expect orders_of(town.plan("south", "ice")) == "a salt 0.2, b salt 18.8, c salt 1000.0"
+  })
+}
+
+test "a priority run can cross an area whose roads need nothing all winter" {
+  with_town(town => {
+    town.set_allowance("harju", 0)
+    town.map_section("lane", "minor", [(200, "harju")])
+    town.map_route("north", ["lane"])
+    town.expect_weather(storms: 0, kinds: [frost()])
+    expect limits_of(town.plan("north", "frost")) == "lane skip 0.0"
+  })
+}
+
+test "a run's kind has to be in the forecast, which is checked after its route and the forecast" {
+  with_town(town => {
+    fog = `{"route":"north","kind":"fog"}`
+    expect town.supervisor.post("/runs", `{"route":"north","kind":"jää"}`).text_at("field")
+      == "route"
+    town.map_section("lane", "minor", [(200, "")])
+    town.map_route("north", ["lane"])
+    too_soon = town.supervisor.post("/runs", fog)
+    expect too_soon.status() == 409 and too_soon.text_at("error") == "no_forecast"
+
+    map_mixed_winter(town, harju: 125_000)
+    unknown = town.supervisor.post("/runs", fog)
+    expect unknown.status() == 400 and unknown.text_at("field") == "kind"
+
+    town.expect_storms(2)
+    dropped = town.supervisor.post("/runs", `{"route":"north","kind":"frost"}`)
+    expect dropped.status() == 400 and dropped.text_at("field") == "kind"
+  })
+}
+
+test "a run shows its kind, as do its rows, and is a storm unless it names another" {
+  with_town(town => {
+    map_mixed_winter(town, harju: 125_000)
+    expect town.plan("north").text_at("kind") == "storm"
+    expect town.plan("north", "frost").text_at("kind") == "frost"
+    for index, kind in ["storm", "frost"] {
+      expect town.truck.get("/areas/harju/runs").text_at("items.{index}.kind") == kind
+      expect town.truck.get("/runs").text_at("items.{1 - index}.kind") == kind
+    }
+  })
+}
+
+test "runs of different kinds that are planned at the same time each get their own salt" {
+  with_town(town => {
+    map_mixed_winter(town, harju: 55_000)
+    kinds = ["frost", "storm", "ice"]
+    orders =
+      simulate(only: [], () => tasks.map_index(3, i => orders_of(town.plan("north", kinds[i]))))
+    expect orders == [
+      "lane skip 0.0, hill salt 5.0",
+      "lane sand 0.0, hill salt 20.0",
+      "lane sand 0.0, hill salt 30.0",
+    ]
+    expect town.total("harju", "remaining_g") == 27_500
+    expect town.total("harju", "kept_back_g") == 27_500
   })
 }
 

@@ -13,12 +13,24 @@ import ./roads { Leg, Route, Section }
 import ./run { Run, Step }
 import ./settling
 import ./state { Forecast, State, kinds_in }
-import ./units { Winter }
+import ./units { RatePercent, Winter }
+import ./weather { Kind, full_rate, full_tenths }
 
 pub fn plan_run(state: State, next: NextRun, take planned: Stamp) -> Run {
   spec this_winter = units.winter_at((old planned).at)
   claim succeeds
-    == (state.routes.row(next.route) is not none and state.forecasts.row(this_winter) is not none)
+    == (state.routes.row(next.route) is not none
+      and state.forecasts.row(this_winter) is some(forecast)
+      and kinds_in(forecast).any(kind => kind.id == next.kind))
+
+  // Its weather is its kind's, as the forecast has it now.
+  claim if succeeds and state.forecasts.row(this_winter) is some(forecast) {
+    result.weather.kind == next.kind and any kind in kinds_in(forecast) {
+      kind.id == next.kind
+        and kind.rate_percent == result.weather.rate_percent
+        and kind.roads == result.weather.roads
+    }
+  }
 
   // It's a new run of this route, on the map as it is now.
   claim if succeeds {
@@ -35,7 +47,8 @@ pub fn plan_run(state: State, next: NextRun, take planned: Stamp) -> Run {
     state.routes.row(next.route) is some(route)
       and result.steps.size == route.legs.size
       and every i, step in result.steps {
-        step.leg == route.legs[i] and is_as_driven(step.planned.section, state, step.leg)
+        step.leg == route.legs[i]
+          and is_as_driven(step.planned.section, state, step.leg, result.weather.rate_percent)
       }
   }
 
@@ -88,10 +101,19 @@ pub fn plan_run(state: State, next: NextRun, take planned: Stamp) -> Run {
     }
   }
 
-  // A minor road is cut only in step with what an area can't spare.
+  // A priority run gives a minor road nothing, and blames no area for that.
+  claim if succeeds and result.weather.roads is :priority {
+    every order in result.steps.map(step => step.planned) {
+      if order.section.class is :minor { order.rate == 0 and order.limited_by is none }
+    }
+  }
+
+  // In any other, a minor road is cut only in step with what an area can't spare.
   claim if succeeds and state.forecasts.row(this_winter) is some(forecast) {
     every cut in result.steps.map(step => step.planned) {
-      if cut.section.class is :minor and cut.rate != cut.section.rate_g_m2 {
+      if result.weather.roads is :all
+          and cut.section.class is :minor
+          and cut.rate != cut.section.rate_g_m2 {
         area = cut.limited_by else ""
         spare = state.remaining(area, this_winter) - kept_back(state, forecast, next, area)
         need = needed(state, forecast, next, area, :minor)
@@ -104,14 +126,17 @@ pub fn plan_run(state: State, next: NextRun, take planned: Stamp) -> Run {
   winter = units.winter_at(planned.at)
   forecast = state.forecasts.get(winter)
     else fail error.conflict("Set this winter's forecast first.", "no_forecast")
+  kinds = forecast.all_kinds()
+  kind = kinds.first_where(it => it.id == next.kind)
+    else fail api.bad_field("kind", "isn't in this winter's forecast")
 
-  sections = sections_along(state, route.legs)
+  sections = sections_along(state, route.legs, kind.rate_percent)
   needs = demand.by_area(state, forecast, planning: next)
   budgets = budgets_for(sections, state, winter, needs)
   shortages = settling.find_shortages(state, winter, forecast, next, needs)
 
   // The run's settled rates fit in each area, and no area's share has fallen.
-  proof run_fits(sections, shortages, state, winter, forecast, next, route)
+  proof run_fits(sections, shortages, state, winter, forecast, next, route, kind)
   proof settling.no_share_is_lowered(
     shortages,
     priority_roads(state, forecast, next),
@@ -125,10 +150,18 @@ pub fn plan_run(state: State, next: NextRun, take planned: Stamp) -> Run {
         == budget.priority_need * 1000
   }
 
-  orders = rationing.plan(sections, budgets, shortages)
+  orders = rationing.plan(sections, kind.roads, budgets, shortages)
   steps = List.filled_by(orders.size, i => Step { leg: route.legs[i], planned: orders[i] })
   prove identical(steps.map(step => step.planned), orders)
-  run = Run { winter, route: next.route, forecast_id: forecast.id, planned, steps }
+  run = Run {
+    winter,
+    route: next.route,
+    forecast_id: forecast.id,
+    weather: kind.weather(),
+    planned,
+    steps,
+  }
+
   prove winter == this_winter
   prove every area: Text {
     if run.crosses(area) { budgets.has(area) }
@@ -138,12 +171,14 @@ pub fn plan_run(state: State, next: NextRun, take planned: Stamp) -> Run {
   run
 }
 
-fn sections_along(state: State, legs: [Leg]) -> List<Section> {
-  claim result.size == legs.size and every i, leg in legs { is_as_driven(result[i], state, leg) }
+fn sections_along(state: State, legs: [Leg], percent: RatePercent) -> List<Section> {
+  claim result.size == legs.size
+    and every i, leg in legs { is_as_driven(result[i], state, leg, percent) }
 
   legs.map(leg => {
     var section = state.sections.get(leg.section) else panic("a route's sections exist")
     if leg.is_reversed { section.stretches.reverse() }
+    section.rate_g_m2 = full_rate(section, percent)
     section
   })
 }
@@ -176,17 +211,17 @@ fn budgets_for(
 
 // ## What the claims mean
 
-spec fn is_as_driven(section: Section, state: State, leg: Leg) -> Bool {
+spec fn is_as_driven(section: Section, state: State, leg: Leg, percent: RatePercent) -> Bool {
   state.sections.row(leg.section) is some(mapped)
     and section.name == mapped.name
     and section.class == mapped.class
     and section.width_m == mapped.width_m
-    and section.rate_g_m2 == mapped.rate_g_m2
+    and section.rate_g_m2.units == full_tenths(mapped, percent)
     and section.stretches
       == if leg.is_reversed { mapped.stretches.reversed() } else { mapped.stretches }
 }
 
-// It's the hills' and main roads' salt for the storms to come, and never less than one storm's.
+// It's the hills' and main roads' salt for the weather to come, and never less than one storm's.
 spec fn kept_back(state: State, forecast: Forecast, next: NextRun, area: Str) -> Int {
   max(
     needed(state, forecast, next, area, :priority),

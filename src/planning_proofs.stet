@@ -10,10 +10,11 @@ proof fn run_fits(
   forecast: Forecast,
   next: NextRun,
   route: Route,
+  kind: Kind,
 ) {
   require identical(state.routes.row(next.route), some(route))
   require sections.size == route.legs.size
-    and every i, leg in route.legs { is_as_driven(sections[i], state, leg) }
+    and every i, leg in route.legs { is_as_driven(sections[i], state, leg, kind.rate_percent) }
   require settling.follows_rule(shortages, priority_roads(state, forecast, next), state, winter)
 
   claim every area: Text {

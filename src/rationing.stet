@@ -8,6 +8,7 @@ part rationing_proofs
 import json { Json }
 import ./roads { Section }
 import ./units { Rate, Tenths }
+import ./weather { Roads }
 
 // With the largest map and forecast, an area's needs don't fit in an Int.
 pub type Grams = i128 where it >= 0
@@ -17,10 +18,11 @@ pub type Grams = i128 where it >= 0
 pub data Budget { remaining: Int, priority_need: Grams, minor_need: Grams, kept_back: Grams }
   where kept_back >= priority_need
 
-// `limited_by` is the area whose shortage lowered the rate. A rate of 0 means sand.
+// `limited_by` is the area whose shortage lowered the rate. A rate of 0 means sand, unless the run
+// skips the road.
 pub data Instruction { section: Section, rate: Rate, limited_by: Text? = none }
 
-pub type Action = salt | reduce | sand
+pub type Action = salt | reduce | sand | skip
 pub Action is Json
 
 pub fn Instruction.action(self) -> Action {
@@ -38,15 +40,18 @@ pub fn Shortage.is_before(self, other: Shortage) -> Bool {
   ours < theirs or (ours == theirs and @area < other.area)
 }
 
-// `budgets` has every area that the sections cross.
+// The sections have their full rates for the run's weather, and `budgets` has every area that they
+// cross.
 pub fn plan(
   sections: [Section],
+  treated: Roads,
   budgets: Map<Text, Budget>,
   shortages: [Shortage],
 ) -> List<Instruction> {
   require budgets.all((area, budget) => {
     normal_milligrams(sections, area, true).ceil_div(1000) <= budget.priority_need
-      and normal_milligrams(sections, area, false).ceil_div(1000) <= budget.minor_need
+      and (treated is :priority
+        or normal_milligrams(sections, area, false).ceil_div(1000) <= budget.minor_need)
   })
 
   proved require every area, budget in budgets {
@@ -68,6 +73,12 @@ pub fn plan(
 
   claim every order in result {
     if order.section.class.has_priority() { is_as_settled(order, shortages) }
+  }
+
+  claim every order in result {
+    if treated is :priority and order.section.class is :minor {
+      order.rate == 0 and order.limited_by is none
+    }
   }
 
   // No area is given more than it has left.
@@ -99,9 +110,9 @@ pub fn plan(
     }
   }
 
-  // Nor does a minor road lose salt without a shortage.
+  // Nor does a minor road lose salt without a shortage, unless it's skipped.
   claim every cut in result {
-    if cut.section.class is :minor and cut.rate < cut.section.rate_g_m2 {
+    if treated is :all and cut.section.class is :minor and cut.rate < cut.section.rate_g_m2 {
       cut.limited_by is some(area)
         and cut.section.crosses(area)
         and budgets.get(area) is some(budget)
@@ -111,7 +122,7 @@ pub fn plan(
 
   // A cut goes no deeper than its area's shortage calls for.
   claim every cut in result {
-    if cut.rate < cut.section.rate_g_m2 {
+    if cut.rate < cut.section.rate_g_m2 and not treated.skips(cut.section) {
       cut.limited_by is some(area)
         and budgets.get(area) is some(budget)
         and if cut.section.class is :minor {
@@ -125,6 +136,8 @@ pub fn plan(
   orders = sections.map(section => {
     if section.class.has_priority() {
       instruct_priority(section, shortages)
+    } else if treated.skips(section) {
+      Instruction { section, rate: 0 }
     } else {
       instruct_minor(section, budgets)
     }

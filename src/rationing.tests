@@ -22,7 +22,7 @@ fn plan_by_area(sections: [Section], budgets: Map<Text, Budget>) -> List<Instruc
   })
 
   shortages.sort_with((a, b) => a.is_before(b))
-  plan(sections, budgets, shortages)
+  plan(sections, :all, budgets, shortages)
 }
 
 fn rates(remaining: Int) -> Text {

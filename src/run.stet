@@ -1,15 +1,17 @@
 // One gritting run, from its instructions onward.
 import json { Json }
 import ./access { Stamp }
-import ./rationing { Instruction }
+import ./rationing { Action, Instruction }
 import ./roads { Leg, Stretch }
 import ./units { Rate, Winter }
+import ./weather { Weather, storm_id }
 
 pub type Status = open | canceled | reported
 pub Status is Json
 
-// The instruction has a copy of the section, turned the way that it's driven. So a later change to
-// the map can't move a run's distances or its salt.
+// The instruction has a copy of the section, turned the way that it's driven, and with its full
+// rate for the run's weather in place of the normal one. So a later change to the map or the
+// forecast can't move a run's distances or its salt.
 pub data Step { leg: Leg, planned: Instruction }
 
 // The override that's in force on a section.
@@ -19,6 +21,7 @@ pub data Run {
   winter: Winter,
   route: Text,
   forecast_id: Text,
+  weather: Weather = Weather { kind: storm_id, rate_percent: 100, roads: :all },
   planned: Stamp,
   steps: List<Step>,
   overrides: Map<Text, Overruling> = Map(),  // by section
@@ -64,6 +67,22 @@ pub fn Run.order(self, step: Step) -> Instruction {
   }
 
   if @is_canceled { Instruction { section, rate: 0 } } else { step.planned }
+}
+
+pub fn Run.action(self, step: Step) -> Action {
+  spec is_skipped = @weather.roads is :priority
+    and step.planned.section.class is :minor
+    and not @overrides.has(step.leg.section)
+  claim (result is :skip) == is_skipped
+  claim (result is :sand) == (not is_skipped and @rate_on(step) == 0)
+  claim (result is :reduce)
+    == (not is_skipped and 0 < @rate_on(step) < step.planned.section.rate_g_m2.units)
+
+  if @weather.roads.skips(step.planned.section) and not @overrides.has(step.leg.section) {
+    return :skip
+  }
+
+  @order(step).action()
 }
 
 // Returns what was planned for each drive along a section.

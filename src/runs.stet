@@ -54,6 +54,7 @@ pub data AreaShare is Json { area: Text, held_g: Int, spread_g: Int }
 pub data RunView is Json {
   id: Text,
   route: Text,
+  kind: Text,
   winter: Winter,
   status: Status,
   planned_by: Text,
@@ -75,7 +76,7 @@ pub fn view(id: Str, run: Run) -> RunView {
       class: order.section.class,
       from_m,
       to_m,
-      action: order.action(),
+      action: run.action(step),
       width_m: order.section.width_m,
       rate_g_m2: order.rate,
       limited_by: order.limited_by,
@@ -88,6 +89,7 @@ pub fn view(id: Str, run: Run) -> RunView {
   RunView {
     id,
     route: run.route,
+    kind: run.weather.kind,
     winter: run.winter,
     status: run.status(),
     planned_by: run.planned.by,
@@ -100,7 +102,7 @@ pub fn view(id: Str, run: Run) -> RunView {
   }
 }
 
-data RunForm is Json { route: Text }
+data RunForm is Json { route: Text, kind: Text = storm_id }
 
 // Planning and saving are one change, so two runs can't be given the same salt.
 fn plan(supervisor: Supervisor, request: Request, form: RunForm) -> Response {
@@ -108,7 +110,7 @@ fn plan(supervisor: Supervisor, request: Request, form: RunForm) -> Response {
   database.write(request, supervisor.caller, (state, tx) => {
     room.check()
     id = tx.new_id()
-    next = NextRun { route: form.route, kind: storm_id }
+    next = NextRun { route: form.route, kind: form.kind }
     run = planning.plan_run(state, next, access.stamp(tx))
     state.runs.insert(id, run)
     http.json_of(201, view(id, run))
@@ -116,10 +118,16 @@ fn plan(supervisor: Supervisor, request: Request, form: RunForm) -> Response {
 }
 
 data RunFilter is http.Query { status: Status?, from: Text = "", limit: PageSize = 50 }
-data RunSummary is Json { id: Text, route: Text, status: Status, planned_at: Moment }
+data RunSummary is Json { id: Text, route: Text, kind: Text, status: Status, planned_at: Moment }
 
 fn summarize(id: Str, run: Run) -> RunSummary {
-  RunSummary { id, route: run.route, status: run.status(), planned_at: run.planned.at }
+  RunSummary {
+    id,
+    route: run.route,
+    kind: run.weather.kind,
+    status: run.status(),
+    planned_at: run.planned.at,
+  }
 }
 
 // The newest comes first.

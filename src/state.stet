@@ -62,7 +62,7 @@ pub RunIndexes is store.Indexes<Text, Run> {
   fn add_keys(edit self, _id: Text, run: Run) {
     // Unless it's canceled, it uses up one of its own forecast, route and kind, and no other.
     claim every key: (Text, Text, Text) {
-      is_met = not run.is_canceled and key == (run.forecast_id, run.route, storm_id)
+      is_met = not run.is_canceled and key == (run.forecast_id, run.route, run.weather.kind)
       @weather_met.has(key) == ((old self).weather_met.has(key) or is_met)
     }
 
@@ -72,7 +72,10 @@ pub RunIndexes is store.Indexes<Text, Run> {
 
     @add_held(run)
     @add_spread(run)
-    if not run.is_canceled { @weather_met.add((run.forecast_id, run.route, storm_id)) }
+    if not run.is_canceled {
+      @weather_met.add((run.forecast_id, run.route, run.weather.kind))
+    }
+
     @status.add(run.status().name)
   }
 }
@@ -280,11 +283,14 @@ fn run_rules(before: State, after: State, edit tx: Tx) {
     earlier = old_run else return true
     new_run is some(run)
       and run.winter == earlier.winter
+      and run.weather == earlier.weather
       and run.steps.first_items(earlier.steps.size) == earlier.steps
   })
 
-  kept_runs_stay =
-    tx.keeps_rule("a run is never removed, and keeps its winter and its plan", runs_stay)
+  kept_runs_stay = tx.keeps_rule(
+    "a run is never removed, and keeps its winter, its weather and its plan",
+    runs_stay,
+  )
   proved require kept_runs_stay
 
   is_supervisor = tx.role == Role.supervisor.level

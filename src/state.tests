@@ -115,6 +115,17 @@ test "nothing leaves the record, or changes a total without entering it" {
   })
 }
 
+test "a run keeps its weather" {
+  part = each(0..3)
+  expect not is_allowed(:supervisor, state => {
+    expect state.runs.update("open", run => match part {
+      0 => run.weather.kind = "frost"
+      1 => run.weather.rate_percent = 25
+      else => run.weather.roads = :priority
+    })
+  })
+}
+
 test "a run's salt can't be freed, or held again, by just marking it as reported or not" {
   (id, is_reported) = each(("open", true), ("done", false))
   expect not is_allowed(each(Role.all), state => {

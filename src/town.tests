@@ -49,16 +49,16 @@ pub fn Town.set_allowance(self, area: Str, grams: Int) {
   expect @engineer.put("/areas/{area}", form).status() == 200
 }
 
-// Maps a section that's 5 m wide and gets 20 g/m², so a meter of it takes 100 g. Each stretch is a
-// length and an area, which is "" for none.
-pub fn Town.map_section(self, id: Str, class: Str, stretches: [(Int, Str)]) {
+// Maps a section that's 5 m wide and by default gets 20 g/m², so a meter of it takes 100 g. Each
+// stretch is a length and an area, which is "" for none.
+pub fn Town.map_section(self, id: Str, class: Str, stretches: [(Int, Str)], rate: Rate = 20) {
   parts = stretches.map(((length, area)) => {
     part = json.object().put("length_m", length)
     if area == "" { part.finish() } else { part.put("area", area).finish() }
   })
 
-  form = `{"name":"Road","width_m":5,"rate_g_m2":20,`
-    + "\"class\":\"{class}\",\"stretches\":[{parts.join(",")}]}"
+  form = `{"name":"Road","width_m":5,`
+    + "\"rate_g_m2\":{rate},\"class\":\"{class}\",\"stretches\":[{parts.join(",")}]}"
   expect @engineer.put("/sections/{id}", form).status() == 200
 }
 
@@ -111,8 +111,10 @@ pub fn Town.map_harju(self, allowance: Int, storms: Int) {
   @expect_storms(storms)
 }
 
-pub fn Town.plan(self, route: Str) -> Reply {
-  run = @supervisor.post("/runs", json.object().put("route", route).finish())
+pub fn Town.plan(self, route: Str, kind: Str? = none) -> Reply {
+  form = json.object().put("route", route)
+  body = if kind is some(id) { form.put("kind", id).finish() } else { form.finish() }
+  run = @supervisor.post("/runs", body)
   expect run.status() == 201
   run
 }

@@ -26,6 +26,13 @@ fn have_own_ids(kinds: [Kind]) -> Bool {
   kinds.all(kind => kind.id != storm_id and kinds.count(other => other.id == kind.id) == 1)
 }
 
+// What a run keeps of its kind, which a later forecast may change or drop.
+pub data Weather { kind: Text, rate_percent: RatePercent, roads: Roads }
+
+pub fn Kind.weather(self) -> Weather {
+  Weather { kind: @id, rate_percent: @rate_percent, roads: @roads }
+}
+
 pub fn full_rate(section: Section, percent: RatePercent) -> Rate {
   claim result.units == full_tenths(section, percent)
 
