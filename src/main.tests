@@ -762,6 +762,33 @@ test "an override is accepted with nothing left, and appears in the total with i
   })
 }
 
+test "a skipped road can be overridden, in the weather that its run was planned for" {
+  with_town(town => {
+    map_mixed_winter(town, harju: 125_000)
+    town.map_section("yard", "minor", [(100, "harju")], rate: 10)
+    run = path_of(town.plan("north", "frost"))
+    expect orders_of(town.override(run, "lane", "A school")) == "lane salt 5.0, hill salt 5.0"
+    total = town.truck.get("/areas/harju")
+    expect total.text_at("overrides.items.0.reason") == "A school"
+    expect total.int_at("overrides.items.0.areas.0.planned_g") == 0
+    expect total.int_at("overrides.items.0.areas.0.ordered_g") == 5000
+
+    town.expect_storms(2)
+    start([])
+    expect town.truck.get(run).text_at("kind") == "frost"
+    expect orders_of(town.override(run, "yard", "A bus"))
+      == "lane salt 5.0, hill salt 5.0, yard salt 2.5"
+    expect town.total("harju", "remaining_g") == 116_250
+    expect orders_of(town.override(run, "lane", "A well", rate: 0))
+      == "lane sand 0.0, hill salt 5.0, yard salt 2.5"
+
+    expect orders_of(town.supervisor.post("{run}/cancel", ""))
+      == "lane skip 0.0, hill sand 0.0, yard skip 0.0"
+    expect town.truck.put("{run}/report", dry_salt([(0, 300, 5)])).status() == 200
+    expect town.total("harju", "spread_g") == 7500
+  })
+}
+
 test "an override shows what was planned for every drive along its section" {
   with_town(town => {
     town.map_harju(allowance: 30_000, storms: 1)

@@ -6,18 +6,19 @@ import server/verbs { Verbs }
 import ./access { Stamp, Supervisor }
 import ./api { Listed, Paging }
 import ./rationing { Instruction }
-import ./roads { Leg }
+import ./roads { Leg, Section }
 import ./run { Overruling, Run, Step }
 import ./runs
 import ./state { database, Override, OverrideSalt, State }
 import ./units { Rate, Reason, Winter }
+import ./weather { full_rate }
 
 pub fn add_routes(edit router: http.Router<Text>) {
   router.write("POST /runs/:id/overrides", create)
   router.read("GET /runs/:id/overrides", list)
 }
 
-// Without a rate, the section gets its normal one.
+// Without a rate, the section gets its full one for the run's weather.
 data OverrideForm is Json { section: Text, reason: Reason, rate_g_m2: Rate? = none }
 
 fn create(supervisor: Supervisor, request: Request, id: Str, form: OverrideForm) -> Response {
@@ -37,7 +38,7 @@ fn give(edit state: State, run_id: Text, id: Text, form: OverrideForm, given: St
       and (run.steps.any(step => step.leg.section == form.section)
         or (old state).sections.row(form.section) is not none))
 
-  // It's in force, at the rate that was asked for or else the normal one.
+  // It's in force, at the rate that was asked for or else the full one.
   claim if succeeds {
     identical(state.runs.row(run_id), some(result))
       and result.planned_on(form.section).first() is some(drive)
@@ -57,14 +58,17 @@ fn give(edit state: State, run_id: Text, id: Text, form: OverrideForm, given: St
     result.is_canceled == (old state).runs.row(run_id)?.is_canceled
   }
 
-  // It adds a drive only if the run has none along its section, and that drive follows the map.
+  // It adds a drive only if the run has none along its section, and that drive follows the map, in
+  // the run's weather.
   claim if succeeds and (old state).runs.row(run_id) is some(earlier) {
     if earlier.steps.any(step => step.leg.section == form.section) {
       result.steps == earlier.steps
     } else {
       result.steps.size == earlier.steps.size + 1
         and result.steps.last() is some(detour)
-        and detour.planned.section == (old state).sections.row(form.section)
+        and (old state).sections.row(form.section) is some(mapped)
+        and detour.planned.section
+          == Section { ..mapped, rate_g_m2: full_rate(mapped, earlier.weather.rate_percent) }
         and detour.planned.rate == 0
     }
   }
@@ -80,8 +84,9 @@ fn give(edit state: State, run_id: Text, id: Text, form: OverrideForm, given: St
 
   var run = error.found(state.runs.get(run_id))
   if run.planned_on(form.section).is_empty() {
-    section =
+    var section =
       state.sections.get(form.section) else fail api.bad_field("section", "isn't a known section")
+    section.rate_g_m2 = full_rate(section, run.weather.rate_percent)
     run.steps.push(Step {
       leg: Leg { section: form.section },
       planned: Instruction { section, rate: 0 },
