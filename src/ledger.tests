@@ -134,7 +134,7 @@ fn Ledger.priority_drive(self, road: Road, route: Str) -> Drive {
     width_cm: 500,
     normal: normal_rate,
     stretches: it.blocks.map(area => (copy area, 10)),
-    drives: drives.count(drive => drive.id == it.id),
+    drives: List.filled(drives.count(drive => drive.id == it.id), 100),
   })
 
   remaining = Map.of(@allowances, it => (copy it.0, @remaining(it.0, @winter)))
@@ -142,7 +142,7 @@ fn Ledger.priority_drive(self, road: Road, route: Str) -> Drive {
   cut = settled.get(road.id) else return Drive { road, planned: normal_rate }
   Drive {
     road,
-    planned: if cut.rate < normal_rate / 4 { 0 } else { cut.rate },
+    planned: if cut.rate(normal_rate) < normal_rate / 4 { 0 } else { cut.rate(normal_rate) },
     limited_by: cut.area,
   }
 }

@@ -1,7 +1,7 @@
 // Plans runs on generated maps whose hills and main roads cross several areas.
 import random { Rng }
 import ./access { Stamp }
-import ./plain_settling { PlainRoad }
+import ./plain_settling { PlainRoad, full_rate }
 import ./planning { plan_run }
 import ./roads { Class, Leg, Route, Section, Stretch }
 import ./run { Step }
@@ -30,6 +30,25 @@ fn draw_section(edit rng: Rng, is_round: Bool) -> Section {
   }
 }
 
+fn draw_forecast(edit rng: Rng, is_round: Bool) -> Forecast {
+  kinds = List.filled_by(rng.below(4), i => Kind {
+    id: "k{i}",
+    count: rng.below(4),
+    rate_percent: if is_round { 50 + 50 * rng.below(6) } else { 1 + rng.below(300) },
+    roads: if rng.below(2) == 0 { :all } else { :priority },
+  })
+
+  Forecast { id: "f", storms: rng.below(4), kinds, set: stamp }
+}
+
+// Returns each kind's id, count and percentage.
+fn plain_kinds(state: State) -> List<(Text, Int, Int)> {
+  forecast = state.forecasts.get(this_winter) else panic("the town has a forecast")
+  var kinds: List<(Text, Int, Int)> = [("storm", forecast.storms, 100)]
+  for kind in forecast.kinds { kinds.push((kind.id, kind.count, kind.rate_percent)) }
+  kinds
+}
+
 fn draw_town(edit rng: Rng) -> State {
   var state = State {}
   is_round = rng.below(2) == 0
@@ -43,27 +62,30 @@ fn draw_town(edit rng: Rng) -> State {
     state.routes.put(id, Route { name: "Route", legs })
   }
 
-  state.forecasts.put(this_winter, Forecast { id: "f", storms: 1 + rng.below(3), set: stamp })
+  state.forecasts.put(this_winter, draw_forecast(edit rng, is_round))
   for area in area_ids { draw_allowance(edit state, edit rng, area) }
   state
 }
 
 // It's 0 to 120% of what the hills and main roads still need, so it can overdraw the area.
 fn draw_allowance(edit state: State, edit rng: Rng, area: Str) {
-  grams = plain_roads(state, "").sum(road => road.need(area)) * rng.below(7) / 5000
+  grams = plain_roads(state, none).sum(road => road.need(area)) * rng.below(7) / 5000
   state.areas.put(area, Area {
     name: "Area",
     allowances: [Allowance { winter: this_winter, grams }],
   })
 }
 
-fn plain_roads(state: State, planned_route: Str) -> List<PlainRoad> {
-  storms = state.forecasts.get(this_winter)?.storms else panic("the town has a forecast")
-  var drives = Map<Text, Int>()
-  for (id, route) in state.routes.all().to_list() {
-    made = state.runs.all().values().count(run => run.route == id)
-    for leg in route.legs {
-      drives.get_or_insert(leg.section, 0) += max(storms - made, Int(id == planned_route))
+fn plain_roads(state: State, next: NextRun?) -> List<PlainRoad> {
+  var drives = Map<Text, List<Int>>(), unrouted = List<Int>()
+  for (kind, count, percent) in plain_kinds(state) {
+    unrouted.grow_by(count, percent)
+    for (id, route) in state.routes.all().to_list() {
+      made = state.runs.all().values().count(run => run.route == id and run.weather.kind == kind)
+      to_come = max(count - made, Int(next == NextRun { route: id, kind }))
+      for leg in route.legs {
+        drives.get_or_insert(leg.section, []).grow_by(to_come, percent)
+      }
     }
   }
 
@@ -75,26 +97,37 @@ fn plain_roads(state: State, planned_route: Str) -> List<PlainRoad> {
       width_cm: section.width_m.units,
       normal: section.rate_g_m2.units,
       stretches: section.stretches.map(it => (copy (it.area else ""), Int(it.length_m))),
-      drives: drives.get(id) else storms,
+      drives: drives.get(id) else unrouted,
     })
 }
 
-fn priority_steps(state: State, route: Str) -> List<Step> {
-  plan_run(state, NextRun { route, kind: "storm" }, stamp).steps
-    .filter(step => step.planned.section.class is not :minor)
+fn priority_steps(state: State, next: NextRun) -> List<Step> {
+  plan_run(state, next, stamp).steps.filter(step => step.planned.section.class is not :minor)
 }
 
 test "an area cuts a hill or a main road only if its salt is all going to be used" (seed: u32) {
   var rng = random.new(seed)
   state = draw_town(edit rng)
-  steps = route_ids.flat_map(route => priority_steps(state, route))
-  for area in steps.filter_map(step => step.planned.limited_by) {
+
+  // While a kind isn't used up, every route's run of it is planned from the same needs.
+  var steps = List<(Int, Step)>()
+  for (kind, _, percent) in plain_kinds(state).filter(it => it.1 > 0) {
+    for route in route_ids {
+      for step in priority_steps(state, NextRun { route, kind }) { steps.push((percent, step)) }
+    }
+  }
+
+  for area in steps.filter_map(it => it.1.planned.limited_by) {
     // A rate may have lost a tenth to rounding, and a need may have gained a gram for each stretch.
     // A road on sand may be due a quarter of its salt, and one that's on no route all of it.
-    most_used = plain_roads(state, "").sum(road => {
-      given = steps.first_where(step => step.leg.section == road.id)?.planned.rate.units
-      rate = max(given else road.normal, road.normal / 4) + 1
-      road.spent(area, rate) + road.drives * road.meters(area).size * 1000
+    most_used = plain_roads(state, none).sum(road => {
+      its_steps = steps.filter(it => it.1.leg.section == road.id)
+      spent = road.spent(area, full => {
+        given = its_steps.first_where(it => full_rate(road.normal, it.0) == full)
+        max(given?.1.planned.rate.units else full, full / 4) + 1
+      })
+
+      spent + road.drives.size * road.meters(area).size * 1000
     })
 
     expect most_used > state.remaining(area, this_winter) * 1000
@@ -107,24 +140,27 @@ test "hills and main roads get the model's rates, and no less than if each area 
   var rng = random.new(seed)
   var state = draw_town(edit rng)
   for index in 0..10 {
-    route = route_ids[rng.below(route_ids.size)]
-    mapped = plain_roads(state, route)
+    kinds = plain_kinds(state)
+    (kind, _, percent) = kinds[rng.below(kinds.size)]
+    next = NextRun { route: route_ids[rng.below(route_ids.size)], kind }
+    mapped = plain_roads(state, next)
     remaining = Map.of(area_ids, area => (copy area, state.remaining(area, this_winter)))
     settled = plain_settling.settle(mapped, remaining)
-    for step in priority_steps(state, route) {
-      normal = step.planned.section.rate_g_m2.units
+    for step in priority_steps(state, next) {
+      section = state.sections.get(step.leg.section) else panic("a route's sections exist")
+      full = full_rate(section.rate_g_m2.units, percent)
       expected = settled.get(step.leg.section)
-      expect step.planned.rate.units == useful_rate(expected?.rate else normal, normal)
+      expect step.planned.rate.units == useful_rate(expected?.rate(full) else full, full)
       expect step.planned.limited_by == expected?.area
 
       alone = step.planned.section.stretches.filter_map(it => it.area).map(area => {
-        normal * max(remaining[area], 0) * 1000 / mapped.sum(road => road.need(area))
+        full * max(remaining[area], 0) * 1000 / mapped.sum(road => road.need(area))
       })
 
-      expect step.planned.rate.units >= useful_rate(min(alone.min() else normal, normal), normal)
+      expect step.planned.rate.units >= useful_rate(min(alone.min() else full, full), full)
     }
 
-    state.runs.insert("{index}", plan_run(state, NextRun { route, kind: "storm" }, stamp))
+    state.runs.insert("{index}", plan_run(state, next, stamp))
     for area in area_ids {
       expect state.remaining(area, this_winter) >= min(remaining[area], 0)
     }
@@ -135,8 +171,8 @@ test "hills and main roads get the model's rates, and no less than if each area 
   }
 }
 
-fn useful_rate(rate: Int, normal: Int) -> Int {
-  if rate * 4 < normal { 0 } else { rate }
+fn useful_rate(rate: Int, full: Int) -> Int {
+  if rate * 4 < full { 0 } else { rate }
 }
 
 test "shares are compared exactly, even with needs of more milligrams than an Int holds" {
@@ -159,7 +195,14 @@ test "shares are compared exactly, even with needs of more milligrams than an In
 
   legs = List.filled(500, Leg { section: "vast" })
   for id in 0..200 { state.routes.put("{id}", Route { name: "Route", legs }) }
-  state.forecasts.put(this_winter, Forecast { id: "f", storms: 1000, set: stamp })
-  order = priority_steps(state, "0")[0].planned
+  kinds = List.filled_by(each(0, 8), i => Kind {
+    id: "k{i}",
+    count: 1000,
+    rate_percent: 300,
+    roads: :all,
+  })
+
+  state.forecasts.put(this_winter, Forecast { id: "f", storms: 1000, kinds, set: stamp })
+  order = priority_steps(state, NextRun { route: "0", kind: "storm" })[0].planned
   expect order.rate == 0 and order.limited_by == "b"
 }
