@@ -3,9 +3,9 @@
 //
 // Roads are 5 m wide and come in blocks of 10 m, and rates are in tenths of a gram per square
 // meter. So a block takes 5 g for each tenth, and no amount needs rounding.
-import ./plain_settling { PlainRoad }
+import ./plain_settling { PlainRoad, full_rate }
 
-pub const normal_rate = 200
+const normal_rate = 200
 const grams_per_tenth = 5
 
 // Each block names its area, which is "" for none.
@@ -15,6 +15,10 @@ pub fn Road.salt(self, area: Str, rate: Int) -> Int {
   @blocks.count(block => block == area) * grams_per_tenth * rate
 }
 
+pub data PlainKind { id: Text, count: Int, percent: Int = 100, is_priority: Bool = false }
+
+pub fn PlainKind.full(self) -> Int { full_rate(normal_rate, @percent) }
+
 pub data Drive { road: Road, planned: Int, limited_by: Text? = none }
 pub data Given { section: Text, rate: Int, reason: Text, is_in_force: Bool = true }
 
@@ -22,6 +26,7 @@ pub data Given { section: Text, rate: Int, reason: Text, is_in_force: Bool = tru
 pub data Trip {
   winter: Int,
   route: Text,
+  kind: PlainKind,
   forecast: Int,
   drives: List<Drive>,
   overrides: List<Given> = [],
@@ -32,6 +37,12 @@ pub data Trip {
 pub fn Trip.rate(self, drive: Drive) -> Int {
   given = @overrides.first_where(it => it.is_in_force and it.section == drive.road.id)
   given?.rate else if @is_canceled { 0 } else { drive.planned }
+}
+
+pub fn Trip.action(self, drive: Drive) -> Text {
+  is_overridden = @overrides.any(it => it.is_in_force and it.section == drive.road.id)
+  if @kind.is_priority and drive.road.is_minor and not is_overridden { return "skip" }
+  if @rate(drive) == 0 { "sand" } else if @rate(drive) < @kind.full() { "reduce" } else { "salt" }
 }
 
 pub fn Trip.blocks(self) -> List<Text> { @drives.flat_map(drive => drive.road.blocks) }
@@ -57,7 +68,7 @@ pub data Ledger {
   allowances: List<(Text, Int, Int)> = [],  // area, winter and grams, in the order set
   roads: Map<Text, Road> = Map(),
   routes: Map<Text, List<Text>> = Map(),
-  storms: Int? = none,
+  kinds: List<PlainKind> = [],  // with the storms, so it's empty only if there's no forecast
   forecast: Int = 0,
   trips: List<Trip> = [],
 }
@@ -79,8 +90,8 @@ fn Ledger.roads_of(self, route: Str) -> List<Road> {
   })
 }
 
-// Returns a road for each drive along it, if each route is run as often as `runs` says.
-fn Ledger.drives(self, storms: Int, runs: fn(Str) -> Int) -> List<Road> {
+// Returns a road and a kind for each drive, if each route is run as often as `runs` says.
+fn Ledger.drives(self, kind: PlainKind, runs: fn(Str) -> Int) -> List<(Road, PlainKind)> {
   var drives = List<Road>(), routed = Set<Text>()
   for route, _ in @routes {
     routed.extend(@roads_of(route).map(road => road.id))
@@ -88,71 +99,77 @@ fn Ledger.drives(self, storms: Int, runs: fn(Str) -> Int) -> List<Road> {
   }
 
   for id, road in @roads {
-    if not road.is_minor and not routed.has(id) { drives.grow_by(storms, road) }
+    if not road.is_minor and not routed.has(id) { drives.grow_by(kind.count, road) }
   }
 
-  drives
+  drives.map(road => (copy road, copy kind))
 }
 
 // Returns what the minor roads, or the others, take on these drives.
-fn need(drives: [Road], area: Str, is_minor: Bool) -> Int {
-  drives.filter(road => road.is_minor == is_minor).sum(road => road.salt(area, normal_rate))
+fn need(drives: [(Road, PlainKind)], area: Str, is_minor: Bool) -> Int {
+  drives
+    .filter(((road, kind)) => road.is_minor == is_minor and not (is_minor and kind.is_priority))
+    .sum(((road, kind)) => road.salt(area, kind.full()))
 }
 
-fn Ledger.drives_to_come(self, planning: Str) -> List<Road> {
-  storms = @storms else 0
-  @drives(storms, route => {
-    made = @trips.count(
-      trip => trip.forecast == @forecast and trip.route == route and not trip.is_canceled
-    )
-    max(storms - made, if route == planning { 1 } else { 0 })
-  })
+// `planning` is the route and the kind of a run that's being planned.
+fn Ledger.drives_to_come(self, planning: (Str, Str)) -> List<(Road, PlainKind)> {
+  @kinds.flat_map(kind => @drives(kind, route => {
+    made = @trips.count(trip => {
+      trip.forecast == @forecast
+        and trip.route == route
+        and trip.kind.id == kind.id
+        and not trip.is_canceled
+    })
+
+    max(kind.count - made, if route == planning.0 and kind.id == planning.1 { 1 } else { 0 })
+  }))
 }
 
-pub fn Ledger.kept_back(self, area: Str, planning: Str = "") -> Int {
-  max(need(@drives_to_come(planning), area, false), need(@drives(1, _ => 1), area, false))
+pub fn Ledger.kept_back(self, area: Str, planning: (Str, Str) = ("", "")) -> Int {
+  one_storm = @drives(PlainKind { id: "storm", count: 1 }, _ => 1)
+  max(need(@drives_to_come(planning), area, false), need(one_storm, area, false))
 }
 
-fn Ledger.minor_drive(self, road: Road, route: Str) -> Drive {
-  var rate = normal_rate, limited_by: Text? = none
+fn Ledger.minor_drive(self, road: Road, route: Str, kind: PlainKind) -> Drive {
+  if kind.is_priority { return Drive { road, planned: 0 } }
+  var rate = kind.full(), limited_by: Text? = none
   for area in road.blocks.filter(block => block != "") {
-    available = max(@remaining(area, @winter) - @kept_back(area, route), 0)
-    affordable = normal_rate * available / need(@drives_to_come(route), area, is_minor: true)
+    available = max(@remaining(area, @winter) - @kept_back(area, (route, kind.id)), 0)
+    affordable =
+      kind.full() * available / need(@drives_to_come((route, kind.id)), area, is_minor: true)
     if affordable < rate {
       rate = affordable
       limited_by = area
     }
   }
 
-  Drive { road, planned: if rate < normal_rate / 2 { 0 } else { rate }, limited_by }
+  Drive { road, planned: if rate * 2 < kind.full() { 0 } else { rate }, limited_by }
 }
 
-fn Ledger.priority_drive(self, road: Road, route: Str) -> Drive {
-  drives = @drives_to_come(route)
+fn Ledger.priority_drive(self, road: Road, route: Str, kind: PlainKind) -> Drive {
+  drives = @drives_to_come((route, kind.id))
   roads = @roads.values().filter(it => not it.is_minor).map(it => PlainRoad {
     id: it.id,
     width_cm: 500,
     normal: normal_rate,
     stretches: it.blocks.map(area => (copy area, 10)),
-    drives: List.filled(drives.count(drive => drive.id == it.id), 100),
+    drives: drives.filter(drive => drive.0.id == it.id).map(drive => drive.1.percent),
   })
 
   remaining = Map.of(@allowances, it => (copy it.0, @remaining(it.0, @winter)))
   settled = plain_settling.settle(roads, remaining)
-  cut = settled.get(road.id) else return Drive { road, planned: normal_rate }
-  Drive {
-    road,
-    planned: if cut.rate(normal_rate) < normal_rate / 4 { 0 } else { cut.rate(normal_rate) },
-    limited_by: cut.area,
-  }
+  cut = settled.get(road.id) else return Drive { road, planned: kind.full() }
+  rate = cut.rate(kind.full())
+  Drive { road, planned: if rate * 4 < kind.full() { 0 } else { rate }, limited_by: cut.area }
 }
 
-pub fn Ledger.plan(edit self, route: Str) {
+pub fn Ledger.plan(edit self, route: Str, kind: PlainKind) {
   drives = @roads_of(route).map(road => {
-    if road.is_minor { @minor_drive(road, route) } else { @priority_drive(road, route) }
+    if road.is_minor { @minor_drive(road, route, kind) } else { @priority_drive(road, route, kind) }
   })
 
-  @trips.push(Trip { winter: @winter, route, forecast: @forecast, drives })
+  @trips.push(Trip { winter: @winter, route, kind, forecast: @forecast, drives })
 }
 
 pub fn Ledger.cancel(edit self, index: Int) {

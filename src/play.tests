@@ -2,8 +2,8 @@
 import json
 import random { Rng }
 import server/scenarios { Reply, day, kill, start, wait }
-import ./ledger { Given, Ledger, Road, Trip, normal_rate }
-import ./town { Town, instructions_of, path_of }
+import ./ledger { Given, Ledger, PlainKind, Road, Trip }
+import ./town { Town, instructions_of, kind_of, path_of }
 
 const area_ids: List<Text> = ["a", "b"]
 const section_ids: List<Text> = ["s0", "s1", "s2", "s3"]
@@ -80,8 +80,19 @@ fn Play.map_route(edit self, id: Str) {
 
 fn Play.set_forecast(edit self) {
   storms = @rng.below(4)
-  @town.expect_storms(storms)
-  @ledger.storms = storms
+  others = List.filled_by(@rng.below(3), i => PlainKind {
+    id: "k{i}",
+    count: @rng.below(3),
+    percent: 1 + @rng.below(if i == 0 { 100 } else { 300 }),
+    is_priority: @rng.below(2) == 0,
+  })
+
+  @town.expect_weather(storms, others.map(it => {
+    kind_of(it.id, it.count, it.percent, if it.is_priority { "priority" } else { "all" })
+  }))
+
+  @ledger.kinds = [PlainKind { id: "storm", count: storms }]
+  @ledger.kinds.append(others)
   @ledger.forecast += 1
 }
 
@@ -90,19 +101,20 @@ fn Play.wait_for_next_winter(edit self) {
   wait(day * 130)
   @town = @town.logged_in_again()
   @ledger.winter += 1
-  @ledger.storms = none
+  @ledger.kinds.clear()
 }
 
 fn Play.plan(edit self) {
   route = @pick(route_ids)
-  if @ledger.storms is none {
+  if @ledger.kinds.is_empty() {
     expect @town.supervisor.post("/runs", json.object().put("route", route).finish()).status()
       == 409
     return @set_forecast()
   }
 
-  run = @town.plan(route)
-  @ledger.plan(route)
+  kind = @ledger.kinds[@rng.below(@ledger.kinds.size)]
+  run = @town.plan(route, kind.id)
+  @ledger.plan(route, kind)
   @paths.push(path_of(run))
   @compare_run(@paths.size - 1, run)
   expect instructions_of(run).map(it => it.limited_by)
@@ -125,7 +137,7 @@ fn Play.override(edit self, index: Int) {
   run = @town.override(@paths[index], section, reason, grams)
   @ledger.override(index, Given {
     section,
-    rate: grams.map(it => it * 10) else normal_rate,
+    rate: grams.map(it => it * 10) else @ledger.trips[index].kind.full(),
     reason,
   })
 
@@ -166,12 +178,14 @@ fn in_grams(tenths: Int) -> Text { "{tenths / 10}.{tenths % 10}" }
 fn Play.compare_run(self, index: Int, run: Reply) {
   trip = @ledger.trips[index]
   expect run.int_at("instructions.size") == trip.drives.size
+  expect run.text_at("kind") == trip.kind.id
   var from_m = 0
   for i, drive in trip.drives {
     expect run.int_at("instructions.{i}.from_m") == from_m
     from_m += drive.road.blocks.size * 10
     expect run.int_at("instructions.{i}.to_m") == from_m
     expect run.text_at("instructions.{i}.section") == drive.road.id
+    expect run.text_at("instructions.{i}.action") == trip.action(drive)
     expect run.text_at("instructions.{i}.rate_g_m2") == in_grams(trip.rate(drive))
     expect run.text_at("instructions.{i}.width_m") == "5.00"
   }
@@ -204,7 +218,7 @@ fn Play.compare_total(self, area: Str, winter: Int) {
   expect total.int_at("spread_g") == trips.sum(trip => trip.spread(area))
   expect total.int_at("remaining_g") == @ledger.remaining(area, winter)
 
-  is_forecast = winter == @ledger.winter and @ledger.storms is not none
+  is_forecast = winter == @ledger.winter and not @ledger.kinds.is_empty()
   expect total.json_at("kept_back_g")
     == if is_forecast { "{@ledger.kept_back(area)}" } else { "null" }
 
