@@ -1,10 +1,12 @@
 // Plays whole winters on small, generated maps.
-import random
+import random { Rng }
+import ./plain_settling
 import ./rationing { Instruction }
 import ./roads { Class, Leg, Route, Section, Stretch }
 import ./state { Allowance, Area, Forecast }
 import ./tracing { Pass }
 import ./units { Rate, Width }
+import ./weather { Roads }
 
 const stamp = Stamp { by: "ann", at: Moment.from_seconds(1_800_000_000) }
 const winter = 2026
@@ -36,8 +38,8 @@ fn section_of(sample: Sample) -> Section {
   }
 }
 
-// Each area's allowance is a percentage of what all of its routes would take in the winter.
-fn town_of(samples: [Sample], storms: Few, percents: [u8; 2]) -> State {
+// Each area's allowance is a percentage of what all of its routes would take in that many storms.
+fn town_of(samples: [Sample], storms: Int, percents: [u8; 2]) -> State {
   var state = State {}, legs = Map<Int, List<Leg>>(), milligrams = Map<Text?, Int>()
   for index, sample in samples {
     section = section_of(sample)
@@ -61,6 +63,38 @@ fn town_of(samples: [Sample], storms: Few, percents: [u8; 2]) -> State {
   }
 
   state
+}
+
+type Nights = Int where 0 <= it <= 4
+data Spell { count: Nights, percent: RatePercent, roads: Roads }
+data Outlook { storms: Nights, spells: List<Spell> where it.size <= 3 }
+
+fn Outlook.forecast(self) -> Forecast {
+  kinds = List.filled_by(@spells.size, i => Kind {
+    id: "k{i}",
+    count: @spells[i].count,
+    rate_percent: @spells[i].percent,
+    roads: @spells[i].roads,
+  })
+
+  Forecast { id: "f", storms: @storms, kinds, set: stamp }
+}
+
+// Returns how many storms take about as much salt.
+fn Outlook.in_storms(self) -> Int {
+  @storms + @spells.sum(spell => spell.count * spell.percent).ceil_div(100)
+}
+
+// Returns all the runs that the forecast calls for, in any order.
+fn runs_as_forecast(state: State, forecast: Forecast, edit rng: Rng) -> List<NextRun> {
+  var trips = List<NextRun>()
+  for route in state.routes.all().keys() {
+    trips.grow_by(forecast.storms, NextRun { route, kind: "storm" })
+    for kind in forecast.kinds { trips.grow_by(kind.count, NextRun { route, kind: kind.id }) }
+  }
+
+  rng.shuffle(edit trips)
+  trips
 }
 
 fn drive_as_told(edit run: Run) {
@@ -132,26 +166,67 @@ fn Shares.add_run(edit self, area: Str, run: Run) {
 
 test "in a winter that goes as forecast, no area is overdrawn, or salts a minor road at a hill's cost" (
   samples: List<Sample>,
-  storms: Few,
+  outlook: Outlook,
   percents: [u8; 2],
   seed: u32,
 ) {
-  var state = town_of(samples.first_items(12), storms, percents), rng = random.new(seed)
-  forecast = Forecast { id: "f", storms, set: stamp }
+  var state = town_of(samples.first_items(12), outlook.in_storms(), percents)
+  var rng = random.new(seed)
+  forecast = outlook.forecast()
   state.forecasts.put(winter, forecast)
 
-  var trips = List.filled(storms, state.routes.all().keys()).flat_map(routes => routes)
-  rng.shuffle(edit trips)
-
   var shares = List.filled(area_ids.size, Shares {})
-  for index, route in trips {
-    var run = plan_run(state, NextRun { route, kind: "storm" }, stamp)
+  for index, next in runs_as_forecast(state, forecast, edit rng) {
+    var run = plan_run(state, next, stamp)
     for i, area in area_ids { shares[i].add_run(area, run) }
 
     // Some trucks are still out when the next run is planned.
     if rng.below(2) == 0 { drive_as_told(edit run) }
     state.runs.insert("{index}", run)
     for area in area_ids { expect state.remaining(area, winter) >= 0 }
+  }
+}
+
+// Returns what the hills and main roads take above an area in one night at this percentage. One
+// that's on no route is driven once, and each stretch is rounded up.
+fn priority_grams(state: State, area: Str, percent: Int) -> Int {
+  legs = state.routes.all().values().flat_map(route => route.legs)
+  state.sections.all().to_list().filter(it => it.1.class is not :minor).sum(((id, section)) => {
+    tenths = plain_settling.full_rate(section.rate_g_m2.units, percent)
+    stretches = section.stretches.filter(it => it.area == area)
+    drives = max(legs.count(leg => leg.section == id), 1)
+    drives * stretches.sum(it => (it.length_m * section.width_m.units * tenths).ceil_div(1000))
+  })
+}
+
+// Area b may be short, and cut the roads that cross both.
+test "an area with enough for its hills and main roads never cuts them, in any order of the kinds" (
+  samples: List<Sample>,
+  outlook: Outlook,
+  percents: [u8; 2],
+  seed: u32,
+) {
+  var state = town_of(samples.first_items(12), outlook.in_storms(), percents)
+  var rng = random.new(seed)
+  forecast = outlook.forecast()
+  state.forecasts.put(winter, forecast)
+  enough = outlook.storms * priority_grams(state, "a", 100)
+    + outlook.spells.sum(spell => spell.count * priority_grams(state, "a", spell.percent))
+  spare = if rng.below(2) == 0 { 0 } else { state.allowance("a", winter) / 4 }
+  state.areas.put("a", Area {
+    name: "Area",
+    allowances: [Allowance { winter, grams: enough + spare }],
+  })
+
+  for index, next in runs_as_forecast(state, forecast, edit rng) {
+    var run = plan_run(state, next, stamp)
+    for step in run.steps {
+      expect step.planned.section.class is :minor or step.planned.limited_by != "a"
+    }
+
+    if rng.below(2) == 0 { drive_as_told(edit run) }
+    state.runs.insert("{index}", run)
+    expect state.remaining("a", winter) >= 0
   }
 }
 
