@@ -490,6 +490,22 @@ test "salt is kept back for every kind, even on no route, and never less than a 
   })
 }
 
+// Each of 100,000 legs takes 60,000 tonnes, on each of 9,000 nights.
+test "what's kept back is an exact number, even if it's more than an Int holds" {
+  set_time_limit(2m)
+  with_town(town => {
+    town.set_allowance("harju", 1_000_000_000_000)
+    stretches = List.filled(20, `{"length_m":100000,"area":"harju"}`).join(",")
+    vast =
+      `{"name":"Road","class":"main","width_m":30,"rate_g_m2":1000,"stretches":[` + stretches + "]}"
+    expect town.engineer.put("/sections/vast", vast).status() == 200
+    for route in 0..200 { town.map_route("{route}", ["vast"; 500]) }
+    town.expect_weather(1000, List.filled_by(8, i => kind_of("k{i}", 1000, 300, "all")))
+    expect town.truck.get("/areas/harju").json_at("kept_back_g") == "54000000000000000000"
+    expect town.plan("0", "k0").text_at("instructions.0.action") == "sand"
+  })
+}
+
 test "a road is settled at one share for all kinds, and counts at that share in its other areas" {
   with_town(town => {
     map_mixed_winter(town, harju: 187_000)

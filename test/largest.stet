@@ -1,5 +1,5 @@
-// Runs the built server on the largest map, route and report that it allows, and checks that the
-// totals outlast a kill. It prints how long the large requests take.
+// Runs the built server on the largest map, forecast, route and report that it allows, and checks
+// that the totals outlast a kill. It prints how long the large requests take.
 import exec
 import json
 import tasks
@@ -57,6 +57,19 @@ fn largest_report() -> Text {
   `{"passes":` + array_of(pass_count, _ => copy pass) + "}"
 }
 
+fn largest_forecast() -> Text {
+  kinds = array_of(8, i => {
+    json.object()
+      .put("id", "kind-{i}")
+      .put("count", 1000)
+      .put("rate_percent", 300 - i)
+      .put("roads", "all")
+      .finish()
+  })
+
+  `{"storms":1000,"kinds":` + kinds + "}"
+}
+
 fn main() {
   var server = start()
   admin = log_in("admin")
@@ -73,6 +86,13 @@ fn main() {
   _ = timed("run", () => truck.get("/runs/{run}").json())
   report = largest_report()
   _ = timed("report", () => send(truck, "PUT", "/runs/{run}/report", report))
+
+  // Every area is then short.
+  _ = send(supervisor, "PUT", "/forecast", largest_forecast())
+  _ = timed(
+    "plan with nine kinds",
+    () => send(supervisor, "POST", "/runs", `{"route":"route-1","kind":"kind-7"}`),
+  )
 
   _ = exec.stop(server, :kill, 0s)
   server = start()
