@@ -11,7 +11,7 @@ import ./rationing {
 }
 import ./roads { Leg, Route, Section }
 import ./run { Run, Step }
-import ./settling
+import ./settling { drive_salt }
 import ./state { Forecast, State, kinds_in }
 import ./units { RatePercent, Winter }
 import ./weather { Kind, full_rate, full_tenths }

@@ -13,6 +13,7 @@ proof fn run_fits(
   kind: Kind,
 ) {
   require identical(state.routes.row(next.route), some(route))
+  require kind.id == next.kind and kinds_in(forecast).has(kind)
   require sections.size == route.legs.size
     and every i, leg in route.legs { is_as_driven(sections[i], state, leg, kind.rate_percent) }
   require settling.follows_rule(shortages, priority_roads(state, forecast, next), state, winter)
@@ -21,11 +22,19 @@ proof fn run_fits(
     settled_salt(sections, shortages, area) <= settling.salt_in(state, winter, area)
   } by {
     mapped = priority_roads(state, forecast, next)
-    demand.planned_run_counts(state, forecast, next, route, 0)
-    legs_add_up(sections, route.legs, mapped, shortages, area)
+    k = kinds_in(forecast).find_where(it => it == kind) else 0
+    demand.planned_run_counts(state, forecast, next, route, k)
+    prove every road in mapped {
+      legs_on(route.legs, road.id) * drive_salt(road.section, kind, shortages, area)
+        <= settling.spent_by(road, shortages, area)
+    } by {
+      settling.kind_is_spent(road, shortages, area, k, legs_on(route.legs, road.id))
+    }
+
+    legs_add_up(sections, route.legs, mapped, kind, shortages, area)
     sum_le(
       mapped,
-      road => legs_on(route.legs, road.id) * settled_salt_on(road.section, shortages, area),
+      road => legs_on(route.legs, road.id) * drive_salt(road.section, kind, shortages, area),
       road => settling.spent_by(road, shortages, area),
     )
     settling.drives_fit(shortages, mapped, state, winter, area)
@@ -36,6 +45,7 @@ proof fn legs_add_up(
   sections: [Section],
   legs: [Leg],
   mapped: [Road],
+  kind: Kind,
   shortages: [Shortage],
   area: Str,
 ) {
@@ -46,50 +56,56 @@ proof fn legs_add_up(
 
   require every i, leg in legs {
     every road in mapped {
-      if road.id == leg.section { is_either_way(sections[i], road.section) }
+      if road.id == leg.section { is_either_way(sections[i], road.section, kind) }
     }
   }
 
   claim settled_salt(sections, shortages, area)
-    <= mapped.sum(road => legs_on(legs, road.id) * settled_salt_on(road.section, shortages, area))
+    <= mapped.sum(road => legs_on(legs, road.id) * drive_salt(road.section, kind, shortages, area))
 
   if legs.last() is some(last) {
     n = legs.size - 1
-    legs_add_up(sections[..n], legs[..n], mapped, shortages, area)
+    legs_add_up(sections[..n], legs[..n], mapped, kind, shortages, area)
     prove every road in mapped {
       legs_on(legs, road.id)
         == legs_on(legs[..n], road.id) + if road.id == last.section { 1 } else { 0 }
     }
 
     added = mapped.sum(road => if road.id == last.section {
-      settled_salt_on(road.section, shortages, area)
+      drive_salt(road.section, kind, shortages, area)
     } else {
       0
     })
 
     prove mapped.sum(
-      road => legs_on(legs, road.id) * settled_salt_on(road.section, shortages, area)
+      road => legs_on(legs, road.id) * drive_salt(road.section, kind, shortages, area)
     )
       == mapped.sum(
-        road => legs_on(legs[..n], road.id) * settled_salt_on(road.section, shortages, area)
+        road => legs_on(legs[..n], road.id) * drive_salt(road.section, kind, shortages, area)
       ) + added
     if mapped.first_where(road => road.id == last.section) is some(found) {
-      direction_is_ignored(sections[n], found.section, shortages, area)
-      prove added >= settled_salt_on(found.section, shortages, area)
+      direction_is_ignored(sections[n], found.section, kind, shortages, area)
+      prove added >= drive_salt(found.section, kind, shortages, area)
     }
   }
 }
 
-spec fn is_either_way(driven: Section, mapped: Section) -> Bool {
+spec fn is_either_way(driven: Section, mapped: Section, kind: Kind) -> Bool {
   driven.width_m == mapped.width_m
-    and driven.rate_g_m2 == mapped.rate_g_m2
+    and driven.rate_g_m2.units == kind.tenths_on(mapped)
     and (driven.stretches == mapped.stretches or driven.stretches == mapped.stretches.reversed())
 }
 
-proof fn direction_is_ignored(driven: Section, mapped: Section, shortages: [Shortage], area: Str) {
-  require is_either_way(driven, mapped)
+proof fn direction_is_ignored(
+  driven: Section,
+  mapped: Section,
+  kind: Kind,
+  shortages: [Shortage],
+  area: Str,
+) {
+  require is_either_way(driven, mapped, kind)
 
-  claim settled_salt_on(driven, shortages, area) == settled_salt_on(mapped, shortages, area)
+  claim settled_salt_on(driven, shortages, area) == drive_salt(mapped, kind, shortages, area)
 
   prove identical(
     rationing.first_crossed(driven, shortages),

@@ -69,6 +69,14 @@ spec fn tenths_spent(section: Section, kinds: [Kind], drives: [Int], share: Shar
     + scaled(last.tenths_on(section), share) * (drives.get(n) else 0)
 }
 
+// What one drive in this kind of weather takes, at the road's settled share.
+pub spec fn drive_salt(section: Section, kind: Kind, shortages: [Shortage], area: Str) -> Int {
+  claim result >= 0
+
+  meters_above(section, area) * section.width_m.units
+    * scaled(kind.tenths_on(section), settled_share(section, shortages))
+}
+
 spec fn spent(roads: [Road], shortages: [Shortage], area: Str) -> Int {
   roads.sum(road => if is_settled(road, shortages) { spent_by(road, shortages, area) } else { 0 })
 }
@@ -355,5 +363,115 @@ proof fn road_keeps_to_share(road: Road, shortages: [Shortage], area: Str) {
   claim 0 <= spent_by(road, shortages, area) <= road.need(area)
   claim if first_crossed(road.section, shortages) is some(shortage) and shortage.share.is_short() {
     is_within_share(spent_by(road, shortages, area), road.need(area), shortage.share)
+  }
+
+  section = road.section
+  stretches_keep_to_share(
+    section,
+    section.stretches,
+    area,
+    road.kinds,
+    road.drives,
+    settled_share(section, shortages),
+  )
+}
+
+proof fn stretches_keep_to_share(
+  section: Section,
+  stretches: [Stretch],
+  area: Str,
+  kinds: [Kind],
+  drives: [Int],
+  share: Share,
+) {
+  require are_counts(drives)
+
+  claim is_within_share(
+    stretches.sum(stretch => if stretch.area == area { stretch.length_m } else { 0 })
+      * section.width_m.units * tenths_spent(section, kinds, drives, share),
+    1000 * demand.need_above(section, stretches, area, kinds, drives),
+    share,
+  )
+
+  if stretches.last() is some(last) {
+    stretches_keep_to_share(section, stretches[..stretches.size - 1], area, kinds, drives, share)
+    kinds_keep_to_share(section, last, kinds, drives, share)
+  }
+}
+
+// In each kind, the rate is rounded down and the need is rounded up.
+proof fn kinds_keep_to_share(
+  section: Section,
+  stretch: Stretch,
+  kinds: [Kind],
+  drives: [Int],
+  share: Share,
+) {
+  require are_counts(drives)
+
+  claim is_within_share(
+    stretch.length_m * section.width_m.units * tenths_spent(section, kinds, drives, share),
+    1000 * demand.stretch_need(section, stretch, kinds, drives),
+    share,
+  )
+
+  if kinds.last() is some(last) {
+    n = kinds.size - 1
+    kinds_keep_to_share(section, stretch, kinds[..n], drives, share)
+    full = last.tenths_on(section)
+    drives_keep_to_share(
+      stretch.length_m * section.width_m.units,
+      scaled(full, share),
+      full,
+      demand.stretch_grams(section, stretch, full),
+      drives.get(n) else 0,
+      share,
+    )
+  }
+}
+
+proof fn drives_keep_to_share(
+  surface: Int,
+  rate: Int,
+  full: Int,
+  grams: Int,
+  drives: Int,
+  share: Share,
+) {
+  require surface >= 0 and drives >= 0 and is_within_share(rate, full, share)
+  require surface * full <= 1000 * grams
+
+  claim is_within_share(surface * rate * drives, 1000 * grams * drives, share)
+
+  prove is_within_share(surface * rate, surface * full, share)
+  prove is_within_share(surface * rate, 1000 * grams, share)
+}
+
+// What a road spends covers some drives of kind `k`, if it has at least that many to come.
+pub proof fn kind_is_spent(road: Road, shortages: [Shortage], area: Str, k: Int, drives: Int) {
+  require are_counts(road.drives) and 0 <= k < road.kinds.size
+  require 0 <= drives <= (road.drives.get(k) else 0)
+
+  claim drives * drive_salt(road.section, road.kinds[k], shortages, area)
+    <= spent_by(road, shortages, area)
+
+  section = road.section
+  share = settled_share(section, shortages)
+  tenths_cover_kind(section, road.kinds, road.drives, share, k)
+  prove drives * scaled(road.kinds[k].tenths_on(section), share)
+    <= tenths_spent(section, road.kinds, road.drives, share)
+}
+
+proof fn tenths_cover_kind(section: Section, kinds: [Kind], drives: [Int], share: Share, k: Int) {
+  require are_counts(drives)
+
+  claim tenths_spent(section, kinds, drives, share) >= 0
+  claim if kinds.get(k) is some(kind) {
+    tenths_spent(section, kinds, drives, share)
+      >= scaled(kind.tenths_on(section), share) * (drives.get(k) else 0)
+  }
+
+  if kinds.size > 0 {
+    tenths_cover_kind(section, kinds[..kinds.size - 1], drives, share, k)
   }
 }
