@@ -2,7 +2,7 @@
 
 An HTTP service that traces gritting runs onto protected groundwater areas, and meters each area's
 salt allowance for the winter. Before a run it says, section by section, whether to salt, reduce the
-rate or use sand, keeping enough back for hills and main roads.
+rate or use sand, for that run's kind of weather, keeping enough back for hills and main roads.
 
 ## Running it
 
@@ -49,6 +49,12 @@ call $truck PUT /runs/$run/report '{"passes":[
   {"from_m":0,"to_m":300,"width_m":5,"rate_g_m2":40,"strength_percent":23},
   {"from_m":300,"to_m":400,"width_m":5,"rate_g_m2":20,"strength_percent":100}]}'
 call $engineer GET /areas/harju
+
+# In a frost, the lane is skipped, and the hill gets a quarter of its normal rate: 5 g/m².
+call $supervisor PUT /forecast '{"storms":2,"kinds":[
+  {"id":"frost","count":8,"rate_percent":25,"roads":"priority"},
+  {"id":"ice","count":1,"rate_percent":150,"roads":"all"}]}'
+call $supervisor POST /runs '{"route":"north","kind":"frost"}'
 ```
 
 ## Replacing an admin
@@ -60,28 +66,43 @@ A start that adds nobody disables and enables nobody. That's one with no name, a
 password that's refused, so check that the new admin can log in. If an older version left several admins
 working, they stay until you add another.
 
+## Kinds of weather
+A forecast's `storms` counts the kind `storm`, which is 100% on all roads. Its `kinds` lists up to 8 others:
+
+| Field | What it is |
+|-|-|
+| `id` | Formed like any other id, unique in the list, and not `storm` |
+| `count` | How many are still to come, 0 to 1,000 |
+| `rate_percent` | A whole number, 1 to 300 |
+| `roads` | `all`, or `priority` for hills and main roads alone. Minor roads then get the action `skip` |
+
+A section's *full rate* for a kind is that percentage of its normal rate, rounded up to 0.1 g/m², and at
+most 1,000. Each forecast replaces the whole list, so leaving `kinds` out empties it.
+
 ## How salt is rationed
-A storm calls for one run of every route. An area's *remaining* salt is its allowance, less what's
+Each kind calls for `count` runs of every route. An area's *remaining* salt is its allowance, less what's
 been reported, less what's *held* for runs that haven't reported yet.
 
-Each plan settles the rates of all the hills and main roads on the map, for the drives still to come:
+Each plan settles the rates of all the hills and main roads on the map, for the drives still to come of
+every kind:
 1. An area's *share* is what it has remaining (0 if it's overdrawn), over what its unsettled hills and main
-   roads need at their normal rates. An area where they need nothing is left out.
+   roads need at their full rates. An area where they need nothing is left out.
 2. Take the area with the lowest share, and on a tie, the first id in ASCII order. If its share is 1 or
-   more, every unsettled road gets its normal rate, and that's the end.
-3. Otherwise, each unsettled road that crosses it is settled at that share of its normal rate, rounded
-   down to 0.1 g/m². Its instruction names that area in `limited_by`.
-4. In every area that those roads cross, their drives count as spent at the settled rate. Go back to 1.
+   more, every unsettled road gets its full rate, and that's the end.
+3. Otherwise, each unsettled road that crosses it is settled at that share. In each kind, it gets that share
+   of its full rate, rounded down to 0.1 g/m². Its instruction names that area in `limited_by`.
+4. In every area that those roads cross, their drives count as spent at those rates. Go back to 1.
 
-A road that's settled below a quarter of its normal rate gets sand. It still counts at its settled rate,
-since it gets that salt in later storms.
+A road that's settled below a quarter of its full rate gets sand. It still counts at its settled rate,
+since it gets that salt in later runs.
 
 Minor roads share what's left once `kept_back_g` is set aside, which is the hills' and main roads' salt at
-their normal rates. They're all reduced in the same proportion, and one that crosses several areas follows
-the shortest of them. NOTES.md has the finer rules.
+their full rates, and never less than one storm's. Minor roads need nothing for a `priority` kind. In the
+others they're all reduced in the same proportion, and one that crosses several areas follows the shortest
+of them. NOTES.md has the finer rules.
 
-Storms are counted off by each route's runs. So set the forecast again after adding a route, or after a
-storm in which the routes weren't each run once.
+Each kind is counted off by each route's runs. So set the forecast again after adding a route, or after a
+night in which the routes weren't each run once.
 
 ## Routes
 Anyone who's signed in may read everything but the accounts. Fields that end in `_g` are grams of
@@ -95,10 +116,10 @@ dry salt.
 | `GET /areas/:id/runs` | | What each run adds to the total |
 | `GET /sections`, `GET PUT DELETE /sections/:id` | engineer | `class` is `hill`, `main` or `minor`, and the rate is the normal one, in dry salt |
 | `GET /routes`, `GET PUT DELETE /routes/:id` | engineer | A leg may have `"is_reversed":true` |
-| `GET PUT /forecast` | supervisor | The storms still to come when it's set, including one that's under way |
-| `GET POST /runs`, `GET /runs/:id` | supervisor | Instructions. The list takes `?status=open`, `canceled` or `reported` |
+| `GET PUT /forecast` | supervisor | The `storms` and other `kinds` still to come when it's set, including one that's under way |
+| `GET POST /runs`, `GET /runs/:id` | supervisor | Instructions, for a `route` and a `kind`, which defaults to `storm`. The list takes `?status=open`, `canceled` or `reported` |
 | `POST /runs/:id/cancel` | supervisor | Frees the salt that a run holds |
-| `GET POST /runs/:id/overrides` | supervisor | Takes a `section`, a `reason` and, if it isn't the normal one, a `rate_g_m2` |
+| `GET POST /runs/:id/overrides` | supervisor | Takes a `section`, a `reason` and, if it isn't the full one for the run's kind, a `rate_g_m2` |
 | `PUT /runs/:id/report`, `GET /runs/:id/reports` | truck, supervisor | Distances are from the run's start. Strength is 100 for dry salt and 0 for sand |
 | `GET /healthz` | | Needs no login |
 
@@ -123,20 +144,25 @@ how it keeps rows.
   area is charged more than was held for it.
 
 **Proved of a new run,** for any stored map, forecast and earlier runs:
-- Planning refuses only an unknown route or a winter with no forecast. The run follows the map.
+- Planning refuses only an unknown route, a winter with no forecast or a kind that the forecast lacks.
+  The run follows the map, and has its kind's full rates and roads.
 - It holds no more salt than each area has remaining, and its minor roads get none of what's kept
   back. The needs and what's kept back are those that NOTES.md describes.
 - Its hills and main roads get the rates, and the `limited_by`, that the four steps above give.
 - A hill or a main road loses salt only if one of its areas is short. It gets at least what it would if
   that area cut all of them in the same proportion, and every minor road of that run above that area
-  gets sand.
-- A minor road loses salt only if one of its areas can't spare it, and then in proportion to that
-  shortage, or all of it if the rate would be too low to help.
+  gets no salt.
+- In a `priority` run, a minor road gets no salt and no `limited_by`. In any other, it loses salt only if
+  one of its areas can't spare it, and then in proportion to that shortage, or all of it if the rate would
+  be too low to help.
+
+**Proved of an instruction's action:** it's `skip` just for a minor road in a `priority` run with no
+override in force. Otherwise it's `sand` at 0, `reduce` below the full rate, and `salt` from there up.
 
 **Proved of an override:**
 - The code that gives one refuses only an unknown run or section. It's then in force at its rate, and
   the run's overrides on other sections still are. A section that it adds to the run follows the map,
-  and the rest of a canceled run stays canceled.
+  with its full rate for the run's kind, and the rest of a canceled run stays canceled.
 - It's recorded with its reason for its run's winter, in each area that its section crosses, with the
   grams that were planned and ordered.
 
@@ -145,25 +171,27 @@ spread and held. Each run gives those sums the right grams, once for each area t
 its own winter. The adding-up is the store's, and is only tested.
 
 **Proved for every route,** and also checked on every write: areas, runs, reports and overrides are
-never removed; a run keeps its winter and its plan; only a report changes a run's charge or marks it as
-reported; an override that's put in force is recorded, and a new record agrees with its run; and no
-change leaves the map naming an area or a section that isn't on it.
+never removed; a run keeps its winter, its weather and its plan; only a report changes a run's charge or
+marks it as reported; an override that's put in force is recorded, and a new record agrees with its run;
+and no change leaves the map naming an area or a section that isn't on it.
 
 **Only checked on every write,** which is refused if it breaks one: each kind of change comes from its
-role; a run that's being added takes no area past its allowance; a new forecast starts the count of
-storms again; and the map is within its quota.
+role; a run that's being added takes no area past its allowance; a new forecast starts every count
+again; and the map is within its quota.
 
 **Only tested:**
 - That each route passes on the right values, saves the result and shows it in its reply. A plain model
   is compared with the server through plans, overrides, cancellations, reports, corrections, new
-  forecasts, changes to the map, restarts and a change of winter.
+  forecasts, changes to the map, restarts and a change of winter, in mixed weather.
 - That the four steps come to an end, and that an area cuts a hill or a main road only if the settled rates
   would use all of its salt, apart from rounding.
+- That an area with enough for its hills and main roads never cuts them in a whole winter that goes as
+  forecast and ordered, in whatever order the kinds come.
 - The order of cuts across a whole winter that goes as forecast: an area never cuts a hill after it has
   salted a minor road, and after a cut its minor roads get only what the hills couldn't use.
 - That the server as a whole accepts an override, even when its memory is too full for runs and reports.
   NOTES.md says where that stops. On a disk that takes nothing, it's refused and can be sent again.
 - That trucks can still report once it's too full for new runs, and that repeating a report doesn't fill it.
 - That only the latest admin can act, after any restarts, and after a crash while one is being added.
-- Which winter a date is in; accounts; the largest map; and that crashes, races and retries lose or
-  repeat nothing.
+- Which winter a date is in; which forecasts are refused; accounts; the largest map and forecast; and
+  that crashes, races and retries lose or repeat nothing.
