@@ -1017,6 +1017,8 @@ fn set_up_staff(name: Str) -> Customer {
   _ = town.override(run, "lane", "Ice at {name}")
   expect town.truck.put("{run}/report", dry_salt([(0, 400, 10)])).status() == 200
   _ = town.plan("both")
+  town.expect_weather(storms: 2, kinds: [frost(), ice()])
+  _ = town.plan("both", "frost")
 
   expect add_account(town.admin, "{name}-spare", "truck").status() == 201
   passwords = "\{\"old_password\":\"{name}-spare password\",\"new_password\":\"another password\"}"
