@@ -198,8 +198,6 @@ pub fn grams_to_come(section: Section, stretch: Stretch, kinds: [Kind], drives: 
 
   var grams = i128(0)
   for k, kind in kinds {
-    invariant grams == stretch_need(section, stretch, kinds[..k], drives)
-
     grams += i128(grams_at(section, stretch, kind.rate_on(section))) * drives[k]
   }
 

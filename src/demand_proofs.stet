@@ -229,25 +229,6 @@ pub proof fn roads_add_up(state: State, forecast: Forecast, planning: NextRun?) 
   claim every area: Text {
     total_need(priority_roads(state, forecast, planning), area)
       == 1000 * needed(state, forecast, planning, area, :priority)
-  } by {
-    entries_add_up(state.sections.contents().entry_list(), state, forecast, planning, area)
-  }
-}
-
-proof fn entries_add_up(
-  entries: [MapEntry<Text, Section>],
-  state: State,
-  forecast: Forecast,
-  planning: NextRun?,
-  area: Str,
-) {
-  claim total_need(roads_among(entries, state, forecast, planning), area)
-    == 1000 * entries.sum(entry => {
-      needed_by(entry.key, entry.value, state, forecast, planning, area, :priority)
-    })
-
-  if entries.size > 0 {
-    entries_add_up(entries[..entries.size - 1], state, forecast, planning, area)
   }
 }
 

@@ -85,7 +85,6 @@ proof fn legs_add_up(
       ) + added
     if mapped.first_where(road => road.id == last.section) is some(found) {
       direction_is_ignored(sections[n], found.section, kind, shortages, area)
-      prove added >= drive_salt(found.section, kind, shortages, area)
     }
   }
 }

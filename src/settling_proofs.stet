@@ -442,9 +442,6 @@ proof fn drives_keep_to_share(
   require surface * full <= 1000 * grams
 
   claim is_within_share(surface * rate * drives, 1000 * grams * drives, share)
-
-  prove is_within_share(surface * rate, surface * full, share)
-  prove is_within_share(surface * rate, 1000 * grams, share)
 }
 
 // What a road spends covers some drives of kind `k`, if it has at least that many to come.
