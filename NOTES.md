@@ -1,14 +1,18 @@
 # Notes
 
 ## Open questions
-None.
+**May a brine rate be rounded up above a protected area?** The ticket asks for the nearest 0.1 g/m², but a
+rate that's rounded up carries more salt than its run holds, which breaks rule 3. At 23%, 20 g/m² would be
+87, so a run that holds an area's last 30,000 g would spread 30,015 g. Salt to spare doesn't help, since a
+read holds none, and later runs can be given it while the truck is out. So a planned rate on a section that
+crosses an area is rounded down, here to 86.9. To have the nearest there too, rule 3 has to allow for it.
 
 ## What must always hold
 1. A run's salt is divided among areas without gaining or losing a gram, and each area pays only for
    what was spread above it.
 2. An area's total is the sum of its runs. No run is counted twice or forgotten.
 3. Following the planned instructions never takes an area past the allowance that they were planned
-   under, in any kind of weather, even with several trucks out.
+   under, in any kind of weather, with dry salt or brine, even with several trucks out.
 4. Minor roads switch to sand, or are skipped, before hills and main roads lose any salt. In every kind of
    weather, they get none of what's kept back for those. This binds each plan as it's made.
 5. A safety override is always accepted, and stays in the area's total with the supervisor's reason.
@@ -20,6 +24,9 @@ None.
    lower rate than it would if each area cut all of its hills and main roads in the same proportion.
 9. If an area has enough for its hills and main roads in all the forecast weather, and the winter goes as
    forecast and ordered, it never cuts them, in whatever order the kinds come.
+10. Asking for brine rates changes nothing that's stored, so two trucks can read one run at different
+    strengths.
+11. Every road that's to be salted gets some brine, and a road that's to be sanded or skipped gets none.
 
 ## Other rules
 **Winters and allowances**
@@ -71,6 +78,14 @@ None.
 - A report with a pass beyond the run's end is refused whole. Passes may overlap, and then add up.
 - Any truck may send any run's first report, for any amount, and repeating it changes nothing. Only a
   supervisor can replace it, and the earlier ones are kept.
+
+**Brine rates**
+- A brine rate carries the rate that its instruction shows now, whatever the run's status. It may be over
+  1,000 g/m², though a pass in a report can't be.
+- It's given to the nearest 0.1 g/m², with a half rounded up. But it's rounded down if its section crosses
+  an area and has no override in force. So an override's brine may spread a little more than is held.
+- An empty `strength_percent` is refused, and a bad one gets 400 even for an unknown run. Trailing zeros
+  don't count as decimal places.
 
 **Overrides**
 - An override needs a reason, and covers every drive along its section in that run. It may lower a
