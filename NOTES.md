@@ -84,8 +84,8 @@ crosses an area is rounded down, here to 86.9. To have the nearest there too, ru
   1,000 g/m², though a pass in a report can't be.
 - It's given to the nearest 0.1 g/m², with a half rounded up. But it's rounded down if its section crosses
   an area and has no override in force. So an override's brine may spread a little more than is held.
-- An empty `strength_percent` is refused, and a bad one gets 400 even for an unknown run. Trailing zeros
-  don't count as decimal places.
+- An empty `strength_percent` is refused, and a bad one gets 400 even for an unknown run. A trailing zero
+  counts as a decimal place, so `23.50` is refused.
 
 **Overrides**
 - An override needs a reason, and covers every drive along its section in that run. It may lower a

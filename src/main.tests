@@ -5,8 +5,8 @@ import server/request_search
 import server/scenarios { Reply, TestClient, anonymous, day, set_disk_fault, start, wait }
 import ./play { Play }
 import ./town {
-  Town, add_account, admin_settings, dry_salt, forecast_of, instructions_of, kind_of, limits_of,
-  log_in, orders_of, path_of, try_log_in,
+  Town, add_account, admin_settings, brine_of, dry_salt, forecast_of, instructions_of, kind_of,
+  limits_of, log_in, orders_of, path_of, try_log_in,
 }
 
 with scenarios
@@ -658,6 +658,139 @@ test "runs of different kinds that are planned at the same time each get their o
     ]
     expect town.total("harju", "remaining_g") == 27_500
     expect town.total("harju", "kept_back_g") == 27_500
+  })
+}
+
+// ## Brine rates
+
+test "a run that's read at a strength shows its brine rates, and is otherwise the same" {
+  with_town(town => {
+    map_mixed_winter(town, harju: 1_000_000)
+    planned = town.plan("north")
+    run = path_of(planned)
+    for (strength, shown, brine) in [
+      ("25", "25.0", "80.0"),
+      ("23.5", "23.5", "85.1"),
+      ("100", "100.0", "20.0"),
+    ] {
+      reply = town.read_brine(run, strength)
+      expect reply.json_at("strength_percent") == shown
+      expect orders_of(reply) == "lane salt 20.0, hill salt 20.0"
+      expect brine_of(reply) == "{brine}, {brine}"
+      expect reply.body
+          .replace("\"strength_percent\":{shown},", "")
+          .replace(",\"brine_g_m2\":{brine}", "")
+        == planned.body
+      expect town.total("harju", "held_g") == 30_000
+    }
+
+    dry = town.truck.get(run)
+    expect not dry.contains("strength_percent") and not dry.contains("brine_g_m2")
+    expect dry.body == planned.body and town.total("harju", "held_g") == 30_000
+  })
+}
+
+test "a brine rate follows a skip, an override and a cancellation" {
+  with_town(town => {
+    map_mixed_winter(town, harju: 1_000_000)
+    run = path_of(town.plan("north", "frost"))
+    expect orders_of(town.read_brine(run, "23")) == "lane skip 0.0, hill salt 5.0"
+    expect brine_of(town.read_brine(run, "23")) == "0.0, 21.7"
+
+    _ = town.override(run, "lane", "A school", rate: 15)
+    expect brine_of(town.read_brine(run, "23")) == "65.2, 21.7"
+
+    expect town.supervisor.post("{run}/cancel", "").status() == 200
+    expect brine_of(town.read_brine(run, "23")) == "0.0, 0.0"
+  })
+}
+
+test "a reduced road's brine is charged as its dry salt, and reads the same once it's reported" {
+  with_town(town => {
+    map_mixed_winter(town, harju: 92_000)
+    run = path_of(town.plan("north", "ice"))
+    reply = town.read_brine(run, "25")
+    expect limits_of(reply) == "lane reduce 15.8 by harju, hill salt 30.0"
+    expect brine_of(reply) == "63.2, 120.0"
+
+    expect town.report_brine(reply).status() == 200
+    expect town.total("harju", "spread_g") == 30_800
+    expect town.total("harju", "remaining_g") == 61_200
+
+    start([])
+    reported = town.read_brine(run, "25")
+    expect reported.text_at("status") == "reported" and brine_of(reported) == "63.2, 120.0"
+  })
+}
+
+test "a road that's to be sanded gets no brine" {
+  with_town(town => {
+    map_mixed_winter(town, harju: 85_000)
+    reply = town.read_brine(path_of(town.plan("north", "ice")), "20")
+    expect orders_of(reply) == "lane sand 0.0, hill salt 30.0" and brine_of(reply) == "0.0, 150.0"
+  })
+}
+
+test "a brine rate is given to the nearest tenth, and may be more than a report can hold" {
+  with_town(town => {
+    map_mixed_winter(town, harju: 1_000_000)
+    town.map_section("usual", "main", [(100, "")], rate: 20)
+    town.map_section("light", "main", [(100, "")], rate: 0.1)
+    town.map_section("heavy", "main", [(100, "")], rate: 800)
+    town.map_route("south", ["usual", "light", "heavy"])
+    run = path_of(town.plan("south"))
+    expect brine_of(town.read_brine(run, "23")) == "87.0, 0.4, 3478.3"
+    expect brine_of(town.read_brine(run, "40")) == "50.0, 0.3, 2000.0"
+    expect brine_of(town.read_brine(run, "0.1")) == "20000.0, 100.0, 800000.0"
+    expect town.report_brine(town.read_brine(run, "40")).text_at("field") == "passes[2].rate_g_m2"
+  })
+}
+
+// At the nearest rate, which is 87, each run would spread 15 g more than it holds.
+test "brine doesn't overdraw an area, even if its spare salt is planned while the truck is out" {
+  with_town(town => {
+    town.set_allowance("harju", 60_000)
+    town.map_section("hill", "hill", [(300, "harju")])
+    town.map_route("north", ["hill"])
+    town.expect_storms(2)
+    first = town.read_brine(path_of(town.plan("north")), "23")
+    expect brine_of(first) == "86.9" and town.total("harju", "remaining_g") == 30_000
+
+    second = town.read_brine(path_of(town.plan("north")), "23")
+    expect town.total("harju", "remaining_g") == 0
+    expect town.report_brine(first).status() == 200 and town.report_brine(second).status() == 200
+    expect town.total("harju", "remaining_g") == 38
+  })
+}
+
+test "only a planned rate on a section that crosses an area is rounded down" {
+  with_town(town => {
+    town.map_harju(allowance: 1_000_000, storms: 2)
+    town.map_section("ring", "main", [(100, "")])
+    town.map_route("all", ["lane", "hill", "ring"])
+    run = path_of(town.plan("all"))
+    expect brine_of(town.read_brine(run, "23")) == "86.9, 86.9, 87.0"
+
+    _ = town.override(run, "hill", "Ice")
+    expect brine_of(town.read_brine(run, "23")) == "86.9, 87.0, 87.0"
+  })
+}
+
+test "a strength is a number from 0.1 to 100 in tenths, and any role may give one" {
+  with_town(town => {
+    map_mixed_winter(town, harju: 1_000_000)
+    run = path_of(town.plan("north"))
+    for strength in ["0", "-5", "100.1", "23.45", "23,5", "strong", "", "23.50", "NaN", "1e999"] {
+      refusal = town.read_brine(run, strength)
+      expect refusal.status() == 400 and refusal.text_at("field") == "strength_percent"
+    }
+
+    expect town.read_brine("/runs/unknown", "23").status() == 404
+    expect town.read_brine("/runs/unknown", "0").status() == 400
+    expect anonymous().get("{run}?strength_percent=23").status() == 401
+    for reader in [town.admin, town.engineer, town.supervisor] {
+      expect brine_of(reader.get("{run}?strength_percent=25")) == "80.0, 80.0"
+    }
   })
 }
 

@@ -25,6 +25,8 @@ pub data Section is Json {
 
 pub fn Section.crosses(self, area: Str) -> Bool { @stretches.any(stretch => stretch.area == area) }
 
+pub fn Section.crosses_an_area(self) -> Bool { @stretches.any(stretch => stretch.area is not none) }
+
 // Returns each area once, in the order that they're reached.
 pub fn areas_crossed(sections: [Section]) -> List<Text> {
   claim every area: Text {

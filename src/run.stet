@@ -3,7 +3,7 @@ import json { Json }
 import ./access { Stamp }
 import ./rationing { Action, Instruction }
 import ./roads { Leg, Stretch }
-import ./units { Rate, Winter }
+import ./units { BrineStrength, Rate, Tenths, Winter }
 import ./weather { Weather, storm_id }
 
 pub type Status = open | canceled | reported
@@ -83,6 +83,15 @@ pub fn Run.action(self, step: Step) -> Action {
   }
 
   @order(step).action()
+}
+
+// Returns the grams of brine to the square meter that carry this step's dry salt.
+pub fn Run.brine_rate(self, step: Step, strength: BrineStrength) -> Tenths {
+  // A plan may hold the last of an area's salt, so its brine mustn't carry more. An override isn't
+  // bound by the allowance.
+  is_capped = step.planned.section.crosses_an_area() and not @overrides.has(step.leg.section)
+  @order(step).rate.mul_div(1000, strength.units, if is_capped { :down } else { :half_up })
+    else panic("it's at most 1,000 times the rate")
 }
 
 // Returns what was planned for each drive along a section.

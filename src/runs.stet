@@ -12,7 +12,7 @@ import ./rationing { Action }
 import ./roads { Class }
 import ./run { Run, Status }
 import ./state { database }
-import ./units { Rate, Width, Winter }
+import ./units { BrineStrength, Rate, Tenths, Width, Winter }
 import ./tracing
 import ./weather { storm_id }
 
@@ -44,6 +44,7 @@ pub data InstructionView is Json {
   action: Action,
   width_m: Width,
   rate_g_m2: Rate,
+  brine_g_m2: Tenths?,
   limited_by: Text?,
   override_reason: Excerpt?,
 }
@@ -59,13 +60,15 @@ pub data RunView is Json {
   status: Status,
   planned_by: Text,
   planned_at: Moment,
+  strength_percent: BrineStrength?,
   instructions: List<InstructionView>,
   areas: List<AreaShare>,
   outside_areas_g: Int,
   spread_g: Int,
 }
 
-pub fn view(id: Str, run: Run) -> RunView {
+// With a strength, it has the rates for that brine too.
+pub fn view(id: Str, run: Run, strength: BrineStrength? = none) -> RunView {
   var instructions = List<InstructionView>(), from_m = 0
   for step in run.steps {
     order = run.order(step)
@@ -79,6 +82,7 @@ pub fn view(id: Str, run: Run) -> RunView {
       action: run.action(step),
       width_m: order.section.width_m,
       rate_g_m2: order.rate,
+      brine_g_m2: strength.map(percent => run.brine_rate(step, percent)),
       limited_by: order.limited_by,
       override_reason: run.overrides.get(step.leg.section).map(given => excerpt_of(given.reason)),
     })
@@ -94,6 +98,7 @@ pub fn view(id: Str, run: Run) -> RunView {
     status: run.status(),
     planned_by: run.planned.by,
     planned_at: run.planned.at,
+    strength_percent: strength,
     instructions,
     areas: run.held()
       .map((area, held_g) => AreaShare { area, held_g, spread_g: run.spread_above(area) }),
@@ -141,8 +146,12 @@ fn list(_: SignedIn<Text>, request: Request, wanted: RunFilter) -> Listed<RunSum
   })
 }
 
-fn show(_: SignedIn<Text>, request: Request, id: Str) -> RunView {
-  database.read(request, state => view(id, error.found(state.runs.get(id))))
+// An empty strength is refused, or a driver who left it blank would get only the dry rates.
+data Tank { strength_percent: BrineStrength? }
+Tank is http.Query { null_is_none = false }
+
+fn show(_: SignedIn<Text>, request: Request, id: Str, tank: Tank) -> RunView {
+  database.read(request, state => view(id, error.found(state.runs.get(id)), tank.strength_percent))
 }
 
 fn cancel(supervisor: Supervisor, request: Request, id: Str) -> Response {

@@ -155,6 +155,29 @@ pub fn instructions_of(run: Reply) -> List<Told> {
   json.decode<List<Told>>(run.json_at("instructions"))
 }
 
+pub fn Town.read_brine(self, run_path: Str, strength: Str) -> Reply {
+  @truck.get("{run_path}?strength_percent={strength}")
+}
+
+// Returns a run's brine rates, as in "0.0, 21.7".
+pub fn brine_of(run: Reply) -> Text {
+  List
+    .filled_by(run.int_at("instructions.size"), i => run.json_at("instructions.{i}.brine_g_m2"))
+    .join(", ")
+}
+
+// Reports one pass for each instruction, with the brine and the rates that the run was read at.
+pub fn Town.report_brine(self, run: Reply) -> Reply {
+  passes = List.filled_by(run.int_at("instructions.size"), i => {
+    told = "instructions.{i}"
+    "\{\"from_m\":{run.int_at("{told}.from_m")},\"to_m\":{run.int_at("{told}.to_m")},"
+      + "\"width_m\":5,\"rate_g_m2\":{run.json_at("{told}.brine_g_m2")},"
+      + "\"strength_percent\":{run.json_at("strength_percent")}}"
+  })
+
+  @truck.put("{path_of(run)}/report", `{"passes":[` + passes.join(",") + "]}")
+}
+
 pub fn Town.report_as_ordered(self, run: Reply) {
   passes = instructions_of(run).map(it => {
     `{"width_m":5,"strength_percent":100,`

@@ -22,6 +22,7 @@ pub type Hundredths = Decimal(2)
 pub type Width = Hundredths where 0 < it <= 30   // in meters
 pub type Rate = Tenths where 0 <= it <= 1000     // in grams per square meter
 pub type Strength = Tenths where 0 <= it <= 100  // salt as a percentage of the mass
+pub type BrineStrength = Tenths where 0.1 <= it <= 100
 
 pub type Count = Int where 0 <= it <= 1000       // of storms, or of another kind of weather
 pub type RatePercent = Int where 1 <= it <= 300  // of a section's normal rate
