@@ -45,6 +45,16 @@ pub fn Trip.action(self, drive: Drive) -> Text {
   if @rate(drive) == 0 { "sand" } else if @rate(drive) < @kind.full() { "reduce" } else { "salt" }
 }
 
+// The strength is in tenths of a percent, so a tenth of brine carries that many thousandths of a
+// tenth of salt.
+pub fn Trip.brine(self, drive: Drive, strength: Int) -> Int {
+  wanted = @rate(drive) * 1000
+  below = wanted / strength
+  is_overridden = @overrides.any(it => it.is_in_force and it.section == drive.road.id)
+  if not is_overridden and drive.road.blocks.any(block => block != "") { return below }
+  if wanted - below * strength < (below + 1) * strength - wanted { below } else { below + 1 }
+}
+
 pub fn Trip.blocks(self) -> List<Text> { @drives.flat_map(drive => drive.road.blocks) }
 
 pub fn Trip.held(self, area: Str) -> Int {

@@ -776,6 +776,24 @@ test "only a planned rate on a section that crosses an area is rounded down" {
   })
 }
 
+test "trucks can read one run at different strengths at once, and nothing is stored" {
+  with_town(town => {
+    map_mixed_winter(town, harju: 1_000_000)
+    run = path_of(town.plan("north"))
+    paths = [run, "/runs", "/areas/harju"]
+    before = paths.map(path => town.truck.get(path).body)
+
+    set_disk_fault(:full, optional: true)  // Only a read that saved something would run into it.
+    strengths = ["25", "23.5", "20"]
+    rates = simulate(
+      only: [],
+      () => tasks.map_index(3, i => brine_of(town.read_brine(run, strengths[i]))),
+    )
+    expect rates == ["80.0, 80.0", "85.1, 85.1", "100.0, 100.0"]
+    expect paths.map(path => town.truck.get(path).body) == before
+  })
+}
+
 test "a strength is a number from 0.1 to 100 in tenths, and any role may give one" {
   with_town(town => {
     map_mixed_winter(town, harju: 1_000_000)
@@ -1148,6 +1166,7 @@ fn set_up_staff(name: Str) -> Customer {
   town.map_route("spare", ["hill"])
   run = path_of(town.plan("both"))
   _ = town.override(run, "lane", "Ice at {name}")
+  expect town.read_brine(run, "23.5").status() == 200
   expect town.truck.put("{run}/report", dry_salt([(0, 400, 10)])).status() == 200
   _ = town.plan("both")
   town.expect_weather(storms: 2, kinds: [frost(), ice()])

@@ -3,7 +3,7 @@ import json
 import random { Rng }
 import server/scenarios { Reply, day, kill, start, wait }
 import ./ledger { Given, Ledger, PlainKind, Road, Trip }
-import ./town { Town, instructions_of, kind_of, path_of }
+import ./town { Town, brine_of, instructions_of, kind_of, path_of }
 
 const area_ids: List<Text> = ["a", "b"]
 const section_ids: List<Text> = ["s0", "s1", "s2", "s3"]
@@ -40,6 +40,7 @@ pub fn Play.take_a_step(edit self) {
     }
   }
 
+  @compare_brine(trip, 1 + @rng.below(1000))
   for area in area_ids { @compare_total(area, @ledger.winter) }
 }
 
@@ -165,13 +166,13 @@ fn Play.report(edit self, index: Int) {
 fn report_of(rates: [Int]) -> Text {
   passes = List.filled_by(rates.size, i => {
     `{"width_m":5,"strength_percent":100,`
-      + "\"from_m\":{i * 10},\"to_m\":{i * 10 + 10},\"rate_g_m2\":{in_grams(rates[i])}}"
+      + "\"from_m\":{i * 10},\"to_m\":{i * 10 + 10},\"rate_g_m2\":{in_tenths(rates[i])}}"
   })
 
   `{"passes":[` + passes.join(",") + "]}"
 }
 
-fn in_grams(tenths: Int) -> Text { "{tenths / 10}.{tenths % 10}" }
+fn in_tenths(tenths: Int) -> Text { "{tenths / 10}.{tenths % 10}" }
 
 // ## The comparisons
 
@@ -186,7 +187,7 @@ fn Play.compare_run(self, index: Int, run: Reply) {
     expect run.int_at("instructions.{i}.to_m") == from_m
     expect run.text_at("instructions.{i}.section") == drive.road.id
     expect run.text_at("instructions.{i}.action") == trip.action(drive)
-    expect run.text_at("instructions.{i}.rate_g_m2") == in_grams(trip.rate(drive))
+    expect run.text_at("instructions.{i}.rate_g_m2") == in_tenths(trip.rate(drive))
     expect run.text_at("instructions.{i}.width_m") == "5.00"
   }
 
@@ -206,6 +207,16 @@ fn Play.compare_run(self, index: Int, run: Reply) {
   crossed = area_ids.filter(area => trip.blocks().has(area))
   expect json.decode<List<Share>>(run.json_at("areas")).sorted_by(share => share.area)
     == crossed.map(area => Share { area, held_g: trip.held(area), spread_g: trip.spread(area) })
+}
+
+// The strength is in tenths of a percent.
+fn Play.compare_brine(self, index: Int, strength: Int) {
+  trip = @ledger.trips[index]
+  run = @town.read_brine(@paths[index], in_tenths(strength))
+  @compare_run(index, run)
+  expect run.json_at("strength_percent") == in_tenths(strength)
+  expect brine_of(run)
+    == trip.drives.map(drive => in_tenths(trip.brine(drive, strength))).join(", ")
 }
 
 data Share is json.Json { area: Text, held_g: Int, spread_g: Int }

@@ -84,6 +84,13 @@ fn main() {
   override = `{"section":"section-0","reason":"Black ice"}`
   _ = timed("override", () => send(supervisor, "POST", "/runs/{run}/overrides", override))
   _ = timed("run", () => truck.get("/runs/{run}").json())
+  brine = timed("run in brine", () => truck.get("/runs/{run}?strength_percent=0.1").json())
+  for told in brine.at("instructions").items() {
+    if told.at("brine_g_m2").float() != (told.at("rate_g_m2").float() * 1000.0).round() {
+      panic("a brine rate is wrong")
+    }
+  }
+
   report = largest_report()
   _ = timed("report", () => send(truck, "PUT", "/runs/{run}/report", report))
 
