@@ -83,6 +83,15 @@ fn trace_on(run: Run, passes: [Pass]) -> Map<Text?, Int> {
     every area: Text { (result.get(area) else 0) <= run.grams_held(area) }
   }
 
+  // Nor is one that spreads the brine rates of a plan, at any strengths.
+  claim if succeeds and not run.is_reported and spreads_brine(run, run.steps, passes) {
+    every area: Text { (result.get(area) else 0) <= run.grams_held(area) }
+  }
+
+  prove if spreads_brine(run, run.steps, passes) { keeps_to(run, run.steps, passes) } by {
+    brine_keeps_to(run, run.steps, passes)
+  }
+
   prove if keeps_to(run, run.steps, passes) {
     every area: Text {
       tracing.salt_above(area, planned_road, passes) <= run.milligrams_on(run.steps, area) * 1000
@@ -122,15 +131,40 @@ spec fn road_along(steps: [Step]) -> [Stretch] {
   steps.flat_map(step => step.planned.section.stretches)
 }
 
-// There's one pass for each step, which has no more dry salt to the meter than was ordered.
+// There's one pass for each step, which has no more dry salt to the meter than was ordered if the
+// step crosses an area.
 spec fn keeps_to(run: Run, steps: [Step], passes: [Pass]) -> Bool {
   (some(step), some(pass)) = (steps.last(), passes.last()) else return steps.size == passes.size
   earlier = steps[..steps.size - 1]
   keeps_to(run, earlier, passes[..passes.size - 1])
     and pass.from_m == road_along(earlier).sum(stretch => stretch.length_m)
     and pass.to_m == road_along(steps).sum(stretch => stretch.length_m)
-    and tracing.salt_per_meter(pass)
-      <= step.planned.section.width_m.units * run.rate_on(step) * 1000
+    and (step.planned.section.stretches.all(stretch => stretch.area is none)
+      or tracing.salt_per_meter(pass)
+        <= step.planned.section.width_m.units * run.rate_on(step) * 1000)
+}
+
+// There's one pass for each step, at its width and its brine rate, and none is overridden.
+spec fn spreads_brine(run: Run, steps: [Step], passes: [Pass]) -> Bool {
+  (some(step), some(pass)) = (steps.last(), passes.last()) else return steps.size == passes.size
+  earlier = steps[..steps.size - 1]
+  spreads_brine(run, earlier, passes[..passes.size - 1])
+    and pass.from_m == road_along(earlier).sum(stretch => stretch.length_m)
+    and pass.to_m == road_along(steps).sum(stretch => stretch.length_m)
+    and not run.overrides.has(step.leg.section)
+    and pass.width_m == step.planned.section.width_m
+    and pass.strength_percent > 0
+    and pass.rate_g_m2 == run.brine_rate(step, pass.strength_percent)
+}
+
+proof fn brine_keeps_to(run: Run, steps: [Step], passes: [Pass]) {
+  require spreads_brine(run, steps, passes)
+
+  claim keeps_to(run, steps, passes)
+
+  if steps.size > 0 and passes.size > 0 {
+    brine_keeps_to(run, steps[..steps.size - 1], passes[..passes.size - 1])
+  }
 }
 
 proof fn spreads_no_more(run: Run, steps: [Step], passes: [Pass], area: Text) {

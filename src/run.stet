@@ -87,6 +87,23 @@ pub fn Run.action(self, step: Step) -> Action {
 
 // Returns the grams of brine to the square meter that carry this step's dry salt.
 pub fn Run.brine_rate(self, step: Step, strength: BrineStrength) -> Tenths {
+  // These are in ten-thousandths of a gram of dry salt. `strength.units` is what a tenth carries.
+  spec carried = result.units * strength.units
+  spec ordered = @rate_on(step) * 1000
+  spec is_planned_above_area = not @overrides.has(step.leg.section)
+    and step.planned.section.stretches.any(stretch => stretch.area is not none)
+  claim if is_planned_above_area {
+    carried <= ordered < carried + strength.units
+  } else {
+    -strength.units < 2 * (carried - ordered) <= strength.units
+  }
+
+  // No road that's to be salted is left bare, and no other is salted. Planning gives a skipped road
+  // the rate 0.
+  claim if @action(step) is :salt | :reduce { result > 0 }
+  claim if @action(step) is :sand { result == 0 }
+  claim if @action(step) is :skip and step.planned.rate == 0 { result == 0 }
+
   // A plan may hold the last of an area's salt, so its brine mustn't carry more. An override isn't
   // bound by the allowance.
   is_capped = step.planned.section.crosses_an_area() and not @overrides.has(step.leg.section)

@@ -69,6 +69,13 @@ pub data RunView is Json {
 
 // With a strength, it has the rates for that brine too.
 pub fn view(id: Str, run: Run, strength: BrineStrength? = none) -> RunView {
+  claim result.strength_percent == strength and result.instructions.size == run.steps.size
+  claim every i, told in result.instructions {
+    told.action == run.action(run.steps[i])
+      and told.rate_g_m2.units == run.rate_on(run.steps[i])
+      and told.brine_g_m2 == strength.map(percent => run.brine_rate(run.steps[i], percent))
+  }
+
   var instructions = List<InstructionView>(), from_m = 0
   for step in run.steps {
     order = run.order(step)
