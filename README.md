@@ -54,7 +54,10 @@ call $engineer GET /areas/harju
 call $supervisor PUT /forecast '{"storms":2,"kinds":[
   {"id":"frost","count":8,"rate_percent":25,"roads":"priority"},
   {"id":"ice","count":1,"rate_percent":150,"roads":"all"}]}'
-call $supervisor POST /runs '{"route":"north","kind":"frost"}'
+run=$(call $supervisor POST /runs '{"route":"north","kind":"frost"}' | jq -r .id)
+
+# A truck with 23% brine sets its spreader to 0 on the lane, and to 21.7 g/m² on the hill.
+call $truck GET "/runs/$run?strength_percent=23"
 ```
 
 ## Replacing an admin
@@ -78,6 +81,16 @@ A forecast's `storms` counts the kind `storm`, which is 100% on all roads. Its `
 
 A section's *full rate* for a kind is that percentage of its normal rate, rounded up to 0.1 g/m², and at
 most 1,000. Each forecast replaces the whole list, so leaving `kinds` out empties it.
+
+## Brine rates
+`GET /runs/:id?strength_percent=23` reads a run for brine of that strength by mass, from 0.1 to 100 with at
+most one decimal place. The run then shows that `strength_percent`, and each instruction has `brine_g_m2`,
+which is its `rate_g_m2` times 100, divided by the strength. `rate_g_m2` and `action` still speak of dry
+salt, and nothing is stored.
+
+A brine rate is given to the nearest 0.1 g/m², with a half rounded up. But on a section that crosses an area
+it's rounded down, unless it's overridden, so that following a plan can't take the area past its allowance.
+At 23%, 20 g/m² is 86.9 there, and 87 elsewhere.
 
 ## How salt is rationed
 Each kind calls for `count` runs of every route. An area's *remaining* salt is its allowance, less what's
@@ -117,7 +130,7 @@ dry salt.
 | `GET /sections`, `GET PUT DELETE /sections/:id` | engineer | `class` is `hill`, `main` or `minor`, and the rate is the normal one, in dry salt |
 | `GET /routes`, `GET PUT DELETE /routes/:id` | engineer | A leg may have `"is_reversed":true` |
 | `GET PUT /forecast` | supervisor | The `storms` and other `kinds` still to come when it's set, including one that's under way |
-| `GET POST /runs`, `GET /runs/:id` | supervisor | Instructions, for a `route` and a `kind`, which defaults to `storm`. The list takes `?status=open`, `canceled` or `reported` |
+| `GET POST /runs`, `GET /runs/:id` | supervisor | Instructions, for a `route` and a `kind`, which defaults to `storm`. One run takes `?strength_percent=`, and the list takes `?status=open`, `canceled` or `reported` |
 | `POST /runs/:id/cancel` | supervisor | Frees the salt that a run holds |
 | `GET POST /runs/:id/overrides` | supervisor | Takes a `section`, a `reason` and, if it isn't the full one for the run's kind, a `rate_g_m2` |
 | `PUT /runs/:id/report`, `GET /runs/:id/reports` | truck, supervisor | Distances are from the run's start. Strength is 100 for dry salt and 0 for sand |
@@ -141,7 +154,8 @@ how it keeps rows.
   nearest gram. Each is less than a gram from the exact amount above its area, and an area that the
   run doesn't cross pays nothing.
 - If a run's first report has one pass for each instruction, with no more salt than that ordered, no
-  area is charged more than was held for it.
+  area is charged more than was held for it. The same goes for one whose passes have the instructions'
+  widths and brine rates, at any strengths, if no override is in force.
 
 **Proved of a new run,** for any stored map, forecast and earlier runs:
 - Planning refuses only an unknown route, a winter with no forecast or a kind that the forecast lacks.
@@ -158,6 +172,12 @@ how it keeps rows.
 
 **Proved of an instruction's action:** it's `skip` just for a minor road in a `priority` run with no
 override in force. Otherwise it's `sand` at 0, `reduce` below the full rate, and `salt` from there up.
+
+**Proved of brine rates,** for any run and strength:
+- Each instruction has one just if a strength is given. It carries the instruction's dry rate, rounded as
+  described above.
+- It's more than 0 for `salt` and `reduce`, and 0 for `sand`. It's 0 for `skip` if the road was planned at 0,
+  which is proved of new runs and of the sections that overrides add.
 
 **Proved of an override:**
 - The code that gives one refuses only an unknown run or section. It's then in force at its rate, and
@@ -182,7 +202,10 @@ again; and the map is within its quota.
 **Only tested:**
 - That each route passes on the right values, saves the result and shows it in its reply. A plain model
   is compared with the server through plans, overrides, cancellations, reports, corrections, new
-  forecasts, changes to the map, restarts and a change of winter, in mixed weather.
+  forecasts, changes to the map, restarts and a change of winter, in mixed weather and with brine of any
+  strength.
+- Which strengths are refused, and that several trucks can read one run at once. The compiler checks that
+  a read saves nothing.
 - That the four steps come to an end, and that an area cuts a hill or a main road only if the settled rates
   would use all of its salt, apart from rounding.
 - That an area with enough for its hills and main roads never cuts them in a whole winter that goes as
