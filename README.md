@@ -147,15 +147,19 @@ stop planning on a small server until the keys expire.
 
 ## What's proved, and what isn't
 The proofs cover calls that return, so they don't rule out a crash, and they take the store's word for
-how it keeps rows.
+how it keeps rows. Most cover just the code that works out an answer. That an HTTP route gives that code the
+right values, saves its answer and shows it is only tested. A route may also refuse a request for the
+caller's role, a bad field, or a lack of memory or disk.
 
 **Proved of a report,** for every input:
 - Its shares, including the one outside all areas, add up to the dry salt that was spread, to the
   nearest gram. Each is less than a gram from the exact amount above its area, and an area that the
   run doesn't cross pays nothing.
-- If a run's first report has one pass for each instruction, with no more salt than that ordered, no
-  area is charged more than was held for it. The same goes for one whose passes have the instructions'
-  widths and brine rates, at any strengths, if no override is in force.
+- If a run's first report follows its instructions, no area's share is more than the run held there.
+  Following them means one pass for each, in order and over just its distances, with no more dry salt to the
+  meter than was ordered.
+- The same goes if those passes have the instructions' widths and brine rates, at any strengths, as long as
+  no override is in force on the run.
 
 **Proved of a new run,** for any stored map, forecast and earlier runs:
 - Planning refuses only an unknown route, a winter with no forecast or a kind that the forecast lacks.
@@ -174,35 +178,36 @@ how it keeps rows.
 override in force. Otherwise it's `sand` at 0, `reduce` below the full rate, and `salt` from there up.
 
 **Proved of brine rates,** for any run and strength:
-- Each instruction has one just if a strength is given. It carries the instruction's dry rate, rounded as
-  described above.
-- It's more than 0 for `salt` and `reduce`, and 0 for `sand`. It's 0 for `skip` if the road was planned at 0,
-  which is proved of new runs and of the sections that overrides add.
+- With a strength, every instruction has a brine rate, and without one, none does. It carries the
+  instruction's dry salt, rounded as described above.
+- It's more than 0 for `salt` and `reduce`, and 0 for `sand` and `skip`.
 
 **Proved of an override:**
 - The code that gives one refuses only an unknown run or section. It's then in force at its rate, and
   the run's overrides on other sections still are. A section that it adds to the run follows the map,
   with its full rate for the run's kind, and the rest of a canceled run stays canceled.
-- It's recorded with its reason for its run's winter, in each area that its section crosses, with the
-  grams that were planned and ordered.
+- It's recorded for its run's winter, with its reason and the grams that were planned and ordered, in each
+  area that its section crosses. That goes by the run's copy of the section, even if the map has changed.
 
-**Proved of the totals:** what's remaining is the winter's allowance, less the store's sums of what's
-spread and held. Each run gives those sums the right grams, once for each area that it crosses, in
-its own winter. The adding-up is the store's, and is only tested.
+**Proved of the totals:** what's remaining is the winter's allowance, less what's spread and held. A run's
+held salt and its saved charge count once in each area that it crosses, in its own winter. Adding them up is
+only tested, and so is that the saved charge is that of the run's latest report.
 
-**Proved for every route,** and also checked on every write: areas, runs, reports and overrides are
-never removed; a run keeps its winter, its weather and its plan; only a report changes a run's charge or
-marks it as reported; an override that's put in force is recorded, and a new record agrees with its run;
-and no change leaves the map naming an area or a section that isn't on it.
+**Proved for every route,** and also checked on every write:
+- Areas, runs, reports and overrides are never removed.
+- A run keeps its winter, its weather and its plan. Only a report changes its charge or marks it as reported.
+- An override that's put in force is also recorded, and a newly recorded one is in force, with the same rate
+  and reason.
+- A section can only be saved if its areas are on the map, and a gritting route only if its sections are.
+- A section can't be removed if a gritting route is found to use it. Finding those routes is only tested.
 
 **Only checked on every write,** which is refused if it breaks one: each kind of change comes from its
 role; a run that's being added takes no area past its allowance; a new forecast starts every count
 again; and the map is within its quota.
 
 **Only tested:**
-- That each route passes on the right values, saves the result and shows it in its reply. A plain model
-  is compared with the server through plans, overrides, cancellations, reports, corrections, new
-  forecasts, changes to the map, restarts and a change of winter, in mixed weather and with brine of any
+- That the server agrees with a plain model, through plans, overrides, cancellations, reports, corrections,
+  new forecasts, changes to the map, restarts and a change of winter, in mixed weather and with brine of any
   strength.
 - Which strengths are refused, and that several trucks can read one run at once. The compiler checks that
   a read saves nothing.
@@ -214,7 +219,8 @@ again; and the map is within its quota.
   salted a minor road, and after a cut its minor roads get only what the hills couldn't use.
 - That the server as a whole accepts an override, even when its memory is too full for runs and reports.
   NOTES.md says where that stops. On a disk that takes nothing, it's refused and can be sent again.
-- That trucks can still report once it's too full for new runs, and that repeating a report doesn't fill it.
+- That trucks can still report once it's too full for new runs, and that a truck's repeated report doesn't
+  fill it. A supervisor's repeats can, as REVIEWS.md shows.
 - That only the latest admin can act, after any restarts, and after a crash while one is being added.
 - Which winter a date is in; which forecasts are refused; accounts; the largest map and forecast; and
   that crashes, races and retries lose or repeat nothing.
