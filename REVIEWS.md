@@ -1,5 +1,56 @@
 # Reviews
 
+## 2027-01-08, at cd052b8
+One bug, in a forecast that's saved during a storm. No salt was lost or counted twice. This review looked
+where the one below didn't, and uses its sections and its route `north`. That review's bug is still open.
+
+### What was tried, on the built server
+- A change of winter, with the server's clock shifted: midnight on 30 June, late reports and overrides, a newly
+  protected area, expired logins, and a clock that jumps three years and comes back.
+- A disk that refuses writes or syncs, by injected errors, while a truck repeats its report. Nothing unsaved
+  was acknowledged, and writes resumed without a restart. No real disk was filled.
+- Data from two earlier versions, which read the same. A version from before kinds refuses data with a frost.
+- The 64 MiB limit on a run, which took 1,672 detours with the longest reasons. The next got 413, but a short
+  override and the report were accepted. The journal had grown to 11 GB by then.
+- Every list on the largest map with 200 runs, pages that are cut short by size, and 20 of the largest
+  reports or plans at once.
+- At 128 MB and full of runs: crowds of readers, stalled callers and wrong logins. Overrides and reports still
+  went through. Once about 720 of the largest overrides had used up the rest, `GET /areas/harju` got 503, even
+  after a restart, though it worked with `?limit=10`. The admin could still be replaced.
+- Odd account names and passwords, 1,100 accounts, misspelled and repeated fields, and README.md's example.
+
+### Bug: saving the forecast during a storm cuts hills that have enough salt
+**Input.** `harju` allows 40,000 g. The routes `east` and `west` each drive a hill of their own, with 100 m
+above `harju`, so a storm takes 20,000 g. Two storms come, and every run is reported as it was ordered.
+1. Save the forecast `{"storms":2}`, and run `east`.
+2. Save `{"storms":2}` again. That's what README.md asks for, since the count includes a storm that's under way.
+3. Run `west`, and then both routes in the second storm.
+
+**The right answer** is `salt` at 20 for all four runs, as it is without step 2. By rule 9 in NOTES.md, an area
+with enough for its hills in all the forecast weather never cuts them. NOTES.md says that a new forecast starts
+every count again, but doesn't list this among the ways to keep too much back, and its cure for those is a new
+forecast.
+
+**What happened.** The last three runs were `reduce` at 15, limited by `harju`, and the winter ended with
+7,500 g unused. With ten such routes, 200,000 g and nine routes out before step 2, every later run got 11, and
+49,500 g was left. Saving `{"storms":1}` in step 2, against README.md, gave the two routes their full rates.
+
+### For the owner to decide
+Each follows from a rule in NOTES.md. Each was seen, and could hurt a user.
+
+1. **A second truck's salt can go uncounted, with a 200.** Two trucks' accounts each reported 30,000 g for one
+   run, with the same passes, as they would if both followed its instructions. The second was taken for a
+   repeat. `harju` was charged 30,000 g, and only the first truck is on record.
+2. **Next winter's allowance, if it's entered before July, rewrites the winter that has just ended.** `harju` had
+   used or held all of its 60,000 g. On 15 June, an engineer saved 40,000 g. Winter 2026 then read 20,000 g over,
+   no route shows the old figure, and from 1 July it can't be put right.
+3. **Last winter's open run can be driven outside this winter's allowance.** In December, a run from March was
+   still listed as open, and said `salt`. Its override and its report of 30,000 g went to winter 2026. The
+   current total showed neither the salt nor the reason.
+4. **In heavy weather that has no count left, a minor road can take a hill's salt on the same night.** Allow
+   110,000 g, with 0 storms and an `ice` of 300% whose count is 0. Plan the ice on `north`, and then on a route
+   with another such hill. `lane` got its full 60, and the second hill was reduced to 40.
+
 ## 2027-01-08, at 8e483af
 One bug, in how memory is kept for reports and overrides. No wrong rate or total was found.
 
