@@ -1,12 +1,5 @@
 # Notes
 
-## Open questions
-**May a brine rate be rounded up above a protected area?** The ticket asks for the nearest 0.1 g/m², but a
-rate that's rounded up carries more salt than its run holds, which breaks rule 3. At 23%, 20 g/m² would be
-87, so a run that holds an area's last 30,000 g would spread 30,015 g. Salt to spare doesn't help, since a
-read holds none, and later runs can be given it while the truck is out. So a planned rate on a section that
-crosses an area is rounded down, here to 86.9. To have the nearest there too, rule 3 has to allow for it.
-
 ## What must always hold
 1. A run's salt is divided among areas without gaining or losing a gram, and each area pays only for
    what was spread above it.
