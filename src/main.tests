@@ -661,6 +661,82 @@ test "runs of different kinds that are planned at the same time each get their o
   })
 }
 
+// ## A forecast that's saved during a storm
+
+// In a storm, the lane takes 20 kg, and the hill and the slope take 10 kg each.
+fn map_two_routes(town: Town, harju: Int) {
+  town.set_allowance("harju", harju)
+  town.map_section("lane", "minor", [(200, "harju")])
+  for id in ["hill", "slope"] { town.map_section(id, "hill", [(100, "harju")]) }
+  town.map_route("north", ["lane", "hill"])
+  town.map_route("west", ["slope"])
+  town.expect_storms(2)
+}
+
+test "a forecast that includes a run that's out doesn't count its hill again" {
+  with_town(town => {
+    map_two_routes(town, harju: 40_000)
+    first = town.plan("north")
+    expect orders_of(first) == "lane sand 0.0, hill salt 20.0"
+    saved = town.supervisor.put("/forecast", forecast_of(2, [], including: [path_of(first)]))
+    expect saved.status() == 200 and not saved.contains("includes_runs")
+    expect town.total("harju", "kept_back_g") == 30_000
+
+    start([])
+    expect town.total("harju", "kept_back_g") == 30_000
+    expect town.truck.get("/forecast").body == saved.body
+    expect town.truck.get(path_of(first)).body == first.body
+    expect ["west", "north", "west"].map(route => orders_of(town.plan(route)))
+      == ["slope salt 20.0", "lane sand 0.0, hill salt 20.0", "slope salt 20.0"]
+    expect town.total("harju", "remaining_g") == 0
+  })
+}
+
+test "an earlier run counts only while the latest forecast lists it, and it isn't canceled" {
+  with_town(town => {
+    map_two_routes(town, harju: 40_000)
+    run = path_of(town.plan("north"))
+    town.expect_weather(2, including: [run])
+    town.expect_storms(2)
+    expect town.total("harju", "kept_back_g") == 40_000
+    town.expect_weather(2, including: [run])
+    expect town.total("harju", "kept_back_g") == 30_000
+
+    expect town.supervisor.post("{run}/cancel", "").status() == 200
+    expect town.total("harju", "kept_back_g") == 40_000
+    town.expect_weather(2, including: [run])
+    expect town.total("harju", "kept_back_g") == 40_000
+  })
+}
+
+fn expect_list_refused(town: Town, including: [Text]) {
+  paths = ["/forecast", "/areas/harju"]
+  before = paths.map(path => town.truck.get(path).body)
+  refusal = town.supervisor.put("/forecast", forecast_of(3, [], including))
+  expect refusal.status() == 400 and refusal.text_at("field").starts_with("includes_runs")
+  expect paths.map(path => town.truck.get(path).body) == before
+}
+
+test "a forecast lists up to 200 of its own winter's runs, each once" {
+  set_time_limit(2m)
+  with_town(town => {
+    map_two_routes(town, harju: 40_000)
+    paths = List.filled_by(201, _ => path_of(town.plan("north")))
+    town.expect_weather(2, including: paths[..1])
+    expect_list_refused(town, [paths[0], paths[1], paths[0]])
+    expect_list_refused(town, [paths[0], "/runs/unknown"])
+    expect_list_refused(town, paths)
+    expect town.total("harju", "kept_back_g") == 30_000
+    town.expect_weather(201, including: paths[..200])
+    expect town.total("harju", "kept_back_g") == 2_020_000
+
+    wait(day * 130)
+    later = town.logged_in_again()
+    later.expect_storms(2)
+    expect_list_refused(later, paths[..1])
+  })
+}
+
 // ## Brine rates
 
 test "a run that's read at a strength shows its brine rates, and is otherwise the same" {

@@ -88,12 +88,15 @@ pub fn kind_of(id: Str, count: Int, rate_percent: Int, roads: Str) -> Text {
     .finish()
 }
 
-pub fn forecast_of(storms: Int, kinds: [Text]) -> Text {
-  "\{\"storms\":{storms},\"kinds\":[{kinds.join(",")}]}"
+// `including` has the paths of the runs that its counts include.
+pub fn forecast_of(storms: Int, kinds: [Text], including: [Text] = []) -> Text {
+  ids = including.map(path => json.quote(path.trim_prefix("/runs/")))
+  listed = if ids.is_empty() { "" } else { ",\"includes_runs\":[{ids.join(",")}]" }
+  "\{\"storms\":{storms},\"kinds\":[{kinds.join(",")}]{listed}}"
 }
 
-pub fn Town.expect_weather(self, storms: Int, kinds: [Text]) {
-  expect @supervisor.put("/forecast", forecast_of(storms, kinds)).status() == 200
+pub fn Town.expect_weather(self, storms: Int, kinds: [Text] = [], including: [Text] = []) {
+  expect @supervisor.put("/forecast", forecast_of(storms, kinds, including)).status() == 200
 }
 
 // Returns one figure from an area's total for this winter.
