@@ -22,13 +22,14 @@ pub fn PlainKind.full(self) -> Int { full_rate(normal_rate, @percent) }
 pub data Drive { road: Road, planned: Int, limited_by: Text? = none }
 pub data Given { section: Text, rate: Int, reason: Text, is_in_force: Bool = true }
 
-// `forecast` counts the forecasts before its own, and `report` has the rate for each block.
+// `is_counted` means that it came after the latest forecast, or is listed there. `report` has the
+// rate for each block.
 pub data Trip {
   winter: Int,
   route: Text,
   kind: PlainKind,
-  forecast: Int,
   drives: List<Drive>,
+  is_counted: Bool = true,
   overrides: List<Given> = [],
   is_canceled: Bool = false,
   report: List<Int>? = none,
@@ -79,7 +80,6 @@ pub data Ledger {
   roads: Map<Text, Road> = Map(),
   routes: Map<Text, List<Text>> = Map(),
   kinds: List<PlainKind> = [],  // with the storms, so it's empty only if there's no forecast
-  forecast: Int = 0,
   trips: List<Trip> = [],
 }
 
@@ -126,10 +126,7 @@ fn need(drives: [(Road, PlainKind)], area: Str, is_minor: Bool) -> Int {
 fn Ledger.drives_to_come(self, planning: (Str, Str)) -> List<(Road, PlainKind)> {
   @kinds.flat_map(kind => @drives(kind, route => {
     made = @trips.count(trip => {
-      trip.forecast == @forecast
-        and trip.route == route
-        and trip.kind.id == kind.id
-        and not trip.is_canceled
+      trip.is_counted and trip.route == route and trip.kind.id == kind.id and not trip.is_canceled
     })
 
     max(kind.count - made, if route == planning.0 and kind.id == planning.1 { 1 } else { 0 })
@@ -179,7 +176,7 @@ pub fn Ledger.plan(edit self, route: Str, kind: PlainKind) {
     if road.is_minor { @minor_drive(road, route, kind) } else { @priority_drive(road, route, kind) }
   })
 
-  @trips.push(Trip { winter: @winter, route, kind, forecast: @forecast, drives })
+  @trips.push(Trip { winter: @winter, route, kind, drives })
 }
 
 pub fn Ledger.cancel(edit self, index: Int) {

@@ -1,3 +1,4 @@
+import random
 import runtime
 import tasks
 import server/access_test { Customer }
@@ -734,6 +735,49 @@ test "a forecast lists up to 200 of its own winter's runs, each once" {
     later = town.logged_in_again()
     later.expect_storms(2)
     expect_list_refused(later, paths[..1])
+  })
+}
+
+// Forecasts these nights, of which the first is under way.
+fn expect_nights(town: Town, nights: [Text], runs_tonight: [Text]) {
+  kinds = [
+    kind_of("frost", nights.count(kind => kind == "frost"), 25, "priority"),
+    kind_of("ice", nights.count(kind => kind == "ice"), 150, "all"),
+  ]
+  town.expect_weather(nights.count(kind => kind == "storm"), kinds, runs_tonight)
+}
+
+test "an area with just enough never cuts a hill, whenever a true forecast is saved" (seed: u32) {
+  set_time_limit(2m)
+  with_town(town => {
+    var rng = random.new(seed)
+    drawn =
+      List.filled_by(3, _ => [("storm", 20_000), ("frost", 5000), ("ice", 30_000)][rng.below(3)])
+    nights: List<Text> = drawn.map(night => copy night.0)
+    map_two_routes(town, harju: drawn.sum(night => night.1))
+    expect_nights(town, nights, [])
+
+    for night, kind in nights {
+      var waiting: List<Text> = ["north", "west"], tonight = List<Text>()
+      while not waiting.is_empty() {
+        route = waiting.remove(rng.below(waiting.size))
+        run = town.plan(route, kind)
+        expect instructions_of(run).all(it => it.section == "lane" or it.action == "salt")
+        tonight.push(path_of(run))
+        if rng.below(2) == 0 { expect_nights(town, nights[night..], tonight) }
+
+        match rng.below(4) {
+          0 => {
+            expect town.supervisor.post("{path_of(run)}/cancel", "").status() == 200
+            waiting.push(route)
+          }
+          1 => town.report_as_ordered(run)
+          else => {}
+        }
+      }
+    }
+
+    expect town.total("harju", "remaining_g") == 0
   })
 }
 

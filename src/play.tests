@@ -88,13 +88,20 @@ fn Play.set_forecast(edit self) {
     is_priority: @rng.below(2) == 0,
   })
 
-  @town.expect_weather(storms, others.map(it => {
+  kinds = others.map(it => {
     kind_of(it.id, it.count, it.percent, if it.is_priority { "priority" } else { "all" })
-  }))
+  })
 
+  var listed = List<Text>()
+  for index, path in @paths {
+    edit trip = @ledger.trips[index]
+    trip.is_counted = trip.winter == @ledger.winter and @rng.below(3) == 0
+    if trip.is_counted { listed.push(path) }
+  }
+
+  @town.expect_weather(storms, kinds, including: listed)
   @ledger.kinds = [PlainKind { id: "storm", count: storms }]
   @ledger.kinds.append(others)
-  @ledger.forecast += 1
 }
 
 fn Play.wait_for_next_winter(edit self) {
