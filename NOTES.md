@@ -35,10 +35,11 @@
 - A run can't be planned until its winter has a forecast.
 - A forecast has the kind `storm`, and up to 8 others. Each forecast replaces the whole list.
 - Each run uses up one of its own route's and kind's, unless it's canceled. A new forecast starts every
-  count again.
+  count again, from the runs in its `includes_runs`. A kind goes by its id, even if its percentage has changed.
 - That count keeps too much salt back if a route is added or given a new id, a canceled run is driven
-  anyway, or a hill that's on no route is salted by overrides. It keeps too little if a run is made twice
-  in a storm. The supervisor puts both right with a new forecast.
+  anyway, a hill that's on no route is salted by overrides, or a forecast counts a storm that's under way but
+  doesn't list its runs. It keeps too little if a run is made twice in a storm, or is listed though its storm
+  isn't counted. The supervisor puts both right with a new forecast.
 - A kind that a route has used up can still be run, on what the other runs don't need. That run counts
   once, and uses up no other kind. If there's too little, its hills share the area's shortage.
 - A hill or a main road that's on no route still has salt kept for `count` drives of each kind.

@@ -117,6 +117,18 @@ of them. NOTES.md has the finer rules.
 Each kind is counted off by each route's runs. So set the forecast again after adding a route, or after a
 night in which the routes weren't each run once.
 
+### Saving a forecast during a storm
+Count the storm that's under way, and list the runs that have already been planned for it in `includes_runs`:
+
+    {"storms":2,"includes_runs":["the id of tonight's run of north"]}
+
+Each listed run uses up one of its route's and kind's, unless it's canceled, then or later. One whose kind the
+forecast lacks uses up nothing. Runs that the latest forecast doesn't list count only if they're planned after
+it, so list them again each time that you save it. Otherwise salt is kept back for them twice, and hills may
+be cut for it.
+
+The list takes up to 200 of this winter's runs, each once. The forecast's reply doesn't show it.
+
 ## Routes
 Anyone who's signed in may read everything but the accounts. Fields that end in `_g` are grams of
 dry salt.
@@ -129,7 +141,7 @@ dry salt.
 | `GET /areas/:id/runs` | | What each run adds to the total |
 | `GET /sections`, `GET PUT DELETE /sections/:id` | engineer | `class` is `hill`, `main` or `minor`, and the rate is the normal one, in dry salt |
 | `GET /routes`, `GET PUT DELETE /routes/:id` | engineer | A leg may have `"is_reversed":true` |
-| `GET PUT /forecast` | supervisor | The `storms` and other `kinds` still to come when it's set, including one that's under way |
+| `GET PUT /forecast` | supervisor | The `storms` and other `kinds` still to come when it's set, including one that's under way, whose runs so far go in `includes_runs` |
 | `GET POST /runs`, `GET /runs/:id` | supervisor | Instructions, for a `route` and a `kind`, which defaults to `storm`. One run takes `?strength_percent=`, and the list takes `?status=open`, `canceled` or `reported` |
 | `POST /runs/:id/cancel` | supervisor | Frees the salt that a run holds |
 | `GET POST /runs/:id/overrides` | supervisor | Takes a `section`, a `reason` and, if it isn't the full one for the run's kind, a `rate_g_m2` |

@@ -1,7 +1,8 @@
 // Works out how much salt each area's roads need for the expected weather.
 //
 // Each kind calls for `count` runs of every route. Each run that's planned uses up one of its
-// route's and kind's, so what's kept back falls as the winter goes on, without a new forecast.
+// route's and kind's, so what's kept back falls as the winter goes on, without a new forecast. A
+// run from before the forecast uses one up only if the forecast includes it.
 part demand_proofs
 
 import ./rationing { Budget, Grams }
@@ -80,6 +81,7 @@ pub fn count_drives(state: State, forecast: Forecast, planning: NextRun?) -> Map
   }
 
   kinds = forecast.all_kinds()
+  included = count_included(state, forecast)
   var driven = Map<Text, Drives>()
   spec var left = state.routes.contents()
   for row in state.routes.all() {
@@ -101,7 +103,7 @@ pub fn count_drives(state: State, forecast: Forecast, planning: NextRun?) -> Map
     }
 
     route = row.value()
-    runs = kinds.map(kind => runs_to_come(state, forecast, planning, row.key(), kind))
+    runs = kinds.map(kind => runs_to_come(state, forecast, included, planning, row.key(), kind))
     proof take_route(left, row.key(), route, state, forecast, planning)
     spec left = left.without(row.key())
     add_route(edit driven, route.legs, runs)
@@ -110,16 +112,38 @@ pub fn count_drives(state: State, forecast: Forecast, planning: NextRun?) -> Map
   driven
 }
 
+// Counts the forecast's included runs that aren't canceled, by route and kind.
+fn count_included(state: State, forecast: Forecast) -> Map<(Text, Text), Int> {
+  claim are_counted(result, state, forecast.includes_runs)
+
+  var counts = Map<(Text, Text), Int>()
+  for index, id in forecast.includes_runs {
+    invariant are_counted(counts, state, forecast.includes_runs[..index])
+
+    (key, is_canceled) = state.runs.read(
+      id,
+      run => ((copy run.route, copy run.weather.kind), run.is_canceled),
+    ) else panic("a run is never removed")
+    if not is_canceled { counts.increment(key) }
+  }
+
+  counts
+}
+
 fn runs_to_come(
   state: State,
   forecast: Forecast,
+  included: Map<(Text, Text), Int>,
   planning: NextRun?,
   route: Text,
   kind: Kind,
 ) -> Int {
+  proved require are_counted(included, state, forecast.includes_runs)
+
   claim result == runs_left(state, forecast, planning, route, kind)
 
   made = state.runs.count_by(it => it.weather_met, (forecast.id, route, kind.id))
+    + (included.get((route, kind.id)) else 0)
   is_next = planning is some(next) and next.route == route and next.kind == kind.id
   max(kind.count - made, if is_next { 1 } else { 0 })
 }

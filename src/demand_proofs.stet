@@ -146,11 +146,28 @@ spec fn runs_left(
   kind: Kind,
 ) -> Int {
   made = state.runs.rows_with(it => it.weather_met, (forecast.id, route, kind.id)).size()
+    + runs_among(forecast.includes_runs, state, route, kind.id)
   is_next = planning?.route == route and planning?.kind == kind.id
   if made < kind.count { kind.count - made } else if is_next { 1 } else { 0 }
 }
 
+// A canceled run doesn't count.
+spec fn runs_among(ids: [Text], state: State, route: Str, kind: Str) -> Int {
+  ids.count(id => {
+    state.runs.row(id) is some(run)
+      and run.route == route
+      and run.weather.kind == kind
+      and not run.is_canceled
+  })
+}
+
 // ## The code's running totals
+
+spec fn are_counted(counts: Map<(Text, Text), Int>, state: State, ids: [Text]) -> Bool {
+  every key: (Text, Text) {
+    (counts.get(key) else 0) == runs_among(ids, state, key.0, key.1)
+  }
+}
 
 spec fn drives_counted(driven: Map<Text, Drives>, id: Str, k: Int) -> Int {
   drives = driven.get(id) else return 0

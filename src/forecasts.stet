@@ -4,7 +4,8 @@ import json { Json }
 import server/http { Request, Response, SignedIn }
 import server/verbs { Verbs }
 import ./access { Supervisor }
-import ./state { database, Forecast }
+import ./api
+import ./state { database, Forecast, IncludedRuns }
 import ./units { Count, Winter }
 import ./weather { Kind, OtherKinds }
 
@@ -36,15 +37,26 @@ fn show(_: SignedIn<Text>, request: Request) -> ForecastView {
   database.read(request, state => view(winter, error.found(state.forecasts.get(winter))))
 }
 
-data ForecastForm is Json { storms: Count, kinds: OtherKinds = [] }
+data ForecastForm is Json {
+  storms: Count,
+  kinds: OtherKinds = [],
+  includes_runs: IncludedRuns = [],
+}
 
 fn save(supervisor: Supervisor, request: Request, form: ForecastForm) -> Response {
   database.write(request, supervisor.caller, (state, tx) => {
     winter = units.winter_at(tx.now)
+    for index, id in form.includes_runs {
+      if state.runs.read(id, run => run.winter) != winter {
+        fail api.bad_field("includes_runs[{index}]", "isn't one of this winter's runs")
+      }
+    }
+
     forecast = Forecast {
       id: tx.new_id(),
       storms: form.storms,
       kinds: form.kinds,
+      includes_runs: form.includes_runs,
       set: access.stamp(tx),
     }
 

@@ -29,8 +29,19 @@ pub fn Area.allowance_in(self, winter: Winter) -> Int? {
     .max_by(allowance => allowance.winter)?.grams
 }
 
+pub type IncludedRuns = List<Text>
+  where it.size <= 200 and it.all(id => it.count(other => other == id) == 1),
+    "must be the ids of up to 200 runs, each listed once"
+
 // Its counts are from when it was set, and include any weather that was then under way.
-pub data Forecast { id: Text, storms: Count, kinds: OtherKinds = [], set: Stamp }
+// `includes_runs` has the runs that had already been planned for that weather.
+pub data Forecast {
+  id: Text,
+  storms: Count,
+  kinds: OtherKinds = [],
+  includes_runs: IncludedRuns = [],
+  set: Stamp,
+}
 
 // The storms come first.
 pub fn Forecast.all_kinds(self) -> List<Kind> {
@@ -274,6 +285,14 @@ fn forecast_rules(before: State, after: State, edit tx: Tx) {
   })
 
   tx.guard_rule("a new forecast starts every count again", starts_again)
+
+  are_its_runs = forecasts.all_changes(before.forecasts, (winter, _, new_forecast) => {
+    forecast = new_forecast else return true
+    forecast.includes_runs.all(id => after.runs.read(id, run => run.winter) == winter)
+  })
+
+  kept_are_its_runs = tx.keeps_rule("a forecast includes only its own winter's runs", are_its_runs)
+  proved require kept_are_its_runs
 }
 
 fn run_rules(before: State, after: State, edit tx: Tx) {

@@ -139,6 +139,13 @@ test "a new forecast can't inherit the runs of an old one" {
   expect is_allowed(:supervisor, state => state.forecasts.put(2026, forecast)) == (id != "f")
 }
 
+test "a forecast can include only its own winter's runs" {
+  (winter, id) = (each(2026, 2027), each("open", "nowhere"))
+  forecast = Forecast { id: "g", storms: 1, includes_runs: ["done", id], set: stamp }
+  expect is_allowed(:supervisor, state => state.forecasts.put(winter, forecast))
+    == (winter == 2026 and id == "open")
+}
+
 test "an override's record and its run have to agree" {
   saved = new_override()
   expect not is_allowed(:supervisor, state => state.overrides.put(("open", "o"), saved))
