@@ -999,6 +999,49 @@ test "a run is charged once, and only a supervisor can correct it" {
   })
 }
 
+fn is_already_reported(reply: Reply) -> Bool {
+  reply.status() == 409 and reply.text_at("error") == "already_reported"
+}
+
+test "a second truck with the same passes is refused, and a supervisor can add its salt" {
+  with_town(town => {
+    map_two_routes(town, harju: 1_000_000)
+    run = path_of(town.plan("north"))
+    report = dry_salt([(0, 300, 20)])
+    expect town.truck.put("{run}/report", report).status() == 200
+    expect is_already_reported(town.hire("second", "truck").put("{run}/report", report))
+    for sender in [town.supervisor, town.truck] {
+      expect sender.put("{run}/report", report).status() == 200
+    }
+
+    expect town.truck.get("{run}/reports").int_at("items.size") == 1
+    expect town.total("harju", "spread_g") == 30_000
+    expect town.supervisor.put("{run}/report", dry_salt([(0, 300, 20); 2])).status() == 200
+    expect town.total("harju", "spread_g") == 60_000
+  })
+}
+
+test "a truck is refused if a supervisor has sent the same passes" {
+  with_town(town => {
+    map_two_routes(town, harju: 1_000_000)
+    (path, report) = ("{path_of(town.plan("north"))}/report", dry_salt([(0, 300, 20)]))
+    expect town.supervisor.put(path, report).status() == 200
+    expect is_already_reported(town.truck.put(path, report))
+    expect town.total("harju", "spread_g") == 30_000
+  })
+}
+
+test "once a truck's report is replaced, its retry is refused, even under the same key" {
+  with_town(town => {
+    map_two_routes(town, harju: 1_000_000)
+    (path, report) = ("{path_of(town.plan("north"))}/report", dry_salt([(0, 300, 20)]))
+    truck = town.truck.with_header("idempotency-key", "tonight")
+    for _ in 0..2 { expect truck.put(path, report).status() == 200 }
+    expect town.supervisor.put(path, dry_salt([])).status() == 200
+    expect is_already_reported(truck.put(path, report))
+  })
+}
+
 test "once a run has a report, nothing that a truck sends for it is stored, not even its key" {
   (to_m, rate) = (each(1, 400, 401), each(0, 20))
   with_town(town => {

@@ -34,6 +34,11 @@ pub fn Town.new(prefix: Str = "") -> Town {
   }
 }
 
+pub fn Town.hire(self, name: Str, role: Str) -> TestClient {
+  expect add_account(@admin, name, role).status() == 201
+  log_in(name)
+}
+
 // A login lasts 30 days, so a scene that waits longer needs new ones.
 pub fn Town.logged_in_again(self) -> Town {
   Town {
