@@ -33,6 +33,7 @@ pub data Trip {
   overrides: List<Given> = [],
   is_canceled: Bool = false,
   report: List<Int>? = none,
+  reported_by: Text = "",
 }
 
 pub fn Trip.rate(self, drive: Drive) -> Int {

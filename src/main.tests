@@ -1042,6 +1042,51 @@ test "once a truck's report is replaced, its retry is refused, even under the sa
   })
 }
 
+type Sender = truck | second | supervisor
+data Sending { by: Sender, is_heavy: Bool, has_key: Bool }
+
+// A key is the same each time that one account sends the same passes.
+test "whoever reports, a truck gets 200 just if it's on record for what's charged" (
+  sendings: [Sending; 12],
+) {
+  set_time_limit(2m)
+  with_town(town => {
+    map_two_routes(town, harju: 1_000_000)
+    run = path_of(town.plan("north"))
+    senders = [town.truck, town.hire("second", "truck"), town.supervisor]
+    for sending in sendings {
+      rate = if sending.is_heavy { 40 } else { 20 }
+      plain = senders[Int(sending.by)]
+      sender = if sending.has_key { plain.with_header("idempotency-key", "{rate}") } else { plain }
+      reply = sender.put("{run}/report", dry_salt([(0, 300, rate)]))
+
+      is_charged = town.total("harju", "spread_g") == rate * 1500
+      is_on_record = town.truck.get("{run}/reports").text_at("items.0.sent_by") == sender.name
+      if sending.by is :supervisor or (is_charged and is_on_record) {
+        expect reply.status() == 200 and is_charged
+      } else {
+        expect is_already_reported(reply)
+      }
+    }
+  })
+}
+
+test "of two trucks that send the same passes at once, only the one on record gets 200" {
+  with_town(town => {
+    map_two_routes(town, harju: 1_000_000)
+    run = path_of(town.plan("north"))
+    trucks = [town.truck, town.hire("second", "truck")]
+    replies = simulate(
+      only: [],
+      () => tasks.map_index(2, i => trucks[i].put("{run}/report", dry_salt([(0, 300, 20)]))),
+    )
+    sender = town.truck.get("{run}/reports").text_at("items.0.sent_by")
+    for i, reply in replies {
+      expect reply.status() == if trucks[i].name == sender { 200 } else { 409 }
+    }
+  })
+}
+
 test "once a run has a report, nothing that a truck sends for it is stored, not even its key" {
   (to_m, rate) = (each(1, 400, 401), each(0, 20))
   with_town(town => {

@@ -163,9 +163,11 @@ fn Play.report(edit self, index: Int) {
   is_by_truck = @rng.below(2) == 0
   sender = if is_by_truck { @town.truck } else { @town.supervisor }
   run = sender.put("{@paths[index]}/report", report_of(rates))
-  is_refused = is_by_truck and trip.report is some(last) and last != rates
+  is_refused =
+    is_by_truck and trip.report is some(last) and (last != rates or trip.reported_by != sender.name)
   expect run.status() == if is_refused { 409 } else { 200 }
   if is_refused { return }
+  if trip.report != rates { @ledger.trips[index].reported_by = sender.name }
   @ledger.trips[index].report = rates
   @compare_run(index, run)
 }

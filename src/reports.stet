@@ -9,7 +9,7 @@ import ./memory
 import ./roads { Stretch }
 import ./run { Run, Step }
 import ./runs
-import ./state { database, Report }
+import ./state { database, Report, State }
 import ./tracing { Pass }
 
 pub fn add_routes(edit router: http.Router<Text>) {
@@ -28,30 +28,54 @@ fn save(reporter: Reporter, request: Request, id: Str, form: ReportForm) -> Resp
   spread = database.read(request, state => trace_on(error.found(state.runs.get(id)), form.passes))
   room = memory.room_for_reports()
   database.write(request, reporter.caller, (state, tx) => {
-    var run = error.found(state.runs.get(id))
-    if state.last_report(id) is some(last) {
-      if last.passes == form.passes {
-        // Otherwise the reply is stored under each new idempotency key, until the memory is full.
-        if not reporter.may_correct() { tx.rollback() }
-        return http.json_of(200, runs.view(id, run))
-      }
-
-      if not reporter.may_correct() {
-        fail error.conflict(
-          "This run has a report. A supervisor can correct it.",
-          "already_reported",
-        )
-      }
+    report = Report { passes: form.passes, sent: access.stamp(tx) }
+    if record(edit state, id, report, spread, reporter.may_correct()) {
+      room.check()
+    } else if not reporter.may_correct() {
+      // Otherwise the reply is stored under each new idempotency key, until the memory is full.
+      tx.rollback()
     }
 
-    room.check()
-    run.spread = spread
-    run.is_reported = true
-    state.runs.put(id, run)
-    report = Report { passes: form.passes, sent: access.stamp(tx) }
-    state.reports.insert((id, state.reports.count_under(id)), report)
-    http.json_of(200, runs.view(id, run))
+    http.json_of(200, error.found(state.runs.read(id, run => runs.view(id, run))))
   })
+}
+
+// Saves the report, and charges its run. Returns false for a repeat, which changes nothing.
+fn record(
+  edit state: State,
+  run_id: Text,
+  report: Report,
+  spread: Map<Text?, Int>,
+  may_correct: Bool,
+) -> Bool {
+  // What's accepted is the report that's charged, and a truck is on record as its sender.
+  claim if succeeds {
+    state.last_report(run_id) is some(charged)
+      and charged.passes == report.passes
+      and (may_correct or charged.sent.by == report.sent.by)
+  }
+
+  // A run's first report is accepted, and so are its sender's repeats and all of a supervisor's.
+  claim if (old state).runs.row(run_id) is not none {
+    earlier = (old state).last_report(run_id) else report
+    if may_correct or (earlier.sent.by == report.sent.by and earlier.passes == report.passes) {
+      succeeds
+    }
+  }
+
+  var run = error.found(state.runs.get(run_id))
+  if state.last_report(run_id) is some(last) {
+    if last.passes == report.passes { return false }
+    if not may_correct {
+      fail error.conflict("This run has a report. A supervisor can correct it.", "already_reported")
+    }
+  }
+
+  run.spread = spread
+  run.is_reported = true
+  state.runs.put(run_id, run)
+  state.reports.insert((run_id, state.reports.count_under(run_id)), report)
+  true
 }
 
 fn trace_on(run: Run, passes: [Pass]) -> Map<Text?, Int> {
