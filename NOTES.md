@@ -20,6 +20,7 @@
 10. Asking for brine rates changes nothing that's stored, so two trucks can read one run at different
     strengths.
 11. Every road that's to be salted gets some brine, and a road that's to be sanded or skipped gets none.
+12. A truck that gets 200 for a report is on record as the sender of the one that's charged.
 
 ## Other rules
 **Winters and allowances**
@@ -70,8 +71,8 @@
 - A report is charged even if it's over the allowance or its run was canceled. A reported run can't
   be canceled.
 - A report with a pass beyond the run's end is refused whole. Passes may overlap, and then add up.
-- Any truck may send any run's first report, for any amount, and repeating it changes nothing. Only a
-  supervisor can replace it, and the earlier ones are kept.
+- Any truck may send any run's first report, for any amount. Only a supervisor can replace it, and the earlier
+  ones are kept. A supervisor who sends the latest passes again changes nothing, not even their sender.
 
 **Brine rates**
 - A brine rate carries the rate that its instruction shows now, whatever the run's status. It may be over

@@ -129,6 +129,14 @@ be cut for it.
 
 The list takes up to 200 of this winter's runs, each once. The forecast's reply doesn't show it.
 
+## Reports
+A run is charged for its latest report alone. Once it has one, a truck gets 200 only if its own account sent
+that report, with the same passes. Otherwise it gets 409 `already_reported`, even for a retry under the same
+`Idempotency-Key`. Give each truck its own account, since two that share one can't be told apart.
+
+To add salt to a reported run, from a second truck or a later override, a supervisor sends all the passes, old
+and new. The old ones are in the first item of `GET /runs/:id/reports`.
+
 ## Routes
 Anyone who's signed in may read everything but the accounts. Fields that end in `_g` are grams of
 dry salt.

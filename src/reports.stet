@@ -26,6 +26,13 @@ fn save(reporter: Reporter, request: Request, id: Str, form: ReportForm) -> Resp
   // A long report would hold up other writers, so it's traced first. A run's road can only grow at
   // its end, so the answer stays right.
   spread = database.read(request, state => trace_on(error.found(state.runs.get(id)), form.passes))
+
+  // A retry under a used key skips the write, and would get its first 200 even after a correction.
+  if not reporter.may_correct() {
+    truck = database.members().get(reporter.caller.id) else panic("an account is never removed")
+    check_truck(database.state(), id, truck.name, form.passes)
+  }
+
   room = memory.room_for_reports()
   database.write(request, reporter.caller, (state, tx) => {
     report = Report { passes: form.passes, sent: access.stamp(tx) }
@@ -50,32 +57,36 @@ fn record(
 ) -> Bool {
   // What's accepted is the report that's charged, and a truck is on record as its sender.
   claim if succeeds {
-    state.last_report(run_id) is some(charged)
+    latest_report(state, run_id) is some(charged)
       and charged.passes == report.passes
       and (may_correct or charged.sent.by == report.sent.by)
   }
 
   // A run's first report is accepted, and so are its sender's repeats and all of a supervisor's.
   claim if (old state).runs.row(run_id) is not none {
-    earlier = (old state).last_report(run_id) else report
+    earlier = latest_report(old state, run_id) else report
     if may_correct or (earlier.sent.by == report.sent.by and earlier.passes == report.passes) {
       succeeds
     }
   }
 
   var run = error.found(state.runs.get(run_id))
-  if state.last_report(run_id) is some(last) {
-    if last.passes == report.passes { return false }
-    if not may_correct {
-      fail error.conflict("This run has a report. A supervisor can correct it.", "already_reported")
-    }
-  }
+  if not may_correct { check_truck(state, run_id, report.sent.by, report.passes) }
+  if state.last_report(run_id)?.passes == report.passes { return false }
 
   run.spread = spread
   run.is_reported = true
   state.runs.put(run_id, run)
   state.reports.insert((run_id, state.reports.count_under(run_id)), report)
   true
+}
+
+// A truck may send a run's first report, and repeat it for as long as it's the latest.
+fn check_truck(state: State, run_id: Str, name: Str, passes: [Pass]) {
+  last = state.last_report(run_id) else return
+  if last.sent.by != name or last.passes != passes {
+    fail error.conflict("This run has a report. A supervisor can correct it.", "already_reported")
+  }
 }
 
 fn trace_on(run: Run, passes: [Pass]) -> Map<Text?, Int> {
@@ -150,6 +161,11 @@ fn list(_: SignedIn<Text>, request: Request, id: Str, paging: Paging) -> Listed<
 }
 
 // ## What the claims mean
+
+// A run's reports are numbered from 0.
+spec fn latest_report(state: State, run_id: Text) -> Report? {
+  state.reports.row((run_id, state.reports.count_in(:under(run_id)) - 1))
+}
 
 spec fn road_along(steps: [Step]) -> [Stretch] {
   steps.flat_map(step => step.planned.section.stretches)
