@@ -781,6 +781,26 @@ test "an area with just enough never cuts a hill, whenever a true forecast is sa
   })
 }
 
+// ## Weather that wasn't forecast
+
+test "in ice that wasn't forecast, a minor road leaves the next route's hill its salt" {
+  (harju, storms, lane, remaining) = each(
+    (110_000, 0, "reduce 50.0 by harju", 0),
+    (120_000, 0, "salt 60.0", 0),
+    (89_000, 0, "sand 0.0 by harju", 29_000),
+    (130_000, 1, "reduce 37.5 by harju", 32_500),
+  )
+  with_town(town => {
+    map_two_routes(town, harju)
+    town.expect_weather(storms, [kind_of("ice", 0, 300, "all")])
+    expect town.total("harju", "kept_back_g") == 20_000
+    expect ["north", "west"].map(route => limits_of(town.plan(route, "ice")))
+      == ["lane {lane}, hill salt 60.0", "slope salt 60.0"]
+    expect town.total("harju", "remaining_g") == remaining
+    expect town.total("harju", "kept_back_g") == 20_000
+  })
+}
+
 // ## Brine rates
 
 test "a run that's read at a strength shows its brine rates, and is otherwise the same" {
