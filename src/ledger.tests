@@ -123,14 +123,19 @@ fn need(drives: [(Road, PlainKind)], area: Str, is_minor: Bool) -> Int {
     .sum(((road, kind)) => road.salt(area, kind.full()))
 }
 
-// `planning` is the route and the kind of a run that's being planned.
+fn Ledger.runs_left(self, route: Str, kind: PlainKind) -> Int {
+  made = @trips.count(trip => {
+    trip.is_counted and trip.route == route and trip.kind.id == kind.id and not trip.is_canceled
+  })
+
+  max(kind.count - made, 0)
+}
+
+// `planning` is the route and the kind of a run that's being planned. The route * is all of them.
 fn Ledger.drives_to_come(self, planning: (Str, Str)) -> List<(Road, PlainKind)> {
   @kinds.flat_map(kind => @drives(kind, route => {
-    made = @trips.count(trip => {
-      trip.is_counted and trip.route == route and trip.kind.id == kind.id and not trip.is_canceled
-    })
-
-    max(kind.count - made, if route == planning.0 and kind.id == planning.1 { 1 } else { 0 })
+    is_planned = (planning.0 == route or planning.0 == "*") and planning.1 == kind.id
+    max(@runs_left(route, kind), if is_planned { 1 } else { 0 })
   }))
 }
 
@@ -142,8 +147,9 @@ pub fn Ledger.kept_back(self, area: Str, planning: (Str, Str) = ("", "")) -> Int
 fn Ledger.minor_drive(self, road: Road, route: Str, kind: PlainKind) -> Drive {
   if kind.is_priority { return Drive { road, planned: 0 } }
   var rate = kind.full(), limited_by: Text? = none
+  kept_for = if @runs_left(route, kind) == 0 { "*" } else { route }
   for area in road.blocks.filter(block => block != "") {
-    available = max(@remaining(area, @winter) - @kept_back(area, (route, kind.id)), 0)
+    available = max(@remaining(area, @winter) - @kept_back(area, (kept_for, kind.id)), 0)
     affordable =
       kind.full() * available / need(@drives_to_come((route, kind.id)), area, is_minor: true)
     if affordable < rate {

@@ -230,6 +230,40 @@ test "an area with enough for its hills and main roads never cuts them, in any o
   }
 }
 
+test "on any night, forecast or not, an area that has salted a minor road cuts no hill" (
+  samples: List<Sample>,
+  outlook: Outlook,
+  percents: [u8; 2],
+  seed: u32,
+) {
+  var state = town_of(samples.first_items(12), outlook.in_storms() + 2, percents)
+  var rng = random.new(seed)
+  forecast = outlook.forecast()
+  state.forecasts.put(winter, forecast)
+
+  // Each kind comes up to twice more than was forecast.
+  var nights =
+    forecast.all_kinds().flat_map(kind => List.filled(kind.count + rng.below(3), kind.id))
+  rng.shuffle(edit nights)
+  for night, kind in nights {
+    var routes = state.routes.all().keys(), with_minor_salt = Set<Text>()
+    rng.shuffle(edit routes)
+    for route in routes {
+      run = plan_run(state, NextRun { route, kind }, stamp)
+      orders = run.steps.map(step => step.planned)
+      for order in orders.filter(it => it.section.class is :minor and it.rate > 0) {
+        with_minor_salt.extend(roads.areas_crossed([order.section]))
+      }
+
+      for order in orders.filter(it => it.section.class is not :minor) {
+        if order.limited_by is some(area) { expect not with_minor_salt.has(area) }
+      }
+
+      state.runs.insert("{night} {route}", run)
+    }
+  }
+}
+
 test "salt that was kept for a main road, which another area has stopped, is freed as storms pass" {
   samples = [
     Sample { class: :main, width: 0.01, rate: 21.7, places: [(:a, 1), (:b, 1)], routes: [1] },
