@@ -43,7 +43,10 @@
   isn't counted. The supervisor puts both right with a new forecast.
 - A kind that a route has used up can still be run, on what the other runs don't need. That run counts
   once, and uses up no other kind. If there's too little, its hills share the area's shortage.
-- A hill or a main road that's on no route still has salt kept for `count` drives of each kind.
+- What's kept from that run's minor roads counts at least one run of its kind on every route, even one that
+  has already been out that night. A route that still has one left keeps back only what's forecast.
+- A hill or a main road that's on no route still has salt kept for `count` drives of each kind, and for no
+  more when a route runs a kind that it has used up.
 - Minor roads never get the last storm's worth of the hills' and main roads' salt, at their normal rates,
   even at a forecast of 0.
 

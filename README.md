@@ -114,6 +114,9 @@ their full rates, and never less than one storm's. Minor roads need nothing for 
 others they're all reduced in the same proportion, and one that crosses several areas follows the shortest
 of them. NOTES.md has the finer rules.
 
+When a route is planned for a kind of which it has none left, what's kept from its minor roads counts at least
+one run of that kind on every route. That changes neither the shares nor `kept_back_g` in an area's total.
+
 Each kind is counted off by each route's runs. So set the forecast again after adding a route, or after a
 night in which the routes weren't each run once.
 

@@ -5,7 +5,7 @@
 // run from before the forecast uses one up only if the forecast includes it.
 part demand_proofs
 
-import ./rationing { Budget, Grams }
+import ./rationing { Grams }
 import ./roads { Leg, Route, Section, Stretch }
 import ./state { Forecast, State, kinds_in }
 import ./units { Rate }
@@ -17,12 +17,6 @@ pub data Need { priority: Grams = 0, minor: Grams = 0, priority_per_storm: Grams
 // However the forecast runs down, minor roads never get the last storm's worth for the others.
 pub fn Need.kept_back(self) -> Grams { max(@priority, @priority_per_storm) }
 
-pub fn Need.budget(self, remaining: Int) -> Budget {
-  claim result.kept_back == max(@priority, @priority_per_storm)
-
-  Budget { remaining, priority_need: @priority, minor_need: @minor, kept_back: @kept_back() }
-}
-
 // How many times a section is driven. `to_come` has a number for each of the forecast's
 // `all_kinds`.
 pub data Drives { per_storm: Int, to_come: List<Int> }
@@ -32,11 +26,13 @@ pub fn Drives.on_no_route(kinds: [Kind]) -> Drives {
   Drives { per_storm: 1, to_come: kinds.map(kind => Int(kind.count)) }
 }
 
-// A run that's about to be made, and so counts even if its route has used up its kind.
 pub data NextRun { route: Text, kind: Text }
 
+// The runs that are about to be made, and so count even if their route has used up their kind.
+pub type Planning = nothing | run(NextRun) | every_route(kind: Text)
+
 // An area whose roads need nothing may be left out.
-pub fn by_area(state: State, forecast: Forecast, planning: NextRun? = none) -> Map<Text, Need> {
+pub fn by_area(state: State, forecast: Forecast, planning: Planning = :nothing) -> Map<Text, Need> {
   claim every area: Text {
     every field: Field {
       amount(result, area, field) == needed(state, forecast, planning, area, field)
@@ -70,7 +66,7 @@ pub fn by_area(state: State, forecast: Forecast, planning: NextRun? = none) -> M
 }
 
 // A section that's on no route is left out.
-pub fn count_drives(state: State, forecast: Forecast, planning: NextRun?) -> Map<Text, Drives> {
+pub fn count_drives(state: State, forecast: Forecast, planning: Planning) -> Map<Text, Drives> {
   claim every id: Text {
     result.has(id) == (drives_per_storm(state.routes.contents(), id) > 0)
   }
@@ -112,6 +108,12 @@ pub fn count_drives(state: State, forecast: Forecast, planning: NextRun?) -> Map
   driven
 }
 
+pub fn has_none_left(state: State, forecast: Forecast, route: Text, kind: Kind) -> Bool {
+  claim result == (runs_left(state, forecast, :nothing, route, kind) == 0)
+
+  runs_to_come(state, forecast, count_included(state, forecast), :nothing, route, kind) == 0
+}
+
 // Counts the forecast's included runs that aren't canceled, by route and kind.
 fn count_included(state: State, forecast: Forecast) -> Map<(Text, Text), Int> {
   claim are_counted(result, state, forecast.includes_runs)
@@ -134,7 +136,7 @@ fn runs_to_come(
   state: State,
   forecast: Forecast,
   included: Map<(Text, Text), Int>,
-  planning: NextRun?,
+  planning: Planning,
   route: Text,
   kind: Kind,
 ) -> Int {
@@ -144,7 +146,12 @@ fn runs_to_come(
 
   made = state.runs.count_by(it => it.weather_met, (forecast.id, route, kind.id))
     + (included.get((route, kind.id)) else 0)
-  is_next = planning is some(next) and next.route == route and next.kind == kind.id
+  is_next = match planning {
+    :nothing => false
+    :run(next) => next.route == route and next.kind == kind.id
+    :every_route(id) => id == kind.id
+  }
+
   max(kind.count - made, if is_next { 1 } else { 0 })
 }
 

@@ -19,7 +19,7 @@ pub spec fn amount(needs: Map<Text, Need>, area: Str, field: Field) -> Int {
 pub spec fn needed(
   state: State,
   forecast: Forecast,
-  planning: NextRun?,
+  planning: Planning,
   area: Str,
   field: Field,
 ) -> Int {
@@ -30,7 +30,7 @@ spec fn needed_on(
   sections: SpecMap<Text, Section>,
   state: State,
   forecast: Forecast,
-  planning: NextRun?,
+  planning: Planning,
   area: Str,
   field: Field,
 ) -> Int {
@@ -45,7 +45,7 @@ spec fn needed_by(
   section: Section,
   state: State,
   forecast: Forecast,
-  planning: NextRun?,
+  planning: Planning,
   area: Str,
   field: Field,
 ) -> Int {
@@ -105,7 +105,7 @@ pub spec fn stretch_grams(section: Section, stretch: Stretch, tenths: Int) -> In
 }
 
 // A section's drives to come, by kind. One that's on no route has each kind's whole count.
-pub spec fn drives_of(id: Str, state: State, forecast: Forecast, planning: NextRun?) -> [Int] {
+pub spec fn drives_of(id: Str, state: State, forecast: Forecast, planning: Planning) -> [Int] {
   claim result.size == kinds_in(forecast).size and are_counts(result)
 
   routes = state.routes.contents()
@@ -125,7 +125,7 @@ spec fn drives_to_come(
   routes: SpecMap<Text, Route>,
   state: State,
   forecast: Forecast,
-  planning: NextRun?,
+  planning: Planning,
   section: Str,
   kind: Kind,
 ) -> Int {
@@ -137,17 +137,18 @@ spec fn drives_to_come(
   )
 }
 
-// A route is run `count` times in each kind, and the run that's being planned always counts.
-spec fn runs_left(
+// A route is run `count` times in each kind, and a run that's being planned always counts.
+pub spec fn runs_left(
   state: State,
   forecast: Forecast,
-  planning: NextRun?,
+  planning: Planning,
   route: Text,
   kind: Kind,
 ) -> Int {
   made = state.runs.rows_with(it => it.weather_met, (forecast.id, route, kind.id)).size()
     + runs_among(forecast.includes_runs, state, route, kind.id)
-  is_next = planning?.route == route and planning?.kind == kind.id
+  is_next = (planning is :run(next) and next.route == route and next.kind == kind.id)
+    or (planning is :every_route(id) and id == kind.id)
   if made < kind.count { kind.count - made } else if is_next { 1 } else { 0 }
 }
 
@@ -206,7 +207,7 @@ pub spec fn Road.need(self, area: Str) -> Int {
 
 pub spec fn total_need(roads: [Road], area: Str) -> Int { roads.sum(road => road.need(area)) }
 
-pub spec fn priority_roads(state: State, forecast: Forecast, planning: NextRun?) -> [Road] {
+pub spec fn priority_roads(state: State, forecast: Forecast, planning: Planning) -> [Road] {
   opaque
 
   claim every road in result {
@@ -232,7 +233,7 @@ spec fn roads_among(
   entries: [MapEntry<Text, Section>],
   state: State,
   forecast: Forecast,
-  planning: NextRun?,
+  planning: Planning,
 ) -> [Road] {
   entries.filter(entry => entry.value.class.has_priority()).map(entry => Road {
     id: entry.key,
@@ -242,7 +243,7 @@ spec fn roads_among(
   })
 }
 
-pub proof fn roads_add_up(state: State, forecast: Forecast, planning: NextRun?) {
+pub proof fn roads_add_up(state: State, forecast: Forecast, planning: Planning) {
   claim every area: Text {
     total_need(priority_roads(state, forecast, planning), area)
       == 1000 * needed(state, forecast, planning, area, :priority)
@@ -260,11 +261,11 @@ pub proof fn planned_run_counts(
   require identical(state.routes.row(next.route), some(route))
   require kinds_in(forecast).get(k)?.id == next.kind
 
-  claim every road in priority_roads(state, forecast, next) {
+  claim every road in priority_roads(state, forecast, :run(next)) {
     (road.drives.get(k) else 0) >= legs_on(route.legs, road.id)
   }
 
-  take_route(state.routes.contents(), next.route, route, state, forecast, next)
+  take_route(state.routes.contents(), next.route, route, state, forecast, :run(next))
 }
 
 // ## Taking one row out of a sum
@@ -275,7 +276,7 @@ proof fn take_route(
   route: Route,
   state: State,
   forecast: Forecast,
-  planning: NextRun?,
+  planning: Planning,
 ) {
   require identical(routes.get(id), some(route))
 
@@ -299,7 +300,7 @@ proof fn take_section(
   section: Section,
   state: State,
   forecast: Forecast,
-  planning: NextRun?,
+  planning: Planning,
 ) {
   require identical(sections.get(id), some(section))
 

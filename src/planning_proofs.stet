@@ -16,12 +16,17 @@ proof fn run_fits(
   require kind.id == next.kind and kinds_in(forecast).has(kind)
   require sections.size == route.legs.size
     and every i, leg in route.legs { is_as_driven(sections[i], state, leg, kind.rate_percent) }
-  require settling.follows_rule(shortages, priority_roads(state, forecast, next), state, winter)
+  require settling.follows_rule(
+    shortages,
+    priority_roads(state, forecast, :run(next)),
+    state,
+    winter,
+  )
 
   claim every area: Text {
     settled_salt(sections, shortages, area) <= settling.salt_in(state, winter, area)
   } by {
-    mapped = priority_roads(state, forecast, next)
+    mapped = priority_roads(state, forecast, :run(next))
     k = kinds_in(forecast).find_where(it => it == kind) else 0
     demand.planned_run_counts(state, forecast, next, route, k)
     prove every road in mapped {

@@ -5,7 +5,7 @@
 // are still unsettled.
 part settling_proofs
 
-import ./demand { Need, NextRun, Road, amount, are_counts, needed, priority_roads, total_need }
+import ./demand { Need, Planning, Road, amount, are_counts, needed, priority_roads, total_need }
 import ./rationing {
   Share, Shortage, first_crossed, is_at_least, is_within_share, meters_above, scaled, settled_share,
 }
@@ -19,7 +19,7 @@ pub fn find_shortages(
   state: State,
   winter: Winter,
   forecast: Forecast,
-  planning: NextRun,
+  planning: Planning,
   needs: Map<Text, Need>,
 ) -> List<Shortage> {
   proved require every area: Text {

@@ -1,6 +1,7 @@
 // Plans runs on generated maps whose hills and main roads cross several areas.
 import random { Rng }
 import ./access { Stamp }
+import ./demand { NextRun }
 import ./plain_settling { PlainRoad, full_rate }
 import ./planning { plan_run }
 import ./roads { Class, Leg, Route, Section, Stretch }

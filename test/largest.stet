@@ -57,17 +57,18 @@ fn largest_report() -> Text {
   `{"passes":` + array_of(pass_count, _ => copy pass) + "}"
 }
 
-fn largest_forecast() -> Text {
+// The last kind's count is given.
+fn largest_forecast(last_count: Int, including: [Text]) -> Text {
   kinds = array_of(8, i => {
     json.object()
       .put("id", "kind-{i}")
-      .put("count", 1000)
+      .put("count", if i == 7 { last_count } else { 1000 })
       .put("rate_percent", 300 - i)
       .put("roads", "all")
       .finish()
   })
 
-  `{"storms":1000,"kinds":` + kinds + "}"
+  `{"storms":1000,"kinds":` + kinds + `,"includes_runs":` + json.encode(including) + "}"
 }
 
 fn main() {
@@ -95,10 +96,16 @@ fn main() {
   _ = timed("report", () => send(truck, "PUT", "/runs/{run}/report", report))
 
   // Every area is then short.
-  _ = send(supervisor, "PUT", "/forecast", largest_forecast())
+  _ = send(supervisor, "PUT", "/forecast", largest_forecast(1000, []))
   _ = timed(
     "plan with nine kinds",
     () => send(supervisor, "POST", "/runs", `{"route":"route-1","kind":"kind-7"}`),
+  )
+
+  _ = send(supervisor, "PUT", "/forecast", largest_forecast(0, [run]))
+  _ = timed(
+    "plan of a kind that isn't forecast",
+    () => send(supervisor, "POST", "/runs", `{"route":"route-2","kind":"kind-7"}`),
   )
 
   _ = exec.stop(server, :kill, 0s)
