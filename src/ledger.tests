@@ -85,7 +85,7 @@ pub data Ledger {
 }
 
 pub fn Ledger.allowance(self, area: Str, winter: Int) -> Int {
-  @allowances.last_where(it => it.0 == area and it.1 <= winter)?.2 else 0
+  @allowances.sorted_by(it => it.1).last_where(it => it.0 == area and it.1 <= winter)?.2 else 0
 }
 
 pub fn Ledger.remaining(self, area: Str, winter: Int) -> Int {

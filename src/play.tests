@@ -24,7 +24,7 @@ pub fn Play.new(take town: Town, seed: u32) -> Play {
 
 pub fn Play.take_a_step(edit self) {
   trip = @rng.below(@paths.size)
-  match @rng.below(40) {
+  match @rng.below(42) {
     0..=11 => @plan()
     12..=17 => @override(trip)
     18..=21 => @cancel(trip)
@@ -34,6 +34,7 @@ pub fn Play.take_a_step(edit self) {
     35 | 36 => @map_section(@pick(section_ids))
     37 => @map_route(@pick(route_ids))
     38 => @wait_for_next_winter()
+    39 | 40 => @set_next_allowance(@pick(area_ids))
     else => {
       kill()
       start([])
@@ -47,7 +48,7 @@ pub fn Play.take_a_step(edit self) {
 pub fn Play.compare_everything(self) {
   for index, path in @paths { @compare_run(index, @town.truck.get(path)) }
   for area in area_ids {
-    for winter in 2026..=@ledger.winter {
+    for winter in 2026..=@ledger.winter + 2 {
       @compare_total(area, winter)
       @compare_charges(area, winter)
     }
@@ -64,6 +65,17 @@ fn Play.set_allowance(edit self, area: Str) {
   grams = @ledger.allowance(area, winter) - @ledger.remaining(area, winter) + @rng.below(30_000)
   @town.set_allowance(area, grams)
   @ledger.allowances.push((area, winter, grams))
+}
+
+// It's sometimes the same as this winter's, and then has to outlast a change to that one.
+fn Play.set_next_allowance(edit self, area: Str) {
+  winter = @ledger.winter
+  grams = if @rng.below(3) == 0 { @ledger.allowance(area, winter) } else { @rng.below(30_000) }
+  paths = [winter - 1, winter].map(it => "/areas?winter={it}")
+  before = paths.map(path => @town.truck.get(path).body)
+  @town.set_allowance(area, grams, winter + 1)
+  @ledger.allowances.push((area, winter + 1, grams))
+  expect paths.map(path => @town.truck.get(path).body) == before
 }
 
 fn Play.map_section(edit self, id: Str) {

@@ -49,9 +49,10 @@ pub fn Town.logged_in_again(self) -> Town {
   }
 }
 
-pub fn Town.set_allowance(self, area: Str, grams: Int) {
+pub fn Town.set_allowance(self, area: Str, grams: Int, winter: Int? = none) {
   form = json.object().put("name", "Area {area}").put("allowance_g", grams).finish()
-  expect @engineer.put("/areas/{area}", form).status() == 200
+  query = winter.map(it => "?winter={it}") else ""
+  expect @engineer.put("/areas/{area}{query}", form).status() == 200
 }
 
 // Maps a section that's 5 m wide and by default gets 20 g/m², so a meter of it takes 100 g. Each
