@@ -21,12 +21,14 @@
     strengths.
 11. Every road that's to be salted gets some brine, and a road that's to be sanded or skipped gets none.
 12. A truck that gets 200 for a report is on record as the sender of the one that's charged.
+13. Saving next winter's allowance changes no figure of this winter or an earlier one.
 
 ## Other rules
 **Winters and allowances**
 - A winter runs from 1 July to 30 June, Finnish time. A run belongs to the winter in which it was planned.
-- An allowance applies from the current winter on, and unused salt doesn't carry over. Areas can't be
-  removed.
+- An allowance applies until a later winter has its own, and unused salt doesn't carry over. Next winter's can
+  be replaced, but not withdrawn. Areas can't be removed.
+- A save of an area refuses an empty `?winter=`, though a read takes that for this winter.
 - An area has no total for a winter before it was protected, unless a late override takes one of that
   winter's runs across it. Its allowance there is 0.
 - Areas can't overlap: a meter of road is above one area or none.

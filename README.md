@@ -69,6 +69,11 @@ A start that adds nobody disables and enables nobody. That's one with no name, a
 password that's refused, so check that the new admin can log in. If an older version left several admins
 working, they stay until you add another.
 
+## Next winter's allowance
+`PUT /areas/:id` takes `?winter=`, which may be this winter, the default, or the next. The allowance applies
+from that winter on, and the name changes at once. Saving this winter's leaves one that was saved for the next.
+Any other winter, or the next for a new area, gets 400.
+
 ## Kinds of weather
 A forecast's `storms` counts the kind `storm`, which is 100% on all roads. Its `kinds` lists up to 8 others:
 

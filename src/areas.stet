@@ -128,18 +128,33 @@ fn list_runs(
 
 data AreaForm is Json { name: Name, allowance_g: AllowanceGrams }
 
-// The allowance applies from this winter on. Earlier winters keep the ones that they had.
-fn save(engineer: Engineer, request: Request, id: Str, form: AreaForm) -> Response {
+// An empty winter is refused, or a form with it left blank would replace this winter's allowance.
+data FromWinter { winter: Winter? }
+FromWinter is http.Query { null_is_none = false }
+
+// The allowance applies from this winter or the next. Earlier winters keep the ones that they had.
+fn save(
+  engineer: Engineer,
+  request: Request,
+  id: Str,
+  wanted: FromWinter,
+  form: AreaForm,
+) -> Response {
   api.check_id(id)
   database.write(request, engineer.caller, (state, tx) => {
-    winter = units.winter_at(tx.now)
-    var allowances = List<Allowance>()
-    if state.areas.get(id) is some(area) {
-      allowances = area.allowances.filter(allowance => allowance.winter != winter)
+    this_winter = units.winter_at(tx.now)
+    winter = wanted.winter else this_winter
+    is_next = winter == this_winter + 1 and state.areas.has(id)
+    if winter != this_winter and not is_next {
+      fail api.bad_field(
+        "winter",
+        "must be {this_winter}, or the next for an area that's already protected",
+      )
     }
 
-    allowances.push(Allowance { winter, grams: form.allowance_g })
-    state.areas.put(id, Area { name: form.name, allowances })
+    var area = Area { name: form.name, allowances: state.areas.get(id)?.allowances else [] }
+    area.set_allowance(Allowance { winter, grams: form.allowance_g })
+    state.areas.put(id, area)
     http.json_of(200, form)
   })
 }

@@ -1437,6 +1437,7 @@ test "once memory is short, new runs and reports are refused, but not a retry of
 fn set_up_staff(name: Str) -> Customer {
   town = Town("{name}-")
   town.map_harju(allowance: 50_000, storms: 2)
+  town.set_allowance("harju", 40_000, winter: 2027)
   town.map_section("spare", "main", [(10, "harju")])
   town.map_route("spare", ["hill"])
   run = path_of(town.plan("both"))

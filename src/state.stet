@@ -29,6 +29,43 @@ pub fn Area.allowance_in(self, winter: Winter) -> Int? {
     .max_by(allowance => allowance.winter)?.grams
 }
 
+pub fn Area.set_allowance(edit self, given: Allowance) {
+  claim @allowance_in(given.winter) == given.grams
+  claim every earlier: Winter {
+    if earlier < given.winter { @allowance_in(earlier) == (old self).allowance_in(earlier) }
+  }
+
+  claim every other: Allowance {
+    if other.winter != given.winter { @allowances.has(other) == (old @allowances).has(other) }
+  }
+
+  @allowances.retain(other => other.winter != given.winter)
+  @allowances.push(given)
+  prove every earlier: Winter {
+    if earlier < given.winter {
+      identical(
+        @allowances.filter(it => it.winter <= earlier),
+        (old @allowances).filter(it => it.winter <= earlier),
+      )
+    }
+  } by {
+    earlier_ones_stay(old @allowances, given.winter, earlier)
+  }
+}
+
+proof fn earlier_ones_stay(allowances: [Allowance], replaced: Winter, earlier: Winter) {
+  claim if earlier < replaced {
+    identical(
+      allowances.filter(it => it.winter != replaced).filter(it => it.winter <= earlier),
+      allowances.filter(it => it.winter <= earlier),
+    )
+  }
+
+  if allowances.size > 0 {
+    earlier_ones_stay(allowances[..allowances.size - 1], replaced, earlier)
+  }
+}
+
 pub type IncludedRuns = List<Text>
   where it.size <= 200 and it.all(id => it.count(other => other == id) == 1),
     "must be the ids of up to 200 runs, each listed once"
