@@ -4,11 +4,12 @@ import json
 import settings
 import web
 
-pub fn start(memory: Setting? = none) -> exec.Child {
+pub fn start(memory: Setting? = none, folder: Setting = "data") -> exec.Child {
   program = settings.program("PROGRAM") else panic("PROGRAM isn't set")
   var variables: List<exec.EnvVar> = [
     exec.EnvVar { name: "ADMIN_NAME", value: "admin" },
     exec.EnvVar { name: "ADMIN_PASSWORD", value: "a long password" },
+    exec.EnvVar { name: "DATA", value: folder },
   ]
   if memory is some(limit) {
     variables.push(exec.EnvVar { name: "STET_MEMORY", value: limit })
@@ -36,6 +37,18 @@ pub fn hire(admin: web.Client, role: Str) -> web.Client {
 
 pub fn send(client: web.Client, method: Str, path: Url, body: Str) -> json.Doc {
   client.request(path, web.Request { method, body: :bytes("application/json", body.bytes) }).json()
+}
+
+// Sends a write with an Idempotency-Key, and returns its status.
+pub fn send_with_key(client: web.Client, method: Str, path: Url, body: Str, key: Str) -> Int {
+  request = web.Request {
+    method,
+    headers: [("idempotency-key", key)],
+    body: :bytes("application/json", body.bytes),
+  }
+
+  :response(response) = client.send(path, request) else panic("the server didn't respond")
+  response.status
 }
 
 pub fn array_of(count: Int, item: fn(Int) -> Text) -> Text {
