@@ -1433,6 +1433,53 @@ test "once memory is short, new runs and reports are refused, but not a retry of
   })
 }
 
+type Write = area | next_winter | section | route | forecast | override | cancel | report
+
+// Each write has two forms, so that one may or may not change what's stored.
+fn send_form(town: Town, run: Str, write: Write, is_second: Bool) {
+  n = if is_second { 2 } else { 1 }
+  match write {
+    :area => town.set_allowance("harju", n)
+    :next_winter => town.set_allowance("harju", 10 * n, winter: 2027)
+    :section => town.map_section("hill", "hill", [(100 * n, "harju")])
+    :route => town.map_route("both", ["lane", "hill"][..n])
+    :forecast => town.expect_storms(n)
+    :override => _ = town.override(run, "lane", "Ice", rate: n)
+    :cancel => _ = town.supervisor.post("{run}/cancel", "")
+    :report => _ = town.supervisor.put("{run}/report", dry_salt([(0, 400, n)]))
+  }
+}
+
+test "a write stores its key if it changes something, and otherwise stores nothing" (
+  writes: [(Write, Bool); 8],
+) {
+  set_time_limit(5m)
+  with_town(town => {
+    town.map_harju(allowance: 90_000, storms: 3)
+    run = path_of(town.plan("both"))
+    paths: List<Text> = [
+      "/areas/harju",
+      "/areas/harju?winter=2027",
+      "/sections/hill",
+      "/routes/both",
+      "/forecast",
+      run,
+    ]
+    for index, (write, is_second) in writes.flat_map(it => List.filled(2, it)) {
+      wait(1s)  // so that a forecast's `set_at` shows that it's new
+      before = paths.map(path => town.truck.get(path).body)
+      engineer = town.engineer.with_header("idempotency-key", "{index}")
+      supervisor = town.supervisor.with_header("idempotency-key", "{index}")
+      send_form(Town { ..town, engineer, supervisor }, run, write, is_second)
+
+      // Another request with a stored key gets 409.
+      probes = [engineer.delete("/routes/none"), supervisor.post("/runs/none/cancel", "")]
+      is_changed = paths.map(path => town.truck.get(path).body) != before
+      expect probes.map(it => it.status()).sorted() == [404, if is_changed { 409 } else { 404 }]
+    }
+  })
+}
+
 // Everyone works for one municipality, so what's kept apart here is the roles.
 fn set_up_staff(name: Str) -> Customer {
   town = Town("{name}-")

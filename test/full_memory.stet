@@ -3,7 +3,7 @@
 import exec
 import json
 import web
-import ./built_server { array_of, hire, log_in, send, start }
+import ./built_server { array_of, hire, log_in, send, send_with_key, start }
 
 const override_count = 20
 const trucks_out = 200
@@ -34,8 +34,12 @@ fn plan(supervisor: web.Client, route: Str) -> Text {
 fn is_saved(client: web.Client, method: Str, path: Url, body: Str) -> Bool {
   request = web.Request { method, body: :bytes("application/json", body.bytes), status_only: true }
   :response(response) = client.send(path, request) else panic("the server didn't respond")
-  if response.status is not 200 | 201 | 507 { panic("a write got an unexpected status") }
-  response.status != 507
+  had_room(response.status)
+}
+
+fn had_room(status: Int) -> Bool {
+  if status is not 200 | 201 | 507 { panic("a write got an unexpected status") }
+  status != 507
 }
 
 fn repeat_until_full(write: fn(Int) -> Bool) {
@@ -61,11 +65,22 @@ fn main() {
   largest_run = plan(supervisor, "long")
   runs_out = List.filled_by(trucks_out, _ => plan(supervisor, "short"))
 
-  // New runs and the map have to leave room for the trucks that are out to report.
+  // New runs, the map and forecasts have to leave room for the trucks that are out to report.
   repeat_until_full(_ => is_saved(supervisor, "POST", "/runs", `{"route":"long"}`))
   repeat_until_full(_ => is_saved(supervisor, "POST", "/runs", `{"route":"short"}`))
   repeat_until_full(i => is_saved(engineer, "PUT", "/sections/{i}", largest_section()))
   repeat_until_full(i => is_saved(engineer, "PUT", "/routes/{i}", route_of(500)))
+
+  // These replace a row, so it's their keys that take the memory.
+  repeat_until_full(i => {
+    area = json.object().put("name", "🧂".repeat(200)).put("allowance_g", i).finish()
+    had_room(send_with_key(engineer, "PUT", "/areas/lahde", area, "{i}"))
+  })
+
+  repeat_until_full(
+    i => had_room(send_with_key(supervisor, "PUT", "/forecast", `{"storms":1}`, "{i}"))
+  )
+
   for run in runs_out { _ = send(truck, "PUT", "/runs/{run}/report", report_of(500)) }
   if truck.get("/areas/harju").json().at("spread_g").int() != trucks_out * 50_000 {
     panic("a report isn't charged")
