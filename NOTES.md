@@ -1,5 +1,11 @@
 # Notes
 
+## Open questions
+**Should a cancellation with a key be refused once the memory is too full for new runs?** It isn't now, since
+a run that can't be canceled goes on holding its salt. But each run's first cancellation stores its key, in the
+room that's kept for reports and overrides. With 128 MB full of open runs of 10 legs, canceling about 13,000 of
+them in a day, each with a key, uses all of that room. Canceling them without keys stores none.
+
 ## What must always hold
 1. A run's salt is divided among areas without gaining or losing a gram, and each area pays only for
    what was spread above it.
@@ -22,6 +28,8 @@
 11. Every road that's to be salted gets some brine, and a road that's to be sanded or skipped gets none.
 12. A truck that gets 200 for a report is on record as the sender of the one that's charged.
 13. Saving next winter's allowance changes no figure of this winter or an earlier one.
+14. Repeating a report, cancellation, forecast or save of the map never uses the room that's kept for reports
+    and overrides.
 
 ## Other rules
 **Winters and allowances**
@@ -100,9 +108,9 @@
 
 **Accounts and sizes**
 - The admin comes from the settings, and only manages accounts. A login lasts 30 days.
-- As memory fills, new runs and saves of sections and routes get 507 first, 20 MiB short of 70% of the
-  limit. Reports follow 12 MiB later. Overrides go on until they've used up the rest, which at 128 MB
-  takes about 200 of the very largest.
+- As memory fills, new runs, forecasts and saves of areas, sections and routes get 507 first, 20 MiB short of
+  70% of the limit, even a save that would change nothing. New reports follow 12 MiB later. Overrides go on
+  until they've used up the rest, which at 128 MB takes about 200 of the very largest.
 - The map holds 500 areas, 20,000 sections of 20 stretches, and 200 routes of 500 legs. A section can't
   be removed while a route uses it. A report has up to 5,000 passes, and a request up to 1 MiB.
 - A width is up to 30 m, in centimeters. A rate is up to 1,000 g/m², and it and a strength have one

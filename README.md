@@ -169,9 +169,24 @@ pages: pass its `next` as `?from=`. Send an `Idempotency-Key` header to retry a 
 first reply wasn't kept, the retry gets 409 `already_done`. An error has an `error` code, a `message`,
 and the `field` if one is at fault.
 
-A key takes 300 to 500 bytes of memory for a day, even one that's sent to /logout or /password. An account
-may send 100,000 in a day, and then gets 429. So each account can take about 50 MB that way, which can
-stop planning on a small server until the keys expire.
+A key is kept in memory for a day, along with its reply. Replies of up to 1 MiB are kept, or of up to 2,000
+bytes once the memory is half full. These were measured:
+
+| The reply | Its size | Memory for each key | For 100,000 keys |
+|-|-|-|-|
+| A forecast with just storms | 100 bytes | 0.4 KB | 40 MB |
+| A forecast with 8 kinds and the longest ids | 1 KB | 1.8 KB | 180 MB |
+| A route of 48 legs, which is about as long as a run of 10 | 1.9 KB | 2.6 KB | 260 MB |
+| A route of 500 legs | 20 KB | 22 KB | 2.2 GB |
+
+An account may store 100,000 keys in a day, and then gets 429 for a new one, even on an override. So one
+account's keys can stop planning on a small server until they expire. Forecasts and saves of the map get 507
+when new runs do, which leaves room for reports and overrides. The keys of cancellations, removals and the
+routes for accounts are stored even then.
+
+A report, a cancellation or a save of an area, section or route stores nothing if it changes nothing. Its key
+stays unused, so a retry runs afresh, and can undo a change that was made in between. Every forecast is a
+change, since it starts the counts again.
 
 ## What's proved, and what isn't
 The proofs cover calls that return, so they don't rule out a crash, and they take the store's word for
@@ -247,8 +262,8 @@ again; and the map is within its quota.
   salted a minor road, and after a cut its minor roads get only what the hills couldn't use.
 - That the server as a whole accepts an override, even when its memory is too full for runs and reports.
   NOTES.md says where that stops. On a disk that takes nothing, it's refused and can be sent again.
-- That trucks can still report once it's too full for new runs, and that a truck's repeated report doesn't
-  fill it. A supervisor's repeats can, as REVIEWS.md shows.
+- That trucks can still report once it's too full for new runs, and that repeating a report, cancellation,
+  forecast or save of the map doesn't use the room that's kept for reports and overrides.
 - That only the latest admin can act, after any restarts, and after a crash while one is being added.
 - Which winter a date is in; which forecasts are refused; accounts; the largest map and forecast; and
   that crashes, races and retries lose or repeat nothing.

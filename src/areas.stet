@@ -7,6 +7,7 @@ import server/verbs { Verbs }
 import ./access { Engineer }
 import ./api { Listed, Paging }
 import ./demand { Need }
+import ./memory
 import ./overrides { OverrideView }
 import ./rationing { Grams }
 import ./state { Allowance, Area, database, State }
@@ -141,6 +142,7 @@ fn save(
   form: AreaForm,
 ) -> Response {
   api.check_id(id)
+  room = memory.room_for_planning()
   database.write(request, engineer.caller, (state, tx) => {
     this_winter = units.winter_at(tx.now)
     winter = wanted.winter else this_winter
@@ -152,8 +154,12 @@ fn save(
       )
     }
 
-    var area = Area { name: form.name, allowances: state.areas.get(id)?.allowances else [] }
-    area.set_allowance(Allowance { winter, grams: form.allowance_g })
+    room.check()
+    var area = state.areas.get(id) else Area { name: form.name, allowances: [] }
+    allowance = Allowance { winter, grams: form.allowance_g }
+    if area.name == form.name and area.allowances.has(allowance) { memory.store_nothing(edit tx) }
+    area.name = form.name
+    area.set_allowance(allowance)
     state.areas.put(id, area)
     http.json_of(200, form)
   })

@@ -5,6 +5,7 @@ import server/http { Request, Response, SignedIn }
 import server/verbs { Verbs }
 import ./access { Supervisor }
 import ./api
+import ./memory
 import ./state { database, Forecast, IncludedRuns }
 import ./units { Count, Winter }
 import ./weather { Kind, OtherKinds }
@@ -44,6 +45,7 @@ data ForecastForm is Json {
 }
 
 fn save(supervisor: Supervisor, request: Request, form: ForecastForm) -> Response {
+  room = memory.room_for_planning()
   database.write(request, supervisor.caller, (state, tx) => {
     winter = units.winter_at(tx.now)
     for index, id in form.includes_runs {
@@ -52,6 +54,7 @@ fn save(supervisor: Supervisor, request: Request, form: ForecastForm) -> Respons
       }
     }
 
+    room.check()
     forecast = Forecast {
       id: tx.new_id(),
       storms: form.storms,

@@ -3,6 +3,7 @@
 // at 70%, less the bytes that are kept here.
 import error
 import server/config
+import server/saved_state { Tx }
 
 // An override on the largest run works in about 6 MB.
 const bytes_kept_for_overrides = 8 << 20
@@ -18,7 +19,7 @@ pub fn room_for_reports() -> Room {
   Room { is_left: config.has_memory_for_growth(bytes_kept_for_overrides) }
 }
 
-pub fn room_for_runs_and_map() -> Room {
+pub fn room_for_planning() -> Room {
   Room { is_left: config.has_memory_for_growth(bytes_kept_for_overrides + bytes_kept_for_reports) }
 }
 
@@ -27,3 +28,7 @@ pub fn Room.check(self) {
     fail error.new(507, "the memory is nearly full, so raise STET_MEMORY", code: "memory")
   }
 }
+
+// A write that changes nothing calls this. Otherwise its key and its reply would be kept for a day,
+// and a client that's stuck in a loop would fill the memory.
+pub fn store_nothing(edit tx: Tx) { tx.rollback() }

@@ -36,13 +36,8 @@ fn save(reporter: Reporter, request: Request, id: Str, form: ReportForm) -> Resp
   room = memory.room_for_reports()
   database.write(request, reporter.caller, (state, tx) => {
     report = Report { passes: form.passes, sent: access.stamp(tx) }
-    if record(edit state, id, report, spread, reporter.may_correct()) {
-      room.check()
-    } else if not reporter.may_correct() {
-      // Otherwise the reply is stored under each new idempotency key, until the memory is full.
-      tx.rollback()
-    }
-
+    is_new = record(edit state, id, report, spread, reporter.may_correct())
+    if is_new { room.check() } else { memory.store_nothing(edit tx) }
     http.json_of(200, error.found(state.runs.read(id, run => runs.view(id, run))))
   })
 }

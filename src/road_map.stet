@@ -39,8 +39,8 @@ fn show_section(_: SignedIn<Text>, request: Request, id: Str) -> Section {
 
 fn save_section(engineer: Engineer, request: Request, id: Str, section: Section) -> Response {
   api.check_id(id)
-  room = memory.room_for_runs_and_map()
-  database.write(request, engineer.caller, (state, _) => {
+  room = memory.room_for_planning()
+  database.write(request, engineer.caller, (state, tx) => {
     for index, stretch in section.stretches {
       if stretch.area is some(area) and not state.areas.has(area) {
         fail api.bad_field("stretches[{index}].area", "isn't a known area")
@@ -48,6 +48,7 @@ fn save_section(engineer: Engineer, request: Request, id: Str, section: Section)
     }
 
     room.check()
+    if state.sections.get(id) == section { memory.store_nothing(edit tx) }
     state.sections.put(id, section)
     http.json_of(200, section)
   })
@@ -75,8 +76,8 @@ fn show_route(_: SignedIn<Text>, request: Request, id: Str) -> Route {
 
 fn save_route(engineer: Engineer, request: Request, id: Str, route: Route) -> Response {
   api.check_id(id)
-  room = memory.room_for_runs_and_map()
-  database.write(request, engineer.caller, (state, _) => {
+  room = memory.room_for_planning()
+  database.write(request, engineer.caller, (state, tx) => {
     for index, leg in route.legs {
       if not state.sections.has(leg.section) {
         fail api.bad_field("legs[{index}].section", "isn't a known section")
@@ -84,6 +85,7 @@ fn save_route(engineer: Engineer, request: Request, id: Str, route: Route) -> Re
     }
 
     room.check()
+    if state.routes.get(id) == route { memory.store_nothing(edit tx) }
     state.routes.put(id, route)
     http.json_of(200, route)
   })

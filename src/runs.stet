@@ -118,7 +118,7 @@ data RunForm is Json { route: Text, kind: Text = storm_id }
 
 // Planning and saving are one change, so two runs can't be given the same salt.
 fn plan(supervisor: Supervisor, request: Request, form: RunForm) -> Response {
-  room = memory.room_for_runs_and_map()
+  room = memory.room_for_planning()
   database.write(request, supervisor.caller, (state, tx) => {
     room.check()
     id = tx.new_id()
@@ -162,12 +162,13 @@ fn show(_: SignedIn<Text>, request: Request, id: Str, tank: Tank) -> RunView {
 }
 
 fn cancel(supervisor: Supervisor, request: Request, id: Str) -> Response {
-  database.write(request, supervisor.caller, (state, _) => {
+  database.write(request, supervisor.caller, (state, tx) => {
     var run = error.found(state.runs.get(id))
     if run.is_reported {
       fail error.conflict("This run has been made.", "already_reported")
     }
 
+    if run.status() is :canceled { memory.store_nothing(edit tx) }
     run.is_canceled = true
     run.overrides.clear()
     state.runs.put(id, run)
