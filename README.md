@@ -203,12 +203,16 @@ caller's role, a bad field, or a lack of memory or disk.
   meter than was ordered.
 - The same goes if those passes have the instructions' widths and brine rates, at any strengths, as long as
   no override is in force on the run.
+- The code that records one accepts a truck's only if the run's latest report then has those passes, and that
+  truck as its sender. It accepts every first report, its sender's repeats, and all of a supervisor's. A retry
+  under a used key doesn't reach that code, so its answer is only tested.
 
 **Proved of a new run,** for any stored map, forecast and earlier runs:
 - Planning refuses only an unknown route, a winter with no forecast or a kind that the forecast lacks.
   The run follows the map, and has its kind's full rates and roads.
 - It holds no more salt than each area has remaining, and its minor roads get none of what's kept
-  back. The needs and what's kept back are those that NOTES.md describes.
+  back. The needs and what's kept back are as described above and in NOTES.md. So they allow for the runs that
+  the forecast lists, and what's kept back has a run on every route if this one has used up its kind.
 - Its hills and main roads get the rates, and the `limited_by`, that the four steps above give.
 - A hill or a main road loses salt only if one of its areas is short. It gets at least what it would if
   that area cut all of them in the same proportion, and every minor road of that run above that area
@@ -236,9 +240,13 @@ override in force. Otherwise it's `sand` at 0, `reduce` below the full rate, and
 held salt and its saved charge count once in each area that it crosses, in its own winter. Adding them up is
 only tested, and so is that the saved charge is that of the run's latest report.
 
+**Proved of setting an allowance:** its winter gets that amount, every earlier winter keeps its own, and one
+that was saved for a later winter stays. Which winter a request sets is only tested.
+
 **Proved for every route,** and also checked on every write:
 - Areas, runs, reports and overrides are never removed.
 - A run keeps its winter, its weather and its plan. Only a report changes its charge or marks it as reported.
+- A forecast can only be saved if the runs that it lists are of its own winter.
 - An override that's put in force is also recorded, and a newly recorded one is in force, with the same rate
   and reason.
 - A section can only be saved if its areas are on the map, and a gritting route only if its sections are.
@@ -250,14 +258,17 @@ again; and the map is within its quota.
 
 **Only tested:**
 - That the server agrees with a plain model, through plans, overrides, cancellations, reports, corrections,
-  new forecasts, changes to the map, restarts and a change of winter, in mixed weather and with brine of any
-  strength.
+  new forecasts, changes to the map, next winter's allowances, restarts and a change of winter, in mixed weather
+  and with brine of any strength.
 - Which strengths are refused, and that several trucks can read one run at once. The compiler checks that
   a read saves nothing.
 - That the four steps come to an end, and that an area cuts a hill or a main road only if the settled rates
   would use all of its salt, apart from rounding.
 - That an area with enough for its hills and main roads never cuts them in a whole winter that goes as
-  forecast and ordered, in whatever order the kinds come.
+  forecast and ordered, in whatever order the kinds come, even if the forecast is saved during a storm with
+  that storm's runs listed.
+- That on a night when every route is run once, in a winter of such nights, an area that has salted a minor road
+  cuts no hill, whether or not the weather was forecast.
 - The order of cuts across a whole winter that goes as forecast: an area never cuts a hill after it has
   salted a minor road, and after a cut its minor roads get only what the hills couldn't use.
 - That the server as a whole accepts an override, even when its memory is too full for runs and reports.
