@@ -1121,13 +1121,26 @@ test "whoever reports, a truck gets 200 just if it's on record for what's charge
     map_two_routes(town, harju: 1_000_000)
     run = path_of(town.plan("north"))
     senders = [town.truck, town.hire("second", "truck"), town.supervisor]
+    var supervisor_keys = Set<Int>()  // those of its reports that were saved
     for sending in sendings {
       rate = if sending.is_heavy { 40 } else { 20 }
       plain = senders[Int(sending.by)]
       sender = if sending.has_key { plain.with_header("idempotency-key", "{rate}") } else { plain }
+      before = town.total("harju", "spread_g")
       reply = sender.put("{run}/report", dry_salt([(0, 300, rate)]))
 
-      is_charged = town.total("harju", "spread_g") == rate * 1500
+      charged = town.total("harju", "spread_g")
+      if sending.by is :supervisor and sending.has_key {
+        // A supervisor's retry gets its first reply, and doesn't undo a later correction.
+        if supervisor_keys.has(rate) {
+          expect reply.status() == 200 and charged == before
+          continue
+        }
+
+        if charged != before { supervisor_keys.add(rate) }
+      }
+
+      is_charged = charged == rate * 1500
       is_on_record = town.truck.get("{run}/reports").text_at("items.0.sent_by") == sender.name
       if sending.by is :supervisor or (is_charged and is_on_record) {
         expect reply.status() == 200 and is_charged
