@@ -1,11 +1,5 @@
 # Notes
 
-## Open questions
-**Should a cancellation with a key be refused once the memory is too full for new runs?** It isn't now, since
-a run that can't be canceled goes on holding its salt. But each run's first cancellation stores its key, in the
-room that's kept for reports and overrides. With 128 MB full of open runs of 10 legs, canceling about 13,000 of
-them in a day, each with a key, uses all of that room. Canceling them without keys stores none.
-
 ## What must always hold
 1. A run's salt is divided among areas without gaining or losing a gram, and each area pays only for
    what was spread above it.
@@ -110,7 +104,12 @@ them in a day, each with a key, uses all of that room. Canceling them without ke
 - The admin comes from the settings, and only manages accounts. A login lasts 30 days.
 - As memory fills, new runs, forecasts and saves of areas, sections and routes get 507 first, 20 MiB short of
   70% of the limit, even a save that would change nothing. New reports follow 12 MiB later. Overrides go on
-  until they've used up the rest, which at 128 MB takes about 200 of the very largest.
+  until they've used up the rest, and then get 503 or 507.
+- With 128 MB full of runs of 200 legs, about 85 overrides with reasons of 40,000 bytes fit on different sections
+  of one run. The fewest that were measured is 33, on the largest run, with reports stopped too.
+- A cancellation doesn't stop when new runs do, and each run's first one stores its key in the room that's kept
+  for reports and overrides. With 128 MB full of open runs of 10 legs, about 13,000 in a day use all of that room.
+  Canceling without keys stores none.
 - The map holds 500 areas, 20,000 sections of 20 stretches, and 200 routes of 500 legs. A section can't
   be removed while a route uses it. A report has up to 5,000 passes, and a request up to 1 MiB.
 - A width is up to 30 m, in centimeters. A rate is up to 1,000 g/m², and it and a strength have one
