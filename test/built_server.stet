@@ -3,6 +3,7 @@ import exec
 import json
 import settings
 import web
+import ./bodies { run_of }
 
 pub fn start(memory: Setting? = none, folder: Setting = "data") -> exec.Child {
   program = settings.program("PROGRAM") else panic("PROGRAM isn't set")
@@ -29,10 +30,22 @@ pub fn log_in(name: Str) -> web.Client {
   web.Client { site: web.site(url), auth: web.bearer_from_secret(copy token, url) }
 }
 
-pub fn hire(admin: web.Client, role: Str) -> web.Client {
+fn hire(admin: web.Client, role: Str) -> web.Client {
   form = json.object().put("name", role).put("password", "a long password").put("role", role)
   _ = send(admin, "POST", "/accounts", form.finish())
   log_in(role)
+}
+
+pub data Staff { engineer: web.Client, supervisor: web.Client, truck: web.Client }
+
+// Gives a fresh server one account in each role, and logs them in.
+pub fn hire_staff() -> Staff {
+  admin = log_in("admin")
+  Staff {
+    engineer: hire(admin, "engineer"),
+    supervisor: hire(admin, "supervisor"),
+    truck: hire(admin, "truck"),
+  }
 }
 
 pub fn send(client: web.Client, method: Str, path: Url, body: Str) -> json.Doc {
@@ -51,6 +64,7 @@ pub fn send_with_key(client: web.Client, method: Str, path: Url, body: Str, key:
   response.status
 }
 
-pub fn array_of(count: Int, item: fn(Int) -> Text) -> Text {
-  "[{List.filled_by(count, i => item(i)).join(",")}]"
+// Returns the new run's id.
+pub fn plan(supervisor: web.Client, route: Str, kind: Str? = none) -> Text {
+  send(supervisor, "POST", "/runs", run_of(route, kind)).at("id").text()
 }

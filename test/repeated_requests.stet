@@ -1,37 +1,29 @@
 // Checks that a client that's stuck in a loop, and sends a new key each time, can't use up the
 // memory that's kept for reports and overrides. Each kind of request gets a fresh server.
 import exec
-import json
 import tasks
 import web
-import ./built_server { array_of, hire, log_in, send, send_with_key, start }
+import ./bodies {
+  Pass, area_of, forecast_of, kind_of, override_of, report_of, route_of, run_of, section_of,
+}
+import ./built_server { Staff, hire_staff, plan, send, send_with_key, start }
 
-type Repeated = report | cancellation | area | forecast
-
-fn section_of(class: Str, length: Int) -> Text {
-  `{"name":"Road","width_m":5,"rate_g_m2":20,`
-    + "\"class\":\"{class}\",\"stretches\":[\{\"length_m\":{length},\"area\":\"harju\"}]}"
+// `laps` is the legs of the run that's reported or canceled. At 14, a report's reply is just under
+// 2,000 bytes, which the store would keep even with its memory half full.
+table Repeated      | times: Size | laps: Size {
+  truck_report      | 40_000      | 14
+  supervisor_report | 50_000      | 10
+  cancellation      | 50_000      | 10
+  area              | 75_000      | 10
+  forecast          | 75_000      | 10
 }
 
-fn route_of(sections: [Str]) -> Text {
-  legs = array_of(sections.size, i => json.object().put("section", sections[i]).finish())
-  `{"name":"Route","legs":` + legs + "}"
-}
+const allowance = 1_000_000_000
 
-fn report_of(length: Int) -> Text {
-  `{"passes":[{"from_m":0,"width_m":5,"rate_g_m2":20,"strength_percent":100,"to_m":` + "{length}}]}"
-}
-
-fn area_of(name: Str) -> Text {
-  json.object().put("name", name).put("allowance_g", 1_000_000_000).finish()
-}
+fn report_up_to(to_m: Int) -> Text { report_of([Pass { from_m: 0, to_m }]) }
 
 fn longest_forecast() -> Text {
-  kinds = array_of(8, i => {
-    `{"count":1,"rate_percent":100,"roads":"all","id":` + json.quote("{i}".repeat(64)) + "}"
-  })
-
-  `{"storms":2,"kinds":` + kinds + "}"
+  forecast_of(2, List.filled_by(8, i => kind_of("{i}".repeat(64), 1, 100, "all")))
 }
 
 // Returns each status that it gets, in order of size.
@@ -42,23 +34,24 @@ fn repeat(times: Size, client: web.Client, method: Str, path: Url, body: Str) ->
 
 fn check_room_after(repeated: Repeated, folder: Setting) {
   server = start(memory: "128M", folder)
-  admin = log_in("admin")
-  (engineer, supervisor, truck) =
-    (hire(admin, "engineer"), hire(admin, "supervisor"), hire(admin, "truck"))
-  _ = send(engineer, "PUT", "/areas/harju", area_of("Harju"))
-  _ = send(engineer, "PUT", "/sections/lane", section_of("minor", 200))
-  _ = send(engineer, "PUT", "/sections/hill", section_of("hill", 100))
+  Staff { engineer, supervisor, truck } = hire_staff()
+  _ = send(engineer, "PUT", "/areas/harju", area_of("Harju", allowance))
+  _ = send(engineer, "PUT", "/sections/lane", section_of("minor", [(200, "harju")]))
+  _ = send(engineer, "PUT", "/sections/hill", section_of("hill", [(100, "harju")]))
   _ = send(engineer, "PUT", "/routes/north", route_of(["lane", "hill"]))
-  _ = send(engineer, "PUT", "/routes/laps", route_of(["hill"; 10]))
-  _ = send(supervisor, "PUT", "/forecast", `{"storms":2}`)
-  north = send(supervisor, "POST", "/runs", `{"route":"north"}`).at("id").text()
-  laps = send(supervisor, "POST", "/runs", `{"route":"laps"}`).at("id").text()
+  _ = send(engineer, "PUT", "/routes/laps", route_of(List<Str>.filled(repeated.laps, "hill")))
+  _ = send(supervisor, "PUT", "/forecast", forecast_of(storms: 2))
+  north = plan(supervisor, "north")
+  laps = plan(supervisor, "laps")
 
+  times = repeated.times
   statuses = match repeated {
-    :report => repeat(50_000, supervisor, "PUT", "/runs/{laps}/report", report_of(1000))
-    :cancellation => repeat(50_000, supervisor, "POST", "/runs/{laps}/cancel", "")
-    :area => repeat(75_000, engineer, "PUT", "/areas/harju", area_of("🧂".repeat(200)))
-    :forecast => repeat(75_000, supervisor, "PUT", "/forecast", longest_forecast())
+    :truck_report => repeat(times, truck, "PUT", "/runs/{laps}/report", report_of([]))
+    :supervisor_report =>
+      repeat(times, supervisor, "PUT", "/runs/{laps}/report", report_up_to(1000))
+    :cancellation => repeat(times, supervisor, "POST", "/runs/{laps}/cancel", "")
+    :area => repeat(times, engineer, "PUT", "/areas/harju", area_of("🧂".repeat(200), allowance))
+    :forecast => repeat(times, supervisor, "PUT", "/forecast", longest_forecast())
   }
 
   // Each forecast is a change, so forecasts may use up the room for new runs.
@@ -66,11 +59,11 @@ fn check_room_after(repeated: Repeated, folder: Setting) {
     panic("a repeated {repeated} got {statuses}")
   }
 
-  override = json.object().put("section", "lane").put("reason", "x".repeat(2000)).finish()
+  override = override_of("lane", reason: "x".repeat(2000))
   after = [
     send_with_key(supervisor, "POST", "/runs/{north}/overrides", override, "override"),
-    send_with_key(truck, "PUT", "/runs/{north}/report", report_of(300), "report"),
-    send_with_key(supervisor, "POST", "/runs", `{"route":"north"}`, "plan"),
+    send_with_key(truck, "PUT", "/runs/{north}/report", report_up_to(300), "report"),
+    send_with_key(supervisor, "POST", "/runs", run_of("north"), "plan"),
   ]
   if after != [201, 200, 201] and not (repeated is :forecast and after == [201, 200, 507]) {
     panic("after a repeated {repeated}, an override, a report and a plan got {after}")
@@ -80,7 +73,8 @@ fn check_room_after(repeated: Repeated, folder: Setting) {
 }
 
 fn main() {
-  check_room_after(:report, "reports")
+  check_room_after(:truck_report, "truck-reports")
+  check_room_after(:supervisor_report, "supervisor-reports")
   check_room_after(:cancellation, "cancellations")
   check_room_after(:area, "areas")
   check_room_after(:forecast, "forecasts")
