@@ -4,10 +4,11 @@ import tasks
 import server/access_test { Customer }
 import server/request_search
 import server/scenarios { Reply, TestClient, anonymous, day, set_disk_fault, start, wait }
+import /test/bodies { kind_of, section_of }
 import ./play { Play }
 import ./town {
-  Town, add_account, admin_settings, brine_of, dry_salt, forecast_of, instructions_of, kind_of,
-  limits_of, log_in, orders_of, path_of, try_log_in,
+  Town, add_account, admin_settings, brine_of, dry_salt, instructions_of, limits_of, log_in,
+  orders_of, path_of, try_log_in,
 }
 
 with scenarios
@@ -163,7 +164,7 @@ test "an area needs an engineer, a plain id and an allowance that isn't negative
 test "the map can't refer to what isn't on it" {
   with_town(town => {
     section = `{"name":"Rinne","class":"hill","width_m":5.5,"rate_g_m2":12.5,"stretches":[{"length_m":90,"area":"harju"}]}`
-    route = `{"name":"North","legs":[{"section":"rinne"}]}`
+    route = `{"name":"North","legs":[{"section":"rinne","is_reversed":false}]}`
     expect town.engineer.put("/sections/rinne", section).text_at("field") == "stretches[0].area"
     expect town.engineer.put("/routes/north", route).text_at("field") == "legs[0].section"
 
@@ -203,7 +204,7 @@ test "salt is kept back for each drive along a hill or a main road, in each expe
     town.map_route("there-and-back", ["highway", "-highway"])
     expect town.total("harju", "kept_back_g") == 60_000
 
-    town.expect_storms(0)
+    town.save_forecast(storms: 0)
     expect town.truck.get("/forecast").int_at("storms") == 0
     expect town.total("harju", "kept_back_g") == 20_000
   })
@@ -280,7 +281,7 @@ test "a run needs a known route and a forecast" {
     town.map_route("lane", ["lane"])
     expect town.supervisor.post("/runs", `{"route":"nowhere"}`).text_at("field") == "route"
     expect town.supervisor.post("/runs", `{"route":"lane"}`).text_at("error") == "no_forecast"
-    town.expect_storms(0)
+    town.save_forecast(storms: 0)
     expect orders_of(town.plan("lane")) == "lane salt 20.0"
   })
 }
@@ -340,7 +341,7 @@ test "a new forecast starts the count of storms again, even if it's for the same
     _ = town.plan("both")
     expect town.total("harju", "kept_back_g") == 10_000
 
-    town.expect_storms(3)
+    town.save_forecast(storms: 3)
     expect town.total("harju", "kept_back_g") == 30_000
 
     // A run from before the new forecast has no storm to give back.
@@ -383,7 +384,7 @@ fn map_north(town: Town, harju: Int, lahde: Int) {
   town.map_section("main", "main", [(900, "harju"), (100, "lahde")])
   town.map_section("lane", "minor", [(100, "harju")])
   town.map_route("north", ["hill", "main", "lane"])
-  town.expect_storms(5)
+  town.save_forecast(storms: 5)
 }
 
 fn run_north(town: Town) -> Text {
@@ -479,20 +480,22 @@ fn map_mixed_winter(town: Town, harju: Int) {
   town.map_section("lane", "minor", [(200, "harju")])
   town.map_section("hill", "hill", [(100, "harju")])
   town.map_route("north", ["lane", "hill"])
-  town.expect_weather(storms: 2, kinds: [frost(), ice()])
+  town.save_forecast(storms: 2, kinds: [frost(), ice()])
 }
 
 test "a forecast shows its kinds in the order given, and the next one replaces them all" {
   with_town(town => {
     kinds = List.filled_by(8, i => kind_of("k{8 - i}", [0, 1000][i % 2], [1, 300][i % 2], "all"))
-    saved = town.supervisor.put("/forecast", forecast_of(2, kinds))
+    saved = town.try_forecast(storms: 2, kinds)
     expect saved.json_at("kinds") == "[{kinds.join(",")}]"
     expect town.truck.get("/forecast").body == saved.body
 
-    town.expect_weather(2, [ice(), frost()])
-    expect town.truck.get("/forecast").json_at("kinds") == "[{ice()},{frost()}]"
-    expect town.supervisor.put("/forecast", `{"storms":2}`).json_at("kinds") == "[]"
-    expect town.truck.get("/forecast").json_at("kinds") == "[]"
+    for no_kinds in [`{"storms":2}`, `{"storms":2,"kinds":[]}`] {
+      town.save_forecast(storms: 2, kinds: [ice(), frost()])
+      expect town.truck.get("/forecast").json_at("kinds") == "[{ice()},{frost()}]"
+      expect town.supervisor.put("/forecast", no_kinds).json_at("kinds") == "[]"
+      expect town.truck.get("/forecast").json_at("kinds") == "[]"
+    }
   })
 }
 
@@ -517,7 +520,7 @@ test "a bad list of kinds is refused, and changes nothing" {
       ["null"],
     ]
     for kinds in bad_lists {
-      refusal = town.supervisor.put("/forecast", forecast_of(2, kinds))
+      refusal = town.try_forecast(storms: 2, kinds)
       expect refusal.status() == 400 and refusal.text_at("field").starts_with("kinds")
     }
 
@@ -533,7 +536,7 @@ test "salt is kept back for every kind, even on no route, and never less than a 
     expect town.total("harju", "kept_back_g") == 55_000
     town.map_section("slope", "hill", [(10, "harju")])
     expect town.total("harju", "kept_back_g") == 60_500
-    town.expect_weather(storms: 0, kinds: [kind_of("frost", 1, 25, "priority")])
+    town.save_forecast(storms: 0, kinds: [kind_of("frost", 1, 25, "priority")])
     expect town.total("harju", "kept_back_g") == 11_000
   })
 }
@@ -543,12 +546,10 @@ test "what's kept back is an exact number, even if it's more than an Int holds" 
   set_time_limit(2m)
   with_town(town => {
     town.set_allowance("harju", 1_000_000_000_000)
-    stretches = List.filled(20, `{"length_m":100000,"area":"harju"}`).join(",")
-    vast =
-      `{"name":"Road","class":"main","width_m":30,"rate_g_m2":1000,"stretches":[` + stretches + "]}"
+    vast = section_of("main", [(100_000, "harju"); 20], rate: 1000, width: 30)
     expect town.engineer.put("/sections/vast", vast).status() == 200
     for route in 0..200 { town.map_route("{route}", ["vast"; 500]) }
-    town.expect_weather(1000, List.filled_by(8, i => kind_of("k{i}", 1000, 300, "all")))
+    town.save_forecast(storms: 1000, List.filled_by(8, i => kind_of("k{i}", 1000, 300, "all")))
     expect town.truck.get("/areas/harju").json_at("kept_back_g") == "54000000000000000000"
     expect town.plan("0", "k0").text_at("instructions.0.action") == "sand"
   })
@@ -634,7 +635,7 @@ test "a kind that's used up can be run again, and uses up no other" {
       expect town.total("harju", "kept_back_g") == kept_back
     }
 
-    town.expect_weather(storms: 0, kinds: [kind_of("frost", 1, 25, "priority")])
+    town.save_forecast(storms: 0, kinds: [kind_of("frost", 1, 25, "priority")])
     expect town.total("harju", "kept_back_g") == 10_000
   })
 }
@@ -656,7 +657,7 @@ test "a priority run can cross an area whose roads need nothing all winter" {
     town.set_allowance("harju", 0)
     town.map_section("lane", "minor", [(200, "harju")])
     town.map_route("north", ["lane"])
-    town.expect_weather(storms: 0, kinds: [frost()])
+    town.save_forecast(storms: 0, kinds: [frost()])
     expect limits_of(town.plan("north", "frost")) == "lane skip 0.0"
   })
 }
@@ -675,7 +676,7 @@ test "a run's kind has to be in the forecast, which is checked after its route a
     unknown = town.supervisor.post("/runs", fog)
     expect unknown.status() == 400 and unknown.text_at("field") == "kind"
 
-    town.expect_storms(2)
+    town.save_forecast(storms: 2)
     dropped = town.supervisor.post("/runs", `{"route":"north","kind":"frost"}`)
     expect dropped.status() == 400 and dropped.text_at("field") == "kind"
   })
@@ -718,7 +719,7 @@ fn map_two_routes(town: Town, harju: Int) {
   for id in ["hill", "slope"] { town.map_section(id, "hill", [(100, "harju")]) }
   town.map_route("north", ["lane", "hill"])
   town.map_route("west", ["slope"])
-  town.expect_storms(2)
+  town.save_forecast(storms: 2)
 }
 
 test "a forecast that includes a run that's out doesn't count its hill again" {
@@ -726,7 +727,7 @@ test "a forecast that includes a run that's out doesn't count its hill again" {
     map_two_routes(town, harju: 40_000)
     first = town.plan("north")
     expect orders_of(first) == "lane sand 0.0, hill salt 20.0"
-    saved = town.supervisor.put("/forecast", forecast_of(2, [], including: [path_of(first)]))
+    saved = town.try_forecast(storms: 2, including: [path_of(first)])
     expect saved.status() == 200 and not saved.contains("includes_runs")
     expect town.total("harju", "kept_back_g") == 30_000
 
@@ -744,15 +745,15 @@ test "an earlier run counts only while the latest forecast lists it, and it isn'
   with_town(town => {
     map_two_routes(town, harju: 40_000)
     run = path_of(town.plan("north"))
-    town.expect_weather(2, including: [run])
-    town.expect_storms(2)
+    town.save_forecast(storms: 2, including: [run])
+    town.save_forecast(storms: 2)
     expect town.total("harju", "kept_back_g") == 40_000
-    town.expect_weather(2, including: [run])
+    town.save_forecast(storms: 2, including: [run])
     expect town.total("harju", "kept_back_g") == 30_000
 
     expect town.supervisor.post("{run}/cancel", "").status() == 200
     expect town.total("harju", "kept_back_g") == 40_000
-    town.expect_weather(2, including: [run])
+    town.save_forecast(storms: 2, including: [run])
     expect town.total("harju", "kept_back_g") == 40_000
   })
 }
@@ -760,7 +761,7 @@ test "an earlier run counts only while the latest forecast lists it, and it isn'
 fn expect_list_refused(town: Town, including: [Text]) {
   paths = ["/forecast", "/areas/harju"]
   before = paths.map(path => town.truck.get(path).body)
-  refusal = town.supervisor.put("/forecast", forecast_of(3, [], including))
+  refusal = town.try_forecast(storms: 3, including: including)
   expect refusal.status() == 400 and refusal.text_at("field").starts_with("includes_runs")
   expect paths.map(path => town.truck.get(path).body) == before
 }
@@ -770,28 +771,28 @@ test "a forecast lists up to 200 of its own winter's runs, each once" {
   with_town(town => {
     map_two_routes(town, harju: 40_000)
     paths = List.filled_by(201, _ => path_of(town.plan("north")))
-    town.expect_weather(2, including: paths[..1])
+    town.save_forecast(storms: 2, including: paths[..1])
     expect_list_refused(town, [paths[0], paths[1], paths[0]])
     expect_list_refused(town, [paths[0], "/runs/unknown"])
     expect_list_refused(town, paths)
     expect town.total("harju", "kept_back_g") == 30_000
-    town.expect_weather(201, including: paths[..200])
+    town.save_forecast(storms: 201, including: paths[..200])
     expect town.total("harju", "kept_back_g") == 2_020_000
 
     wait(day * 130)
     later = town.logged_in_again()
-    later.expect_storms(2)
+    later.save_forecast(storms: 2)
     expect_list_refused(later, paths[..1])
   })
 }
 
 // Forecasts these nights, of which the first is under way.
-fn expect_nights(town: Town, nights: [Text], runs_tonight: [Text]) {
+fn forecast_nights(town: Town, nights: [Text], runs_tonight: [Text]) {
   kinds = [
     kind_of("frost", nights.count(kind => kind == "frost"), 25, "priority"),
     kind_of("ice", nights.count(kind => kind == "ice"), 150, "all"),
   ]
-  town.expect_weather(nights.count(kind => kind == "storm"), kinds, runs_tonight)
+  town.save_forecast(nights.count(kind => kind == "storm"), kinds, runs_tonight)
 }
 
 test "an area with just enough never cuts a hill, whenever a true forecast is saved" (seed: u32) {
@@ -802,7 +803,7 @@ test "an area with just enough never cuts a hill, whenever a true forecast is sa
       List.filled_by(3, _ => [("storm", 20_000), ("frost", 5000), ("ice", 30_000)][rng.below(3)])
     nights: List<Text> = drawn.map(night => copy night.0)
     map_two_routes(town, harju: drawn.sum(night => night.1))
-    expect_nights(town, nights, [])
+    forecast_nights(town, nights, [])
 
     for night, kind in nights {
       var waiting: List<Text> = ["north", "west"], tonight = List<Text>()
@@ -811,7 +812,7 @@ test "an area with just enough never cuts a hill, whenever a true forecast is sa
         run = town.plan(route, kind)
         expect instructions_of(run).all(it => it.section == "lane" or it.action == "salt")
         tonight.push(path_of(run))
-        if rng.below(2) == 0 { expect_nights(town, nights[night..], tonight) }
+        if rng.below(2) == 0 { forecast_nights(town, nights[night..], tonight) }
 
         match rng.below(4) {
           0 => {
@@ -839,7 +840,7 @@ test "in ice that wasn't forecast, a minor road leaves the next route's hill its
   )
   with_town(town => {
     map_two_routes(town, harju)
-    town.expect_weather(storms, [kind_of("ice", 0, 300, "all")])
+    town.save_forecast(storms, [kind_of("ice", 0, 300, "all")])
     expect town.total("harju", "kept_back_g") == 20_000
     expect ["north", "west"].map(route => limits_of(town.plan(route, "ice")))
       == ["lane {lane}, hill salt 60.0", "slope salt 60.0"]
@@ -900,7 +901,7 @@ test "a reduced road's brine is charged as its dry salt, and reads the same once
     expect limits_of(reply) == "lane reduce 15.8 by harju, hill salt 30.0"
     expect brine_of(reply) == "63.2, 120.0"
 
-    expect town.report_brine(reply).status() == 200
+    town.report_as_ordered(reply)
     expect town.total("harju", "spread_g") == 30_800
     expect town.total("harju", "remaining_g") == 61_200
 
@@ -929,7 +930,8 @@ test "a brine rate is given to the nearest tenth, and may be more than a report 
     expect brine_of(town.read_brine(run, "23")) == "87.0, 0.4, 3478.3"
     expect brine_of(town.read_brine(run, "40")) == "50.0, 0.3, 2000.0"
     expect brine_of(town.read_brine(run, "0.1")) == "20000.0, 100.0, 800000.0"
-    expect town.report_brine(town.read_brine(run, "40")).text_at("field") == "passes[2].rate_g_m2"
+    expect town.try_report_as_ordered(town.read_brine(run, "40")).text_at("field")
+      == "passes[2].rate_g_m2"
   })
 }
 
@@ -939,13 +941,14 @@ test "brine doesn't overdraw an area, even if its spare salt is planned while th
     town.set_allowance("harju", 60_000)
     town.map_section("hill", "hill", [(300, "harju")])
     town.map_route("north", ["hill"])
-    town.expect_storms(2)
+    town.save_forecast(storms: 2)
     first = town.read_brine(path_of(town.plan("north")), "23")
     expect brine_of(first) == "86.9" and town.total("harju", "remaining_g") == 30_000
 
     second = town.read_brine(path_of(town.plan("north")), "23")
     expect town.total("harju", "remaining_g") == 0
-    expect town.report_brine(first).status() == 200 and town.report_brine(second).status() == 200
+    town.report_as_ordered(first)
+    town.report_as_ordered(second)
     expect town.total("harju", "remaining_g") == 38
   })
 }
@@ -1006,7 +1009,7 @@ test "a report is traced along the route as it was planned, and replaces what wa
     for area in ["a", "b"] { town.set_allowance(area, 1_000_000) }
     town.map_section("ridge", "main", [(100, "a"), (200, ""), (300, "b")])
     town.map_route("back", ["-ridge"])
-    town.expect_storms(2)
+    town.save_forecast(storms: 2)
     run = path_of(town.plan("back"))
     town.map_section("ridge", "main", [(600, "a")])
 
@@ -1228,7 +1231,7 @@ test "a skipped road can be overridden, in the weather that its run was planned 
     expect total.int_at("overrides.items.0.areas.0.planned_g") == 0
     expect total.int_at("overrides.items.0.areas.0.ordered_g") == 5000
 
-    town.expect_storms(2)
+    town.save_forecast(storms: 2)
     start([])
     expect town.truck.get(run).text_at("kind") == "frost"
     expect orders_of(town.override(run, "yard", "A bus"))
@@ -1456,7 +1459,7 @@ fn send_form(town: Town, run: Str, write: Write, is_second: Bool) {
     :next_winter => town.set_allowance("harju", 10 * n, winter: 2027)
     :section => town.map_section("hill", "hill", [(100 * n, "harju")])
     :route => town.map_route("both", ["lane", "hill"][..n])
-    :forecast => town.expect_storms(n)
+    :forecast => town.save_forecast(storms: n)
     :override => _ = town.override(run, "lane", "Ice", rate: n)
     :cancel => _ = town.supervisor.post("{run}/cancel", "")
     :report => _ = town.supervisor.put("{run}/report", dry_salt([(0, 400, n)]))
@@ -1505,7 +1508,7 @@ fn set_up_staff(name: Str) -> Customer {
   expect town.read_brine(run, "23.5").status() == 200
   expect town.truck.put("{run}/report", dry_salt([(0, 400, 10)])).status() == 200
   _ = town.plan("both")
-  town.expect_weather(storms: 2, kinds: [frost(), ice()])
+  town.save_forecast(storms: 2, kinds: [frost(), ice()])
   _ = town.plan("both", "frost")
 
   expect add_account(town.admin, "{name}-spare", "truck").status() == 201

@@ -2,8 +2,10 @@
 import json
 import random { Rng }
 import server/scenarios { Reply, day, kill, start, wait }
+import /test/bodies { Pass, kind_of, report_of, run_of }
 import ./ledger { Given, Ledger, PlainKind, Road, Trip }
-import ./town { Town, brine_of, instructions_of, kind_of, path_of }
+import ./town { Town, brine_of, instructions_of, path_of }
+import ./units { Tenths }
 
 const area_ids: List<Text> = ["a", "b"]
 const section_ids: List<Text> = ["s0", "s1", "s2", "s3"]
@@ -111,7 +113,7 @@ fn Play.set_forecast(edit self) {
     if trip.is_counted { listed.push(path) }
   }
 
-  @town.expect_weather(storms, kinds, including: listed)
+  @town.save_forecast(storms, kinds, including: listed)
   @ledger.kinds = [PlainKind { id: "storm", count: storms }]
   @ledger.kinds.append(others)
 }
@@ -127,8 +129,7 @@ fn Play.wait_for_next_winter(edit self) {
 fn Play.plan(edit self) {
   route = @pick(route_ids)
   if @ledger.kinds.is_empty() {
-    expect @town.supervisor.post("/runs", json.object().put("route", route).finish()).status()
-      == 409
+    expect @town.supervisor.post("/runs", run_of(route)).status() == 409
     return @set_forecast()
   }
 
@@ -174,7 +175,7 @@ fn Play.report(edit self, index: Int) {
 
   is_by_truck = @rng.below(2) == 0
   sender = if is_by_truck { @town.truck } else { @town.supervisor }
-  run = sender.put("{@paths[index]}/report", report_of(rates))
+  run = sender.put("{@paths[index]}/report", report_of(passes_at(rates)))
   is_refused =
     is_by_truck and trip.report is some(last) and (last != rates or trip.reported_by != sender.name)
   expect run.status() == if is_refused { 409 } else { 200 }
@@ -184,13 +185,13 @@ fn Play.report(edit self, index: Int) {
   @compare_run(index, run)
 }
 
-fn report_of(rates: [Int]) -> Text {
-  passes = List.filled_by(rates.size, i => {
-    `{"width_m":5,"strength_percent":100,`
-      + "\"from_m\":{i * 10},\"to_m\":{i * 10 + 10},\"rate_g_m2\":{in_tenths(rates[i])}}"
+// There's a rate, in tenths, for each block of 10 m.
+fn passes_at(rates: [Int]) -> List<Pass> {
+  List.filled_by(rates.size, i => Pass {
+    from_m: i * 10,
+    to_m: i * 10 + 10,
+    rate_g_m2: Tenths.units(rates[i]),
   })
-
-  `{"passes":[` + passes.join(",") + "]}"
 }
 
 fn in_tenths(tenths: Int) -> Text { "{tenths / 10}.{tenths % 10}" }

@@ -1,7 +1,10 @@
 // Helpers for the scenes, which run the real server on a simulated network, disk and clock.
 import json
 import server/scenarios { Reply, TestClient, anonymous, as_user }
-import ./units { Rate }
+import /test/bodies {
+  Pass, area_of, forecast_of, override_of, report_of, route_of, run_of, section_of,
+}
+import ./units { Rate, Tenths }
 
 pub const admin_settings: List<Text> = ["ADMIN_NAME=admin", "ADMIN_PASSWORD=admin password"]
 
@@ -50,59 +53,29 @@ pub fn Town.logged_in_again(self) -> Town {
 }
 
 pub fn Town.set_allowance(self, area: Str, grams: Int, winter: Int? = none) {
-  form = json.object().put("name", "Area {area}").put("allowance_g", grams).finish()
   query = winter.map(it => "?winter={it}") else ""
-  expect @engineer.put("/areas/{area}{query}", form).status() == 200
+  expect @engineer.put("/areas/{area}{query}", area_of("Area {area}", grams)).status() == 200
 }
 
 // Maps a section that's 5 m wide and by default gets 20 g/m², so a meter of it takes 100 g. Each
 // stretch is a length and an area, which is "" for none.
 pub fn Town.map_section(self, id: Str, class: Str, stretches: [(Int, Str)], rate: Rate = 20) {
-  parts = stretches.map(((length, area)) => {
-    part = json.object().put("length_m", length)
-    if area == "" { part.finish() } else { part.put("area", area).finish() }
-  })
-
-  form = `{"name":"Road","width_m":5,`
-    + "\"rate_g_m2\":{rate},\"class\":\"{class}\",\"stretches\":[{parts.join(",")}]}"
-  expect @engineer.put("/sections/{id}", form).status() == 200
+  expect @engineer.put("/sections/{id}", section_of(class, stretches, rate)).status() == 200
 }
 
 // A section whose id follows a minus sign is driven in reverse.
 pub fn Town.map_route(self, id: Str, sections: [Str]) {
-  legs = sections.map(section => {
-    json.object()
-      .put("section", section.trim_prefix("-"))
-      .put("is_reversed", section.starts_with("-"))
-      .finish()
-  })
-
-  expect @engineer.put("/routes/{id}", `{"name":"Route","legs":[` + legs.join(",") + "]}").status()
-    == 200
-}
-
-pub fn Town.expect_storms(self, storms: Int) {
-  expect @supervisor.put("/forecast", json.object().put("storms", storms).finish()).status() == 200
-}
-
-pub fn kind_of(id: Str, count: Int, rate_percent: Int, roads: Str) -> Text {
-  json.object()
-    .put("id", id)
-    .put("count", count)
-    .put("rate_percent", rate_percent)
-    .put("roads", roads)
-    .finish()
+  expect @engineer.put("/routes/{id}", route_of(sections)).status() == 200
 }
 
 // `including` has the paths of the runs that its counts include.
-pub fn forecast_of(storms: Int, kinds: [Text], including: [Text] = []) -> Text {
-  ids = including.map(path => json.quote(path.trim_prefix("/runs/")))
-  listed = if ids.is_empty() { "" } else { ",\"includes_runs\":[{ids.join(",")}]" }
-  "\{\"storms\":{storms},\"kinds\":[{kinds.join(",")}]{listed}}"
+pub fn Town.try_forecast(self, storms: Int, kinds: [Text] = [], including: [Text] = []) -> Reply {
+  run_ids = including.map(path => copy path.trim_prefix("/runs/"))
+  @supervisor.put("/forecast", forecast_of(storms, kinds, run_ids))
 }
 
-pub fn Town.expect_weather(self, storms: Int, kinds: [Text] = [], including: [Text] = []) {
-  expect @supervisor.put("/forecast", forecast_of(storms, kinds, including)).status() == 200
+pub fn Town.save_forecast(self, storms: Int, kinds: [Text] = [], including: [Text] = []) {
+  expect @try_forecast(storms, kinds, including).status() == 200
 }
 
 // Returns one figure from an area's total for this winter.
@@ -117,13 +90,11 @@ pub fn Town.map_harju(self, allowance: Int, storms: Int) {
   @map_section("hill", "hill", [(100, "harju")])
   @map_section("lane", "minor", [(100, ""), (200, "harju")])
   @map_route("both", ["lane", "hill"])
-  @expect_storms(storms)
+  @save_forecast(storms)
 }
 
 pub fn Town.plan(self, route: Str, kind: Str? = none) -> Reply {
-  form = json.object().put("route", route)
-  body = if kind is some(id) { form.put("kind", id).finish() } else { form.finish() }
-  run = @supervisor.post("/runs", body)
+  run = @supervisor.post("/runs", run_of(route, kind))
   expect run.status() == 201
   run
 }
@@ -157,6 +128,7 @@ pub data Told is json.Json {
   to_m: Int,
   action: Text,
   rate_g_m2: Rate,
+  brine_g_m2: Tenths?,
   limited_by: Text?,
 }
 
@@ -175,47 +147,36 @@ pub fn brine_of(run: Reply) -> Text {
     .join(", ")
 }
 
-// Reports one pass for each instruction, with the brine and the rates that the run was read at.
-pub fn Town.report_brine(self, run: Reply) -> Reply {
-  passes = List.filled_by(run.int_at("instructions.size"), i => {
-    told = "instructions.{i}"
-    "\{\"from_m\":{run.int_at("{told}.from_m")},\"to_m\":{run.int_at("{told}.to_m")},"
-      + "\"width_m\":5,\"rate_g_m2\":{run.json_at("{told}.brine_g_m2")},"
-      + "\"strength_percent\":{run.json_at("strength_percent")}}"
+// Reports one pass for each instruction. It's of brine if the run was read at a strength.
+pub fn Town.try_report_as_ordered(self, run: Reply) -> Reply {
+  strength_percent = json.decode<Tank>(run.body).strength_percent else 100
+  passes = instructions_of(run).map(told => Pass {
+    from_m: told.from_m,
+    to_m: told.to_m,
+    rate_g_m2: told.brine_g_m2 else told.rate_g_m2,
+    strength_percent,
   })
 
-  @truck.put("{path_of(run)}/report", `{"passes":[` + passes.join(",") + "]}")
+  @truck.put("{path_of(run)}/report", report_of(passes))
 }
 
-pub fn Town.report_as_ordered(self, run: Reply) {
-  passes = instructions_of(run).map(it => {
-    `{"width_m":5,"strength_percent":100,`
-      + "\"from_m\":{it.from_m},\"to_m\":{it.to_m},\"rate_g_m2\":{it.rate_g_m2}}"
-  })
+data Tank is json.Json { strength_percent: Tenths? }
 
-  expect @truck.put("{path_of(run)}/report", `{"passes":[` + passes.join(",") + "]}").status()
-    == 200
+pub fn Town.report_as_ordered(self, run: Reply) {
+  expect @try_report_as_ordered(run).status() == 200
 }
 
 // Returns a report of dry salt, 5 m wide. Each pass is its start, its end and its rate.
 pub fn dry_salt(passes: [(Int, Int, Int)]) -> Text {
-  parts = passes.map(((from, to, rate)) => {
-    json.object()
-      .put("from_m", from)
-      .put("to_m", to)
-      .put("width_m", 5)
-      .put("rate_g_m2", rate)
-      .put("strength_percent", 100)
-      .finish()
-  })
-
-  `{"passes":[` + parts.join(",") + "]}"
+  report_of(passes.map(((from_m, to_m, rate)) => Pass {
+    from_m,
+    to_m,
+    rate_g_m2: Tenths.units(rate * 10),
+  }))
 }
 
 pub fn Town.override(self, run_path: Str, section: Str, reason: Str, rate: Int? = none) -> Reply {
-  form = json.object().put("section", section).put("reason", reason)
-  body = if rate is some(grams) { form.put("rate_g_m2", grams).finish() } else { form.finish() }
-  run = @supervisor.post("{run_path}/overrides", body)
+  run = @supervisor.post("{run_path}/overrides", override_of(section, reason, rate))
   expect run.status() == 201
   run
 }

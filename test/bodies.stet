@@ -1,9 +1,7 @@
-// Writes the JSON that the tests send. It shares no types with the service, so it can also write
-// what the service has to refuse.
+// Writes the JSON that the tests send. Its numbers have no ranges, so it can also write what the
+// service has to refuse.
 import json { Json }
-
-pub type Tenths = Decimal(1)
-pub type Hundredths = Decimal(2)
+import /src/units { Hundredths, Tenths }
 
 pub fn area_of(name: Str, allowance: Int) -> Text {
   json.object().put("name", name).put("allowance_g", allowance).finish()
