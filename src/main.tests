@@ -3,12 +3,12 @@ import runtime
 import tasks
 import server/access_test { Customer }
 import server/request_search
-import server/scenarios { Reply, TestClient, anonymous, day, set_disk_fault, start, wait }
+import server/scenarios { Reply, TestClient, anonymous, set_disk_fault, start, wait }
 import /test/bodies { kind_of, section_of }
 import ./play { Play }
 import ./town {
-  Town, add_account, admin_settings, brine_of, dry_salt, instructions_of, limits_of, log_in,
-  orders_of, path_of, try_log_in,
+  Town, add_account, admin_settings, brine_of, dry_salt, frost, ice, instructions_of, limits_of,
+  log_in, orders_of, path_of, try_log_in,
 }
 
 with scenarios
@@ -196,7 +196,7 @@ test "sections and routes are listed in pages" {
 
 test "salt is kept back for each drive along a hill or a main road, in each expected storm" {
   with_town(town => {
-    town.map_harju(allowance: 500_000, storms: 3)
+    town.map_harju(allowance: 500_000, storms: 3, outside_m: 100)
     expect town.total("harju", "kept_back_g") == 30_000
 
     town.map_section("highway", "main", [(50, "harju"), (900, "")])
@@ -212,10 +212,9 @@ test "salt is kept back for each drive along a hill or a main road, in each expe
 
 test "an allowance carries over to the next winter, and changing it leaves past winters alone" {
   with_town(town => {
-    town.map_harju(allowance: 500_000, storms: 3)
-    wait(day * 130)
+    town.map_harju(allowance: 500_000, storms: 3, outside_m: 100)
 
-    engineer = log_in("engineer")
+    engineer = town.wait_for_next_winter().engineer
     expect engineer.get("/forecast").status() == 404
     expect engineer.get("/areas").int_at("areas.0.winter") == 2027
     expect engineer.get("/areas/harju").int_at("allowance_g") == 500_000
@@ -245,8 +244,7 @@ test "next winter's allowance can be saved early, and neither winter's replaces 
     expect allowances_of(town.truck) == [70_000, 40_000]
 
     start([])
-    wait(day * 130)
-    later = town.logged_in_again()
+    later = town.wait_for_next_winter()
     expect later.total("harju", "allowance_g") == 40_000
     expect later.engineer.put("/areas/harju?winter=2026", form).text_at("field") == "winter"
     expect allowances_of(later.truck) == [70_000, 40_000]
@@ -288,15 +286,15 @@ test "a run needs a known route and a forecast" {
 
 test "a run holds its salt until it's canceled" {
   with_town(town => {
-    town.map_harju(allowance: 90_000, storms: 3)
-    run = town.plan("both")
+    town.map_harju(allowance: 90_000, storms: 3, outside_m: 100)
+    run = town.plan("north")
     expect orders_of(run) == "lane salt 20.0, hill salt 20.0"
     expect run.int_at("instructions.1.from_m") == 300 and run.int_at("instructions.1.to_m") == 400
     expect town.total("harju", "remaining_g") == 60_000
       and town.total("harju", "kept_back_g") == 20_000
     expect town.truck.get("/runs?status=open").text_at("items.0.id") == run.text_at("id")
 
-    expect town.supervisor.post("{path_of(run)}/cancel", "").text_at("status") == "canceled"
+    expect town.try_cancel(path_of(run)).text_at("status") == "canceled"
     expect town.total("harju", "remaining_g") == 90_000
       and town.total("harju", "kept_back_g") == 30_000
     expect town.truck.get("/runs?status=open").int_at("items.size") == 0
@@ -306,8 +304,8 @@ test "a run holds its salt until it's canceled" {
 
 test "a minor road can't take what a hill on another route needs" {
   with_town(town => {
-    town.map_harju(allowance: 50_000, storms: 3)
-    expect town.engineer.delete("/routes/both").status() == 204
+    town.map_harju(allowance: 50_000, storms: 3, outside_m: 100)
+    expect town.engineer.delete("/routes/north").status() == 204
     for id in ["lane", "hill"] { town.map_route(id, [id]) }
 
     for lane in ["sand 0.0", "reduce 10.0", "reduce 10.0"] {
@@ -324,8 +322,8 @@ test "a minor road can't take what a hill on another route needs" {
 
 test "a minor road can't take the hills' last storm's worth, once the forecast has run out" {
   with_town(town => {
-    town.map_harju(allowance: 29_999, storms: 0)
-    expect town.engineer.delete("/routes/both").status() == 204
+    town.map_harju(allowance: 29_999, storms: 0, outside_m: 100)
+    expect town.engineer.delete("/routes/north").status() == 204
     for id in ["lane", "hill"] { town.map_route(id, [id]) }
 
     expect orders_of(town.plan("lane")) == "lane reduce 19.9"
@@ -336,34 +334,34 @@ test "a minor road can't take the hills' last storm's worth, once the forecast h
 
 test "a new forecast starts the count of storms again, even if it's for the same number" {
   with_town(town => {
-    town.map_harju(allowance: 100_000, storms: 3)
-    first = path_of(town.plan("both"))
-    _ = town.plan("both")
+    town.map_harju(allowance: 100_000, storms: 3, outside_m: 100)
+    first = path_of(town.plan("north"))
+    _ = town.plan("north")
     expect town.total("harju", "kept_back_g") == 10_000
 
     town.save_forecast(storms: 3)
     expect town.total("harju", "kept_back_g") == 30_000
 
     // A run from before the new forecast has no storm to give back.
-    expect orders_of(town.plan("both")) == "lane sand 0.0, hill salt 20.0"
-    expect town.supervisor.post("{first}/cancel", "").status() == 200
+    expect orders_of(town.plan("north")) == "lane sand 0.0, hill salt 20.0"
+    town.cancel(first)
     expect town.total("harju", "kept_back_g") == 20_000
   })
 }
 
 test "a shortage is spread evenly over the expected storms" {
   with_town(town => {
-    town.map_harju(allowance: 20_000, storms: 4)
+    town.map_harju(allowance: 20_000, storms: 4, outside_m: 100)
     for _ in 0..4 {
-      expect orders_of(town.plan("both")) == "lane sand 0.0, hill reduce 10.0"
+      expect orders_of(town.plan("north")) == "lane sand 0.0, hill reduce 10.0"
     }
   })
 }
 
 test "runs that are planned at the same time aren't given the same salt" {
   with_town(town => {
-    town.map_harju(allowance: 35_000, storms: 1)
-    orders = simulate(only: [], () => tasks.map_index(3, _ => orders_of(town.plan("both"))))
+    town.map_harju(allowance: 35_000, storms: 1, outside_m: 100)
+    orders = simulate(only: [], () => tasks.map_index(3, _ => orders_of(town.plan("north"))))
     expect orders.sorted() == [
       "lane salt 20.0, hill salt 20.0",
       "lane sand 0.0, hill reduce 10.0",
@@ -377,7 +375,7 @@ test "runs that are planned at the same time aren't given the same salt" {
 
 // In five storms, the hill and the lane each need 50 kg above harju. The main road needs 450 kg
 // there, and 50 kg above lahde.
-fn map_north(town: Town, harju: Int, lahde: Int) {
+fn map_two_areas(town: Town, harju: Int, lahde: Int) {
   town.set_allowance("harju", harju)
   town.set_allowance("lahde", lahde)
   town.map_section("hill", "hill", [(100, "harju")])
@@ -395,7 +393,7 @@ fn run_north(town: Town) -> Text {
 
 test "a hill isn't cut for a main road that another area has stopped" {
   with_town(town => {
-    map_north(town, harju: 100_000, lahde: 0)
+    map_two_areas(town, harju: 100_000, lahde: 0)
     for _ in 0..5 {
       expect run_north(town) == "hill salt 20.0, main sand 0.0 by lahde, lane sand 0.0 by harju"
     }
@@ -406,7 +404,7 @@ test "a hill isn't cut for a main road that another area has stopped" {
 
 test "a stopped main road's full salt is still kept from minor roads" {
   with_town(town => {
-    map_north(town, harju: 300_000, lahde: 0)
+    map_two_areas(town, harju: 300_000, lahde: 0)
     expect town.total("harju", "kept_back_g") == 500_000
     for storm in 0..5 {
       lane = if storm < 3 { "sand 0.0 by harju" } else { "salt 20.0" }
@@ -419,7 +417,7 @@ test "a stopped main road's full salt is still kept from minor roads" {
 
 test "a hill gets the salt that a reduced main road can't use" {
   with_town(town => {
-    map_north(town, harju: 265_000, lahde: 25_000)
+    map_two_areas(town, harju: 265_000, lahde: 25_000)
     expect run_north(town)
       == "hill reduce 16.0 by harju, main reduce 10.0 by lahde, lane sand 0.0 by harju"
   })
@@ -427,7 +425,7 @@ test "a hill gets the salt that a reduced main road can't use" {
 
 test "a main road that's settled too low to salt still counts at that rate" {
   with_town(town => {
-    map_north(town, harju: 120_000, lahde: 10_000)
+    map_two_areas(town, harju: 120_000, lahde: 10_000)
     expect run_north(town)
       == "hill reduce 12.0 by harju, main sand 0.0 by lahde, lane sand 0.0 by harju"
   })
@@ -436,7 +434,7 @@ test "a main road that's settled too low to salt still counts at that rate" {
 test "of two areas with the same share, the first id limits a road, whichever way it's driven" {
   leg = each("main", "-main")
   with_town(town => {
-    map_north(town, harju: 250_000, lahde: 25_000)
+    map_two_areas(town, harju: 250_000, lahde: 25_000)
     town.map_route("north", ["hill", leg, "lane"])
     expect run_north(town)
       == "hill reduce 10.0 by harju, main reduce 10.0 by harju, lane sand 0.0 by harju"
@@ -445,7 +443,7 @@ test "of two areas with the same share, the first id limits a road, whichever wa
 
 test "roads are settled across the whole map, even those of another route" {
   with_town(town => {
-    map_north(town, harju: 80_000, lahde: 0)
+    map_two_areas(town, harju: 80_000, lahde: 0)
     town.set_allowance("kangas", 60_000)
     town.map_section("link", "main", [(100, "harju"), (100, "kangas")])
     town.map_section("slope", "hill", [(100, "kangas")])
@@ -458,7 +456,7 @@ test "roads are settled across the whole map, even those of another route" {
 
 test "overriding a stopped main road can use up a hill's salt, and an overdrawn area ties with an empty one" {
   with_town(town => {
-    map_north(town, harju: 100_000, lahde: 0)
+    map_two_areas(town, harju: 100_000, lahde: 0)
     _ = town.override(path_of(town.plan("north")), "main", "Ice")
     expect town.total("harju", "remaining_g") == 0 and town.total("lahde", "remaining_g") == -10_000
     expect run_north(town)
@@ -468,21 +466,6 @@ test "overriding a stopped main road can use up a hill's salt, and an overdrawn 
 
 // ## Kinds of weather
 
-fn frost() -> Text {
-  kind_of("frost", count: 8, rate_percent: 25, roads: "priority")
-}
-
-fn ice() -> Text { kind_of("ice", count: 1, rate_percent: 150, roads: "all") }
-
-// In all this weather, the hill needs 55 kg and the lane needs 70 kg.
-fn map_mixed_winter(town: Town, harju: Int) {
-  town.set_allowance("harju", harju)
-  town.map_section("lane", "minor", [(200, "harju")])
-  town.map_section("hill", "hill", [(100, "harju")])
-  town.map_route("north", ["lane", "hill"])
-  town.save_forecast(storms: 2, kinds: [frost(), ice()])
-}
-
 test "a forecast shows its kinds in the order given, and the next one replaces them all" {
   with_town(town => {
     kinds = List.filled_by(8, i => kind_of("k{8 - i}", [0, 1000][i % 2], [1, 300][i % 2], "all"))
@@ -491,8 +474,8 @@ test "a forecast shows its kinds in the order given, and the next one replaces t
     expect town.truck.get("/forecast").body == saved.body
 
     for no_kinds in [`{"storms":2}`, `{"storms":2,"kinds":[]}`] {
-      town.save_forecast(storms: 2, kinds: [ice(), frost()])
-      expect town.truck.get("/forecast").json_at("kinds") == "[{ice()},{frost()}]"
+      town.save_forecast(storms: 2, kinds: [ice, frost])
+      expect town.truck.get("/forecast").json_at("kinds") == "[{ice},{frost}]"
       expect town.supervisor.put("/forecast", no_kinds).json_at("kinds") == "[]"
       expect town.truck.get("/forecast").json_at("kinds") == "[]"
     }
@@ -501,12 +484,12 @@ test "a forecast shows its kinds in the order given, and the next one replaces t
 
 test "a bad list of kinds is refused, and changes nothing" {
   with_town(town => {
-    map_mixed_winter(town, harju: 125_000)
+    town.map_harju(allowance: 125_000, kinds: [frost, ice])
     _ = town.plan("north", "frost")
     before = town.truck.get("/forecast").body
     bad_lists: List<List<Text>> = [
       List.filled_by(9, i => kind_of("k{i}", 1, 25, "all")),
-      [frost(), ice(), kind_of("frost", 1, 50, "all")],
+      [frost, ice, kind_of("frost", 1, 50, "all")],
       [kind_of("storm", 1, 100, "all")],
       [kind_of("jää", 1, 25, "all")],
       [kind_of("", 1, 25, "all")],
@@ -514,7 +497,7 @@ test "a bad list of kinds is refused, and changes nothing" {
       [kind_of("frost", 1001, 25, "all")],
       [kind_of("frost", 1, 0, "all")],
       [kind_of("frost", 1, 301, "all")],
-      [frost().replace("25", "12.5")],
+      [frost.replace("25", "12.5")],
       [kind_of("frost", 1, 25, "minor")],
       [`{"id":"frost","count":8,"rate_percent":25}`],
       ["null"],
@@ -532,7 +515,7 @@ test "a bad list of kinds is refused, and changes nothing" {
 
 test "salt is kept back for every kind, even on no route, and never less than a storm's" {
   with_town(town => {
-    map_mixed_winter(town, harju: 125_000)
+    town.map_harju(allowance: 125_000, kinds: [frost, ice])
     expect town.total("harju", "kept_back_g") == 55_000
     town.map_section("slope", "hill", [(10, "harju")])
     expect town.total("harju", "kept_back_g") == 60_500
@@ -557,7 +540,7 @@ test "what's kept back is an exact number, even if it's more than an Int holds" 
 
 test "a road is settled at one share for all kinds, and counts at that share in its other areas" {
   with_town(town => {
-    map_mixed_winter(town, harju: 187_000)
+    town.map_harju(allowance: 187_000, kinds: [frost, ice])
     town.set_allowance("lahde", 16_650)
     town.map_section("main", "main", [(900, "harju"), (100, "lahde")])
     town.map_route("north", ["lane", "hill", "main"])
@@ -568,7 +551,7 @@ test "a road is settled at one share for all kinds, and counts at that share in 
     ] {
       run = town.plan("north", kind)
       expect limits_of(run) == orders
-      expect town.supervisor.post("{path_of(run)}/cancel", "").status() == 200
+      town.cancel(path_of(run))
     }
   })
 }
@@ -577,7 +560,7 @@ test "an allowance that just covers the forecast gives every kind its full rate,
   var kinds = List.filled(8, "frost") + ["storm", "storm", "ice"]
   if each(false, true) { kinds.reverse() }
   with_town(town => {
-    map_mixed_winter(town, harju: 125_000)
+    town.map_harju(allowance: 125_000, kinds: [frost, ice])
     for kind in kinds {
       run = town.plan("north", kind)
       expect instructions_of(run).map(it => (it.from_m, it.to_m)) == [(0, 200), (200, 300)]
@@ -594,7 +577,7 @@ test "an allowance that just covers the forecast gives every kind its full rate,
 
 test "a minor road's shortage is spread over the kinds in which it's salted" {
   with_town(town => {
-    map_mixed_winter(town, harju: 92_000)
+    town.map_harju(allowance: 92_000, kinds: [frost, ice])
     expect orders_of(town.plan("north", "ice")) == "lane reduce 15.8, hill salt 30.0"
     expect orders_of(town.plan("north", "frost")) == "lane skip 0.0, hill salt 5.0"
     expect orders_of(town.plan("north", "storm")) == "lane reduce 10.6, hill salt 20.0"
@@ -605,7 +588,7 @@ test "a minor road's shortage is spread over the kinds in which it's salted" {
 
 test "a hill's shortage is spread over every kind, and no area limits a skipped road" {
   with_town(town => {
-    map_mixed_winter(town, harju: 30_000)
+    town.map_harju(allowance: 30_000, kinds: [frost, ice])
     expect limits_of(town.plan("north", "frost")) == "lane skip 0.0, hill reduce 2.7 by harju"
     expect limits_of(town.plan("north", "ice"))
       == "lane sand 0.0 by harju, hill reduce 16.3 by harju"
@@ -615,14 +598,14 @@ test "a hill's shortage is spread over every kind, and no area limits a skipped 
 test "a road gets sand below a half or a quarter of its full rate, and not of its normal one" {
   (harju, hill) = each((85_000, "salt 30.0"), (10_000, "sand 0.0 by harju"))
   with_town(town => {
-    map_mixed_winter(town, harju)
+    town.map_harju(allowance: harju, kinds: [frost, ice])
     expect limits_of(town.plan("north", "ice")) == "lane sand 0.0 by harju, hill {hill}"
   })
 }
 
 test "a kind that's used up can be run again, and uses up no other" {
   with_town(town => {
-    map_mixed_winter(town, harju: 55_000)
+    town.map_harju(allowance: 55_000, kinds: [frost, ice])
     paths = ["salt 30.0", "reduce 21.8"].map(hill => {
       run = town.plan("north", "ice")
       expect orders_of(run) == "lane sand 0.0, hill {hill}"
@@ -631,7 +614,7 @@ test "a kind that's used up can be run again, and uses up no other" {
     })
 
     for index, kept_back in [40_000, 55_000] {
-      expect town.supervisor.post("{paths[index]}/cancel", "").status() == 200
+      town.cancel(paths[index])
       expect town.total("harju", "kept_back_g") == kept_back
     }
 
@@ -642,7 +625,7 @@ test "a kind that's used up can be run again, and uses up no other" {
 
 test "a full rate is rounded up to a tenth, and is at most 1,000" {
   with_town(town => {
-    map_mixed_winter(town, harju: 0)
+    town.map_harju(allowance: 0, kinds: [frost, ice])
     town.map_section("a", "main", [(100, "")], rate: 0.1)
     town.map_section("b", "main", [(100, "")], rate: 12.5)
     town.map_section("c", "main", [(100, "")], rate: 800)
@@ -657,7 +640,7 @@ test "a priority run can cross an area whose roads need nothing all winter" {
     town.set_allowance("harju", 0)
     town.map_section("lane", "minor", [(200, "harju")])
     town.map_route("north", ["lane"])
-    town.save_forecast(storms: 0, kinds: [frost()])
+    town.save_forecast(storms: 0, kinds: [frost])
     expect limits_of(town.plan("north", "frost")) == "lane skip 0.0"
   })
 }
@@ -672,7 +655,7 @@ test "a run's kind has to be in the forecast, which is checked after its route a
     too_soon = town.supervisor.post("/runs", fog)
     expect too_soon.status() == 409 and too_soon.text_at("error") == "no_forecast"
 
-    map_mixed_winter(town, harju: 125_000)
+    town.map_harju(allowance: 125_000, kinds: [frost, ice])
     unknown = town.supervisor.post("/runs", fog)
     expect unknown.status() == 400 and unknown.text_at("field") == "kind"
 
@@ -684,7 +667,7 @@ test "a run's kind has to be in the forecast, which is checked after its route a
 
 test "a run shows its kind, as do its rows, and is a storm unless it names another" {
   with_town(town => {
-    map_mixed_winter(town, harju: 125_000)
+    town.map_harju(allowance: 125_000, kinds: [frost, ice])
     expect town.plan("north").text_at("kind") == "storm"
     expect town.plan("north", "frost").text_at("kind") == "frost"
     for index, kind in ["storm", "frost"] {
@@ -696,7 +679,7 @@ test "a run shows its kind, as do its rows, and is a storm unless it names anoth
 
 test "runs of different kinds that are planned at the same time each get their own salt" {
   with_town(town => {
-    map_mixed_winter(town, harju: 55_000)
+    town.map_harju(allowance: 55_000, kinds: [frost, ice])
     kinds = ["frost", "storm", "ice"]
     orders =
       simulate(only: [], () => tasks.map_index(3, i => orders_of(town.plan("north", kinds[i]))))
@@ -712,19 +695,10 @@ test "runs of different kinds that are planned at the same time each get their o
 
 // ## A forecast that's saved during a storm
 
-// In a storm, the lane takes 20 kg, and the hill and the slope take 10 kg each.
-fn map_two_routes(town: Town, harju: Int) {
-  town.set_allowance("harju", harju)
-  town.map_section("lane", "minor", [(200, "harju")])
-  for id in ["hill", "slope"] { town.map_section(id, "hill", [(100, "harju")]) }
-  town.map_route("north", ["lane", "hill"])
-  town.map_route("west", ["slope"])
-  town.save_forecast(storms: 2)
-}
-
 test "a forecast that includes a run that's out doesn't count its hill again" {
   with_town(town => {
-    map_two_routes(town, harju: 40_000)
+    town.map_harju(allowance: 40_000)
+    town.map_west()
     first = town.plan("north")
     expect orders_of(first) == "lane sand 0.0, hill salt 20.0"
     saved = town.try_forecast(storms: 2, including: [path_of(first)])
@@ -743,7 +717,8 @@ test "a forecast that includes a run that's out doesn't count its hill again" {
 
 test "an earlier run counts only while the latest forecast lists it, and it isn't canceled" {
   with_town(town => {
-    map_two_routes(town, harju: 40_000)
+    town.map_harju(allowance: 40_000)
+    town.map_west()
     run = path_of(town.plan("north"))
     town.save_forecast(storms: 2, including: [run])
     town.save_forecast(storms: 2)
@@ -751,7 +726,7 @@ test "an earlier run counts only while the latest forecast lists it, and it isn'
     town.save_forecast(storms: 2, including: [run])
     expect town.total("harju", "kept_back_g") == 30_000
 
-    expect town.supervisor.post("{run}/cancel", "").status() == 200
+    town.cancel(run)
     expect town.total("harju", "kept_back_g") == 40_000
     town.save_forecast(storms: 2, including: [run])
     expect town.total("harju", "kept_back_g") == 40_000
@@ -769,7 +744,8 @@ fn expect_list_refused(town: Town, including: [Text]) {
 test "a forecast lists up to 200 of its own winter's runs, each once" {
   set_time_limit(2m)
   with_town(town => {
-    map_two_routes(town, harju: 40_000)
+    town.map_harju(allowance: 40_000)
+    town.map_west()
     paths = List.filled_by(201, _ => path_of(town.plan("north")))
     town.save_forecast(storms: 2, including: paths[..1])
     expect_list_refused(town, [paths[0], paths[1], paths[0]])
@@ -779,8 +755,7 @@ test "a forecast lists up to 200 of its own winter's runs, each once" {
     town.save_forecast(storms: 201, including: paths[..200])
     expect town.total("harju", "kept_back_g") == 2_020_000
 
-    wait(day * 130)
-    later = town.logged_in_again()
+    later = town.wait_for_next_winter()
     later.save_forecast(storms: 2)
     expect_list_refused(later, paths[..1])
   })
@@ -802,7 +777,8 @@ test "an area with just enough never cuts a hill, whenever a true forecast is sa
     drawn =
       List.filled_by(3, _ => [("storm", 20_000), ("frost", 5000), ("ice", 30_000)][rng.below(3)])
     nights: List<Text> = drawn.map(night => copy night.0)
-    map_two_routes(town, harju: drawn.sum(night => night.1))
+    town.map_harju(allowance: drawn.sum(night => night.1))
+    town.map_west()
     forecast_nights(town, nights, [])
 
     for night, kind in nights {
@@ -816,7 +792,7 @@ test "an area with just enough never cuts a hill, whenever a true forecast is sa
 
         match rng.below(4) {
           0 => {
-            expect town.supervisor.post("{path_of(run)}/cancel", "").status() == 200
+            town.cancel(path_of(run))
             waiting.push(route)
           }
           1 => town.report_as_ordered(run)
@@ -839,7 +815,8 @@ test "in ice that wasn't forecast, a minor road leaves the next route's hill its
     (130_000, 1, "reduce 37.5 by harju", 32_500),
   )
   with_town(town => {
-    map_two_routes(town, harju)
+    town.map_harju(allowance: harju)
+    town.map_west()
     town.save_forecast(storms, [kind_of("ice", 0, 300, "all")])
     expect town.total("harju", "kept_back_g") == 20_000
     expect ["north", "west"].map(route => limits_of(town.plan(route, "ice")))
@@ -853,7 +830,7 @@ test "in ice that wasn't forecast, a minor road leaves the next route's hill its
 
 test "a run that's read at a strength shows its brine rates, and is otherwise the same" {
   with_town(town => {
-    map_mixed_winter(town, harju: 1_000_000)
+    town.map_harju(allowance: 1_000_000, kinds: [frost, ice])
     planned = town.plan("north")
     run = path_of(planned)
     for (strength, shown, brine) in [
@@ -880,7 +857,7 @@ test "a run that's read at a strength shows its brine rates, and is otherwise th
 
 test "a brine rate follows a skip, an override and a cancellation" {
   with_town(town => {
-    map_mixed_winter(town, harju: 1_000_000)
+    town.map_harju(allowance: 1_000_000, kinds: [frost, ice])
     run = path_of(town.plan("north", "frost"))
     expect orders_of(town.read_brine(run, "23")) == "lane skip 0.0, hill salt 5.0"
     expect brine_of(town.read_brine(run, "23")) == "0.0, 21.7"
@@ -888,14 +865,14 @@ test "a brine rate follows a skip, an override and a cancellation" {
     _ = town.override(run, "lane", "A school", rate: 15)
     expect brine_of(town.read_brine(run, "23")) == "65.2, 21.7"
 
-    expect town.supervisor.post("{run}/cancel", "").status() == 200
+    town.cancel(run)
     expect brine_of(town.read_brine(run, "23")) == "0.0, 0.0"
   })
 }
 
 test "a reduced road's brine is charged as its dry salt, and reads the same once it's reported" {
   with_town(town => {
-    map_mixed_winter(town, harju: 92_000)
+    town.map_harju(allowance: 92_000, kinds: [frost, ice])
     run = path_of(town.plan("north", "ice"))
     reply = town.read_brine(run, "25")
     expect limits_of(reply) == "lane reduce 15.8 by harju, hill salt 30.0"
@@ -913,7 +890,7 @@ test "a reduced road's brine is charged as its dry salt, and reads the same once
 
 test "a road that's to be sanded gets no brine" {
   with_town(town => {
-    map_mixed_winter(town, harju: 85_000)
+    town.map_harju(allowance: 85_000, kinds: [frost, ice])
     reply = town.read_brine(path_of(town.plan("north", "ice")), "20")
     expect orders_of(reply) == "lane sand 0.0, hill salt 30.0" and brine_of(reply) == "0.0, 150.0"
   })
@@ -921,7 +898,7 @@ test "a road that's to be sanded gets no brine" {
 
 test "a brine rate is given to the nearest tenth, and may be more than a report can hold" {
   with_town(town => {
-    map_mixed_winter(town, harju: 1_000_000)
+    town.map_harju(allowance: 1_000_000, kinds: [frost, ice])
     town.map_section("usual", "main", [(100, "")], rate: 20)
     town.map_section("light", "main", [(100, "")], rate: 0.1)
     town.map_section("heavy", "main", [(100, "")], rate: 800)
@@ -955,7 +932,7 @@ test "brine doesn't overdraw an area, even if its spare salt is planned while th
 
 test "only a planned rate on a section that crosses an area is rounded down" {
   with_town(town => {
-    town.map_harju(allowance: 1_000_000, storms: 2)
+    town.map_harju(allowance: 1_000_000, storms: 2, outside_m: 100)
     town.map_section("ring", "main", [(100, "")])
     town.map_route("all", ["lane", "hill", "ring"])
     run = path_of(town.plan("all"))
@@ -968,7 +945,7 @@ test "only a planned rate on a section that crosses an area is rounded down" {
 
 test "trucks can read one run at different strengths at once, and nothing is stored" {
   with_town(town => {
-    map_mixed_winter(town, harju: 1_000_000)
+    town.map_harju(allowance: 1_000_000, kinds: [frost, ice])
     run = path_of(town.plan("north"))
     paths = [run, "/runs", "/areas/harju"]
     before = paths.map(path => town.truck.get(path).body)
@@ -986,7 +963,7 @@ test "trucks can read one run at different strengths at once, and nothing is sto
 
 test "a strength is a number from 0.1 to 100 in tenths, and any role may give one" {
   with_town(town => {
-    map_mixed_winter(town, harju: 1_000_000)
+    town.map_harju(allowance: 1_000_000, kinds: [frost, ice])
     run = path_of(town.plan("north"))
     for strength in ["0", "-5", "100.1", "23.45", "23,5", "strong", "", "23.50", "NaN", "1e999"] {
       refusal = town.read_brine(run, strength)
@@ -1025,8 +1002,8 @@ test "a report is traced along the route as it was planned, and replaces what wa
 
 test "a report that can't be traced is refused whole" {
   with_town(town => {
-    town.map_harju(allowance: 90_000, storms: 3)
-    run = path_of(town.plan("both"))
+    town.map_harju(allowance: 90_000, storms: 3, outside_m: 100)
+    run = path_of(town.plan("north"))
     too_far = town.truck.put("{run}/report", dry_salt([(0, 400, 20), (0, 401, 20)]))
     expect too_far.status() == 400 and too_far.text_at("field") == "passes[1].to_m"
     for pass in [(5, 5, 20), (9, 5, 20), (-1, 5, 20), (0, 5, -1)] {
@@ -1039,20 +1016,20 @@ test "a report that can't be traced is refused whole" {
 
 test "salt is charged even if its run was canceled, or it's over the allowance" {
   with_town(town => {
-    town.map_harju(allowance: 40_000, storms: 1)
-    run = path_of(town.plan("both"))
-    expect town.supervisor.post("{run}/cancel", "").status() == 200
+    town.map_harju(allowance: 40_000, storms: 1, outside_m: 100)
+    run = path_of(town.plan("north"))
+    town.cancel(run)
     expect town.truck.put("{run}/report", dry_salt([(0, 400, 40)])).status() == 200
-    expect town.supervisor.post("{run}/cancel", "").status() == 409
+    expect town.try_cancel(run).status() == 409
     expect town.total("harju", "remaining_g") == -20_000
-    expect orders_of(town.plan("both")) == "lane sand 0.0, hill sand 0.0"
+    expect orders_of(town.plan("north")) == "lane sand 0.0, hill sand 0.0"
   })
 }
 
 test "a run is charged once, and only a supervisor can correct it" {
   with_town(town => {
-    town.map_harju(allowance: 90_000, storms: 3)
-    run = path_of(town.plan("both"))
+    town.map_harju(allowance: 90_000, storms: 3, outside_m: 100)
+    run = path_of(town.plan("north"))
     (first, second) = (dry_salt([(0, 400, 200)]), dry_salt([(0, 400, 20)]))
     statuses = simulate(
       only: [],
@@ -1075,7 +1052,8 @@ fn is_already_reported(reply: Reply) -> Bool {
 
 test "a second truck with the same passes is refused, and a supervisor can add its salt" {
   with_town(town => {
-    map_two_routes(town, harju: 1_000_000)
+    town.map_harju(allowance: 1_000_000)
+    town.map_west()
     run = path_of(town.plan("north"))
     report = dry_salt([(0, 300, 20)])
     expect town.truck.put("{run}/report", report).status() == 200
@@ -1093,7 +1071,8 @@ test "a second truck with the same passes is refused, and a supervisor can add i
 
 test "a truck is refused if a supervisor has sent the same passes" {
   with_town(town => {
-    map_two_routes(town, harju: 1_000_000)
+    town.map_harju(allowance: 1_000_000)
+    town.map_west()
     (path, report) = ("{path_of(town.plan("north"))}/report", dry_salt([(0, 300, 20)]))
     expect town.supervisor.put(path, report).status() == 200
     expect is_already_reported(town.truck.put(path, report))
@@ -1103,9 +1082,10 @@ test "a truck is refused if a supervisor has sent the same passes" {
 
 test "once a truck's report is replaced, its retry is refused, even under the same key" {
   with_town(town => {
-    map_two_routes(town, harju: 1_000_000)
+    town.map_harju(allowance: 1_000_000)
+    town.map_west()
     (path, report) = ("{path_of(town.plan("north"))}/report", dry_salt([(0, 300, 20)]))
-    truck = town.truck.with_header("idempotency-key", "tonight")
+    truck = town.with_key("tonight").truck
     for _ in 0..2 { expect truck.put(path, report).status() == 200 }
     expect town.supervisor.put(path, dry_salt([])).status() == 200
     expect is_already_reported(truck.put(path, report))
@@ -1121,7 +1101,8 @@ test "whoever reports, a truck gets 200 just if it's on record for what's charge
 ) {
   set_time_limit(2m)
   with_town(town => {
-    map_two_routes(town, harju: 1_000_000)
+    town.map_harju(allowance: 1_000_000)
+    town.map_west()
     run = path_of(town.plan("north"))
     senders = [town.truck, town.hire("second", "truck"), town.supervisor]
     var supervisor_keys = Set<Int>()  // those of its reports that were saved
@@ -1156,7 +1137,8 @@ test "whoever reports, a truck gets 200 just if it's on record for what's charge
 
 test "of two trucks that send the same passes at once, only the one on record gets 200" {
   with_town(town => {
-    map_two_routes(town, harju: 1_000_000)
+    town.map_harju(allowance: 1_000_000)
+    town.map_west()
     run = path_of(town.plan("north"))
     trucks = [town.truck, town.hire("second", "truck")]
     replies = simulate(
@@ -1173,11 +1155,11 @@ test "of two trucks that send the same passes at once, only the one on record ge
 test "once a run has a report, nothing that a truck sends for it is stored, not even its key" {
   (to_m, rate) = (each(1, 400, 401), each(0, 20))
   with_town(town => {
-    town.map_harju(allowance: 90_000, storms: 3)
-    (done, open) = (path_of(town.plan("both")), path_of(town.plan("both")))
+    town.map_harju(allowance: 90_000, storms: 3, outside_m: 100)
+    (done, open) = (path_of(town.plan("north")), path_of(town.plan("north")))
     expect town.truck.put("{done}/report", dry_salt([(0, 400, 20)])).status() == 200
 
-    truck = town.truck.with_header("idempotency-key", "again")
+    truck = town.with_key("again").truck
     _ = truck.put("{done}/report", dry_salt([(0, to_m, rate)]))
     expect town.truck.get("{done}/reports").int_at("items.size") == 1
 
@@ -1188,11 +1170,10 @@ test "once a run has a report, nothing that a truck sends for it is stored, not 
 
 test "a late report is charged to the winter in which its run was planned" {
   with_town(town => {
-    town.map_harju(allowance: 90_000, storms: 3)
-    run = path_of(town.plan("both"))
-    wait(day * 130)
+    town.map_harju(allowance: 90_000, storms: 3, outside_m: 100)
+    run = path_of(town.plan("north"))
 
-    truck = log_in("truck")
+    truck = town.wait_for_next_winter().truck
     expect truck.put("{run}/report", dry_salt([(0, 400, 20)])).status() == 200
     expect truck.get("/areas/harju?winter=2026").int_at("remaining_g") == 60_000
     expect truck.get("/areas/harju").int_at("remaining_g") == 90_000
@@ -1203,8 +1184,8 @@ test "a late report is charged to the winter in which its run was planned" {
 
 test "an override is accepted with nothing left, and appears in the total with its reason" {
   with_town(town => {
-    town.map_harju(allowance: 0, storms: 3)
-    run = path_of(town.plan("both"))
+    town.map_harju(allowance: 0, storms: 3, outside_m: 100)
+    run = path_of(town.plan("north"))
     overridden = town.override(run, "lane", "Jäätä koulun edessä")
     expect orders_of(overridden) == "lane salt 20.0, hill sand 0.0"
     expect overridden.text_at("instructions.0.override_reason") == "Jäätä koulun edessä"
@@ -1222,7 +1203,7 @@ test "an override is accepted with nothing left, and appears in the total with i
 
 test "a skipped road can be overridden, in the weather that its run was planned for" {
   with_town(town => {
-    map_mixed_winter(town, harju: 125_000)
+    town.map_harju(allowance: 125_000, kinds: [frost, ice])
     town.map_section("yard", "minor", [(100, "harju")], rate: 10)
     run = path_of(town.plan("north", "frost"))
     expect orders_of(town.override(run, "lane", "A school")) == "lane salt 5.0, hill salt 5.0"
@@ -1240,8 +1221,7 @@ test "a skipped road can be overridden, in the weather that its run was planned 
     expect orders_of(town.override(run, "lane", "A well", rate: 0))
       == "lane sand 0.0, hill salt 5.0, yard salt 2.5"
 
-    expect orders_of(town.supervisor.post("{run}/cancel", ""))
-      == "lane skip 0.0, hill sand 0.0, yard skip 0.0"
+    expect orders_of(town.try_cancel(run)) == "lane skip 0.0, hill sand 0.0, yard skip 0.0"
     expect town.truck.put("{run}/report", dry_salt([(0, 300, 5)])).status() == 200
     expect town.total("harju", "spread_g") == 7500
   })
@@ -1249,9 +1229,9 @@ test "a skipped road can be overridden, in the weather that its run was planned 
 
 test "an override shows what was planned for every drive along its section" {
   with_town(town => {
-    town.map_harju(allowance: 30_000, storms: 1)
-    town.map_route("both", ["hill", "lane", "hill", "-hill", "-hill"])
-    run = town.plan("both")
+    town.map_harju(allowance: 30_000, storms: 1, outside_m: 100)
+    town.map_route("north", ["hill", "lane", "hill", "-hill", "-hill"])
+    run = town.plan("north")
     expect run.text_at("instructions.0.rate_g_m2") == "15.0"
 
     // The second is measured against the plan too, and not against the first.
@@ -1267,7 +1247,7 @@ test "an override shows what was planned for every drive along its section" {
 
 test "a long reason isn't repeated in full for every drive, and the total has all of it" {
   with_town(town => {
-    town.map_harju(allowance: 0, storms: 1)
+    town.map_harju(allowance: 0, storms: 1, outside_m: 100)
     town.map_route("laps", ["hill"; 50])
     reason = "Jäätä! ".repeat(1000)
     run = town.override(path_of(town.plan("laps")), "hill", reason)
@@ -1279,11 +1259,10 @@ test "a long reason isn't repeated in full for every drive, and the total has al
 
 test "a late override is listed in the winter in which its run was planned" {
   with_town(town => {
-    town.map_harju(allowance: 0, storms: 3)
-    run = path_of(town.plan("both"))
-    wait(day * 130)
+    town.map_harju(allowance: 0, storms: 3, outside_m: 100)
+    run = path_of(town.plan("north"))
 
-    later = town.logged_in_again()
+    later = town.wait_for_next_winter()
     _ = later.override(run, "hill", "Written up in July")
     total = later.truck.get("/areas/harju?winter=2026")
     expect total.int_at("held_g") == 10_000 and total.int_at("override_count") == 1
@@ -1294,8 +1273,8 @@ test "a late override is listed in the winter in which its run was planned" {
 
 test "an override needs a supervisor, a reason and a real section" {
   with_town(town => {
-    town.map_harju(allowance: 0, storms: 3)
-    path = "{path_of(town.plan("both"))}/overrides"
+    town.map_harju(allowance: 0, storms: 3, outside_m: 100)
+    path = "{path_of(town.plan("north"))}/overrides"
     expect town.truck.post(path, `{"section":"hill","reason":"Ice"}`).status() == 403
     expect town.supervisor.post(path, `{"section":"hill","reason":" "}`).status() == 400
     expect town.supervisor.post(path, `{"section":"moon","reason":"Ice"}`).status() == 400
@@ -1305,10 +1284,10 @@ test "an override needs a supervisor, a reason and a real section" {
 
 test "an override is accepted on a canceled or reported run, and none is ever forgotten" {
   with_town(town => {
-    town.map_harju(allowance: 90_000, storms: 3)
-    run = path_of(town.plan("both"))
+    town.map_harju(allowance: 90_000, storms: 3, outside_m: 100)
+    run = path_of(town.plan("north"))
     _ = town.override(run, "lane", "first", rate: 40)
-    expect town.supervisor.post("{run}/cancel", "").status() == 200
+    town.cancel(run)
     expect town.total("harju", "held_g") == 0
 
     _ = town.override(run, "hill", "second", rate: 40)
@@ -1330,10 +1309,10 @@ test "an override is accepted on a canceled or reported run, and none is ever fo
 
 test "an override off the route adds a detour, and appears in each area that it crosses" {
   with_town(town => {
-    town.map_harju(allowance: 90_000, storms: 3)
+    town.map_harju(allowance: 90_000, storms: 3, outside_m: 100)
     town.set_allowance("lahde", 0)
     town.map_section("ramp", "minor", [(10, "harju"), (20, "lahde")])
-    run = path_of(town.plan("both"))
+    run = path_of(town.plan("north"))
     expect town.override(run, "ramp", "A bus is stuck").int_at("instructions.2.from_m") == 400
     expect town.truck.put("{run}/report", dry_salt([(400, 430, 20)])).status() == 200
     for (area, grams) in [("harju", 1000), ("lahde", 2000)] {
@@ -1345,11 +1324,10 @@ test "an override off the route adds a detour, and appears in each area that it 
 
 test "a late detour above an area that was protected since then still appears in its total" {
   with_town(town => {
-    town.map_harju(allowance: 90_000, storms: 3)
-    run = path_of(town.plan("both"))
-    wait(day * 130)
+    town.map_harju(allowance: 90_000, storms: 3, outside_m: 100)
+    run = path_of(town.plan("north"))
 
-    later = town.logged_in_again()
+    later = town.wait_for_next_winter()
     later.set_allowance("lahde", 5000)
     later.map_section("ramp", "minor", [(20, "lahde")])
     expect later.truck.get("/areas/lahde?winter=2026").status() == 404
@@ -1367,9 +1345,9 @@ test "a late detour above an area that was protected since then still appears in
 
 test "overrides and a report that arrive together all take effect" {
   with_town(town => {
-    town.map_harju(allowance: 0, storms: 3)
+    town.map_harju(allowance: 0, storms: 3, outside_m: 100)
     town.map_section("ramp", "minor", [(10, "harju")])
-    run = path_of(town.plan("both"))
+    run = path_of(town.plan("north"))
     statuses = simulate(only: [], () => tasks.map_index(3, i => match i {
       0 => town.supervisor.put("{run}/report", dry_salt([(300, 400, 20)])).status()
       1 => town.override(run, "ramp", "A bus is stuck").status()
@@ -1386,8 +1364,8 @@ test "overrides and a report that arrive together all take effect" {
 // The simulated disk takes no bytes at all, so the store's reserve can't help here.
 test "an override that the disk can't take is refused, and can be sent again" {
   with_town(town => {
-    town.map_harju(allowance: 90_000, storms: 3)
-    run = path_of(town.plan("both"))
+    town.map_harju(allowance: 90_000, storms: 3, outside_m: 100)
+    run = path_of(town.plan("north"))
     set_disk_fault(:full)
     expect town.supervisor.post("{run}/overrides", `{"section":"hill","reason":"Ice"}`).status()
       == 507
@@ -1412,19 +1390,19 @@ test "the server agrees with a plain model, through two winters of every kind of
 }
 
 fn send_write(town: Town, run: Str, i: Int) -> Reply {
-  supervisor = town.supervisor.with_header("idempotency-key", "key-{i}")
+  supervisor = town.with_key("key-{i}").supervisor
   match i {
     0 => town.truck.put("{run}/report", dry_salt([(0, 400, 10)]))
     1 => supervisor.post("{run}/overrides", `{"section":"hill","reason":"Ice"}`)
-    else => supervisor.post("/runs", `{"route":"both"}`)
+    else => supervisor.post("/runs", `{"route":"north"}`)
   }
 }
 
 test "whatever fails, what was acknowledged is kept, and a retry doesn't count it twice" {
   set_time_limit(5m)
   with_town(town => {
-    town.map_harju(allowance: 900_000, storms: 3)
-    run = path_of(town.plan("both"))
+    town.map_harju(allowance: 900_000, storms: 3, outside_m: 100)
+    run = path_of(town.plan("north"))
     replies = simulate(() => tasks.map_index(3, i => send_write(town, run, i)))
     if replies[0].end is :status(200) { expect town.total("harju", "spread_g") == 15_000 }
     if replies[1].end is :status(201) { expect town.total("harju", "override_count") == 1 }
@@ -1438,12 +1416,12 @@ test "whatever fails, what was acknowledged is kept, and a retry doesn't count i
 
 test "once memory is short, new runs and reports are refused, but not a retry of a saved one" {
   with_town(town => {
-    town.map_harju(allowance: 900_000, storms: 3)
-    run = path_of(town.plan("both"))
+    town.map_harju(allowance: 900_000, storms: 3, outside_m: 100)
+    run = path_of(town.plan("north"))
     replies = List.filled_by(3, i => send_write(town, run, i))
 
     runtime.simulate_memory_shortage(true)
-    expect town.supervisor.post("/runs", `{"route":"both"}`).status() == 507
+    expect town.supervisor.post("/runs", `{"route":"north"}`).status() == 507
     expect town.truck.put("{path_of(replies[2])}/report", dry_salt([])).status() == 507
     expect List.filled_by(3, i => send_write(town, run, i).status()) == [200, 201, 201]
   })
@@ -1458,10 +1436,10 @@ fn send_form(town: Town, run: Str, write: Write, is_second: Bool) {
     :area => town.set_allowance("harju", n)
     :next_winter => town.set_allowance("harju", 10 * n, winter: 2027)
     :section => town.map_section("hill", "hill", [(100 * n, "harju")])
-    :route => town.map_route("both", ["lane", "hill"][..n])
+    :route => town.map_route("north", ["lane", "hill"][..n])
     :forecast => town.save_forecast(storms: n)
     :override => _ = town.override(run, "lane", "Ice", rate: n)
-    :cancel => _ = town.supervisor.post("{run}/cancel", "")
+    :cancel => _ = town.try_cancel(run)
     :report => _ = town.supervisor.put("{run}/report", dry_salt([(0, 400, n)]))
   }
 }
@@ -1471,25 +1449,24 @@ test "a write stores its key if it changes something, and otherwise stores nothi
 ) {
   set_time_limit(5m)
   with_town(town => {
-    town.map_harju(allowance: 90_000, storms: 3)
-    run = path_of(town.plan("both"))
+    town.map_harju(allowance: 90_000, storms: 3, outside_m: 100)
+    run = path_of(town.plan("north"))
     paths: List<Text> = [
       "/areas/harju",
       "/areas/harju?winter=2027",
       "/sections/hill",
-      "/routes/both",
+      "/routes/north",
       "/forecast",
       run,
     ]
     for index, (write, is_second) in writes.flat_map(it => List.filled(2, it)) {
       wait(1s)  // so that a forecast's `set_at` shows that it's new
       before = paths.map(path => town.truck.get(path).body)
-      engineer = town.engineer.with_header("idempotency-key", "{index}")
-      supervisor = town.supervisor.with_header("idempotency-key", "{index}")
-      send_form(Town { ..town, engineer, supervisor }, run, write, is_second)
+      keyed = town.with_key("{index}")
+      send_form(keyed, run, write, is_second)
 
       // Another request with a stored key gets 409.
-      probes = [engineer.delete("/routes/none"), supervisor.post("/runs/none/cancel", "")]
+      probes = [keyed.engineer.delete("/routes/none"), keyed.try_cancel("/runs/none")]
       is_changed = paths.map(path => town.truck.get(path).body) != before
       expect probes.map(it => it.status()).sorted() == [404, if is_changed { 409 } else { 404 }]
     }
@@ -1499,17 +1476,17 @@ test "a write stores its key if it changes something, and otherwise stores nothi
 // Everyone works for one municipality, so what's kept apart here is the roles.
 fn set_up_staff(name: Str) -> Customer {
   town = Town("{name}-")
-  town.map_harju(allowance: 50_000, storms: 2)
+  town.map_harju(allowance: 50_000, storms: 2, outside_m: 100)
   town.set_allowance("harju", 40_000, winter: 2027)
   town.map_section("spare", "main", [(10, "harju")])
   town.map_route("spare", ["hill"])
-  run = path_of(town.plan("both"))
+  run = path_of(town.plan("north"))
   _ = town.override(run, "lane", "Ice at {name}")
   expect town.read_brine(run, "23.5").status() == 200
   expect town.truck.put("{run}/report", dry_salt([(0, 400, 10)])).status() == 200
-  _ = town.plan("both")
-  town.save_forecast(storms: 2, kinds: [frost(), ice()])
-  _ = town.plan("both", "frost")
+  _ = town.plan("north")
+  town.save_forecast(storms: 2, kinds: [frost, ice])
+  _ = town.plan("north", "frost")
 
   expect add_account(town.admin, "{name}-spare", "truck").status() == 201
   passwords = "\{\"old_password\":\"{name}-spare password\",\"new_password\":\"another password\"}"

@@ -1,7 +1,7 @@
 // Makes the same random changes to the server and to the model in ledger.tests, and compares them.
 import json
 import random { Rng }
-import server/scenarios { Reply, day, kill, start, wait }
+import server/scenarios { Reply, kill, start }
 import /test/bodies { Pass, kind_of, report_of, run_of }
 import ./ledger { Given, Ledger, PlainKind, Road, Trip }
 import ./town { Town, brine_of, instructions_of, path_of }
@@ -120,8 +120,7 @@ fn Play.set_forecast(edit self) {
 
 fn Play.wait_for_next_winter(edit self) {
   if @ledger.winter > 2026 { return }
-  wait(day * 130)
-  @town = @town.logged_in_again()
+  @town = @town.wait_for_next_winter()
   @ledger.winter += 1
   @ledger.kinds.clear()
 }
@@ -143,7 +142,7 @@ fn Play.plan(edit self) {
 }
 
 fn Play.cancel(edit self, index: Int) {
-  run = @town.supervisor.post("{@paths[index]}/cancel", "")
+  run = @town.try_cancel(@paths[index])
   is_reported = @ledger.trips[index].report is not none
   expect run.status() == if is_reported { 409 } else { 200 }
   if is_reported { return }

@@ -1,8 +1,8 @@
 // Helpers for the scenes, which run the real server on a simulated network, disk and clock.
 import json
-import server/scenarios { Reply, TestClient, anonymous, as_user }
+import server/scenarios { Reply, TestClient, anonymous, as_user, day, wait }
 import /test/bodies {
-  Pass, area_of, forecast_of, override_of, report_of, route_of, run_of, section_of,
+  Pass, area_of, forecast_of, kind_of, override_of, report_of, route_of, run_of, section_of,
 }
 import ./units { Rate, Tenths }
 
@@ -42,13 +42,25 @@ pub fn Town.hire(self, name: Str, role: Str) -> TestClient {
   log_in(name)
 }
 
-// A login lasts 30 days, so a scene that waits longer needs new ones.
-pub fn Town.logged_in_again(self) -> Town {
+// A scene begins on 1 March 2027, in winter 2026, and this waits until 9 July, in winter 2027.
+// Logins don't last that long, so it returns the same people with new ones.
+pub fn Town.wait_for_next_winter(self) -> Town {
+  wait(day * 130)
   Town {
     admin: log_in(@admin.name),
     engineer: log_in(@engineer.name),
     supervisor: log_in(@supervisor.name),
     truck: log_in(@truck.name),
+  }
+}
+
+// Returns the same people, whose writes all have this Idempotency-Key.
+pub fn Town.with_key(self, key: Str) -> Town {
+  Town {
+    admin: @admin.with_header("idempotency-key", key),
+    engineer: @engineer.with_header("idempotency-key", key),
+    supervisor: @supervisor.with_header("idempotency-key", key),
+    truck: @truck.with_header("idempotency-key", key),
   }
 }
 
@@ -83,14 +95,30 @@ pub fn Town.total(self, area: Str, field: Str) -> Int {
   @supervisor.get("/areas/{area}").int_at(field)
 }
 
-// One storm takes 10 kg on the hill and 20 kg on the lane, which are both above the area "harju".
-// The route "both" has the lane first, and the lane begins 100 m before the area does.
-pub fn Town.map_harju(self, allowance: Int, storms: Int) {
+pub const frost = kind_of("frost", count: 8, rate_percent: 25, roads: "priority")
+pub const ice = kind_of("ice", count: 1, rate_percent: 150, roads: "all")
+
+// Sets up the area "harju" and a forecast. The route "north" drives a lane and then a hill, which
+// take 20 kg and 10 kg there in a storm. In two storms, `frost` and `ice`, they take 70 kg and 55
+// kg. The lane begins `outside_m` meters before the area does.
+pub fn Town.map_harju(
+  self,
+  allowance: Int,
+  storms: Int = 2,
+  kinds: [Text] = [],
+  outside_m: Int = 0,
+) {
   @set_allowance("harju", allowance)
+  @map_section("lane", "minor", [(outside_m, ""), (200, "harju")].filter(stretch => stretch.0 > 0))
   @map_section("hill", "hill", [(100, "harju")])
-  @map_section("lane", "minor", [(100, ""), (200, "harju")])
-  @map_route("both", ["lane", "hill"])
-  @save_forecast(storms)
+  @map_route("north", ["lane", "hill"])
+  @save_forecast(storms, kinds)
+}
+
+// Adds the route "west", whose hill "slope" takes another 10 kg above harju in a storm.
+pub fn Town.map_west(self) {
+  @map_section("slope", "hill", [(100, "harju")])
+  @map_route("west", ["slope"])
 }
 
 pub fn Town.plan(self, route: Str, kind: Str? = none) -> Reply {
@@ -98,6 +126,10 @@ pub fn Town.plan(self, route: Str, kind: Str? = none) -> Reply {
   expect run.status() == 201
   run
 }
+
+pub fn Town.try_cancel(self, run_path: Str) -> Reply { @supervisor.post("{run_path}/cancel", "") }
+
+pub fn Town.cancel(self, run_path: Str) { expect @try_cancel(run_path).status() == 200 }
 
 pub fn path_of(run: Reply) -> Text { "/runs/{run.text_at("id")}" }
 
