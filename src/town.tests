@@ -1,12 +1,18 @@
-// Helpers for the scenes, which run the real server on a simulated network, disk and clock.
+// Helpers for the tests in scenes/, which run the real server on a simulated network, disk and
+// clock.
 import json
 import server/scenarios { Reply, TestClient, anonymous, as_user, day, wait }
 import /test/bodies {
   Pass, area_of, forecast_of, kind_of, override_of, report_of, route_of, run_of, section_of,
 }
+import ./main
 import ./units { Rate, Tenths }
 
-pub const admin_settings: List<Text> = ["ADMIN_NAME=admin", "ADMIN_PASSWORD=admin password"]
+pub fn with_server(scene: fn()) {
+  scenarios.run(main.main, settings: ["ADMIN_NAME=admin", "ADMIN_PASSWORD=admin password"], scene)
+}
+
+pub fn with_town(scene: fn(Town)) { with_server(() => scene(Town())) }
 
 pub fn try_log_in(name: Str) -> Reply {
   anonymous().post("/login", "name={name}&password={name}+password", :form)
