@@ -33,6 +33,18 @@ test "a new password replaces the one that the admin chose" {
   })
 }
 
+test "logging out ends just that login, for good, and the health check needs none" {
+  with_town(town => {
+    second = log_in("truck")
+    expect town.truck.post("/logout", "").status() == 204
+    expect town.truck.get("/runs").status() == 401 and second.get("/runs").status() == 200
+
+    start([])
+    expect town.truck.get("/runs").status() == 401 and second.get("/runs").status() == 200
+    expect anonymous().get("/healthz").status() == 200
+  })
+}
+
 fn start_with_admin(name: Str) {
   start(["ADMIN_NAME={name}", "ADMIN_PASSWORD={name} password"])
 }

@@ -115,3 +115,16 @@ test "an area with just enough never cuts a hill, whenever a true forecast is sa
     expect town.total("harju", "remaining_g") == 0
   })
 }
+
+test "a listed run uses up one of its kind by id, whatever the forecast now says of that kind" {
+  with_town(town => {
+    town.map_harju(allowance: 1_000_000, kinds: [kind_of("ice", 2, 150, "all")])
+    run = path_of(town.plan("north", "ice"))
+    expect town.total("harju", "kept_back_g") == 35_000
+    town.save_forecast(storms: 2, including: [run])
+    expect town.total("harju", "kept_back_g") == 20_000
+    town.save_forecast(storms: 2, kinds: [kind_of("ice", 2, 200, "all")], including: [run])
+    expect town.total("harju", "kept_back_g") == 40_000
+    expect orders_of(town.truck.get(run)) == "lane salt 30.0, hill salt 30.0"
+  })
+}

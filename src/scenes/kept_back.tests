@@ -1,7 +1,7 @@
 // The salt that's kept from minor roads for the hills and main roads.
 import server/scenarios
 import /test/bodies { kind_of }
-import ../town { limits_of, with_town }
+import ../town { limits_of, orders_of, with_town }
 
 with scenarios
 
@@ -37,5 +37,14 @@ test "in ice that wasn't forecast, a minor road leaves the next route's hill its
       == ["lane {lane}, hill salt 60.0", "slope salt 60.0"]
     expect town.total("harju", "remaining_g") == remaining
     expect town.total("harju", "kept_back_g") == 20_000
+  })
+}
+
+test "ice that wasn't forecast keeps nothing extra for a hill that's on no route" {
+  with_town(town => {
+    town.map_harju(allowance: 80_000, storms: 0, kinds: [kind_of("ice", 0, 300, "all")])
+    town.map_section("slope", "hill", [(100, "harju")])
+    expect orders_of(town.plan("north", "ice")) == "lane reduce 50.0, hill salt 60.0"
+    expect town.total("harju", "remaining_g") == 0 and town.total("harju", "kept_back_g") == 20_000
   })
 }

@@ -198,3 +198,37 @@ test "an override that the disk can't take is refused, and can be sent again" {
     expect town.total("harju", "override_count") == 1
   })
 }
+
+test "an override goes by its run's full rate, even once the map has another normal rate" {
+  with_town(town => {
+    town.map_harju(allowance: 1_000_000, kinds: [ice])
+    run = path_of(town.plan("north", "ice"))
+    town.map_section("hill", "hill", [(100, "harju")], rate: 10)
+    expect orders_of(town.override(run, "hill", "Ice", rate: 20))
+      == "lane salt 30.0, hill reduce 20.0"
+    expect orders_of(town.override(run, "hill", "Ice", rate: 40))
+      == "lane salt 30.0, hill salt 40.0"
+    expect orders_of(town.override(run, "hill", "Ice")) == "lane salt 30.0, hill salt 30.0"
+
+    expect orders_of(town.plan("north", "ice")) == "lane salt 30.0, hill salt 15.0"
+    expect town.truck.get("/sections/hill").json_at("rate_g_m2") == "10.0"
+  })
+}
+
+test "a run can be overridden and reported once its route and sections are off the map" {
+  with_town(town => {
+    town.map_harju(allowance: 1_000_000)
+    run = path_of(town.plan("north"))
+    for path in ["/routes/north", "/sections/lane", "/sections/hill"] {
+      expect town.engineer.delete(path).status() == 204
+    }
+
+    start([])
+    expect orders_of(town.override(run, "lane", "Ice", rate: 10))
+      == "lane reduce 10.0, hill salt 20.0"
+    expect town.total("harju", "held_g") == 20_000 and town.total("harju", "kept_back_g") == 0
+
+    expect town.truck.put("{run}/report", dry_salt([(0, 300, 20)])).status() == 200
+    expect town.total("harju", "held_g") == 0 and town.total("harju", "spread_g") == 30_000
+  })
+}

@@ -89,3 +89,21 @@ test "a write stores its key if it changes something, and otherwise stores nothi
     }
   })
 }
+
+test "a retried cancellation undoes a later override only if it first changed nothing" {
+  with_town(town => {
+    town.map_harju(allowance: 1_000_000)
+    (first, second) = (path_of(town.plan("north")), path_of(town.plan("north")))
+    town.with_key("a").cancel(first)
+    town.cancel(second)
+    town.with_key("b").cancel(second)
+    for run in [first, second] { _ = town.override(run, "hill", "Ice") }
+
+    for retry in [town.with_key("a").try_cancel(first), town.with_key("b").try_cancel(second)] {
+      expect retry.status() == 200 and retry.text_at("status") == "canceled"
+    }
+
+    expect [first, second].map(run => town.truck.get(run).text_at("status")) == ["open", "canceled"]
+    expect town.total("harju", "held_g") == 10_000
+  })
+}

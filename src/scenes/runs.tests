@@ -1,7 +1,7 @@
 // Planning, canceling and listing runs.
 import tasks
-import server/scenarios
-import ../town { orders_of, path_of, with_town }
+import server/scenarios { Reply }
+import ../town { Town, dry_salt, orders_of, path_of, with_town }
 
 with scenarios
 
@@ -100,5 +100,67 @@ test "runs that are planned at the same time aren't given the same salt" {
       "lane sand 0.0, hill sand 0.0",
     ]
     expect town.total("harju", "remaining_g") == 0
+  })
+}
+
+// Returns the paths of the runs on a page, whose items have a run's id in this field.
+fn paths_on(page: Reply, field: Str = "id") -> List<Text> {
+  List.filled_by(page.int_at("items.size"), i => "/runs/{page.text_at("items.{i}.{field}")}")
+}
+
+fn runs_that_are(town: Town, status: Str) -> List<Text> {
+  paths_on(town.truck.get("/runs?status={status}"))
+}
+
+test "a canceled run that's overridden is listed as open, but uses up no storm" {
+  with_town(town => {
+    town.map_harju(allowance: 1_000_000)
+    run = path_of(town.plan("north"))
+    expect town.total("harju", "kept_back_g") == 10_000
+
+    town.cancel(run)
+    _ = town.override(run, "hill", "Ice")
+    expect runs_that_are(town, "open") == [run] and runs_that_are(town, "canceled").is_empty()
+    expect town.total("harju", "held_g") == 10_000 and town.total("harju", "kept_back_g") == 20_000
+
+    expect town.truck.put("{run}/report", dry_salt([(200, 300, 20)])).status() == 200
+    expect runs_that_are(town, "reported") == [run] and runs_that_are(town, "open").is_empty()
+    expect town.total("harju", "spread_g") == 10_000
+    expect town.total("harju", "kept_back_g") == 20_000
+  })
+}
+
+test "runs are listed in pages, newest first by status and oldest first by area" {
+  with_town(town => {
+    town.map_harju(allowance: 1_000_000)
+    paths = List.filled_by(4, _ => path_of(town.plan("north")))
+    for index in [0, 2] { town.cancel(paths[index]) }
+
+    for (list, field, on_first, on_second) in [
+      ("/runs?status=canceled&limit=1", "id", paths[2..3], paths[..1]),
+      ("/areas/harju/runs?limit=3", "run", paths[..3], paths[3..]),
+    ] {
+      first = town.truck.get(list)
+      second = town.truck.get("{list}&from={first.text_at("next")}")
+      expect paths_on(first, field) == on_first and paths_on(second, field) == on_second
+      expect second.json_at("next") == "null"
+    }
+  })
+}
+
+test "a list of runs refuses a bad limit or status" {
+  with_town(town => {
+    town.map_harju(allowance: 1_000_000)
+    for (path, field) in [
+      ("/runs?limit=0", "limit"),
+      ("/runs?limit=201", "limit"),
+      ("/areas/harju/runs?limit=0", "limit"),
+      ("/areas/harju/runs?limit=201", "limit"),
+      ("/runs?status=done", "status"),
+      ("/runs?limit=0&status=done", "status"),
+    ] {
+      refusal = town.truck.get(path)
+      expect refusal.status() == 400 and refusal.text_at("field") == field
+    }
   })
 }
