@@ -5,7 +5,7 @@ import server/http
 import server/store
 import ./units { Id }
 
-pub type PageSize = Int where 1 <= it <= 200
+type PageSize = Int where 1 <= it <= 200
 pub data Paging is http.Query { from: Text = "", limit: PageSize = 50 }
 
 // One page of a list. `next` is the `from` of the following page.

@@ -9,9 +9,8 @@ import ./api { Listed, Paging }
 import ./demand { Need }
 import ./memory
 import ./overrides { OverrideView }
-import ./rationing { Grams }
 import ./state { Allowance, Area, database, State }
-import ./units { AllowanceGrams, Id, Name, Winter }
+import ./units { AllowanceGrams, Amount, Name, Winter }
 
 pub fn add_routes(edit router: http.Router<Text>) {
   router.read("GET /areas", list)
@@ -40,7 +39,7 @@ data Total {
 Total is Json
 
 // An i128 would otherwise be written in quotes.
-fn number_or_null(grams: Grams?) -> json.RawJson {
+fn number_or_null(grams: Amount?) -> json.RawJson {
   json.RawJson.read_json(grams?.text() else "null") else panic("a number is JSON")
 }
 

@@ -5,17 +5,16 @@
 // run from before the forecast uses one up only if the forecast includes it.
 part demand_proofs
 
-import ./rationing { Grams }
 import ./roads { Leg, Route, Section, Stretch }
 import ./state { Forecast, State, kinds_in }
-import ./units { Rate }
+import ./units { Amount, Rate }
 import ./weather { Kind }
 
 // In grams, with each drive at its kind's full rate.
-pub data Need { priority: Grams = 0, minor: Grams = 0, priority_per_storm: Grams = 0 }
+pub data Need { priority: Amount = 0, minor: Amount = 0, priority_per_storm: Amount = 0 }
 
 // However the forecast runs down, minor roads never get the last storm's worth for the others.
-pub fn Need.kept_back(self) -> Grams { max(@priority, @priority_per_storm) }
+pub fn Need.kept_back(self) -> Amount { max(@priority, @priority_per_storm) }
 
 // How many times a section is driven. `to_come` has a number for each of the forecast's
 // `all_kinds`.

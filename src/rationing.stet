@@ -7,15 +7,12 @@ part rationing_proofs
 
 import json { Json }
 import ./roads { Section }
-import ./units { Rate, Tenths }
+import ./units { Amount, Rate, Tenths }
 import ./weather { Roads }
-
-// With the largest map and forecast, an area's needs don't fit in an Int.
-pub type Grams = i128 where it >= 0
 
 // An area's position, in grams. The needs are for all of the expected weather at its full rates,
 // and include the run that's being planned. `kept_back` is what minor roads may not touch.
-pub data Budget { remaining: Int, priority_need: Grams, minor_need: Grams, kept_back: Grams }
+pub data Budget { remaining: Int, priority_need: Amount, minor_need: Amount, kept_back: Amount }
   where kept_back >= priority_need
 
 // `limited_by` is the area whose shortage lowered the rate. A rate of 0 means sand, unless the run
@@ -235,9 +232,6 @@ fn instruct_minor(section: Section, budgets: Map<Text, Budget>) -> Instruction {
 
   Instruction { section, rate: useful_rate(section, rate), limited_by }
 }
-
-// Grams or milligrams.
-pub type Amount = i128 where it >= 0
 
 // What one group of roads may use in an area, and what it would use at its full rates. Both are
 // in the same unit.

@@ -4,7 +4,7 @@ import ./access { Stamp }
 import ./rationing { Action, Instruction }
 import ./roads { Leg, Stretch }
 import ./units { BrineStrength, Rate, Tenths, Winter }
-import ./weather { Weather, storm_id }
+import ./weather { Weather, storm }
 
 pub type Status = open | canceled | reported
 pub Status is Json
@@ -21,7 +21,7 @@ pub data Run {
   winter: Winter,
   route: Text,
   forecast_id: Text,
-  weather: Weather = Weather { kind: storm_id, rate_percent: 100, roads: :all },
+  weather: Weather = storm,  // for a run that was saved before there were kinds
   planned: Stamp,
   steps: List<Step>,
   overrides: Map<Text, Overruling> = Map(),  // by section

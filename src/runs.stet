@@ -1,10 +1,11 @@
 // The routes that plan, show and cancel runs.
 import error
+import format
 import json { Json }
 import server/http { Request, Response, SignedIn }
 import server/verbs { Verbs }
 import ./access { Supervisor }
-import ./api { Listed, Paging, PageSize }
+import ./api { Listed, Paging }
 import ./demand { NextRun }
 import ./memory
 import ./planning
@@ -14,7 +15,7 @@ import ./run { Run, Status }
 import ./state { database }
 import ./units { BrineStrength, Rate, Tenths, Width, Winter }
 import ./tracing
-import ./weather { storm_id }
+import ./weather { storm }
 
 pub fn add_routes(edit router: http.Router<Text>) {
   router.write("POST /runs", plan)
@@ -114,7 +115,7 @@ pub fn view(id: Str, run: Run, strength: BrineStrength? = none) -> RunView {
   }
 }
 
-data RunForm is Json { route: Text, kind: Text = storm_id }
+data RunForm is Json { route: Text, kind: Text = storm.kind }
 
 // Planning and saving are one change, so two runs can't be given the same salt.
 fn plan(supervisor: Supervisor, request: Request, form: RunForm) -> Response {
@@ -129,7 +130,7 @@ fn plan(supervisor: Supervisor, request: Request, form: RunForm) -> Response {
   })
 }
 
-data RunFilter is http.Query { status: Status?, from: Text = "", limit: PageSize = 50 }
+data RunFilter is http.Query { status: Status?, paging: format.Flat<Paging> }
 data RunSummary is Json { id: Text, route: Text, kind: Text, status: Status, planned_at: Moment }
 
 fn summarize(id: Str, run: Run) -> RunSummary {
@@ -144,12 +145,13 @@ fn summarize(id: Str, run: Run) -> RunSummary {
 
 // The newest comes first.
 fn list(_: SignedIn<Text>, request: Request, wanted: RunFilter) -> Listed<RunSummary> {
+  paging = wanted.paging.value
   database.read(request, state => {
     status = wanted.status else return Listed(
-      state.runs.all().reversed().page(wanted.from, wanted.limit, (id, run) => summarize(id, run))
+      state.runs.all().reversed().page(paging.from, paging.limit, (id, run) => summarize(id, run))
     )
     rows = state.runs.all_with_key(it => it.status, status.name)
-    Listed(rows.reversed().page(wanted.from, wanted.limit, (id, run) => summarize(id, run)))
+    Listed(rows.reversed().page(paging.from, paging.limit, (id, run) => summarize(id, run)))
   })
 }
 

@@ -7,7 +7,7 @@ import ./roads { Route, Section }
 import ./run { Overruling, Run }
 import ./tracing { Pass }
 import ./units { AllowanceGrams, Count, Name, Rate, Reason, Winter }
-import ./weather { Kind, OtherKinds, storm_id }
+import ./weather { Kind, OtherKinds }
 
 // An allowance applies from its winter until the winter of a later one.
 pub data Allowance { winter: Winter, grams: AllowanceGrams }
@@ -84,7 +84,7 @@ pub data Forecast {
 pub fn Forecast.all_kinds(self) -> List<Kind> {
   claim identical(result, kinds_in(self))
 
-  var kinds: List<Kind> = [Kind { id: storm_id, count: @storms, rate_percent: 100, roads: :all }]
+  var kinds: List<Kind> = [Kind.of_storms(@storms)]
   kinds.extend(@kinds)
   kinds
 }

@@ -1,5 +1,5 @@
-// The names and measures that requests may hold. Each range is tested as a request is read, and is
-// far wider than a municipality needs.
+// The program's names and measures. Those that a request may hold are tested as it's read, and
+// their ranges are far wider than a municipality needs.
 import time
 
 // What an engineer calls an area, a section or a route. It appears in paths.
@@ -27,6 +27,10 @@ pub type BrineStrength = Tenths where 0.1 <= it <= 100
 pub type Count = Int where 0 <= it <= 1000       // of storms, or of another kind of weather
 pub type RatePercent = Int where 1 <= it <= 300  // of a section's normal rate
 pub type AllowanceGrams = Int where 0 <= it <= 1_000_000_000_000
+
+// Salt, in grams or milligrams. With the largest map and forecast, an area's needs don't fit in an
+// Int.
+pub type Amount = i128 where it >= 0
 
 // A winter runs from 1 July to 30 June, and is named by the year in which it begins.
 pub type Winter = Int

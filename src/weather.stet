@@ -15,19 +15,23 @@ pub fn Roads.skips(self, section: Section) -> Bool {
 // One kind of weather in a forecast. `count` is how many were to come when it was set.
 pub data Kind is Json { id: Id, count: Count, rate_percent: RatePercent, roads: Roads }
 
-pub const storm_id = "storm"
-
 // A forecast's kinds, apart from the storms that every forecast has.
 pub type OtherKinds = List<Kind>
   where it.size <= 8 and have_own_ids(it),
     "must be up to 8 kinds, each with its own id, which can't be storm"
 
 fn have_own_ids(kinds: [Kind]) -> Bool {
-  kinds.all(kind => kind.id != storm_id and kinds.count(other => other.id == kind.id) == 1)
+  kinds.all(kind => kind.id != storm.kind and kinds.count(other => other.id == kind.id) == 1)
 }
 
 // What a run keeps of its kind, which a later forecast may change or drop.
 pub data Weather { kind: Text, rate_percent: RatePercent, roads: Roads }
+
+pub const storm = Weather { kind: "storm", rate_percent: 100, roads: :all }
+
+pub fn Kind.of_storms(count: Count) -> Kind {
+  Kind { id: storm.kind, count, rate_percent: storm.rate_percent, roads: storm.roads }
+}
 
 pub fn Kind.weather(self) -> Weather {
   Weather { kind: @id, rate_percent: @rate_percent, roads: @roads }
