@@ -5,9 +5,8 @@ import server/http { Request, Response, SignedIn }
 import server/verbs { Verbs }
 import ./access { Reporter }
 import ./api { Listed, Paging }
+import ./charging { trace_on }
 import ./memory
-import ./roads { Stretch }
-import ./run { Run, Step }
 import ./runs
 import ./state { database, Report, State }
 import ./tracing { Pass }
@@ -84,65 +83,6 @@ fn check_truck(state: State, run_id: Str, name: Str, passes: [Pass]) {
   }
 }
 
-fn trace_on(run: Run, passes: [Pass]) -> Map<Text?, Int> {
-  spec planned_road = road_along(run.steps)
-  claim succeeds == passes.all(pass => pass.to_m <= planned_road.sum(stretch => stretch.length_m))
-
-  // In micrograms: the shares add up to all that was spread, and each is what fell on its area.
-  claim if succeeds {
-    (result.values().sum() * 1_000_000 - tracing.all_salt(passes)).abs() <= 500_000
-  }
-
-  claim if succeeds {
-    every area: Text? {
-      ((result.get(area) else 0) * 1_000_000 - tracing.salt_above(area, planned_road, passes)).abs()
-        < 1_000_000
-    }
-  }
-
-  // The totals count a run only in the areas that it crosses, so a gram anywhere else would be
-  // lost.
-  claim if succeeds {
-    every area: Text {
-      if not run.crosses(area) { (result.get(area) else 0) == 0 }
-    }
-  }
-
-  // A truck that keeps to its instructions is charged no more than was held for it.
-  claim if succeeds and not run.is_reported and keeps_to(run, run.steps, passes) {
-    every area: Text { (result.get(area) else 0) <= run.grams_held(area) }
-  }
-
-  // Nor is one that spreads the brine rates of a plan, at any strengths.
-  claim if succeeds and not run.is_reported and spreads_brine(run, run.steps, passes) {
-    every area: Text { (result.get(area) else 0) <= run.grams_held(area) }
-  }
-
-  prove if spreads_brine(run, run.steps, passes) { keeps_to(run, run.steps, passes) } by {
-    brine_keeps_to(run, run.steps, passes)
-  }
-
-  prove if keeps_to(run, run.steps, passes) {
-    every area: Text {
-      tracing.salt_above(area, planned_road, passes) <= run.milligrams_on(run.steps, area) * 1000
-    }
-  } by {
-    prove every area: Text {
-      tracing.salt_above(area, planned_road, passes) <= run.milligrams_on(run.steps, area) * 1000
-    } by {
-      spreads_no_more(run, run.steps, passes, area)
-    }
-  }
-
-  road = run.road()
-  length = tracing.length(road)
-  if passes.find_where(pass => pass.to_m > length) is some(index) {
-    fail api.bad_field("passes[{index}].to_m", "is past the end of the run, at {length} m")
-  }
-
-  tracing.divide(road, passes)
-}
-
 data ReportView is Json { sent_by: Text, sent_at: Moment, passes: List<Pass> }
 
 // The newest comes first, and is the one that's charged.
@@ -160,61 +100,4 @@ fn list(_: SignedIn<Text>, request: Request, id: Str, paging: Paging) -> Listed<
 // A run's reports are numbered from 0.
 spec fn latest_report(state: State, run_id: Text) -> Report? {
   state.reports.row((run_id, state.reports.count_in(:under(run_id)) - 1))
-}
-
-spec fn road_along(steps: [Step]) -> [Stretch] {
-  steps.flat_map(step => step.planned.section.stretches)
-}
-
-// There's one pass for each step, which has no more dry salt to the meter than was ordered if the
-// step crosses an area.
-spec fn keeps_to(run: Run, steps: [Step], passes: [Pass]) -> Bool {
-  (some(step), some(pass)) = (steps.last(), passes.last()) else return steps.size == passes.size
-  earlier = steps[..steps.size - 1]
-  keeps_to(run, earlier, passes[..passes.size - 1])
-    and pass.from_m == road_along(earlier).sum(stretch => stretch.length_m)
-    and pass.to_m == road_along(steps).sum(stretch => stretch.length_m)
-    and (step.planned.section.stretches.all(stretch => stretch.area is none)
-      or tracing.salt_per_meter(pass)
-        <= step.planned.section.width_m.units * run.rate_on(step) * 1000)
-}
-
-// There's one pass for each step, at its width and its brine rate, and none is overridden.
-spec fn spreads_brine(run: Run, steps: [Step], passes: [Pass]) -> Bool {
-  (some(step), some(pass)) = (steps.last(), passes.last()) else return steps.size == passes.size
-  earlier = steps[..steps.size - 1]
-  spreads_brine(run, earlier, passes[..passes.size - 1])
-    and pass.from_m == road_along(earlier).sum(stretch => stretch.length_m)
-    and pass.to_m == road_along(steps).sum(stretch => stretch.length_m)
-    and not run.overrides.has(step.leg.section)
-    and pass.width_m == step.planned.section.width_m
-    and pass.strength_percent > 0
-    and pass.rate_g_m2 == run.brine_rate(step, pass.strength_percent)
-}
-
-proof fn brine_keeps_to(run: Run, steps: [Step], passes: [Pass]) {
-  require spreads_brine(run, steps, passes)
-
-  claim keeps_to(run, steps, passes)
-
-  if steps.size > 0 and passes.size > 0 {
-    brine_keeps_to(run, steps[..steps.size - 1], passes[..passes.size - 1])
-  }
-}
-
-proof fn spreads_no_more(run: Run, steps: [Step], passes: [Pass], area: Text) {
-  require keeps_to(run, steps, passes)
-
-  claim every pass in passes {
-    pass.to_m <= road_along(steps).sum(stretch => stretch.length_m)
-  }
-
-  claim tracing.salt_above(area, road_along(steps), passes) <= run.milligrams_on(steps, area) * 1000
-
-  if steps.last() is some(step) and passes.last() is some(pass) {
-    (earlier, earlier_passes) = (steps[..steps.size - 1], passes[..passes.size - 1])
-    section = step.planned.section
-    spreads_no_more(run, earlier, earlier_passes, area)
-    tracing.last_pass_adds(area, road_along(earlier), section.stretches, earlier_passes, pass)
-  }
 }
