@@ -141,7 +141,7 @@ fn save(
   form: AreaForm,
 ) -> Response {
   api.check_id(id)
-  room = memory.room_for_planning()
+  room = memory.room_for_what_can_wait()
   database.write(request, engineer.caller, (state, tx) => {
     this_winter = units.winter_at(tx.now)
     winter = wanted.winter else this_winter
@@ -156,10 +156,14 @@ fn save(
     room.check()
     var area = state.areas.get(id) else Area { name: form.name, allowances: [] }
     allowance = Allowance { winter, grams: form.allowance_g }
-    if area.name == form.name and area.allowances.has(allowance) { memory.store_nothing(edit tx) }
-    area.name = form.name
-    area.set_allowance(allowance)
-    state.areas.put(id, area)
+    if area.name == form.name and area.allowances.has(allowance) {
+      memory.leave_key_unused(edit tx)
+    } else {
+      area.name = form.name
+      area.set_allowance(allowance)
+      state.areas.put(id, area)
+    }
+
     http.json_of(200, form)
   })
 }

@@ -45,7 +45,7 @@ data ForecastForm is Json {
 }
 
 fn save(supervisor: Supervisor, request: Request, form: ForecastForm) -> Response {
-  room = memory.room_for_planning()
+  room = memory.room_for_what_can_wait()
   database.write(request, supervisor.caller, (state, tx) => {
     winter = units.winter_at(tx.now)
     for index, id in form.includes_runs {

@@ -19,7 +19,9 @@ pub fn room_for_reports() -> Room {
   Room { is_left: config.has_memory_for_growth(bytes_kept_for_overrides) }
 }
 
-pub fn room_for_planning() -> Room {
+// For new runs, forecasts, and saves of areas, sections and routes. They stop first, so that the
+// trucks that are out can still report.
+pub fn room_for_what_can_wait() -> Room {
   Room { is_left: config.has_memory_for_growth(bytes_kept_for_overrides + bytes_kept_for_reports) }
 }
 
@@ -29,6 +31,7 @@ pub fn Room.check(self) {
   }
 }
 
-// A write that changes nothing calls this. Otherwise its key and its reply would be kept for a day,
-// and a client that's stuck in a loop would fill the memory.
-pub fn store_nothing(edit tx: Tx) { tx.rollback() }
+// A write that finds nothing to change calls this. Otherwise its Idempotency-Key and its reply
+// would be kept for a day, and a client that's stuck in a loop would fill the memory. It discards
+// any edits too.
+pub fn leave_key_unused(edit tx: Tx) { tx.rollback() }

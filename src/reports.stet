@@ -36,7 +36,7 @@ fn save(reporter: Reporter, request: Request, id: Str, form: ReportForm) -> Resp
   database.write(request, reporter.caller, (state, tx) => {
     report = Report { passes: form.passes, sent: access.stamp(tx) }
     is_new = record(edit state, id, report, spread, reporter.may_correct())
-    if is_new { room.check() } else { memory.store_nothing(edit tx) }
+    if is_new { room.check() } else { memory.leave_key_unused(edit tx) }
     http.json_of(200, error.found(state.runs.read(id, run => runs.view(id, run))))
   })
 }

@@ -39,7 +39,7 @@ fn show_section(_: SignedIn<Text>, request: Request, id: Str) -> Section {
 
 fn save_section(engineer: Engineer, request: Request, id: Str, section: Section) -> Response {
   api.check_id(id)
-  room = memory.room_for_planning()
+  room = memory.room_for_what_can_wait()
   database.write(request, engineer.caller, (state, tx) => {
     for index, stretch in section.stretches {
       if stretch.area is some(area) and not state.areas.has(area) {
@@ -48,8 +48,12 @@ fn save_section(engineer: Engineer, request: Request, id: Str, section: Section)
     }
 
     room.check()
-    if state.sections.get(id) == section { memory.store_nothing(edit tx) }
-    state.sections.put(id, section)
+    if state.sections.get(id) == section {
+      memory.leave_key_unused(edit tx)
+    } else {
+      state.sections.put(id, section)
+    }
+
     http.json_of(200, section)
   })
 }
@@ -76,7 +80,7 @@ fn show_route(_: SignedIn<Text>, request: Request, id: Str) -> Route {
 
 fn save_route(engineer: Engineer, request: Request, id: Str, route: Route) -> Response {
   api.check_id(id)
-  room = memory.room_for_planning()
+  room = memory.room_for_what_can_wait()
   database.write(request, engineer.caller, (state, tx) => {
     for index, leg in route.legs {
       if not state.sections.has(leg.section) {
@@ -85,8 +89,12 @@ fn save_route(engineer: Engineer, request: Request, id: Str, route: Route) -> Re
     }
 
     room.check()
-    if state.routes.get(id) == route { memory.store_nothing(edit tx) }
-    state.routes.put(id, route)
+    if state.routes.get(id) == route {
+      memory.leave_key_unused(edit tx)
+    } else {
+      state.routes.put(id, route)
+    }
+
     http.json_of(200, route)
   })
 }

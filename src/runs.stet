@@ -119,7 +119,7 @@ data RunForm is Json { route: Text, kind: Text = storm.kind }
 
 // Planning and saving are one change, so two runs can't be given the same salt.
 fn plan(supervisor: Supervisor, request: Request, form: RunForm) -> Response {
-  room = memory.room_for_planning()
+  room = memory.room_for_what_can_wait()
   database.write(request, supervisor.caller, (state, tx) => {
     room.check()
     id = tx.new_id()
@@ -170,10 +170,14 @@ fn cancel(supervisor: Supervisor, request: Request, id: Str) -> Response {
       fail error.conflict("This run has been made.", "already_reported")
     }
 
-    if run.status() is :canceled { memory.store_nothing(edit tx) }
-    run.is_canceled = true
-    run.overrides.clear()
-    state.runs.put(id, run)
+    if run.status() is :canceled {
+      memory.leave_key_unused(edit tx)
+    } else {
+      run.is_canceled = true
+      run.overrides.clear()
+      state.runs.put(id, run)
+    }
+
     http.json_of(200, view(id, run))
   })
 }
