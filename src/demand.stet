@@ -28,31 +28,39 @@ pub fn Drives.on_no_route(kinds: [Kind]) -> Drives {
 pub data NextRun { route: Text, kind: Text }
 
 // The runs that are about to be made, and so count even if their route has used up their kind.
-pub type Planning = nothing | run(NextRun) | every_route(kind: Text)
+pub type Imminent = no_run | one_run(NextRun) | on_every_route(kind: Text)
+
+fn Imminent.includes(self, route: Str, kind: Str) -> Bool {
+  match self {
+    :no_run => false
+    :one_run(next) => next.route == route and next.kind == kind
+    :on_every_route(id) => id == kind
+  }
+}
 
 // An area whose roads need nothing may be left out.
-pub fn by_area(state: State, forecast: Forecast, planning: Planning = :nothing) -> Map<Text, Need> {
+pub fn by_area(state: State, forecast: Forecast, imminent: Imminent = :no_run) -> Map<Text, Need> {
   claim every area: Text {
     every field: Field {
-      amount(result, area, field) == needed(state, forecast, planning, area, field)
+      amount(result, area, field) == needed(state, forecast, imminent, area, field)
     }
   }
 
   kinds = forecast.all_kinds()
-  driven = count_drives(state, forecast, planning)
+  driven = count_drives(state, forecast, imminent)
   var needs = Map<Text, Need>()
   spec var left = state.sections.contents()
   for row in state.sections.all() {
     invariant left == _rest.rows_left()
     invariant every area: Text {
       every field: Field {
-        amount(needs, area, field) + needed_on(left, state, forecast, planning, area, field)
-          == needed(state, forecast, planning, area, field)
+        amount(needs, area, field) + needed_on(left, state, forecast, imminent, area, field)
+          == needed(state, forecast, imminent, area, field)
       }
     }
 
     section = row.value()
-    proof take_section(left, row.key(), section, state, forecast, planning)
+    proof take_section(left, row.key(), section, state, forecast, imminent)
     spec left = left.without(row.key())
     if driven.get(row.key()) is some(drives) {
       add_section(edit needs, section, kinds, drives)
@@ -65,14 +73,14 @@ pub fn by_area(state: State, forecast: Forecast, planning: Planning = :nothing) 
 }
 
 // A section that's on no route is left out.
-pub fn count_drives(state: State, forecast: Forecast, planning: Planning) -> Map<Text, Drives> {
+pub fn count_drives(state: State, forecast: Forecast, imminent: Imminent) -> Map<Text, Drives> {
   claim every id: Text {
     result.has(id) == (drives_per_storm(state.routes.contents(), id) > 0)
   }
 
   claim every id, drives in result {
     drives.per_storm == drives_per_storm(state.routes.contents(), id)
-      and identical(drives.to_come, drives_of(id, state, forecast, planning))
+      and identical(drives.to_come, drives_of(id, state, forecast, imminent))
   }
 
   kinds = forecast.all_kinds()
@@ -92,14 +100,14 @@ pub fn count_drives(state: State, forecast: Forecast, planning: Planning) -> Map
 
     invariant every id: Text {
       every k, kind in kinds {
-        drives_counted(driven, id, k) + drives_to_come(left, state, forecast, planning, id, kind)
-          == drives_to_come(state.routes.contents(), state, forecast, planning, id, kind)
+        drives_counted(driven, id, k) + drives_to_come(left, state, forecast, imminent, id, kind)
+          == drives_to_come(state.routes.contents(), state, forecast, imminent, id, kind)
       }
     }
 
     route = row.value()
-    runs = kinds.map(kind => runs_to_come(state, forecast, included, planning, row.key(), kind))
-    proof take_route(left, row.key(), route, state, forecast, planning)
+    runs = kinds.map(kind => runs_to_come(state, forecast, included, imminent, row.key(), kind))
+    proof take_route(left, row.key(), route, state, forecast, imminent)
     spec left = left.without(row.key())
     add_route(edit driven, route.legs, runs)
   }
@@ -108,9 +116,9 @@ pub fn count_drives(state: State, forecast: Forecast, planning: Planning) -> Map
 }
 
 pub fn has_none_left(state: State, forecast: Forecast, route: Text, kind: Kind) -> Bool {
-  claim result == (runs_left(state, forecast, :nothing, route, kind) == 0)
+  claim result == (runs_left(state, forecast, :no_run, route, kind) == 0)
 
-  runs_to_come(state, forecast, count_included(state, forecast), :nothing, route, kind) == 0
+  runs_to_come(state, forecast, count_included(state, forecast), :no_run, route, kind) == 0
 }
 
 // Counts the forecast's included runs that aren't canceled, by route and kind.
@@ -135,23 +143,18 @@ fn runs_to_come(
   state: State,
   forecast: Forecast,
   included: Map<(Text, Text), Int>,
-  planning: Planning,
+  imminent: Imminent,
   route: Text,
   kind: Kind,
 ) -> Int {
   proved require are_counted(included, state, forecast.includes_runs)
 
-  claim result == runs_left(state, forecast, planning, route, kind)
+  claim result == runs_left(state, forecast, imminent, route, kind)
 
-  made = state.runs.count_by(it => it.weather_met, (forecast.id, route, kind.id))
-    + (included.get((route, kind.id)) else 0)
-  is_next = match planning {
-    :nothing => false
-    :run(next) => next.route == route and next.kind == kind.id
-    :every_route(id) => id == kind.id
-  }
-
-  max(kind.count - made, if is_next { 1 } else { 0 })
+  planned_since = state.runs.count_by(it => it.planned_since, (forecast.id, route, kind.id))
+  planned_before = included.get((route, kind.id)) else 0
+  at_least = if imminent.includes(route, kind.id) { 1 } else { 0 }
+  max(kind.count - planned_since - planned_before, at_least)
 }
 
 // `runs` has the route's runs to come of each kind.

@@ -19,23 +19,23 @@ pub spec fn amount(needs: Map<Text, Need>, area: Str, field: Field) -> Int {
 pub spec fn needed(
   state: State,
   forecast: Forecast,
-  planning: Planning,
+  imminent: Imminent,
   area: Str,
   field: Field,
 ) -> Int {
-  needed_on(state.sections.contents(), state, forecast, planning, area, field)
+  needed_on(state.sections.contents(), state, forecast, imminent, area, field)
 }
 
 spec fn needed_on(
   sections: SpecMap<Text, Section>,
   state: State,
   forecast: Forecast,
-  planning: Planning,
+  imminent: Imminent,
   area: Str,
   field: Field,
 ) -> Int {
   sections.entry_list()
-    .sum(entry => needed_by(entry.key, entry.value, state, forecast, planning, area, field))
+    .sum(entry => needed_by(entry.key, entry.value, state, forecast, imminent, area, field))
 }
 
 // A hill or a main road that's on no route counts as driven once in each storm, and a minor road as
@@ -45,13 +45,13 @@ spec fn needed_by(
   section: Section,
   state: State,
   forecast: Forecast,
-  planning: Planning,
+  imminent: Imminent,
   area: Str,
   field: Field,
 ) -> Int {
   per_storm = drives_per_storm(state.routes.contents(), id)
   if per_storm == 0 and section.class is :minor { return 0 }
-  to_come = drives_of(id, state, forecast, planning)
+  to_come = drives_of(id, state, forecast, imminent)
   counted(section, section.stretches, area, field, kinds_in(forecast), max(per_storm, 1), to_come)
 }
 
@@ -105,12 +105,12 @@ pub spec fn stretch_grams(section: Section, stretch: Stretch, tenths: Int) -> In
 }
 
 // A section's drives to come, by kind. One that's on no route has each kind's whole count.
-pub spec fn drives_of(id: Str, state: State, forecast: Forecast, planning: Planning) -> [Int] {
+pub spec fn drives_of(id: Str, state: State, forecast: Forecast, imminent: Imminent) -> [Int] {
   claim result.size == kinds_in(forecast).size and are_counts(result)
 
   routes = state.routes.contents()
   if drives_per_storm(routes, id) == 0 { return kinds_in(forecast).map(kind => Int(kind.count)) }
-  kinds_in(forecast).map(kind => drives_to_come(routes, state, forecast, planning, id, kind))
+  kinds_in(forecast).map(kind => drives_to_come(routes, state, forecast, imminent, id, kind))
 }
 
 pub spec fn legs_on(legs: [Leg], section: Str) -> Int { legs.count(leg => leg.section == section) }
@@ -125,7 +125,7 @@ spec fn drives_to_come(
   routes: SpecMap<Text, Route>,
   state: State,
   forecast: Forecast,
-  planning: Planning,
+  imminent: Imminent,
   section: Str,
   kind: Kind,
 ) -> Int {
@@ -133,23 +133,23 @@ spec fn drives_to_come(
 
   routes.entry_list().sum(
     entry => legs_on(entry.value.legs, section)
-      * runs_left(state, forecast, planning, entry.key, kind)
+      * runs_left(state, forecast, imminent, entry.key, kind)
   )
 }
 
-// A route is run `count` times in each kind, and a run that's being planned always counts.
+// A route is run `count` times in each kind, and an imminent run always counts.
 pub spec fn runs_left(
   state: State,
   forecast: Forecast,
-  planning: Planning,
+  imminent: Imminent,
   route: Text,
   kind: Kind,
 ) -> Int {
-  made = state.runs.rows_with(it => it.weather_met, (forecast.id, route, kind.id)).size()
+  made = state.runs.rows_with(it => it.planned_since, (forecast.id, route, kind.id)).size()
     + runs_among(forecast.includes_runs, state, route, kind.id)
-  is_next = (planning is :run(next) and next.route == route and next.kind == kind.id)
-    or (planning is :every_route(id) and id == kind.id)
-  if made < kind.count { kind.count - made } else if is_next { 1 } else { 0 }
+  is_imminent = (imminent is :one_run(next) and next.route == route and next.kind == kind.id)
+    or (imminent is :on_every_route(id) and id == kind.id)
+  if made < kind.count { kind.count - made } else if is_imminent { 1 } else { 0 }
 }
 
 // A canceled run doesn't count.
@@ -207,14 +207,14 @@ pub spec fn Road.need(self, area: Str) -> Int {
 
 pub spec fn total_need(roads: [Road], area: Str) -> Int { roads.sum(road => road.need(area)) }
 
-pub spec fn priority_roads(state: State, forecast: Forecast, planning: Planning) -> [Road] {
+pub spec fn priority_roads(state: State, forecast: Forecast, imminent: Imminent) -> [Road] {
   opaque
 
   claim every road in result {
     identical(state.sections.row(road.id), some(road.section))
       and road.section.class.has_priority()
       and identical(road.kinds, kinds_in(forecast))
-      and identical(road.drives, drives_of(road.id, state, forecast, planning))
+      and identical(road.drives, drives_of(road.id, state, forecast, imminent))
       and are_counts(road.drives)
   }
 
@@ -226,27 +226,27 @@ pub spec fn priority_roads(state: State, forecast: Forecast, planning: Planning)
 
   claim result.all_distinct(road => road.id)
 
-  roads_among(state.sections.contents().entry_list(), state, forecast, planning)
+  roads_among(state.sections.contents().entry_list(), state, forecast, imminent)
 }
 
 spec fn roads_among(
   entries: [MapEntry<Text, Section>],
   state: State,
   forecast: Forecast,
-  planning: Planning,
+  imminent: Imminent,
 ) -> [Road] {
   entries.filter(entry => entry.value.class.has_priority()).map(entry => Road {
     id: entry.key,
     section: entry.value,
     kinds: kinds_in(forecast),
-    drives: drives_of(entry.key, state, forecast, planning),
+    drives: drives_of(entry.key, state, forecast, imminent),
   })
 }
 
-pub proof fn roads_add_up(state: State, forecast: Forecast, planning: Planning) {
+pub proof fn roads_add_up(state: State, forecast: Forecast, imminent: Imminent) {
   claim every area: Text {
-    total_need(priority_roads(state, forecast, planning), area)
-      == 1000 * needed(state, forecast, planning, area, :priority)
+    total_need(priority_roads(state, forecast, imminent), area)
+      == 1000 * needed(state, forecast, imminent, area, :priority)
   }
 }
 
@@ -261,11 +261,11 @@ pub proof fn planned_run_counts(
   require identical(state.routes.row(next.route), some(route))
   require kinds_in(forecast).get(k)?.id == next.kind
 
-  claim every road in priority_roads(state, forecast, :run(next)) {
+  claim every road in priority_roads(state, forecast, :one_run(next)) {
     (road.drives.get(k) else 0) >= legs_on(route.legs, road.id)
   }
 
-  take_route(state.routes.contents(), next.route, route, state, forecast, :run(next))
+  take_route(state.routes.contents(), next.route, route, state, forecast, :one_run(next))
 }
 
 // ## Taking one row out of a sum
@@ -276,7 +276,7 @@ proof fn take_route(
   route: Route,
   state: State,
   forecast: Forecast,
-  planning: Planning,
+  imminent: Imminent,
 ) {
   require identical(routes.get(id), some(route))
 
@@ -287,9 +287,9 @@ proof fn take_route(
 
   claim every section: Text {
     every kind: Kind {
-      drives_to_come(routes, state, forecast, planning, section, kind)
-        == drives_to_come(routes.without(id), state, forecast, planning, section, kind)
-          + legs_on(route.legs, section) * runs_left(state, forecast, planning, id, kind)
+      drives_to_come(routes, state, forecast, imminent, section, kind)
+        == drives_to_come(routes.without(id), state, forecast, imminent, section, kind)
+          + legs_on(route.legs, section) * runs_left(state, forecast, imminent, id, kind)
     }
   }
 }
@@ -300,15 +300,15 @@ proof fn take_section(
   section: Section,
   state: State,
   forecast: Forecast,
-  planning: Planning,
+  imminent: Imminent,
 ) {
   require identical(sections.get(id), some(section))
 
   claim every area: Text {
     every field: Field {
-      needed_on(sections, state, forecast, planning, area, field)
-        == needed_on(sections.without(id), state, forecast, planning, area, field)
-          + needed_by(id, section, state, forecast, planning, area, field)
+      needed_on(sections, state, forecast, imminent, area, field)
+        == needed_on(sections.without(id), state, forecast, imminent, area, field)
+          + needed_by(id, section, state, forecast, imminent, area, field)
     }
   }
 }

@@ -4,7 +4,7 @@ part planning_proofs
 import error
 import ./access { Stamp }
 import ./api
-import ./demand { Field, Need, NextRun, Planning, Road, amount, legs_on, needed, priority_roads }
+import ./demand { Field, Imminent, Need, NextRun, Road, amount, legs_on, needed, priority_roads }
 import ./rationing {
   Budget, Instruction, Shortage, fair_rate, is_as_settled, is_fair_cut, ordered_for, settled_salt,
   settled_salt_on,
@@ -74,7 +74,12 @@ pub fn plan_run(state: State, next: NextRun, take planned: Stamp) -> Run {
   // Hills and main roads get the rates that they're settled at, across the whole map.
   claim if succeeds and state.forecasts.row(this_winter) is some(forecast) {
     any found: List<Shortage> {
-      settling.follows_rule(found, priority_roads(state, forecast, :run(next)), state, this_winter)
+      settling.follows_rule(
+        found,
+        priority_roads(state, forecast, :one_run(next)),
+        state,
+        this_winter,
+      )
         and every order in result.steps.map(step => step.planned) {
           if order.section.class is not :minor { is_as_settled(order, found) }
         }
@@ -89,11 +94,11 @@ pub fn plan_run(state: State, next: NextRun, take planned: Stamp) -> Run {
         cut.limited_by is some(area)
           and cut.section.crosses(area)
           and state.remaining(area, this_winter)
-            < needed(state, forecast, :run(next), area, :priority)
+            < needed(state, forecast, :one_run(next), area, :priority)
           and cut.rate.units >= fair_rate(
             cut.section,
             state.remaining(area, this_winter),
-            needed(state, forecast, :run(next), area, :priority),
+            needed(state, forecast, :one_run(next), area, :priority),
           )
           and every other in result.steps.map(step => step.planned) {
             if other.section.class is :minor and other.section.crosses(area) { other.rate == 0 }
@@ -117,7 +122,7 @@ pub fn plan_run(state: State, next: NextRun, take planned: Stamp) -> Run {
           and cut.rate != cut.section.rate_g_m2 {
         area = cut.limited_by else ""
         spare = state.remaining(area, this_winter) - kept_back(state, forecast, next, area)
-        need = needed(state, forecast, :run(next), area, :minor)
+        need = needed(state, forecast, :one_run(next), area, :minor)
         cut.section.crosses(area) and spare < need and is_fair_cut(cut, spare, need)
       }
     }
@@ -132,23 +137,23 @@ pub fn plan_run(state: State, next: NextRun, take planned: Stamp) -> Run {
     else fail api.bad_field("kind", "isn't in this winter's forecast")
 
   sections = sections_along(state, route.legs, kind.rate_percent)
-  needs = demand.by_area(state, forecast, :run(next))
+  needs = demand.by_area(state, forecast, :one_run(next))
   kept_for = needs_kept_for(state, forecast, next, kind, needs)
   budgets = budgets_for(sections, state, winter, needs, kept_for)
-  shortages = settling.find_shortages(state, winter, forecast, :run(next), needs)
+  shortages = settling.find_shortages(state, winter, forecast, :one_run(next), needs)
 
   // The run's settled rates fit in each area, and no area's share has fallen.
   proof run_fits(sections, shortages, state, winter, forecast, next, route, kind)
   proof settling.no_share_is_lowered(
     shortages,
-    priority_roads(state, forecast, :run(next)),
+    priority_roads(state, forecast, :one_run(next)),
     state,
     winter,
   )
-  proof demand.roads_add_up(state, forecast, :run(next))
+  proof demand.roads_add_up(state, forecast, :one_run(next))
   prove every area, budget in budgets {
     settling.salt_in(state, winter, area) == max(budget.remaining, 0) * 1000
-      and demand.total_need(priority_roads(state, forecast, :run(next)), area)
+      and demand.total_need(priority_roads(state, forecast, :one_run(next)), area)
         == budget.priority_need * 1000
   }
 
@@ -196,7 +201,7 @@ fn needs_kept_for(
   proved require identical(kinds_in(forecast).first_where(it => it.id == next.kind), some(kind))
   proved require every area: Text {
     every field: Field {
-      amount(needs, area, field) == needed(state, forecast, :run(next), area, field)
+      amount(needs, area, field) == needed(state, forecast, :one_run(next), area, field)
     }
   }
 
@@ -206,7 +211,7 @@ fn needs_kept_for(
   }
 
   if not demand.has_none_left(state, forecast, next.route, kind) { return needs }
-  demand.by_area(state, forecast, :every_route(next.kind))
+  demand.by_area(state, forecast, :on_every_route(next.kind))
 }
 
 // `needs` sets the shares, and `kept_for` sets what's kept from the minor roads.
@@ -259,17 +264,17 @@ spec fn is_as_driven(section: Section, state: State, leg: Leg, percent: RatePerc
 // the route has none of its kind left, that weather has at least one run of it on every route.
 spec fn kept_back(state: State, forecast: Forecast, next: NextRun, area: Str) -> Int {
   is_unforecast = kinds_in(forecast).first_where(it => it.id == next.kind) is some(kind)
-    and demand.runs_left(state, forecast, :nothing, next.route, kind) == 0
+    and demand.runs_left(state, forecast, :no_run, next.route, kind) == 0
   if is_unforecast {
-    return kept_with(state, forecast, :every_route(next.kind), area)
+    return kept_with(state, forecast, :on_every_route(next.kind), area)
   }
 
-  kept_with(state, forecast, :run(next), area)
+  kept_with(state, forecast, :one_run(next), area)
 }
 
-spec fn kept_with(state: State, forecast: Forecast, planning: Planning, area: Str) -> Int {
+spec fn kept_with(state: State, forecast: Forecast, imminent: Imminent, area: Str) -> Int {
   max(
-    needed(state, forecast, planning, area, :priority),
-    needed(state, forecast, planning, area, :priority_per_storm),
+    needed(state, forecast, imminent, area, :priority),
+    needed(state, forecast, imminent, area, :priority_per_storm),
   )
 }

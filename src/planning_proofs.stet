@@ -18,7 +18,7 @@ proof fn run_fits(
     and every i, leg in route.legs { is_as_driven(sections[i], state, leg, kind.rate_percent) }
   require settling.follows_rule(
     shortages,
-    priority_roads(state, forecast, :run(next)),
+    priority_roads(state, forecast, :one_run(next)),
     state,
     winter,
   )
@@ -26,7 +26,7 @@ proof fn run_fits(
   claim every area: Text {
     settled_salt(sections, shortages, area) <= settling.salt_in(state, winter, area)
   } by {
-    mapped = priority_roads(state, forecast, :run(next))
+    mapped = priority_roads(state, forecast, :one_run(next))
     k = kinds_in(forecast).find_where(it => it == kind) else 0
     demand.planned_run_counts(state, forecast, next, route, k)
     prove every road in mapped {

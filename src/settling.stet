@@ -5,7 +5,7 @@
 // are still unsettled.
 part settling_proofs
 
-import ./demand { Need, Planning, Road, amount, are_counts, needed, priority_roads, total_need }
+import ./demand { Imminent, Need, Road, amount, are_counts, needed, priority_roads, total_need }
 import ./rationing {
   Share, Shortage, first_crossed, is_at_least, is_within_share, meters_above, scaled, settled_share,
 }
@@ -19,19 +19,19 @@ pub fn find_shortages(
   state: State,
   winter: Winter,
   forecast: Forecast,
-  planning: Planning,
+  imminent: Imminent,
   needs: Map<Text, Need>,
 ) -> List<Shortage> {
   proved require every area: Text {
-    amount(needs, area, :priority) == needed(state, forecast, planning, area, :priority)
+    amount(needs, area, :priority) == needed(state, forecast, imminent, area, :priority)
   }
 
-  spec all_roads = priority_roads(state, forecast, planning)
+  spec all_roads = priority_roads(state, forecast, imminent)
   claim follows_rule(result, all_roads, state, winter)
 
   var shares = first_shares(state, winter, needs)
   var shortages = List<Shortage>(), settled = Set<Text>()
-  proof demand.roads_add_up(state, forecast, planning)
+  proof demand.roads_add_up(state, forecast, imminent)
   prove every area: Text {
     spent(all_roads, shortages, area) == 0
       and unsettled_need(all_roads, shortages, area) == total_need(all_roads, area)
@@ -41,7 +41,7 @@ pub fn find_shortages(
   if lowest(shares) is none { return shortages }
   kinds = forecast.all_kinds()
   unrouted = demand.Drives.on_no_route(kinds)
-  driven = demand.count_drives(state, forecast, planning)
+  driven = demand.count_drives(state, forecast, imminent)
   ids = state.sections.all().keys()
   crossing = priority_roads_by_area(state, ids)
 

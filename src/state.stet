@@ -102,16 +102,20 @@ pub type ByArea = store.Index<(Text, Winter)>
 pub data RunIndexes {
   held: ByArea,
   spread: ByArea,
-  weather_met: store.Index<(Text, Text, Text)>,  // by forecast, route and kind
   status: store.Index<Text>,
+
+  // The runs that were planned while a forecast was the latest, and aren't canceled, by forecast,
+  // route and kind. The earlier runs that it includes use it up too, but aren't under its id here.
+  // `demand.runs_to_come` counts both.
+  planned_since: store.Index<(Text, Text, Text)>,
 }
 
 pub RunIndexes is store.Indexes<Text, Run> {
   fn add_keys(edit self, _id: Text, run: Run) {
-    // Unless it's canceled, it uses up one of its own forecast, route and kind, and no other.
+    // Unless it's canceled, it's filed under its own forecast, route and kind, and no other.
     claim every key: (Text, Text, Text) {
-      is_met = not run.is_canceled and key == (run.forecast_id, run.route, run.weather.kind)
-      @weather_met.has(key) == ((old self).weather_met.has(key) or is_met)
+      is_counted = not run.is_canceled and key == (run.forecast_id, run.route, run.weather.kind)
+      @planned_since.has(key) == ((old self).planned_since.has(key) or is_counted)
     }
 
     claim is_filed(run, @held, old @held) and is_filed(run, @spread, old @spread)
@@ -121,7 +125,7 @@ pub RunIndexes is store.Indexes<Text, Run> {
     @add_held(run)
     @add_spread(run)
     if not run.is_canceled {
-      @weather_met.add((run.forecast_id, run.route, run.weather.kind))
+      @planned_since.add((run.forecast_id, run.route, run.weather.kind))
     }
 
     @status.add(run.status().name)
@@ -318,7 +322,7 @@ fn forecast_rules(before: State, after: State, edit tx: Tx) {
 
   starts_again = forecasts.all_changes(before.forecasts, (_, _, new_forecast) => {
     forecast = new_forecast else return true
-    after.runs.all_by(it => it.weather_met).under(forecast.id).limit(1).count() == 0
+    after.runs.all_by(it => it.planned_since).under(forecast.id).limit(1).count() == 0
   })
 
   tx.guard_rule("a new forecast starts every count again", starts_again)
