@@ -6,7 +6,7 @@ import server/http { Request, Response, SignedIn }
 import server/verbs { Verbs }
 import ./access { Engineer }
 import ./api { Listed, Paging }
-import ./demand { Need }
+import ./demand
 import ./memory
 import ./overrides { OverrideView }
 import ./state { Allowance, Area, database, State }
@@ -47,7 +47,7 @@ fn number_or_null(grams: Amount?) -> json.RawJson {
 // crosses.
 fn totals(state: State, ids: [Text], winter: Winter, this_winter: Winter) -> List<Total> {
   forecast = if winter == this_winter { state.forecasts.get(winter) } else { none }
-  needs = forecast.map(it => demand.by_area(state, it))
+  kept_back = forecast.map(it => demand.kept_back_by_area(state, it, :no_run))
   ids.filter_map(id => {
     area = try state.areas.get(id)
     is_crossed = state.runs.count_by(it => it.spread, (id, winter)) > 0
@@ -60,7 +60,7 @@ fn totals(state: State, ids: [Text], winter: Winter, this_winter: Winter) -> Lis
       spread_g: state.spread(id, winter),
       held_g: state.held(id, winter),
       remaining_g: state.remaining(id, winter),
-      kept_back_g: number_or_null(needs.map(it => (it.get(id) else Need {}).kept_back())),
+      kept_back_g: number_or_null(kept_back.map(it => it.get(id) else 0)),
       override_count: state.overrides.count_by(it => it.area, (id, winter)),
     }
   })

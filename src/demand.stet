@@ -5,16 +5,14 @@
 // run from before the forecast uses one up only if the forecast includes it.
 part demand_proofs
 
+import ./rationing { Need }
 import ./roads { Leg, Route, Section, Stretch }
 import ./state { Forecast, State, kinds_in }
 import ./units { Amount, Rate }
 import ./weather { Kind }
 
-// In grams, with each drive at its kind's full rate.
-pub data Need { priority: Amount = 0, minor: Amount = 0, priority_per_storm: Amount = 0 }
-
-// However the forecast runs down, minor roads never get the last storm's worth for the others.
-pub fn Need.kept_back(self) -> Amount { max(@priority, @priority_per_storm) }
+// The sums for one area, in grams, with each drive at its kind's full rate.
+data Tally { priority: Amount = 0, minor: Amount = 0, priority_per_storm: Amount = 0 }
 
 // How many times a section is driven. `to_come` has a number for each of the forecast's
 // `all_kinds`.
@@ -38,8 +36,62 @@ fn Imminent.includes(self, route: Str, kind: Str) -> Bool {
   }
 }
 
-// An area whose roads need nothing may be left out.
-pub fn by_area(state: State, forecast: Forecast, imminent: Imminent = :no_run) -> Map<Text, Need> {
+// Returns the needs that a run is planned from. An area whose roads need nothing may be left out.
+pub fn needs_for(state: State, forecast: Forecast, next: NextRun, kind: Kind) -> Map<Text, Need> {
+  proved require identical(kinds_in(forecast).first_where(it => it.id == next.kind), some(kind))
+
+  claim every area: Text {
+    priority_need(result, area) == needed(state, forecast, :one_run(next), area, :priority)
+  }
+
+  claim every area, need in result {
+    need.minor == needed(state, forecast, :one_run(next), area, :minor)
+      and need.kept_back == kept_back(state, forecast, next, area)
+  }
+
+  tallies = tally_by_area(state, forecast, :one_run(next))
+
+  // Weather that the forecast doesn't count for this route is likely to reach the others too.
+  kept = if has_none_left(state, forecast, next.route, kind) {
+    kept_back_by_area(state, forecast, :on_every_route(next.kind))
+  } else {
+    kept_back_in(tallies)
+  }
+
+  var needs = Map<Text, Need>()
+  for area, tally in tallies {
+    needs[area] = Need { priority: tally.priority, minor: tally.minor, kept_back: kept[area] }
+  }
+
+  needs
+}
+
+// Returns the grams that minor roads may not use. An area that keeps none may be left out.
+pub fn kept_back_by_area(
+  state: State,
+  forecast: Forecast,
+  imminent: Imminent,
+) -> Map<Text, Amount> {
+  claim every area: Text {
+    (result.get(area) else 0) == kept_with(state, forecast, imminent, area)
+  }
+
+  kept_back_in(tally_by_area(state, forecast, imminent))
+}
+
+// However the forecast runs down, minor roads never get the last storm's worth for the others.
+fn kept_back_in(tallies: Map<Text, Tally>) -> Map<Text, Amount> {
+  claim every area: Text {
+    (result.get(area) else 0)
+      == max(amount(tallies, area, :priority), amount(tallies, area, :priority_per_storm))
+  }
+
+  var kept = Map<Text, Amount>()
+  for area, tally in tallies { kept[area] = max(tally.priority, tally.priority_per_storm) }
+  kept
+}
+
+fn tally_by_area(state: State, forecast: Forecast, imminent: Imminent) -> Map<Text, Tally> {
   claim every area: Text {
     every field: Field {
       amount(result, area, field) == needed(state, forecast, imminent, area, field)
@@ -48,13 +100,13 @@ pub fn by_area(state: State, forecast: Forecast, imminent: Imminent = :no_run) -
 
   kinds = forecast.all_kinds()
   driven = count_drives(state, forecast, imminent)
-  var needs = Map<Text, Need>()
+  var tallies = Map<Text, Tally>()
   spec var left = state.sections.contents()
   for row in state.sections.all() {
     invariant left == _rest.rows_left()
     invariant every area: Text {
       every field: Field {
-        amount(needs, area, field) + needed_on(left, state, forecast, imminent, area, field)
+        amount(tallies, area, field) + needed_on(left, state, forecast, imminent, area, field)
           == needed(state, forecast, imminent, area, field)
       }
     }
@@ -63,13 +115,13 @@ pub fn by_area(state: State, forecast: Forecast, imminent: Imminent = :no_run) -
     proof take_section(left, row.key(), section, state, forecast, imminent)
     spec left = left.without(row.key())
     if driven.get(row.key()) is some(drives) {
-      add_section(edit needs, section, kinds, drives)
+      add_section(edit tallies, section, kinds, drives)
     } else if section.class.has_priority() {
-      add_section(edit needs, section, kinds, Drives.on_no_route(kinds))
+      add_section(edit tallies, section, kinds, Drives.on_no_route(kinds))
     }
   }
 
-  needs
+  tallies
 }
 
 // A section that's on no route is left out.
@@ -115,7 +167,7 @@ pub fn count_drives(state: State, forecast: Forecast, imminent: Imminent) -> Map
   driven
 }
 
-pub fn has_none_left(state: State, forecast: Forecast, route: Text, kind: Kind) -> Bool {
+fn has_none_left(state: State, forecast: Forecast, route: Text, kind: Kind) -> Bool {
   claim result == (runs_left(state, forecast, :no_run, route, kind) == 0)
 
   runs_to_come(state, forecast, count_included(state, forecast), :no_run, route, kind) == 0
@@ -187,11 +239,11 @@ fn Drives.add_leg(edit self, runs: [Int]) {
   for k, count in runs { @to_come[k] += count }
 }
 
-fn add_section(edit needs: Map<Text, Need>, section: Section, kinds: [Kind], drives: Drives) {
+fn add_section(edit tallies: Map<Text, Tally>, section: Section, kinds: [Kind], drives: Drives) {
   claim every area: Text {
     every field: Field {
-      amount(needs, area, field)
-        == amount(old needs, area, field) + counted(
+      amount(tallies, area, field)
+        == amount(old tallies, area, field) + counted(
           section, section.stretches, area, field, kinds, drives.per_storm, drives.to_come,
         )
     }
@@ -200,8 +252,8 @@ fn add_section(edit needs: Map<Text, Need>, section: Section, kinds: [Kind], dri
   for index, stretch in section.stretches {
     invariant every area: Text {
       every field: Field {
-        amount(needs, area, field)
-          == amount(old needs, area, field) + counted(
+        amount(tallies, area, field)
+          == amount(old tallies, area, field) + counted(
             section,
             section.stretches[..index],
             area,
@@ -215,12 +267,12 @@ fn add_section(edit needs: Map<Text, Need>, section: Section, kinds: [Kind], dri
 
     area = stretch.area else continue
     grams = grams_to_come(section, stretch, kinds, drives.to_come)
-    edit need = needs.get_or_insert(area, Need {})
+    edit tally = tallies.get_or_insert(area, Tally {})
     if section.class.has_priority() {
-      need.priority += grams
-      need.priority_per_storm += grams_at(section, stretch, section.rate_g_m2) * drives.per_storm
+      tally.priority += grams
+      tally.priority_per_storm += grams_at(section, stretch, section.rate_g_m2) * drives.per_storm
     } else {
-      need.minor += grams
+      tally.minor += grams
     }
   }
 }

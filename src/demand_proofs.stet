@@ -2,16 +2,39 @@
 // prove that demand.stet works them out.
 part of demand
 
-// The fields of a Need.
+// The fields of a Tally.
 pub type Field = priority | minor | priority_per_storm
 
-pub spec fn amount(needs: Map<Text, Need>, area: Str, field: Field) -> Int {
-  need = needs.get(area) else return 0
+spec fn amount(tallies: Map<Text, Tally>, area: Str, field: Field) -> Int {
+  tally = tallies.get(area) else return 0
   match field {
-    :priority => need.priority
-    :minor => need.minor
-    :priority_per_storm => need.priority_per_storm
+    :priority => tally.priority
+    :minor => tally.minor
+    :priority_per_storm => tally.priority_per_storm
   }
+}
+
+pub spec fn priority_need(needs: Map<Text, Need>, area: Str) -> Int {
+  needs.get(area)?.priority else 0
+}
+
+// It's the hills' and main roads' salt for the weather to come, and never less than one storm's. If
+// the route has none of its kind left, that weather has at least one run of it on every route.
+pub spec fn kept_back(state: State, forecast: Forecast, next: NextRun, area: Str) -> Int {
+  is_unforecast = kinds_in(forecast).first_where(it => it.id == next.kind) is some(kind)
+    and runs_left(state, forecast, :no_run, next.route, kind) == 0
+  if is_unforecast {
+    return kept_with(state, forecast, :on_every_route(next.kind), area)
+  }
+
+  kept_with(state, forecast, :one_run(next), area)
+}
+
+pub spec fn kept_with(state: State, forecast: Forecast, imminent: Imminent, area: Str) -> Int {
+  max(
+    needed(state, forecast, imminent, area, :priority),
+    needed(state, forecast, imminent, area, :priority_per_storm),
+  )
 }
 
 // The grams that an area's roads need: for each section and kind, what one drive takes, times its

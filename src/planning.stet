@@ -4,10 +4,10 @@ part planning_proofs
 import error
 import ./access { Stamp }
 import ./api
-import ./demand { Field, Imminent, Need, NextRun, Road, amount, legs_on, needed, priority_roads }
+import ./demand { NextRun, Road, kept_back, legs_on, needed, priority_roads }
 import ./rationing {
-  Budget, Instruction, Shortage, fair_rate, is_as_settled, is_fair_cut, ordered_for, settled_salt,
-  settled_salt_on,
+  Budget, Instruction, Need, Shortage, fair_rate, is_as_settled, is_fair_cut, ordered_for,
+  settled_salt, settled_salt_on,
 }
 import ./roads { Leg, Route, Section }
 import ./run { Run, Step }
@@ -137,9 +137,8 @@ pub fn plan_run(state: State, next: NextRun, take planned: Stamp) -> Run {
     else fail api.bad_field("kind", "isn't in this winter's forecast")
 
   sections = sections_along(state, route.legs, kind.rate_percent)
-  needs = demand.by_area(state, forecast, :one_run(next))
-  kept_for = needs_kept_for(state, forecast, next, kind, needs)
-  budgets = budgets_for(sections, state, winter, needs, kept_for)
+  needs = demand.needs_for(state, forecast, next, kind)
+  budgets = budgets_for(sections, state, winter, needs)
   shortages = settling.find_shortages(state, winter, forecast, :one_run(next), needs)
 
   // The run's settled rates fit in each area, and no area's share has fallen.
@@ -154,7 +153,7 @@ pub fn plan_run(state: State, next: NextRun, take planned: Stamp) -> Run {
   prove every area, budget in budgets {
     settling.salt_in(state, winter, area) == max(budget.remaining, 0) * 1000
       and demand.total_need(priority_roads(state, forecast, :one_run(next)), area)
-        == budget.priority_need * 1000
+        == budget.need.priority * 1000
   }
 
   orders = rationing.plan(sections, kind.roads, budgets, shortages)
@@ -190,59 +189,24 @@ fn sections_along(state: State, legs: [Leg], percent: RatePercent) -> List<Secti
   })
 }
 
-// Weather that the forecast doesn't count for this route is likely to reach the others too.
-fn needs_kept_for(
-  state: State,
-  forecast: Forecast,
-  next: NextRun,
-  kind: Kind,
-  needs: Map<Text, Need>,
-) -> Map<Text, Need> {
-  proved require identical(kinds_in(forecast).first_where(it => it.id == next.kind), some(kind))
-  proved require every area: Text {
-    every field: Field {
-      amount(needs, area, field) == needed(state, forecast, :one_run(next), area, field)
-    }
-  }
-
-  claim every area: Text {
-    max(amount(result, area, :priority), amount(result, area, :priority_per_storm))
-      == kept_back(state, forecast, next, area)
-  }
-
-  if not demand.has_none_left(state, forecast, next.route, kind) { return needs }
-  demand.by_area(state, forecast, :on_every_route(next.kind))
-}
-
-// `needs` sets the shares, and `kept_for` sets what's kept from the minor roads.
 fn budgets_for(
   sections: [Section],
   state: State,
   winter: Winter,
   needs: Map<Text, Need>,
-  kept_for: Map<Text, Need>,
 ) -> Map<Text, Budget> {
   claim every area: Text {
     result.has(area) == sections.any(section => section.crosses(area))
   }
 
   claim every area, budget in result {
-    budget.remaining == state.remaining(area, winter)
-      and budget.priority_need == amount(needs, area, :priority)
-      and budget.minor_need == amount(needs, area, :minor)
-      and budget.kept_back
-        == max(amount(kept_for, area, :priority), amount(kept_for, area, :priority_per_storm))
+    budget.remaining == state.remaining(area, winter) and needs.get(area) == budget.need
   }
 
   var budgets = Map<Text, Budget>()
   for area in roads.areas_crossed(sections) {
     need = needs.get(area) else panic("the needs include this route's")
-    budgets[area] = Budget {
-      remaining: state.remaining(area, winter),
-      priority_need: need.priority,
-      minor_need: need.minor,
-      kept_back: kept_for[area].kept_back(),
-    }
+    budgets[area] = Budget { remaining: state.remaining(area, winter), need }
   }
 
   budgets
@@ -258,23 +222,4 @@ spec fn is_as_driven(section: Section, state: State, leg: Leg, percent: RatePerc
     and section.rate_g_m2.units == full_tenths(mapped, percent)
     and section.stretches
       == if leg.is_reversed { mapped.stretches.reversed() } else { mapped.stretches }
-}
-
-// It's the hills' and main roads' salt for the weather to come, and never less than one storm's. If
-// the route has none of its kind left, that weather has at least one run of it on every route.
-spec fn kept_back(state: State, forecast: Forecast, next: NextRun, area: Str) -> Int {
-  is_unforecast = kinds_in(forecast).first_where(it => it.id == next.kind) is some(kind)
-    and demand.runs_left(state, forecast, :no_run, next.route, kind) == 0
-  if is_unforecast {
-    return kept_with(state, forecast, :on_every_route(next.kind), area)
-  }
-
-  kept_with(state, forecast, :one_run(next), area)
-}
-
-spec fn kept_with(state: State, forecast: Forecast, imminent: Imminent, area: Str) -> Int {
-  max(
-    needed(state, forecast, imminent, area, :priority),
-    needed(state, forecast, imminent, area, :priority_per_storm),
-  )
 }

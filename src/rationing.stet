@@ -10,10 +10,12 @@ import ./roads { Section }
 import ./units { Amount, Rate, Tenths }
 import ./weather { Roads }
 
-// An area's position, in grams. The needs are for all of the expected weather at its full rates,
-// and include the run that's being planned. `kept_back` is what minor roads may not touch.
-pub data Budget { remaining: Int, priority_need: Amount, minor_need: Amount, kept_back: Amount }
-  where kept_back >= priority_need
+// What an area's roads need, in grams. It's for all of the expected weather at its full rates, and
+// includes the run that's being planned. `kept_back` is what minor roads may not touch.
+pub data Need { priority: Amount, minor: Amount, kept_back: Amount } where kept_back >= priority
+
+// An area's position, in grams.
+pub data Budget { remaining: Int, need: Need }
 
 // `limited_by` is the area whose shortage lowered the rate. A rate of 0 means sand, unless the run
 // skips the road.
@@ -46,9 +48,9 @@ pub fn plan(
   shortages: [Shortage],
 ) -> List<Instruction> {
   require budgets.all((area, budget) => {
-    normal_milligrams(sections, area, true).ceil_div(1000) <= budget.priority_need
+    normal_milligrams(sections, area, true).ceil_div(1000) <= budget.need.priority
       and (treated is :priority
-        or normal_milligrams(sections, area, false).ceil_div(1000) <= budget.minor_need)
+        or normal_milligrams(sections, area, false).ceil_div(1000) <= budget.need.minor)
   })
 
   proved require every area, budget in budgets {
@@ -59,7 +61,7 @@ pub fn plan(
     shortage.share.is_short()
       and if sections.any(section => section.crosses(shortage.area)) {
         budgets.get(shortage.area) is some(budget)
-          and is_at_least(shortage.share, budget.remaining, budget.priority_need)
+          and is_at_least(shortage.share, budget.remaining, budget.need.priority)
       }
   }
 
@@ -83,14 +85,14 @@ pub fn plan(
 
   // Minor roads get none of what's kept back.
   claim every area, budget in budgets {
-    ordered_for(result, area, false) <= max(budget.remaining - budget.kept_back, 0) * 1000
+    ordered_for(result, area, false) <= max(budget.remaining - budget.need.kept_back, 0) * 1000
   }
 
   // If minor roads get any salt, there's still enough for the later runs on hills and main roads.
   claim every area, budget in budgets {
     if ordered_for(result, area, false) > 0 {
       budget.remaining * 1000 - ordered(result, area)
-        >= budget.priority_need * 1000 - normal_salt(sections, area, true)
+        >= budget.need.priority * 1000 - normal_salt(sections, area, true)
     }
   }
 
@@ -100,7 +102,7 @@ pub fn plan(
       cut.limited_by is some(area)
         and cut.section.crosses(area)
         and budgets.get(area) is some(budget)
-        and budget.remaining < budget.priority_need
+        and budget.remaining < budget.need.priority
         and every other in result {
           if other.section.class is :minor and other.section.crosses(area) { other.rate == 0 }
         }
@@ -113,7 +115,7 @@ pub fn plan(
       cut.limited_by is some(area)
         and cut.section.crosses(area)
         and budgets.get(area) is some(budget)
-        and budget.remaining - budget.kept_back < budget.minor_need
+        and budget.remaining - budget.need.kept_back < budget.need.minor
     }
   }
 
@@ -123,9 +125,9 @@ pub fn plan(
       cut.limited_by is some(area)
         and budgets.get(area) is some(budget)
         and if cut.section.class is :minor {
-          is_fair_cut(cut, budget.remaining - budget.kept_back, budget.minor_need)
+          is_fair_cut(cut, budget.remaining - budget.need.kept_back, budget.need.minor)
         } else {
-          cut.rate.units >= fair_rate(cut.section, budget.remaining, budget.priority_need)
+          cut.rate.units >= fair_rate(cut.section, budget.remaining, budget.need.priority)
         }
     }
   }
@@ -168,13 +170,13 @@ pub fn plan(
       cut.limited_by is some(area)
         and cut.section.crosses(area)
         and budgets.get(area) is some(budget)
-        and budget.remaining < budget.priority_need
-        and cut.rate.units >= fair_rate(cut.section, budget.remaining, budget.priority_need)
+        and budget.remaining < budget.need.priority
+        and cut.rate.units >= fair_rate(cut.section, budget.remaining, budget.need.priority)
     }
   } by {
     if first_crossed(cut.section, shortages) is some(shortage)
         and budgets.get(shortage.area) is some(budget) {
-      larger_share_is_no_worse(cut.section, shortage.share, budget.remaining, budget.priority_need)
+      larger_share_is_no_worse(cut.section, shortage.share, budget.remaining, budget.need.priority)
     }
   }
 
@@ -238,7 +240,7 @@ fn instruct_minor(section: Section, budgets: Map<Text, Budget>) -> Instruction {
 pub data Share { available: Amount, needed: Amount }
 
 fn Budget.minor_share(self) -> Share {
-  Share { available: max(@remaining, @kept_back) - @kept_back, needed: @minor_need }
+  Share { available: max(@remaining, @need.kept_back) - @need.kept_back, needed: @need.minor }
 }
 
 pub fn Share.is_short(self) -> Bool { @available < @needed }

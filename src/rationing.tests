@@ -10,14 +10,14 @@ fn road(class: Class, areas: [Str]) -> Section {
 
 // Each group needs 40 kg.
 fn budget(remaining: Int) -> Budget {
-  Budget { remaining, priority_need: 40_000, minor_need: 40_000, kept_back: 40_000 }
+  Budget { remaining, need: Need { priority: 40_000, minor: 40_000, kept_back: 40_000 } }
 }
 
 // Each area that's short has the share that it would have alone. settling.tests has the real
 // shares.
 fn plan_by_area(sections: [Section], budgets: Map<Text, Budget>) -> List<Instruction> {
   var shortages = budgets.filter_map((area, it) => {
-    share = Share { available: max(it.remaining, 0), needed: it.priority_need }
+    share = Share { available: max(it.remaining, 0), needed: it.need.priority }
     if share.is_short() { Shortage { area, share } } else { none }
   })
 
@@ -53,12 +53,10 @@ test "a section follows its shortest area, and a shortage doesn't reach beyond i
 }
 
 test "the largest needs don't overflow" {
-  need = Int.max_value()
+  most = Int.max_value()
   vast = Budget {
     remaining: 1_000_000_000_000,
-    priority_need: need,
-    minor_need: need,
-    kept_back: need,
+    need: Need { priority: most, minor: most, kept_back: most },
   }
 
   orders = plan_by_area([road(:hill, ["a"]), road(:minor, ["a"])], Map.of_pairs([("a", vast)]))
@@ -88,10 +86,10 @@ test "a truck that follows its instructions is charged no more than was ordered 
 
   var budgets = Map<Text, Budget>()
   for area in ["a", "b"] {
-    priority_need = normal_milligrams(sections, area, true).ceil_div(1000)
-    minor_need = normal_milligrams(sections, area, false).ceil_div(1000)
-    remaining = (priority_need + minor_need) * percent / 200
-    budgets[area] = Budget { remaining, priority_need, minor_need, kept_back: priority_need }
+    priority = normal_milligrams(sections, area, true).ceil_div(1000)
+    minor = normal_milligrams(sections, area, false).ceil_div(1000)
+    remaining = (priority + minor) * percent / 200
+    budgets[area] = Budget { remaining, need: Need { priority, minor, kept_back: priority } }
   }
 
   orders = plan_by_area(sections, budgets)

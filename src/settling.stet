@@ -5,9 +5,10 @@
 // are still unsettled.
 part settling_proofs
 
-import ./demand { Imminent, Need, Road, amount, are_counts, needed, priority_roads, total_need }
+import ./demand { Imminent, Road, are_counts, needed, priority_need, priority_roads, total_need }
 import ./rationing {
-  Share, Shortage, first_crossed, is_at_least, is_within_share, meters_above, scaled, settled_share,
+  Need, Share, Shortage, first_crossed, is_at_least, is_within_share, meters_above, scaled,
+  settled_share,
 }
 import ./roads { Section, Stretch }
 import ./state { Forecast, State }
@@ -23,7 +24,7 @@ pub fn find_shortages(
   needs: Map<Text, Need>,
 ) -> List<Shortage> {
   proved require every area: Text {
-    amount(needs, area, :priority) == needed(state, forecast, imminent, area, :priority)
+    priority_need(needs, area) == needed(state, forecast, imminent, area, :priority)
   }
 
   spec all_roads = priority_roads(state, forecast, imminent)
@@ -103,7 +104,7 @@ pub fn find_shortages(
 // These are in milligrams, so that a settled road's salt is counted exactly.
 fn first_shares(state: State, winter: Winter, needs: Map<Text, Need>) -> Map<Text, Share> {
   claim every area: Text {
-    has_share(result, area, salt_in(state, winter, area), 1000 * amount(needs, area, :priority))
+    has_share(result, area, salt_in(state, winter, area), 1000 * priority_need(needs, area))
   }
 
   var shares = Map<Text, Share>()
