@@ -270,7 +270,7 @@ fn add_section(edit tallies: Map<Text, Tally>, section: Section, kinds: [Kind], 
     edit tally = tallies.get_or_insert(area, Tally {})
     if section.class.has_priority() {
       tally.priority += grams
-      tally.priority_per_storm += grams_at(section, stretch, section.rate_g_m2) * drives.per_storm
+      tally.priority_per_storm += grams_at(section, stretch, section.normal_rate) * drives.per_storm
     } else {
       tally.minor += grams
     }

@@ -98,7 +98,11 @@ spec fn counted(
 
 spec fn normal_grams(section: Section, stretches: [Stretch], area: Str) -> Int {
   stretches.sum(stretch => {
-    if stretch.area == area { stretch_grams(section, stretch, section.rate_g_m2.units) } else { 0 }
+    if stretch.area == area {
+      stretch_grams(section, stretch, section.normal_rate.units)
+    } else {
+      0
+    }
   })
 }
 

@@ -6,12 +6,12 @@ import server/verbs { Verbs }
 import ./access { Stamp, Supervisor }
 import ./api { Listed, Paging }
 import ./rationing { Instruction }
-import ./roads { Leg, Section }
+import ./roads { Leg, RunSection }
 import ./run { Overruling, Run, Step }
 import ./runs
 import ./state { database, Override, OverrideSalt, State }
 import ./units { Rate, Reason, Winter }
-import ./weather { full_rate }
+import ./weather { full_rate, section_for_run }
 
 pub fn add_routes(edit router: http.Router<Text>) {
   router.write("POST /runs/:id/overrides", create)
@@ -43,7 +43,7 @@ fn give(edit state: State, run_id: Text, id: Text, form: OverrideForm, given: St
     identical(state.runs.row(run_id), some(result))
       and result.planned_on(form.section).first() is some(drive)
       and result.overrides.get(form.section)
-        == Overruling { id, rate: form.rate_g_m2 else drive.section.rate_g_m2, reason: form.reason }
+        == Overruling { id, rate: form.rate_g_m2 else drive.section.full_rate, reason: form.reason }
   }
 
   // The run's other overrides stay in force.
@@ -67,8 +67,13 @@ fn give(edit state: State, run_id: Text, id: Text, form: OverrideForm, given: St
       result.steps.size == earlier.steps.size + 1
         and result.steps.last() is some(detour)
         and (old state).sections.row(form.section) is some(mapped)
-        and detour.planned.section
-          == Section { ..mapped, rate_g_m2: full_rate(mapped, earlier.weather.rate_percent) }
+        and detour.planned.section == RunSection {
+          name: mapped.name,
+          class: mapped.class,
+          width_m: mapped.width_m,
+          full_rate: full_rate(mapped, earlier.weather.rate_percent),
+          stretches: mapped.stretches,
+        }
         and detour.planned.rate == 0
     }
   }
@@ -84,9 +89,9 @@ fn give(edit state: State, run_id: Text, id: Text, form: OverrideForm, given: St
 
   var run = error.found(state.runs.get(run_id))
   if run.planned_on(form.section).is_empty() {
-    var section =
+    mapped =
       state.sections.get(form.section) else fail api.bad_field("section", "isn't a known section")
-    section.rate_g_m2 = full_rate(section, run.weather.rate_percent)
+    section = section_for_run(mapped, run.weather.rate_percent)
     run.steps.push(Step {
       leg: Leg { section: form.section },
       planned: Instruction { section, rate: 0 },
@@ -94,7 +99,7 @@ fn give(edit state: State, run_id: Text, id: Text, form: OverrideForm, given: St
   }
 
   planned = run.planned_on(form.section)
-  rate = form.rate_g_m2 else planned[0].section.rate_g_m2
+  rate = form.rate_g_m2 else planned[0].section.full_rate
   state.overrides.insert((run_id, id), Override {
     winter: run.winter,
     section: form.section,

@@ -9,12 +9,12 @@ import ./rationing {
   Budget, Instruction, Need, Shortage, fair_rate, is_as_settled, is_fair_cut, ordered_for,
   settled_salt, settled_salt_on,
 }
-import ./roads { Leg, Route, Section }
+import ./roads { Leg, Route, RunSection, Section }
 import ./run { Run, Step }
 import ./settling { drive_salt }
 import ./state { Forecast, State, kinds_in }
 import ./units { RatePercent, Winter }
-import ./weather { Kind, full_rate, full_tenths }
+import ./weather { Kind, full_tenths, section_for_run }
 
 pub fn plan_run(state: State, next: NextRun, take planned: Stamp) -> Run {
   spec this_winter = units.winter_at((old planned).at)
@@ -90,7 +90,7 @@ pub fn plan_run(state: State, next: NextRun, take planned: Stamp) -> Run {
   // gets at least what it would if that area cut all of its hills and main roads alike.
   claim if succeeds and state.forecasts.row(this_winter) is some(forecast) {
     every cut in result.steps.map(step => step.planned) {
-      if cut.section.class is not :minor and cut.rate != cut.section.rate_g_m2 {
+      if cut.section.class is not :minor and cut.rate != cut.section.full_rate {
         cut.limited_by is some(area)
           and cut.section.crosses(area)
           and state.remaining(area, this_winter)
@@ -119,7 +119,7 @@ pub fn plan_run(state: State, next: NextRun, take planned: Stamp) -> Run {
     every cut in result.steps.map(step => step.planned) {
       if result.weather.roads is :all
           and cut.section.class is :minor
-          and cut.rate != cut.section.rate_g_m2 {
+          and cut.rate != cut.section.full_rate {
         area = cut.limited_by else ""
         spare = state.remaining(area, this_winter) - kept_back(state, forecast, next, area)
         need = needed(state, forecast, :one_run(next), area, :minor)
@@ -177,20 +177,19 @@ pub fn plan_run(state: State, next: NextRun, take planned: Stamp) -> Run {
   run
 }
 
-fn sections_along(state: State, legs: [Leg], percent: RatePercent) -> List<Section> {
+fn sections_along(state: State, legs: [Leg], percent: RatePercent) -> List<RunSection> {
   claim result.size == legs.size
     and every i, leg in legs { is_as_driven(result[i], state, leg, percent) }
 
   legs.map(leg => {
     var section = state.sections.get(leg.section) else panic("a route's sections exist")
     if leg.is_reversed { section.stretches.reverse() }
-    section.rate_g_m2 = full_rate(section, percent)
-    section
+    section_for_run(section, percent)
   })
 }
 
 fn budgets_for(
-  sections: [Section],
+  sections: [RunSection],
   state: State,
   winter: Winter,
   needs: Map<Text, Need>,
@@ -214,12 +213,12 @@ fn budgets_for(
 
 // ## What the claims mean
 
-spec fn is_as_driven(section: Section, state: State, leg: Leg, percent: RatePercent) -> Bool {
+spec fn is_as_driven(section: RunSection, state: State, leg: Leg, percent: RatePercent) -> Bool {
   state.sections.row(leg.section) is some(mapped)
     and section.name == mapped.name
     and section.class == mapped.class
     and section.width_m == mapped.width_m
-    and section.rate_g_m2.units == full_tenths(mapped, percent)
+    and section.full_rate.units == full_tenths(mapped, percent)
     and section.stretches
       == if leg.is_reversed { mapped.stretches.reversed() } else { mapped.stretches }
 }

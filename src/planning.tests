@@ -33,7 +33,7 @@ fn section_of(sample: Sample) -> Section {
     name: "Road",
     class: sample.class,
     width_m: sample.width,
-    rate_g_m2: sample.rate,
+    normal_rate: sample.rate,
     stretches,
   }
 }
@@ -117,7 +117,7 @@ fn drive_as_told(edit run: Run) {
   run.is_reported = true
 }
 
-fn milligrams_above(area: Str, section: Section, tenths: Int) -> Int {
+fn milligrams_above(area: Str, section: RunSection, tenths: Int) -> Int {
   meters = section.stretches.filter(it => it.area == area).sum(it => it.length_m)
   meters * section.width_m.units * tenths
 }
@@ -129,12 +129,12 @@ fn unusable(area: Str, order: Instruction) -> Int {
   section = order.section
   tenths = match order.limited_by {
     none => 0
-    some(cause) => if cause == area { 1 } else { section.rate_g_m2.units - order.rate.units }
+    some(cause) => if cause == area { 1 } else { section.full_rate.units - order.rate.units }
   }
 
   milligrams_above(area, section, tenths)
     + section.stretches.filter(it => it.area == area).sum(it => {
-      (-it.length_m * section.width_m.units * section.rate_g_m2.units).floor_mod(1000)
+      (-it.length_m * section.width_m.units * section.full_rate.units).floor_mod(1000)
     })
 }
 
@@ -150,7 +150,7 @@ fn Shares.add_run(edit self, area: Str, run: Run) {
 
   priority = orders.filter(order => order.section.class is not :minor)
   for order in priority {
-    expect (order.rate < order.section.rate_g_m2) == (order.limited_by is not none)
+    expect (order.rate < order.section.full_rate) == (order.limited_by is not none)
   }
 
   if priority.any(order => order.limited_by == area) {
@@ -192,7 +192,7 @@ test "in a winter that goes as forecast, no area is overdrawn, or salts a minor 
 fn priority_grams(state: State, area: Str, percent: Int) -> Int {
   legs = state.routes.all().values().flat_map(route => route.legs)
   state.sections.all().to_list().filter(it => it.1.class is not :minor).sum(((id, section)) => {
-    tenths = plain_settling.full_rate(section.rate_g_m2.units, percent)
+    tenths = plain_settling.full_rate(section.normal_rate.units, percent)
     stretches = section.stretches.filter(it => it.area == area)
     drives = max(legs.count(leg => leg.section == id), 1)
     drives * stretches.sum(it => (it.length_m * section.width_m.units * tenths).ceil_div(1000))

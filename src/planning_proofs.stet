@@ -3,7 +3,7 @@
 part of planning
 
 proof fn run_fits(
-  sections: [Section],
+  sections: [RunSection],
   shortages: [Shortage],
   state: State,
   winter: Winter,
@@ -47,7 +47,7 @@ proof fn run_fits(
 }
 
 proof fn legs_add_up(
-  sections: [Section],
+  sections: [RunSection],
   legs: [Leg],
   mapped: [Road],
   kind: Kind,
@@ -94,14 +94,14 @@ proof fn legs_add_up(
   }
 }
 
-spec fn is_either_way(driven: Section, mapped: Section, kind: Kind) -> Bool {
+spec fn is_either_way(driven: RunSection, mapped: Section, kind: Kind) -> Bool {
   driven.width_m == mapped.width_m
-    and driven.rate_g_m2.units == kind.tenths_on(mapped)
+    and driven.full_rate.units == kind.tenths_on(mapped)
     and (driven.stretches == mapped.stretches or driven.stretches == mapped.stretches.reversed())
 }
 
 proof fn direction_is_ignored(
-  driven: Section,
+  driven: RunSection,
   mapped: Section,
   kind: Kind,
   shortages: [Shortage],
@@ -112,7 +112,7 @@ proof fn direction_is_ignored(
   claim settled_salt_on(driven, shortages, area) == drive_salt(mapped, kind, shortages, area)
 
   prove identical(
-    rationing.first_crossed(driven, shortages),
-    rationing.first_crossed(mapped, shortages),
+    rationing.first_crossed(driven.stretches, shortages),
+    rationing.first_crossed(mapped.stretches, shortages),
   )
 }

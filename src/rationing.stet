@@ -6,7 +6,7 @@
 part rationing_proofs
 
 import json { Json }
-import ./roads { Section }
+import ./roads { RunSection, Stretch, crosses }
 import ./units { Amount, Rate, Tenths }
 import ./weather { Roads }
 
@@ -19,13 +19,13 @@ pub data Budget { remaining: Int, need: Need }
 
 // `limited_by` is the area whose shortage lowered the rate. A rate of 0 means sand, unless the run
 // skips the road.
-pub data Instruction { section: Section, rate: Rate, limited_by: Text? = none }
+pub data Instruction { section: RunSection, rate: Rate, limited_by: Text? = none }
 
 pub type Action = salt | reduce | sand | skip
 pub Action is Json
 
 pub fn Instruction.action(self) -> Action {
-  if @rate == 0 { :sand } else if @rate < @section.rate_g_m2 { :reduce } else { :salt }
+  if @rate == 0 { :sand } else if @rate < @section.full_rate { :reduce } else { :salt }
 }
 
 // An area that cuts its hills and main roads to this share, unless an earlier shortage has cut
@@ -39,18 +39,17 @@ pub fn Shortage.is_before(self, other: Shortage) -> Bool {
   ours < theirs or (ours == theirs and @area < other.area)
 }
 
-// The sections have their full rates for the run's weather, and `budgets` has every area that they
-// cross.
+// `budgets` has every area that the sections cross.
 pub fn plan(
-  sections: [Section],
+  sections: [RunSection],
   treated: Roads,
   budgets: Map<Text, Budget>,
   shortages: [Shortage],
 ) -> List<Instruction> {
   require budgets.all((area, budget) => {
-    normal_milligrams(sections, area, true).ceil_div(1000) <= budget.need.priority
+    full_milligrams(sections, area, true).ceil_div(1000) <= budget.need.priority
       and (treated is :priority
-        or normal_milligrams(sections, area, false).ceil_div(1000) <= budget.need.minor)
+        or full_milligrams(sections, area, false).ceil_div(1000) <= budget.need.minor)
   })
 
   proved require every area, budget in budgets {
@@ -67,7 +66,7 @@ pub fn plan(
 
   claim result.size == sections.size
   claim every i, order in result {
-    order.section == sections[i] and order.rate <= order.section.rate_g_m2
+    order.section == sections[i] and order.rate <= order.section.full_rate
   }
 
   claim every order in result {
@@ -92,13 +91,13 @@ pub fn plan(
   claim every area, budget in budgets {
     if ordered_for(result, area, false) > 0 {
       budget.remaining * 1000 - ordered(result, area)
-        >= budget.need.priority * 1000 - normal_salt(sections, area, true)
+        >= budget.need.priority * 1000 - full_salt(sections, area, true)
     }
   }
 
   // A hill or a main road loses salt only to an area that's short, where all minor roads get sand.
   claim every cut in result {
-    if cut.section.class.has_priority() and cut.rate < cut.section.rate_g_m2 {
+    if cut.section.class.has_priority() and cut.rate < cut.section.full_rate {
       cut.limited_by is some(area)
         and cut.section.crosses(area)
         and budgets.get(area) is some(budget)
@@ -111,7 +110,7 @@ pub fn plan(
 
   // Nor does a minor road lose salt without a shortage, unless it's skipped.
   claim every cut in result {
-    if treated is :all and cut.section.class is :minor and cut.rate < cut.section.rate_g_m2 {
+    if treated is :all and cut.section.class is :minor and cut.rate < cut.section.full_rate {
       cut.limited_by is some(area)
         and cut.section.crosses(area)
         and budgets.get(area) is some(budget)
@@ -121,7 +120,7 @@ pub fn plan(
 
   // A cut goes no deeper than its area's shortage calls for.
   claim every cut in result {
-    if cut.rate < cut.section.rate_g_m2 and not treated.skips(cut.section) {
+    if cut.rate < cut.section.full_rate and not treated.skips(cut.section.class) {
       cut.limited_by is some(area)
         and budgets.get(area) is some(budget)
         and if cut.section.class is :minor {
@@ -135,7 +134,7 @@ pub fn plan(
   orders = sections.map(section => {
     if section.class.has_priority() {
       instruct_priority(section, shortages)
-    } else if treated.skips(section) {
+    } else if treated.skips(section.class) {
       Instruction { section, rate: 0 }
     } else {
       instruct_minor(section, budgets)
@@ -149,14 +148,14 @@ pub fn plan(
     shares_add_up(sections, orders, area, false, budget.minor_share())
     share_is_available(
       ordered_for(orders, area, false),
-      normal_salt(sections, area, false),
+      full_salt(sections, area, false),
       budget.minor_share(),
     )
   }
 
   prove every area: Text {
     ordered_for(orders, area, true)
-      <= min(normal_salt(sections, area, true), settled_salt(sections, shortages, area))
+      <= min(full_salt(sections, area, true), settled_salt(sections, shortages, area))
   } by {
     rates_add_up(sections, orders, shortages, area)
   }
@@ -166,7 +165,7 @@ pub fn plan(
   }
 
   prove every cut in orders {
-    if cut.section.class.has_priority() and cut.rate < cut.section.rate_g_m2 {
+    if cut.section.class.has_priority() and cut.rate < cut.section.full_rate {
       cut.limited_by is some(area)
         and cut.section.crosses(area)
         and budgets.get(area) is some(budget)
@@ -174,7 +173,7 @@ pub fn plan(
         and cut.rate.units >= fair_rate(cut.section, budget.remaining, budget.need.priority)
     }
   } by {
-    if first_crossed(cut.section, shortages) is some(shortage)
+    if first_crossed(cut.section.stretches, shortages) is some(shortage)
         and budgets.get(shortage.area) is some(budget) {
       larger_share_is_no_worse(cut.section, shortage.share, budget.remaining, budget.need.priority)
     }
@@ -184,34 +183,34 @@ pub fn plan(
 }
 
 // Too little salt won't clear a road, but would still reach the groundwater.
-fn useful_rate(section: Section, rate: Rate) -> Rate {
-  is_useful = rate * (if section.class.has_priority() { 4 } else { 2 }) >= section.rate_g_m2
+fn useful_rate(section: RunSection, rate: Rate) -> Rate {
+  is_useful = rate * (if section.class.has_priority() { 4 } else { 2 }) >= section.full_rate
   if is_useful { rate } else { 0 }
 }
 
 // A hill or a main road follows the first shortage whose area it crosses.
-fn instruct_priority(section: Section, shortages: [Shortage]) -> Instruction {
+fn instruct_priority(section: RunSection, shortages: [Shortage]) -> Instruction {
   proved require section.class.has_priority() and shortages.all(it => it.share.is_short())
 
   claim result.section == section and is_as_settled(result, shortages)
   claim result.rate.units <= settled_rate(section, shortages)
 
   shortage = shortages.first_where(it => section.crosses(it.area))
-    else return Instruction { section, rate: section.rate_g_m2 }
-  rate = useful_rate(section, shortage.share.scale(section.rate_g_m2))
+    else return Instruction { section, rate: section.full_rate }
+  rate = useful_rate(section, shortage.share.scale(section.full_rate))
   Instruction { section, rate, limited_by: shortage.area }
 }
 
 // A minor road gets the lowest rate that any of its areas can afford.
-fn instruct_minor(section: Section, budgets: Map<Text, Budget>) -> Instruction {
-  claim result.section == section and result.rate <= section.rate_g_m2
+fn instruct_minor(section: RunSection, budgets: Map<Text, Budget>) -> Instruction {
+  claim result.section == section and result.rate <= section.full_rate
   claim every area, budget in budgets {
     if section.crosses(area) {
-      is_within_share(result.rate.units, section.rate_g_m2.units, budget.minor_share())
+      is_within_share(result.rate.units, section.full_rate.units, budget.minor_share())
     }
   }
 
-  claim if result.rate < section.rate_g_m2 {
+  claim if result.rate < section.full_rate {
     result.limited_by is some(area)
       and section.crosses(area)
       and budgets.get(area) is some(budget)
@@ -219,13 +218,13 @@ fn instruct_minor(section: Section, budgets: Map<Text, Budget>) -> Instruction {
       and is_fair_cut(result, budget.minor_share().available, budget.minor_share().needed)
   }
 
-  var rate: Rate = section.rate_g_m2, limited_by: Text? = none
+  var rate: Rate = section.full_rate, limited_by: Text? = none
   for stretch in section.stretches {
-    invariant rate <= section.rate_g_m2
+    invariant rate <= section.full_rate
 
     area = stretch.area else continue
     budget = budgets.get(area) else panic("every area that's crossed has a budget")
-    affordable = budget.minor_share().scale(section.rate_g_m2)
+    affordable = budget.minor_share().scale(section.full_rate)
     if affordable < rate {
       rate = affordable
       limited_by = area
@@ -245,30 +244,30 @@ fn Budget.minor_share(self) -> Share {
 
 pub fn Share.is_short(self) -> Bool { @available < @needed }
 
-pub fn Share.scale(self, normal: Rate) -> Rate {
-  claim result <= normal and is_within_share(result.units, normal.units, self)
-  claim if not @is_short() { result == normal }
-  claim if @is_short() { result.units == normal.units * @available / @needed }
+pub fn Share.scale(self, full: Rate) -> Rate {
+  claim result <= full and is_within_share(result.units, full.units, self)
+  claim if not @is_short() { result == full }
+  claim if @is_short() { result.units == full.units * @available / @needed }
 
-  if not @is_short() { return normal }
-  Tenths.units(Int(normal.units * @available / @needed))
+  if not @is_short() { return full }
+  Tenths.units(Int(full.units * @available / @needed))
 }
 
 // A meter times a centimeter and a tenth of a gram per square meter is one milligram.
-fn milligrams_above(area: Str, section: Section, rate: Rate) -> Int {
+fn milligrams_above(area: Str, section: RunSection, rate: Rate) -> Int {
   claim result == salt_on(section, area, rate)
 
   meters = section.stretches.sum(stretch => if stretch.area == area { stretch.length_m } else { 0 })
   meters * section.width_m.units * rate.units
 }
 
-fn normal_milligrams(sections: [Section], area: Str, has_priority: Bool) -> Int {
-  claim result == normal_salt(sections, area, has_priority)
+fn full_milligrams(sections: [RunSection], area: Str, has_priority: Bool) -> Int {
+  claim result == full_salt(sections, area, has_priority)
 
   var total = 0
   for section in sections {
     if section.class.has_priority() == has_priority {
-      total += milligrams_above(area, section, section.rate_g_m2)
+      total += milligrams_above(area, section, section.full_rate)
     }
   }
 

@@ -2,10 +2,10 @@ import ./roads { Class, Stretch }
 import ./tracing { Pass }
 import ./units { Length, Width }
 
-// At its normal rate, it takes 10 kg in each of these areas.
-fn road(class: Class, areas: [Str]) -> Section {
+// At its full rate, it takes 10 kg in each of these areas.
+fn road(class: Class, areas: [Str]) -> RunSection {
   stretches = areas.map(area => Stretch { length_m: 100, area })
-  Section { name: "Road", class, width_m: 5, rate_g_m2: 20, stretches }
+  RunSection { name: "Road", class, width_m: 5, full_rate: 20, stretches }
 }
 
 // Each group needs 40 kg.
@@ -15,7 +15,7 @@ fn budget(remaining: Int) -> Budget {
 
 // Each area that's short has the share that it would have alone. settling.tests has the real
 // shares.
-fn plan_by_area(sections: [Section], budgets: Map<Text, Budget>) -> List<Instruction> {
+fn plan_by_area(sections: [RunSection], budgets: Map<Text, Budget>) -> List<Instruction> {
   var shortages = budgets.filter_map((area, it) => {
     share = Share { available: max(it.remaining, 0), needed: it.need.priority }
     if share.is_short() { Shortage { area, share } } else { none }
@@ -43,7 +43,7 @@ test "as salt runs out, minor roads are reduced and sanded before the others are
 }
 
 test "a section follows its shortest area, and a shortage doesn't reach beyond its area" {
-  outside = Section { ..road(:minor, ["a"]), stretches: [Stretch { length_m: 100 }] }
+  outside = RunSection { ..road(:minor, ["a"]), stretches: [Stretch { length_m: 100 }] }
   sections = [road(:hill, ["a", "b", "c"]), road(:minor, ["c"]), outside]
   budgets: Map<Text, Budget> =
     Map.of_pairs([("a", budget(30_000)), ("b", budget(20_000)), ("c", budget(80_000))])
@@ -75,19 +75,19 @@ test "a truck that follows its instructions is charged no more than was ordered 
       Stretch { length_m: sample.in_a, area: "a" },
       Stretch { length_m: sample.in_b, area: "b" },
     ]
-    Section {
+    RunSection {
       name: "Road",
       class: sample.class,
       width_m: sample.width,
-      rate_g_m2: sample.rate,
+      full_rate: sample.rate,
       stretches,
     }
   })
 
   var budgets = Map<Text, Budget>()
   for area in ["a", "b"] {
-    priority = normal_milligrams(sections, area, true).ceil_div(1000)
-    minor = normal_milligrams(sections, area, false).ceil_div(1000)
+    priority = full_milligrams(sections, area, true).ceil_div(1000)
+    minor = full_milligrams(sections, area, false).ceil_div(1000)
     remaining = (priority + minor) * percent / 200
     budgets[area] = Budget { remaining, need: Need { priority, minor, kept_back: priority } }
   }

@@ -1,5 +1,6 @@
 // Road sections, and the routes that trucks drive along them.
 import json { Json }
+import server/store
 import ./units { Length, Name, Rate, Width }
 
 pub type Class = hill | main | minor
@@ -13,22 +14,43 @@ pub fn Class.has_priority(self) -> Bool {
 // A length of road that's wholly above one groundwater area, or above none.
 pub data Stretch is Json { length_m: Length, area: Text? = none }
 
-// The stretches follow one another, so they can't overlap or leave a gap. `rate_g_m2` is the dry
-// salt that the section normally gets.
-pub data Section is Json {
+pub fn crosses(stretches: [Stretch], area: Str) -> Bool {
+  stretches.any(stretch => stretch.area == area)
+}
+
+// A section as it is on the map. Its normal rate is the dry salt that a storm calls for. The
+// stretches follow one another, so they can't overlap or leave a gap.
+pub data Section {
   name: Name,
   class: Class,
   width_m: Width,
-  rate_g_m2: Rate where it > 0,
+  normal_rate: Rate where it > 0,
   stretches: List<Stretch> where 1 <= it.size <= 20,
 }
 
-pub fn Section.crosses(self, area: Str) -> Bool { @stretches.any(stretch => stretch.area == area) }
+pub Section is Json { normal_rate as "rate_g_m2" }
+pub Section is store.Row { normal_rate as "rate_g_m2" }
 
-pub fn Section.crosses_an_area(self) -> Bool { @stretches.any(stretch => stretch.area is not none) }
+// A run's own copy of a section, turned the way that it's driven. Its full rate is the dry salt
+// that the run's weather calls for.
+pub data RunSection {
+  name: Name,
+  class: Class,
+  width_m: Width,
+  full_rate: Rate where it > 0,
+  stretches: List<Stretch> where 1 <= it.size <= 20,
+}
+
+pub RunSection is store.Row { full_rate as "rate_g_m2" }
+
+pub fn RunSection.crosses(self, area: Str) -> Bool { crosses(@stretches, area) }
+
+pub fn RunSection.crosses_an_area(self) -> Bool {
+  @stretches.any(stretch => stretch.area is not none)
+}
 
 // Returns each area once, in the order that they're reached.
-pub fn areas_crossed(sections: [Section]) -> List<Text> {
+pub fn areas_crossed(sections: [RunSection]) -> List<Text> {
   claim every area: Text {
     result.has(area) == sections.any(section => section.crosses(area))
   }

@@ -9,9 +9,8 @@ import ./weather { Weather, storm }
 pub type Status = open | canceled | reported
 pub Status is Json
 
-// The instruction has a copy of the section, turned the way that it's driven, and with its full
-// rate for the run's weather in place of the normal one. So a later change to the map or the
-// forecast can't move a run's distances or its salt.
+// The instruction has its own copy of the section, so a later change to the map or the forecast
+// can't move a run's distances or its salt.
 pub data Step { leg: Leg, planned: Instruction }
 
 // The override that's in force on a section.
@@ -76,9 +75,9 @@ pub fn Run.action(self, step: Step) -> Action {
   claim (result is :skip) == is_skipped
   claim (result is :sand) == (not is_skipped and @rate_on(step) == 0)
   claim (result is :reduce)
-    == (not is_skipped and 0 < @rate_on(step) < step.planned.section.rate_g_m2.units)
+    == (not is_skipped and 0 < @rate_on(step) < step.planned.section.full_rate.units)
 
-  if @weather.roads.skips(step.planned.section) and not @overrides.has(step.leg.section) {
+  if @weather.roads.skips(step.planned.section.class) and not @overrides.has(step.leg.section) {
     return :skip
   }
 
@@ -164,7 +163,7 @@ pub spec fn Run.milligrams_held(self, area: Str) -> Int {
 pub spec fn Run.milligrams_on(self, steps: [Step], area: Str) -> Int {
   steps.sum(step => {
     section = step.planned.section
-    rationing.meters_above(section, area) * section.width_m.units * @rate_on(step)
+    rationing.meters_above(section.stretches, area) * section.width_m.units * @rate_on(step)
   })
 }
 

@@ -10,7 +10,7 @@ import ./rationing {
   Need, Share, Shortage, first_crossed, is_at_least, is_within_share, meters_above, scaled,
   settled_share,
 }
-import ./roads { Section, Stretch }
+import ./roads { Section, Stretch, crosses }
 import ./state { Forecast, State }
 import ./units { Winter }
 import ./weather { Kind }
@@ -86,7 +86,7 @@ pub fn find_shortages(
         and all_roads[at].id == id
         and identical(all_roads[at].section, section)
       prove identical(all_roads[at].kinds, kinds) and identical(all_roads[at].drives, drives)
-      prove shortage.share == settled_share(section, so_far) by {
+      prove shortage.share == settled_share(section.stretches, so_far) by {
         one_more_shortage(section, shortages, shortage)
       }
 

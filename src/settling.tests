@@ -23,7 +23,7 @@ fn draw_section(edit rng: Rng, is_round: Bool) -> Section {
     name: "Road",
     class: Class.all[rng.below(3)],
     width_m: Hundredths.units(if is_round { 500 } else { 1 + rng.below(600) }),
-    rate_g_m2: Tenths.units(if is_round { 200 } else { 1 + rng.below(400) }),
+    normal_rate: Tenths.units(if is_round { 200 } else { 1 + rng.below(400) }),
     stretches: List.filled_by(1 + rng.below(4), _ => Stretch {
       length_m: if is_round { 100 } else { 1 + rng.below(9) },
       area: area_ids.get(rng.below(area_ids.size + 1)),
@@ -96,7 +96,7 @@ fn plain_roads(state: State, next: NextRun?) -> List<PlainRoad> {
     .map(((id, section)) => PlainRoad {
       id,
       width_cm: section.width_m.units,
-      normal: section.rate_g_m2.units,
+      normal: section.normal_rate.units,
       stretches: section.stretches.map(it => (copy (it.area else ""), Int(it.length_m))),
       drives: drives.get(id) else unrouted,
     })
@@ -149,7 +149,7 @@ test "hills and main roads get the model's rates, and no less than if each area 
     settled = plain_settling.settle(mapped, remaining)
     for step in priority_steps(state, next) {
       section = state.sections.get(step.leg.section) else panic("a route's sections exist")
-      full = full_rate(section.rate_g_m2.units, percent)
+      full = full_rate(section.normal_rate.units, percent)
       expected = settled.get(step.leg.section)
       expect step.planned.rate.units == useful_rate(expected?.rate(full) else full, full)
       expect step.planned.limited_by == expected?.area
@@ -190,7 +190,7 @@ test "shares are compared exactly, even with needs of more milligrams than an In
     name: "Road",
     class: :main,
     width_m: 30,
-    rate_g_m2: 1000,
+    normal_rate: 1000,
     stretches,
   })
 

@@ -52,13 +52,13 @@ pub spec fn salt_in(state: State, winter: Winter, area: Str) -> Int {
 }
 
 spec fn is_settled(road: Road, shortages: [Shortage]) -> Bool {
-  first_crossed(road.section, shortages) is not none
+  first_crossed(road.section.stretches, shortages) is not none
 }
 
 pub spec fn spent_by(road: Road, shortages: [Shortage], area: Str) -> Int {
   section = road.section
-  meters_above(section, area) * section.width_m.units
-    * tenths_spent(section, road.kinds, road.drives, settled_share(section, shortages))
+  meters_above(section.stretches, area) * section.width_m.units
+    * tenths_spent(section, road.kinds, road.drives, settled_share(section.stretches, shortages))
 }
 
 // The sum of the drives' rates, each at this share of its kind's full rate, rounded down.
@@ -73,8 +73,8 @@ spec fn tenths_spent(section: Section, kinds: [Kind], drives: [Int], share: Shar
 pub spec fn drive_salt(section: Section, kind: Kind, shortages: [Shortage], area: Str) -> Int {
   claim result >= 0
 
-  meters_above(section, area) * section.width_m.units
-    * scaled(kind.tenths_on(section), settled_share(section, shortages))
+  meters_above(section.stretches, area) * section.width_m.units
+    * scaled(kind.tenths_on(section), settled_share(section.stretches, shortages))
 }
 
 spec fn spent(roads: [Road], shortages: [Shortage], area: Str) -> Int {
@@ -121,7 +121,9 @@ spec fn is_listed(crossing: Map<Text, List<Str>>, area: Str, id: Str) -> Bool {
 }
 
 spec fn is_priority_above(state: State, id: Str, area: Str) -> Bool {
-  state.sections.row(id) is some(section) and section.class.has_priority() and section.crosses(area)
+  state.sections.row(id) is some(section)
+    and section.class.has_priority()
+    and crosses(section.stretches, area)
 }
 
 // These two are `spent` and `unsettled_need` partway through a round.
@@ -139,8 +141,9 @@ spec fn are_settled(settled: Set<Text>, roads: [Road], shortages: [Shortage]) ->
 
 proof fn one_more_shortage(section: Section, earlier: [Shortage], next: Shortage) {
   claim identical(
-    first_crossed(section, earlier + [next]),
-    first_crossed(section, earlier) else if section.crosses(next.area) { some(next) } else { none },
+    first_crossed(section.stretches, earlier + [next]),
+    first_crossed(section.stretches, earlier)
+      else if crosses(section.stretches, next.area) { some(next) } else { none },
   )
 }
 
@@ -154,14 +157,15 @@ proof fn begin_round(roads: [Road], settled: Set<Text>, earlier: [Shortage], nex
 
   claim every road in roads {
     is_settled(road, earlier + [next])
-      == (is_settled(road, earlier) or road.section.crosses(next.area))
+      == (is_settled(road, earlier) or crosses(road.section.stretches, next.area))
   }
 
   prove every road in roads {
     is_settled(road, earlier + [next])
-        == (is_settled(road, earlier) or road.section.crosses(next.area))
+        == (is_settled(road, earlier) or crosses(road.section.stretches, next.area))
       and if is_settled(road, earlier) {
-        settled_share(road.section, earlier + [next]) == settled_share(road.section, earlier)
+        settled_share(road.section.stretches, earlier + [next])
+          == settled_share(road.section.stretches, earlier)
       }
   }
 }
@@ -361,7 +365,8 @@ proof fn road_keeps_to_share(road: Road, shortages: [Shortage], area: Str) {
   require are_counts(road.drives)
 
   claim 0 <= spent_by(road, shortages, area) <= road.need(area)
-  claim if first_crossed(road.section, shortages) is some(shortage) and shortage.share.is_short() {
+  claim if first_crossed(road.section.stretches, shortages) is some(shortage)
+      and shortage.share.is_short() {
     is_within_share(spent_by(road, shortages, area), road.need(area), shortage.share)
   }
 
@@ -372,7 +377,7 @@ proof fn road_keeps_to_share(road: Road, shortages: [Shortage], area: Str) {
     area,
     road.kinds,
     road.drives,
-    settled_share(section, shortages),
+    settled_share(section.stretches, shortages),
   )
 }
 
@@ -453,7 +458,7 @@ pub proof fn kind_is_spent(road: Road, shortages: [Shortage], area: Str, k: Int,
     <= spent_by(road, shortages, area)
 
   section = road.section
-  share = settled_share(section, shortages)
+  share = settled_share(section.stretches, shortages)
   tenths_cover_kind(section, road.kinds, road.drives, share, k)
   prove drives * scaled(road.kinds[k].tenths_on(section), share)
     <= tenths_spent(section, road.kinds, road.drives, share)

@@ -16,7 +16,7 @@ fn hill(area_id: Str = "harju") -> Section {
     name: "Hill",
     class: :hill,
     width_m: 5,
-    rate_g_m2: 20,
+    normal_rate: 20,
     stretches: [Stretch { length_m: 100, area: area_id }],
   }
 }
@@ -24,7 +24,8 @@ fn hill(area_id: Str = "harju") -> Section {
 fn route(section: Str) -> Route { Route { name: "North", legs: [Leg { section }] } }
 
 fn new_run(rate: Rate) -> Run {
-  step = Step { leg: Leg { section: "hill" }, planned: Instruction { section: hill(), rate } }
+  section = weather.section_for_run(hill(), 100)
+  step = Step { leg: Leg { section: "hill" }, planned: Instruction { section, rate } }
   Run { winter: 2026, route: "north", forecast_id: "f", planned: stamp, steps: [step] }
 }
 

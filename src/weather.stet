@@ -1,15 +1,15 @@
 // The kinds of weather, and the salt that each calls for.
 import json { Json }
-import ./roads { Section }
+import ./roads { Class, RunSection, Section }
 import ./units { Count, Id, Rate, RatePercent, Tenths }
 
 // `priority` is the hills and main roads alone.
 pub type Roads = all | priority
 
-pub fn Roads.skips(self, section: Section) -> Bool {
-  claim result == (self is :priority and section.class is :minor)
+pub fn Roads.skips(self, class: Class) -> Bool {
+  claim result == (self is :priority and class is :minor)
 
-  self is :priority and not section.class.has_priority()
+  self is :priority and not class.has_priority()
 }
 
 // One kind of weather in a forecast. `count` is how many were to come when it was set.
@@ -42,16 +42,22 @@ pub fn full_rate(section: Section, percent: RatePercent) -> Rate {
 
   // However light the weather, a road isn't rounded down to sand.
   claim result > 0
-  claim if percent == 100 { result == section.rate_g_m2 }
+  claim if percent == 100 { result == section.normal_rate }
 
-  min(Tenths.units((section.rate_g_m2.units * percent).ceil_div(100)), 1000)
+  min(Tenths.units((section.normal_rate.units * percent).ceil_div(100)), 1000)
+}
+
+pub fn section_for_run(take mapped: Section, percent: RatePercent) -> RunSection {
+  rate = full_rate(mapped, percent)
+  Section { name, class, width_m, normal_rate: _, stretches } = take mapped
+  RunSection { name, class, width_m, full_rate: rate, stretches }
 }
 
 // Returns what a drive in this weather takes if no area is short.
 pub fn Kind.rate_on(self, section: Section) -> Rate {
   claim result.units == @tenths_on(section)
 
-  if @roads.skips(section) { 0 } else { full_rate(section, @rate_percent) }
+  if @roads.skips(section.class) { 0 } else { full_rate(section, @rate_percent) }
 }
 
 // ## What the claims mean, in tenths of a gram per square meter
@@ -59,7 +65,7 @@ pub fn Kind.rate_on(self, section: Section) -> Rate {
 pub spec fn full_tenths(section: Section, percent: RatePercent) -> Int {
   claim 0 < result <= 10_000
 
-  min((section.rate_g_m2.units * percent + 99) / 100, 10_000)
+  min((section.normal_rate.units * percent + 99) / 100, 10_000)
 }
 
 pub spec fn Kind.tenths_on(self, section: Section) -> Int {
